@@ -1,0 +1,21 @@
+# Notes
+
+## Open questions about the spec
+- **Does everything on the phone need explaining?** The description covers pasture and water as well
+  as the herd. We tell signs (`seen`), which need a cause, from circumstances (`known`), which don't.
+- **What does it mean that three things "can't occur together"?** It could forbid all three at once,
+  or any two. `never together` forbids only all of them, since that reading hides no explanation.
+  `at most one of` says the other.
+- **Is "as little as possible" the fewest assumptions, or none to spare?** We list every set with
+  none to spare, smallest first, so one rare cause doesn't hide two common ones.
+- **What can be observed?** The spec has no mark for it. We take it to be whatever a rule causes and
+  may not be assumed, and let the rules correct that with `hidden` and `ask`.
+
+## Rules that must always hold
+1. Each explanation accounts for every sign that I reported, and assumes only what I said it may.
+2. No explanation predicts something that I confirmed absent, or things that can't occur together.
+3. No assumption can be taken out of an explanation without breaking it.
+4. No explanation is kept from me in silence. All those within the size limit are listed, and if
+   there's a larger one, I'm told that the limit cut the search short.
+5. A sign that I didn't mention stays unknown. It never counts for or against an explanation.
+6. The next question is one that I haven't answered, and no other splits the explanations more evenly.
