@@ -1,0 +1,45 @@
+import ./worlds { SmallFact, SmallRule, consequences, fact_count, theory_of }
+
+fn rule(cause: SmallFact, effect: SmallFact, other_cause: SmallFact? = none) -> SmallRule {
+  SmallRule { cause, other_cause, effect }
+}
+
+fn predicted(rules: [SmallRule], given: [Fact]) -> List<Fact> {
+  predict(theory_of(rules), given).steps.map(step => step.fact)
+}
+
+expect predicted([rule(1, 2), rule(0, 1)], [0]) == [0, 1, 2]
+expect predicted([rule(0, 2, other_cause: 1)], [0]) == [0]
+expect predicted([rule(0, 2, other_cause: 1)], [1, 0, 1]) == [1, 0, 2]
+
+test "a cycle can't start itself" {
+  cycle = [rule(0, 1), rule(1, 0)]
+  expect predicted(cycle, []).is_empty()
+  expect predicted(cycle, [1]) == [1, 0]
+}
+
+test "predicts what the slow model does" (rules: List<SmallRule>, start: List<SmallFact>) {
+  given = start.map(fact => Fact(fact))
+  prediction = predict(theory_of(rules), given)
+  expected = consequences(rules, given)
+  for fact in 0..fact_count { expect prediction.holds[fact] == expected.has(fact) }
+  expect prediction.steps.map(step => step.fact).sorted() == expected.keys().sorted()
+}
+
+test "the rules behind a fact reach it in order, with none to spare" (
+  rules: List<SmallRule>,
+  start: List<SmallFact>,
+  goal: SmallFact,
+) {
+  given = start.map(fact => Fact(fact))
+  theory = theory_of(rules)
+  chain = predict(theory, given).rules_behind(theory, [goal])
+  var reached = Set.of(given)
+  for link in chain {
+    expect link.causes.all(cause => reached.has(cause))
+    expect link.effect == goal or chain.any(other => other.causes.has(link.effect))
+    expect reached.add(link.effect)
+  }
+
+  expect reached.has(goal) == consequences(rules, given).has(goal)
+}

@@ -1,0 +1,44 @@
+// Cause-and-effect rules, with facts as numbers. Names and wording are the rulebook's business.
+
+// Something that may hold in a herd: a cause, a sign or a circumstance. Facts count up from 0.
+pub type Fact = Size
+
+// When all the causes hold, so does the effect.
+pub data Rule { causes: List<Fact>, effect: Fact, line: Int }
+
+// No more than `most` of these facts can hold together.
+pub data Exclusion { facts: List<Fact>, most: Size, line: Int }
+
+pub type Theory {
+  pub readonly rules: List<Rule> = [],
+  pub readonly exclusions: List<Exclusion> = [],
+  // The next three have an item for each fact. The two indexes hold positions in `rules`.
+  pub readonly is_assumable: List<Bool> = [],
+  pub readonly rules_needing: List<List<Size>> = [],
+  pub readonly rules_causing: List<List<Size>> = [],
+}
+
+pub fn Theory.new() -> Theory { Theory {} }
+
+pub fn Theory.fact_count(self) -> Size { @is_assumable.size }
+
+pub fn Theory.add_fact(edit self) -> Fact {
+  @is_assumable.push(false)
+  @rules_needing.push([])
+  @rules_causing.push([])
+  @fact_count() - 1
+}
+
+pub fn Theory.allow_assuming(edit self, fact: Fact) { @is_assumable[fact] = true }
+
+pub fn Theory.add_rule(edit self, take rule: Rule) {
+  require not rule.causes.is_empty()
+  require rule.effect < @fact_count(), every cause in rule.causes { cause < @fact_count() }
+
+  position = @rules.size
+  for cause in rule.causes { @rules_needing[cause].push(position) }
+  @rules_causing[rule.effect].push(position)
+  @rules.push(rule)
+}
+
+pub fn Theory.add_exclusion(edit self, take exclusion: Exclusion) { @exclusions.push(exclusion) }
