@@ -1,0 +1,33 @@
+// What the ranch has reported, and how a prediction is judged against it.
+import ./forward
+import ./logic { Exclusion, Fact, Theory }
+
+// A fact that's in none of these lists is unknown.
+pub data Evidence {
+  seen: List<Fact> = [],    // Present, and to be explained.
+  absent: List<Fact> = [],  // Confirmed absent.
+  known: List<Fact> = [],   // Present, and needs no explanation.
+  unsure: List<Fact> = [],  // Asked about, and still unknown.
+}
+
+pub type Conflict = predicts_absent(Fact) | breaks(Exclusion)
+
+pub fn Evidence.is_explained_by(self, holds: [Bool]) -> Bool { @seen.all(sign => holds[sign]) }
+
+pub fn Evidence.conflict_with(self, theory: Theory, holds: [Bool]) -> Conflict? {
+  for sign in @absent {
+    if holds[sign] { return :predicts_absent(sign) }
+  }
+
+  for exclusion in theory.exclusions {
+    if exclusion.facts.count(fact => holds[fact]) > exclusion.most { return :breaks(exclusion) }
+  }
+
+  none
+}
+
+// Says why no explanation, of any size, can include these assumptions. The seen signs are taken as
+// given here, since every explanation has to predict them.
+pub fn Evidence.objection_to(self, theory: Theory, assumed: [Fact]) -> Conflict? {
+  @conflict_with(theory, forward.predict(theory, @known + @seen + assumed).holds)
+}

@@ -1,0 +1,76 @@
+import ./logic { Exclusion }
+import ./worlds { SmallFact, SmallRule, World, random_world }
+
+fn rule(cause: SmallFact, effect: SmallFact, other_cause: SmallFact? = none) -> SmallRule {
+  SmallRule { cause, other_cause, effect }
+}
+
+fn found(world: World, limit: Size) -> Findings { explain(world.theory(), world.evidence, limit) }
+
+// 0 causes both signs, while 1 and 2 cause one each.
+fn one_or_two() -> World {
+  World {
+    rules: [rule(0, 5), rule(0, 6), rule(0, 7), rule(1, 5), rule(2, 6)],
+    assumable: [0, 1, 2],
+    evidence: Evidence { seen: [5, 6] },
+  }
+}
+
+expect found(one_or_two(), 2) == Findings { explanations: [[0], [1, 2]] }
+expect found(one_or_two(), 1) == Findings { explanations: [[0]], is_cut_short: true }
+expect found(one_or_two(), 0) == Findings { is_cut_short: true }
+
+test "an absent sign or an exclusion removes an explanation" {
+  absent = Evidence { seen: [5, 6], absent: [7] }
+  expect found(World { ..one_or_two(), evidence: absent }, 2) == Findings { explanations: [[1, 2]] }
+  exclusion = Exclusion { facts: [1, 2], most: 1, line: 1 }
+  expect found(World { ..one_or_two(), exclusions: [exclusion] }, 2)
+    == Findings { explanations: [[0]] }
+}
+
+test "what's known isn't assumed, and may be all that's needed" {
+  partly = Evidence { seen: [5, 6], known: [1] }
+  expect found(World { ..one_or_two(), evidence: partly }, 1)
+    == Findings { explanations: [[0], [2]] }
+  wholly = Evidence { seen: [5, 6], known: [0] }
+  expect found(World { ..one_or_two(), evidence: wholly }, 0) == Findings { explanations: [[]] }
+}
+
+test "the limit isn't blamed for a sign that nothing could explain" {
+  world = World {
+    rules: [rule(0, 5), rule(1, 6, other_cause: 3)],
+    assumable: [0, 1],
+    evidence: Evidence { seen: [5, 6] },
+  }
+
+  expect found(world, each(0, 1, 2)) == Findings {}
+}
+
+fn expect_same_as_model(world: World) {
+  all = world.explanations()
+  for limit in 0..=world.assumable.size {
+    findings = found(world, limit)
+    expect findings.explanations == all.filter(set => set.size <= limit)
+    if all.any(set => set.size > limit) { expect findings.is_cut_short }
+  }
+
+  expect not found(world, world.assumable.size).is_cut_short
+}
+
+test "finds what trying every set of assumptions finds" (seed: u64) {
+  expect_same_as_model(random_world(seed))
+}
+
+test "agrees with the model on a fixed sample, which has worlds of every kind" {
+  var none_found = 0, several = 0, large = 0
+  for seed in 0..2000 {
+    world = random_world(u64(seed))
+    expect_same_as_model(world)
+    all = world.explanations()
+    if all.is_empty() { none_found += 1 }
+    if all.size > 1 { several += 1 }
+    if all.any(set => set.size > 1) { large += 1 }
+  }
+
+  expect none_found >= 50 and several >= 50 and large >= 50
+}
