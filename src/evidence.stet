@@ -1,5 +1,5 @@
 // What the ranch has reported, and how a prediction is judged against it.
-import ./forward
+import ./forward { Prediction }
 import ./logic { Exclusion, Fact, Theory }
 
 // A fact that's in none of these lists is unknown.
@@ -11,6 +11,15 @@ pub data Evidence {
 }
 
 pub type Conflict = predicts_absent(Fact) | breaks(Exclusion)
+
+pub fn Evidence.mentions(self, fact: Fact) -> Bool {
+  @seen.has(fact) or @absent.has(fact) or @known.has(fact) or @unsure.has(fact)
+}
+
+// Runs these assumptions forward, along with what's known.
+pub fn Evidence.predict(self, theory: Theory, assumed: [Fact]) -> Prediction {
+  forward.predict(theory, @known + assumed)
+}
 
 pub fn Evidence.is_explained_by(self, holds: [Bool]) -> Bool { @seen.all(sign => holds[sign]) }
 
@@ -29,5 +38,5 @@ pub fn Evidence.conflict_with(self, theory: Theory, holds: [Bool]) -> Conflict? 
 // Says why no explanation, of any size, can include these assumptions. The seen signs are taken as
 // given here, since every explanation has to predict them.
 pub fn Evidence.objection_to(self, theory: Theory, assumed: [Fact]) -> Conflict? {
-  @conflict_with(theory, forward.predict(theory, @known + @seen + assumed).holds)
+  @conflict_with(theory, @predict(theory, @seen + assumed).holds)
 }

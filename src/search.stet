@@ -5,7 +5,6 @@
 // is tried in turn, and then closed to the branches after it, so that no set is visited twice.
 import ./backward
 import ./evidence { Evidence }
-import ./forward
 import ./logic { Fact, Theory }
 
 pub data Findings {
@@ -23,7 +22,7 @@ pub fn explain(theory: Theory, evidence: Evidence, limit: Size) -> Findings {
   })
 
   open = List.filled_by(theory.fact_count(), fact => Fact(fact)).filter(fact => is_open[fact])
-  is_attainable = forward.predict(theory, evidence.known + open).holds
+  is_attainable = evidence.predict(theory, open).holds
 
   var findings = Findings {}
   Search { theory, evidence, limit, is_attainable }.grow([], is_open, edit findings)
@@ -58,9 +57,7 @@ fn Search.grow(self, assumed: [Fact], is_open: [Bool], edit findings: Findings) 
   }
 }
 
-fn Search.predict(self, assumed: [Fact]) -> List<Bool> {
-  forward.predict(@theory, @evidence.known + assumed).holds
-}
+fn Search.predict(self, assumed: [Fact]) -> List<Bool> { @evidence.predict(@theory, assumed).holds }
 
 fn Search.needs_each(self, assumed: [Fact]) -> Bool {
   for fact in assumed {

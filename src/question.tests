@@ -1,0 +1,55 @@
+import ./worlds { SmallFact, SmallRule, World, fact_count, random_world }
+
+fn rule(cause: SmallFact, effect: SmallFact) -> SmallRule {
+  SmallRule { cause, other_cause: none, effect }
+}
+
+// Four causes of sign 4. One of them predicts 5, two predict 6, and all predict 7.
+fn ask(evidence: Evidence, observable: [Fact]) -> Fact? {
+  world = World {
+    rules: [rule(0, 4), rule(1, 4), rule(2, 4), rule(3, 4)]
+      + [rule(0, 5), rule(0, 6), rule(1, 6), rule(4, 7)],
+    assumable: [0, 1, 2, 3],
+    evidence,
+  }
+
+  next_question(world.theory(), evidence, world.explanations(), observable)
+}
+
+expect ask(Evidence { seen: [4] }, [7, 5, 6]) == 6
+expect ask(Evidence { seen: [4], unsure: [6] }, [7, 5, 6]) == 5
+expect ask(Evidence { seen: [4], unsure: [5, 6] }, [7, 5, 6]) == 7
+expect ask(Evidence { seen: [4] }, [4]) is none
+
+test "a tie goes to the observation that's listed first" {
+  expect ask(Evidence { seen: [4] }, [5, 3]) == 5
+  expect ask(Evidence { seen: [4] }, [3, 5]) == 3
+}
+
+// Answers the question each way, explains the case again, and counts the explanations that are
+// left.
+fn left_after_worse_answer(world: World, fact: Fact) -> Int {
+  before = world.explanations()
+  var yes = copy world, no = copy world
+  yes.evidence.seen.push(fact)
+  no.evidence.absent.push(fact)
+  max(
+    yes.explanations().count(set => before.has(set)),
+    no.explanations().count(set => before.has(set)),
+  )
+}
+
+test "no other question leaves fewer explanations standing" (seed: u64) {
+  world = random_world(seed)
+  evidence = world.evidence
+  answered = evidence.seen + evidence.absent + evidence.known + evidence.unsure
+  all_facts = List.filled_by(fact_count, fact => Fact(fact))
+  explanations = world.explanations()
+  chosen = next_question(world.theory(), evidence, explanations, all_facts)
+  if chosen is some(fact) { expect not answered.has(fact) }
+
+  left = if chosen is some(fact) { left_after_worse_answer(world, fact) } else { explanations.size }
+  for other in all_facts {
+    if not answered.has(other) { expect left <= left_after_worse_answer(world, other) }
+  }
+}
