@@ -9,6 +9,9 @@ pub data Rule { causes: List<Fact>, effect: Fact, line: Int }
 // No more than `most` of these facts can hold together.
 pub data Exclusion { facts: List<Fact>, most: Size, line: Int }
 
+// A circumstance is neither assumable nor caused by any rule, so it only holds if it's known.
+pub type Role = assumable | effect | circumstance
+
 pub type Theory {
   pub readonly rules: List<Rule> = [],
   pub readonly exclusions: List<Exclusion> = [],
@@ -21,6 +24,13 @@ pub type Theory {
 pub fn Theory.new() -> Theory { Theory {} }
 
 pub fn Theory.fact_count(self) -> Size { @is_assumable.size }
+
+pub fn Theory.facts(self) -> List<Fact> { List.filled_by(@fact_count(), fact => Fact(fact)) }
+
+pub fn Theory.role(self, fact: Fact) -> Role {
+  if @is_assumable[fact] { return :assumable }
+  if @rules_causing[fact].is_empty() { :circumstance } else { :effect }
+}
 
 pub fn Theory.add_fact(edit self) -> Fact {
   @is_assumable.push(false)

@@ -21,7 +21,7 @@ pub fn explain(theory: Theory, evidence: Evidence, limit: Size) -> Findings {
     theory.is_assumable[fact] and evidence.objection_to(theory, [fact]) is none
   })
 
-  open = List.filled_by(theory.fact_count(), fact => Fact(fact)).filter(fact => is_open[fact])
+  open = theory.facts().filter(fact => is_open[fact])
   is_attainable = evidence.predict(theory, open).holds
 
   var findings = Findings {}

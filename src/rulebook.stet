@@ -1,0 +1,145 @@
+// Reads the veterinarian's rules, and keeps the names and wording that go with the logic.
+import ./logic { Exclusion, Fact, Rule, Theory }
+import ./syntax { Mistake, Name, Statement }
+
+// How a fact is to be asked about.
+type Asking = unmarked | hidden | worded(Text)
+
+type Entry { spelling: Text, asking: Asking = :unmarked }
+
+pub type Rulebook {
+  pub readonly theory: Theory = Theory.new(),
+  entries: List<Entry> = [],  // For each fact.
+  facts_by_key: Map<Text, Fact> = Map(),
+}
+
+type Mark = assumable | asking(Asking)
+
+// One line of a rule file.
+type Declaration =
+  | rule(causes: List<Name>, effects: List<Name>)
+  | exclusion(names: List<Name>, most: Size)
+  | marks(names: List<Name>, mark: Mark)
+
+pub fn parse(source: Str) -> Rulebook {
+  var book = Rulebook {}, marks = List<(Name, Mark, Int)>()
+  for statement in syntax.statements(source) {
+    line = statement.line
+    match parse_declaration(statement) catch e { fail Mistake { ..e, line } } {
+      :rule(causes, effects) => book.add_rules(causes, effects, line)
+      :exclusion(names, most) => book.add_exclusion(names, most, line)
+      :marks(names, mark) => for name in names { marks.push((name, mark, line)) }
+    }
+  }
+
+  // Marks come last, so that they can go anywhere in the file and still be checked for spelling.
+  for (name, mark, line) in marks {
+    book.mark(name, mark) catch e { fail Mistake { ..e, line } }
+  }
+
+  if book.theory.rules.is_empty() { fail Mistake { message: "there are no rules" } }
+
+  book
+}
+
+fn parse_declaration(statement: Statement) -> Declaration {
+  some((heading, rest)) = statement.heading() else return parse_rule(statement.text)
+  match heading.lower_ascii()[..] {
+    "may assume" => :marks(syntax.parse_list(rest), :assumable)
+    "hidden" => :marks(syntax.parse_list(rest), :asking(:hidden))
+    "at most one of" => :exclusion(parse_group(rest), 1)
+    "never together" => {
+      names = parse_group(rest)
+      :exclusion(names, names.size - 1)
+    }
+    else => parse_question(heading, rest)
+  }
+}
+
+fn parse_rule(text: Str) -> Declaration {
+  (causes, some(effects)) = text.cut_text("->") else fail not_understood()
+  :rule(syntax.parse_conjunction(causes), syntax.parse_list(effects))
+}
+
+fn parse_group(text: Str) -> List<Name> {
+  names = syntax.parse_list(text)
+  if names.size < 2 or Set.of(names.map(name => name.key)).size < names.size {
+    fail Mistake { message: "list two or more names here, each of them once" }
+  }
+
+  names
+}
+
+fn parse_question(heading: Str, question: Str) -> Declaration {
+  (keyword, some(name)) = heading.cut(' ') else fail not_understood()
+  if not keyword.equals_no_case_ascii("ask") { fail not_understood() }
+  if question.is_empty() {
+    fail Mistake { message: "write the question after the colon" }
+  }
+
+  :marks([syntax.parse_name(name)], :asking(:worded(question)))
+}
+
+fn not_understood() -> Mistake {
+  Mistake {
+    message: "expected \"CAUSE -> EFFECT\", \"may assume:\", \"never together:\", "
+      + "\"at most one of:\", \"hidden:\" or \"ask NAME:\"",
+  }
+}
+
+fn Rulebook.find_or_add(edit self, name: Name) -> Fact {
+  if @facts_by_key.get(name.key) is some(fact) { return fact }
+
+  fact = @theory.add_fact()
+  @entries.push(Entry { spelling: name.spelling.trim_suffix(".") })
+  @facts_by_key[name.key] = fact
+  fact
+}
+
+fn Rulebook.add_rules(edit self, cause_names: [Name], effect_names: [Name], line: Int) {
+  causes = cause_names.map(name => @find_or_add(name))
+  for name in effect_names {
+    effect = @find_or_add(name)
+    @theory.add_rule(Rule { causes, effect, line })
+  }
+}
+
+fn Rulebook.add_exclusion(edit self, names: [Name], most: Size, line: Int) {
+  facts = names.map(name => @find_or_add(name))
+  @theory.add_exclusion(Exclusion { facts, most, line })
+}
+
+fn Rulebook.mark(edit self, name: Name, mark: Mark) {
+  fact = @find(name)
+  match mark {
+    :assumable => @theory.allow_assuming(fact)
+    :asking(asking) => {
+      edit entry = @entries[fact]
+      if entry.asking != :unmarked and entry.asking != asking {
+        fail Mistake { message: "\"{name.spelling}\" is already hidden or has a question" }
+      }
+
+      entry.asking = asking
+    }
+  }
+}
+
+pub fn Rulebook.find(self, name: Name) -> Fact {
+  @facts_by_key.get(name.key) else fail Mistake { message: "no rule mentions \"{name.spelling}\"" }
+}
+
+pub fn Rulebook.name(self, fact: Fact) -> Str { @entries[fact].spelling }
+
+pub fn Rulebook.wording(self, fact: Fact) -> Str? {
+  if @entries[fact].asking is :worded(question) { question } else { none }
+}
+
+// Returns what the ranch can be asked about, starting with the facts that have a question.
+pub fn Rulebook.observable(self) -> List<Fact> {
+  worded = @theory.facts().filter(fact => @entries[fact].asking is :worded(_))
+  signs = @theory.facts().filter(fact => {
+    @entries[fact].asking is :unmarked and @theory.role(fact) is :effect
+  })
+
+  worded + signs
+}

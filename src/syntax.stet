@@ -1,0 +1,75 @@
+// What rule files and case files have in common: lines, comments, names and lists of names.
+import unicode
+
+// Something wrong in what the user wrote. One on the command line has no line number.
+pub data Mistake { message: Text, line: Int? = none }
+
+// A line without its comment, and with one space between words.
+pub data Statement { text: Text, line: Int }
+
+// Two names are the same if their keys are.
+pub data Name { spelling: Text, key: Text }
+
+pub fn statements(source: Str) -> List<Statement> {
+  var found = List<Statement>()
+  for index, line in source.trim_prefix("\u{feff}").lines() {
+    var words = unicode.words(line)
+    if words.is_empty() or words[0].starts_with("#") { continue }
+    if words.find("#") is some(comment) { words.truncate(comment) }
+
+    text = words.join(" ")
+    if text.chars.any(c => c.is_unsafe_to_print()) {
+      fail Mistake { message: "this line has a control character", line: index + 1 }
+    }
+
+    found.push(Statement { text, line: index + 1 })
+  }
+
+  found
+}
+
+// Splits "seen: a, b" into its heading and the rest, or returns none if there's no colon.
+pub fn Statement.heading(self) -> (Str, Str)? {
+  (heading, rest) = @text.cut(':')
+  (heading.trim(), (try rest).trim())
+}
+
+pub fn parse_name(text: Str) -> Name {
+  spelling = unicode.words(text).join(" ")
+  key = unicode.name_key(spelling.trim_suffix("."))
+  if key.is_empty() { fail Mistake { message: "a name is missing" } }
+
+  // Taking any of these as part of a name would quietly turn a slip into a new fact.
+  for mark in ["->", ",", ":", ";", "#"] {
+    if key.contains(mark) {
+      fail Mistake { message: "a name can't contain \"{mark}\": {spelling}" }
+    }
+  }
+
+  for word in ["and", "or"] {
+    if key.words().has(word) {
+      fail Mistake {
+        message: "a name can't contain \"{word}\": {spelling}. Put commas in a list, write a rule "
+          + "for each alternative, or use hyphens in one name, as in foot-and-mouth",
+      }
+    }
+  }
+
+  Name { spelling, key }
+}
+
+// Reads "a, b, c".
+pub fn parse_list(text: Str) -> List<Name> { text.split(',').list().map(part => parse_name(part)) }
+
+// Reads "a and b and c".
+pub fn parse_conjunction(text: Str) -> List<Name> {
+  if text.has(',') {
+    fail Mistake {
+      message: "join causes with \"and\" if all are needed, or else write a rule for each",
+    }
+  }
+
+  unicode.words(text)
+    .split_where(word => word.equals_no_case_ascii("and"))
+    .map(words => parse_name(words.join(" ")))
+}

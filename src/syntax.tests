@@ -1,0 +1,25 @@
+fn keys(names: [Name]) -> List<Text> { names.map(name => name.key) }
+
+expect statements("\u{feff}# title\r\n\r\n  a \t b  # why\r\n#c\nd #4")
+  == [Statement { text: "a b", line: 3 }, Statement { text: "d #4", line: 5 }]
+
+expect statements("a\nb\u{1b}[2J") fails Mistake { line: 2, .. }
+
+expect parse_name("  Head \u{a0}Pressing ")
+  == Name { spelling: "Head Pressing", key: "head pressing" }
+
+expect parse_name("ŒDÈME.").key == parse_name("œde\u{300}me").key
+
+expect keys(parse_list("sand colic,foot-and-mouth , sores"))
+  == ["sand colic", "foot-and-mouth", "sores"]
+
+expect keys(parse_conjunction("sandy soil AND dry land")) == ["sandy soil", "dry land"]
+
+test "a slip isn't taken for a name" {
+  expect parse_list(
+    each("", "a,", "a,,b", ".", "a and b", "a Or b", "a; b", "a: b", "a #b", "a -> b")
+  ) fails Mistake { .. }
+  expect parse_conjunction(
+    each("", "a and", "and a", "a and and b", "a, b", "a or b")
+  ) fails Mistake { .. }
+}
