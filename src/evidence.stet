@@ -12,6 +12,8 @@ pub data Evidence {
 
 pub type Conflict = predicts_absent(Fact) | breaks(Exclusion)
 
+pub fn Evidence.is_present(self, fact: Fact) -> Bool { @seen.has(fact) or @known.has(fact) }
+
 pub fn Evidence.mentions(self, fact: Fact) -> Bool {
   @seen.has(fact) or @absent.has(fact) or @known.has(fact) or @unsure.has(fact)
 }
