@@ -1,6 +1,20 @@
 // Runs the rules backward, from a sign to the assumptions that could bring it about.
 import ./logic { Fact, Rule, Theory }
 
+// Returns these signs, and everything that a chain of rules could use on the way to one.
+pub fn all_causes(theory: Theory, signs: [Fact]) -> Set<Fact> {
+  var causes = Set.of(signs), waiting = copy signs
+  while waiting.pop() is some(effect) {
+    for position in theory.rules_causing[effect] {
+      for cause in theory.rules[position].causes {
+        if causes.add(cause) { waiting.push(cause) }
+      }
+    }
+  }
+
+  causes
+}
+
 // Returns facts of which at least one has to be added, before `sign` can hold.
 //
 // `holds` is a finished prediction that lacks the sign. Every rule for the sign then lacks a cause,

@@ -1,6 +1,6 @@
 // What the ranch has reported, and how a prediction is judged against it.
 import ./forward { Prediction }
-import ./logic { Exclusion, Fact, Theory }
+import ./logic { Fact, Theory }
 
 // A fact that's in none of these lists is unknown.
 pub data Evidence {
@@ -10,7 +10,7 @@ pub data Evidence {
   unsure: List<Fact> = [],  // Asked about, and still unknown.
 }
 
-pub type Conflict = predicts_absent(Fact) | breaks(Exclusion)
+pub type Conflict = predicts_absent(Fact) | together(facts: List<Fact>, line: Int)
 
 pub fn Evidence.is_present(self, fact: Fact) -> Bool { @seen.has(fact) or @known.has(fact) }
 
@@ -31,7 +31,9 @@ pub fn Evidence.conflict_with(self, theory: Theory, holds: [Bool]) -> Conflict? 
   }
 
   for exclusion in theory.exclusions {
-    if exclusion.facts.count(fact => holds[fact]) > exclusion.most { return :breaks(exclusion) }
+    if exclusion.facts.count(fact => holds[fact]) > exclusion.most {
+      return :together(exclusion.facts.filter(fact => holds[fact]), exclusion.line)
+    }
   }
 
   none
@@ -41,4 +43,9 @@ pub fn Evidence.conflict_with(self, theory: Theory, holds: [Bool]) -> Conflict? 
 // given here, since every explanation has to predict them.
 pub fn Evidence.objection_to(self, theory: Theory, assumed: [Fact]) -> Conflict? {
   @conflict_with(theory, @predict(theory, @seen + assumed).holds)
+}
+
+// Returns the facts that may be assumed, and that meet no objection by themselves.
+pub fn Evidence.open_assumptions(self, theory: Theory) -> List<Fact> {
+  theory.facts().filter(fact => theory.is_assumable[fact] and @objection_to(theory, [fact]) is none)
 }

@@ -1,6 +1,5 @@
+import ./logic { Exclusion }
 import ./worlds { SmallRule, theory_of }
-
-const exclusion = Exclusion { facts: [2, 3, 4], most: 1, line: 9 }
 
 // 0 causes 1, which causes 2.
 fn chain() -> Theory {
@@ -8,7 +7,7 @@ fn chain() -> Theory {
     SmallRule { cause: 0, other_cause: none, effect: 1 },
     SmallRule { cause: 1, other_cause: none, effect: 2 },
   ])
-  theory.add_exclusion(exclusion)
+  theory.add_exclusion(Exclusion { facts: [2, 3, 4], most: 1, line: 9 })
   theory
 }
 
@@ -22,8 +21,8 @@ test "only a sign that's confirmed absent counts against an assumption" {
 }
 
 test "an exclusion covers what's predicted, seen and known, as well as what's assumed" {
-  expect Evidence {}.objection_to(chain(), [0, 3]) == :breaks(exclusion)
-  expect Evidence { seen: [3] }.objection_to(chain(), [0]) == :breaks(exclusion)
-  expect Evidence { known: [4] }.objection_to(chain(), [0]) == :breaks(exclusion)
+  expect Evidence {}.objection_to(chain(), [0, 3]) == :together([2, 3], 9)
+  expect Evidence { seen: [3] }.objection_to(chain(), [0]) == :together([2, 3], 9)
+  expect Evidence { known: [4] }.objection_to(chain(), [0]) == :together([2, 4], 9)
   expect Evidence { seen: [2] }.objection_to(chain(), [0]) is none
 }

@@ -33,9 +33,13 @@ test "lists the explanations and the next question" with scenarios {
     Known: heat
 
     1. Assume lead
+       line 2: lead -> brain damage
+       line 4: brain damage -> blindness
        Also predicts, unconfirmed: brain damage, bellowing
 
     2. Assume sulfate
+       line 3: sulfate and heat -> brain damage
+       line 4: brain damage -> blindness
        Also predicts, unconfirmed: brain damage
 
     Found 2 explanations. The search was complete: these rules give no other.
@@ -56,6 +60,10 @@ test "says when the limit cut the search short, and exits with 1 if nothing was 
     with scenarios {
   expected = """
     Seen: blindness, lumps
+
+    Unknown and not assumable, so left out (if true, add as known):
+     - heat
+     - frost
 
     Found no explanation within the size limit of 1 assumption.
     The size limit cut the search short, so larger explanations may exist.

@@ -17,11 +17,9 @@ pub data Findings {
 type Search { theory: read Theory, evidence: read Evidence, limit: Size, is_attainable: List<Bool> }
 
 pub fn explain(theory: Theory, evidence: Evidence, limit: Size) -> Findings {
-  is_open = List.filled_by(theory.fact_count(), fact => {
-    theory.is_assumable[fact] and evidence.objection_to(theory, [fact]) is none
-  })
-
-  open = theory.facts().filter(fact => is_open[fact])
+  open = evidence.open_assumptions(theory)
+  var is_open = List.filled(theory.fact_count(), false)
+  for fact in open { is_open[fact] = true }
   is_attainable = evidence.predict(theory, open).holds
 
   var findings = Findings {}

@@ -1,0 +1,76 @@
+import ./case { Case }
+
+const rules = """
+  may assume: lead, sulfate, grubs, lice
+  lead -> brain damage, bellowing
+  sulfate and heat -> brain damage
+  brain damage -> blindness, staggering
+  grubs -> lumps
+  lice -> itching
+  never together: grubs, frost
+  at most one of: lead, lice
+  hidden: brain damage
+  ask heat: Has it been hot?
+  """
+
+fn report_on(source: Str) -> Text {
+  book = rulebook.parse(rules)
+  var case = Case.new()
+  case.add_file(book, source)
+  write(book, case.evidence(), search.explain(book.theory, case.evidence(), 3), 3)
+}
+
+test "shows the rules behind an explanation, and why another cause is ruled out" {
+  expect report_on("seen: blindness, staggering\nabsent: bellowing\nknown: heat") == """
+    Seen: blindness, staggering
+    Confirmed absent: bellowing
+    Known: heat
+
+    1. Assume sulfate
+       line 3: sulfate and heat -> brain damage
+       line 4: brain damage -> blindness, staggering
+       Also predicts, unconfirmed: brain damage
+
+    Ruled out:
+     - lead: predicts bellowing, which is confirmed absent (line 2)
+
+    Found 1 explanation. The search was complete: these rules give no other.
+
+    No next question: nothing that's left to ask would test what was found.
+
+    """
+}
+
+test "names an unreported circumstance that a rule needs, but no unrelated one" {
+  expect report_on("seen: blindness").contains("as known):\n - heat: Has it been hot?\n\n")
+  expect not report_on("seen: blindness\nabsent: heat").contains("as known")
+}
+
+test "says when the case itself breaks the rules" {
+  expect report_on("seen: brain damage\nabsent: blindness")
+    .contains("whatever is assumed:\n - predicts blindness, which is confirmed absent (line 4)\n")
+  expect report_on("seen: lumps\nknown: grubs, frost")
+    .contains("whatever is assumed:\n - grubs and frost can't occur together (line 7)\n")
+}
+
+test "says why nothing was found" {
+  frosty = report_on("seen: lumps, itching\nknown: frost")
+  expect frosty.contains(" - grubs: grubs and frost can't occur together (line 7)\n")
+  expect frosty.contains("accounts for: lumps\n")
+  expect report_on("seen: blindness, heat").contains("accounts for: heat\n")
+  expect report_on("seen: blindness, itching").contains("Each sign has a possible cause, but")
+}
+
+test "an explanation may need no assumption" {
+  expect report_on("seen: lumps\nknown: grubs").contains("1. Assume nothing beyond what's known\n")
+}
+
+test "a question that can't separate the explanations says so" {
+  expect report_on("seen: blindness\nknown: heat\nunsure: bellowing").ends_with("""
+    Nothing that's left to ask separates these, but one question tests them all.
+    Next question: Is there any sign of staggering?
+       Yes (seen: staggering) keeps explanations 1, 2
+       No (absent: staggering) keeps none
+
+    """)
+}
