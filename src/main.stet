@@ -11,7 +11,8 @@ import ./syntax { Mistake }
 
 // Runs your cause-and-effect rules backward, to explain a herd's troubles.
 type Command =
-  | explain(Explain)  // list the explanations for a case, and what to ask next
+  | explain(Explain)        // list the explanations for a case, and what to ask next
+  | names(rules: cli.File)  // check the rules, and list the names that they use
 
 data Explain {
   rules: cli.File,
@@ -99,6 +100,7 @@ fn run(command: Command) -> (Text, Outcome) {
       text = report.write(book, evidence, findings, options.limit)
       (text, if findings.explanations.is_empty() { :unexplained } else { :done })
     }
+    :names(rules) => (read_rules(rules).glossary(), :done)
   }
 }
 

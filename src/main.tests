@@ -79,6 +79,30 @@ test "says when the limit cut the search short, and exits with 1 if nothing was 
   })
 }
 
+test "lists the names in the rules" with scenarios {
+  expected = """
+    May be assumed:
+      grubs
+      lead
+      sulfate
+
+    Effects:
+      bellowing
+      blindness
+      brain damage
+      lumps
+
+    Circumstances, which only count if they're known:
+      frost
+      heat
+
+    """
+  with_tool(() => {
+    expect run_command("names rules") == CommandResult { stdout: expected }
+    expect run_command("names case").exit_code == 2
+  })
+}
+
 test "a mistake is reported with its place" with scenarios {
   with_tool(() => {
     expect run_command("explain rules typo") == refusal("typo:2: no rule mentions \"bellow\"")

@@ -1,5 +1,6 @@
 // Reads the veterinarian's rules, and keeps the names and wording that go with the logic.
-import ./logic { Exclusion, Fact, Rule, Theory }
+import unicode
+import ./logic { Exclusion, Fact, Role, Rule, Theory }
 import ./syntax { Mistake, Name, Statement }
 
 // How a fact is to be asked about.
@@ -142,4 +143,23 @@ pub fn Rulebook.observable(self) -> List<Fact> {
   })
 
   worded + signs
+}
+
+// Lists every name by its role. They're sorted, so that a misspelling tends to stand by its twin.
+pub fn Rulebook.glossary(self) -> Text {
+  var sections = List<Text>()
+  for role in Role.all {
+    names = @theory.facts().filter(fact => @theory.role(fact) == role).map(fact => @name(fact))
+    if names.is_empty() { continue }
+    sorted = names.sorted_by(name => unicode.name_key(name))
+    sections.push("{heading_for(role)}:\n  {sorted.join("\n  ")}\n")
+  }
+
+  sections.join("\n")
+}
+
+table heading_for(role: Role) -> Str {
+  :assumable    => "May be assumed"
+  :effect       => "Effects"
+  :circumstance => "Circumstances, which only count if they're known"
 }
