@@ -1,0 +1,35 @@
+#!/bin/sh
+# Runs the built program on rules that are far wider and deeper than anyone would write by hand.
+set -eu
+
+# Four signs with 15 causes each have 15^4 explanations.
+awk 'BEGIN {
+  for (s = 0; s < 4; s++) for (c = 0; c < 15; c++) {
+    printf "may assume: cause %d-%d\ncause %d-%d -> sign %d, clue %d\n", s, c, s, c, s, c
+  }
+}' > wide
+signs='sign 0, sign 1, sign 2, sign 3'
+"$PROGRAM" explain wide --seen "$signs" --limit 4 > out
+grep -q '^Found 50,625 explanations. The search was complete' out
+
+code=0
+"$PROGRAM" explain wide --seen "$signs" --limit 3 > out || code=$?
+[ "$code" = 1 ]
+grep -q '^The size limit cut the search short' out
+
+# One chain of 200,000 rules, written last to first, and closed into a cycle.
+awk 'BEGIN {
+  print "may assume: step 0"
+  print "step 200000 -> step 0"
+  for (i = 200000; i > 0; i--) printf "step %d -> step %d\n", i - 1, i
+}' > deep
+"$PROGRAM" explain deep --seen 'step 200000' --limit 9223372036 > out
+grep -q '^1. Assume step 0$' out
+[ "$(grep -c '^   line' out)" = 200000 ]
+[ "$("$PROGRAM" names deep | grep -c step)" = 200001 ]
+
+# One explanation of 300 assumptions.
+awk 'BEGIN { for (i = 0; i < 300; i++) printf "may assume: c%d\nc%d -> s%d\n", i, i, i }' > many
+awk 'BEGIN { for (i = 0; i < 300; i++) printf "seen: s%d\n", i }' |
+  "$PROGRAM" explain many - --limit 300 > out
+grep -q '^Found 1 explanation. The search was complete' out
