@@ -1,5 +1,5 @@
 // Runs the rules forward, from some facts to all that they predict.
-import ./logic { Fact, Rule, Theory }
+import ./logic { Fact, Rule, Theory, all_hold_in, follows, holds_in, obeys }
 
 // A fact that holds, and the position of the rule that first gave it. A starting fact has no rule.
 pub data Step { fact: Fact, rule: Size? }
@@ -10,8 +10,20 @@ pub data Prediction {
 }
 
 pub fn predict(theory: Theory, given: [Fact]) -> Prediction {
+  claim result.holds.size == theory.fact_count()
+  claim obeys(result.holds, theory.rules) and all_hold_in(result.holds, given)
+  claim every fact, is_predicted in result.holds {
+    is_predicted == follows(theory.rules, given, fact)
+  }
+
   var holds = List.filled(theory.fact_count(), false), steps = List<Step>()
-  for fact in given {
+  for at, fact in given {
+    invariant is_sound(theory, given, holds) and all_hold_in(holds, given[..at])
+    invariant every step in steps { holds_in(holds, step.fact) }
+    invariant every other in 0..holds.size {
+      if holds[other] { is_waiting(steps, 0, other) }
+    }
+
     if not holds[fact] {
       holds[fact] = true
       steps.push(Step { fact, rule: none })
@@ -21,10 +33,21 @@ pub fn predict(theory: Theory, given: [Fact]) -> Prediction {
   // The steps double as a queue, so only rules that touch a predicted fact are ever looked at.
   var next = 0
   while next < steps.size {
+    invariant 0 <= next <= steps.size
+    invariant is_sound(theory, given, holds) and all_hold_in(holds, given)
+    invariant every rule in theory.rules { is_settled(rule, holds, steps, next) }
+
     cause = steps[next].fact
-    for position in theory.rules_needing[cause] {
+    for at, position in theory.rules_needing[cause] {
+      invariant 0 <= next < steps.size and steps[next].fact == cause
+      invariant is_sound(theory, given, holds) and all_hold_in(holds, given)
+      invariant every index, rule in theory.rules {
+        is_settled(rule, holds, steps, next + 1) or theory.rules_needing[cause][at..].has(index)
+      }
+
       rule = theory.rules[position]
       if not holds[rule.effect] and rule.causes.all(fact => holds[fact]) {
+        prove follows(theory.rules, given, rule.effect)
         holds[rule.effect] = true
         steps.push(Step { fact: rule.effect, rule: position })
       }
@@ -34,6 +57,22 @@ pub fn predict(theory: Theory, given: [Fact]) -> Prediction {
   }
 
   Prediction { holds, steps }
+}
+
+spec fn is_sound(theory: Theory, given: [Fact], holds: [Bool]) -> Bool {
+  holds.size == theory.is_assumable.size and every fact in 0..holds.size {
+    if holds[fact] { follows(theory.rules, given, fact) }
+  }
+}
+
+spec fn is_waiting(steps: [Step], next: Int, fact: Int) -> Bool {
+  any at in max(next, 0)..steps.size { steps[at].fact == fact }
+}
+
+// The rule has fired, or can't yet, or will be looked at again.
+spec fn is_settled(rule: Rule, holds: [Bool], steps: [Step], next: Int) -> Bool {
+  holds_in(holds, rule.effect)
+    or any cause in rule.causes { not holds_in(holds, cause) or is_waiting(steps, next, cause) }
 }
 
 // Returns the rules that lead to these facts, each after those that it depends on.

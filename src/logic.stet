@@ -20,6 +20,38 @@ pub type Theory {
   pub readonly rules_needing: List<List<Size>> = [],
   pub readonly rules_causing: List<List<Size>> = [],
 }
+  claim @rules_needing.size == @is_assumable.size and @rules_causing.size == @is_assumable.size
+  claim every rule in @rules { rule.causes.size > 0 and rule.effect < @is_assumable.size }
+  // The indexes leave no rule out.
+  claim every position, rule in @rules {
+    every cause in rule.causes { is_listed(@rules_needing, cause, position) }
+  }
+  claim every position, rule in @rules { is_listed(@rules_causing, rule.effect, position) }
+
+pub spec fn is_listed(index: [List<Size>], fact: Int, position: Int) -> Bool {
+  0 <= fact < index.size and any listed in index[fact] { listed == position }
+}
+
+// A world says, for each fact, whether it holds.
+pub spec fn holds_in(world: [Bool], fact: Int) -> Bool { 0 <= fact < world.size and world[fact] }
+
+pub spec fn all_hold_in(world: [Bool], facts: [Fact]) -> Bool {
+  every fact in facts { holds_in(world, fact) }
+}
+
+pub spec fn obeys(world: [Bool], rules: [Rule]) -> Bool {
+  every rule in rules {
+    if all_hold_in(world, rule.causes) { holds_in(world, rule.effect) }
+  }
+}
+
+// What rules mean: a fact follows if it holds in every world that obeys them and has the given
+// facts.
+pub spec fn follows(rules: [Rule], given: [Fact], fact: Int) -> Bool {
+  every world: List<Bool> {
+    if obeys(world, rules) and all_hold_in(world, given) { holds_in(world, fact) }
+  }
+}
 
 pub fn Theory.new() -> Theory { Theory {} }
 
@@ -46,7 +78,16 @@ pub fn Theory.add_rule(edit self, take rule: Rule) {
   require rule.effect < @fact_count(), every cause in rule.causes { cause < @fact_count() }
 
   position = @rules.size
-  for cause in rule.causes { @rules_needing[cause].push(position) }
+  for at, cause in rule.causes {
+    invariant @rules_needing.size == @is_assumable.size
+    invariant every earlier in rule.causes[..at] { is_listed(@rules_needing, earlier, position) }
+    invariant every other_position, other in @rules {
+      every fact in other.causes { is_listed(@rules_needing, fact, other_position) }
+    }
+
+    @rules_needing[cause].push(position)
+  }
+
   @rules_causing[rule.effect].push(position)
   @rules.push(rule)
 }
