@@ -1,6 +1,6 @@
 // What the ranch has reported, and how a prediction is judged against it.
 import ./forward { Prediction }
-import ./logic { Fact, Theory }
+import ./logic { Fact, Theory, follows, holds_in, is_subset }
 
 // A fact that's in none of these lists is unknown.
 pub data Evidence {
@@ -12,6 +12,36 @@ pub data Evidence {
 
 pub type Conflict = predicts_absent(Fact) | together(facts: List<Fact>, line: Int)
 
+// The next five definitions are the requirements, as the claims use them.
+
+pub spec fn Evidence.predicts(self, theory: Theory, assumed: [Fact], fact: Int) -> Bool {
+  follows(theory.rules, @known + assumed, fact)
+}
+
+pub spec fn Evidence.is_covered_by(self, theory: Theory, assumed: [Fact]) -> Bool {
+  every sign in @seen { @predicts(theory, assumed, sign) }
+}
+
+pub spec fn Evidence.allows(self, theory: Theory, assumed: [Fact]) -> Bool {
+  (every sign in @absent { not @predicts(theory, assumed, sign) })
+    and every exclusion in theory.exclusions {
+      exclusion.facts.count(fact => @predicts(theory, assumed, fact)) <= exclusion.most
+    }
+}
+
+pub spec fn Evidence.needs_all_of(self, theory: Theory, assumed: [Fact]) -> Bool {
+  every fewer: List<Fact> {
+    if is_subset(fewer, assumed) and @is_covered_by(theory, fewer) { is_subset(assumed, fewer) }
+  }
+}
+
+pub spec fn Evidence.has_explanation(self, theory: Theory, assumed: [Fact]) -> Bool {
+  (every fact in assumed { holds_in(theory.is_assumable, fact) })
+    and @is_covered_by(theory, assumed)
+    and @allows(theory, assumed)
+    and @needs_all_of(theory, assumed)
+}
+
 pub fn Evidence.is_present(self, fact: Fact) -> Bool { @seen.has(fact) or @known.has(fact) }
 
 pub fn Evidence.mentions(self, fact: Fact) -> Bool {
@@ -20,12 +50,23 @@ pub fn Evidence.mentions(self, fact: Fact) -> Bool {
 
 // Runs these assumptions forward, along with what's known.
 pub fn Evidence.predict(self, theory: Theory, assumed: [Fact]) -> Prediction {
+  claim result.holds.size == theory.fact_count()
+  claim every fact: Fact {
+    holds_in(result.holds, fact) == @predicts(theory, assumed, fact)
+  }
+
   forward.predict(theory, @known + assumed)
 }
 
 pub fn Evidence.is_explained_by(self, holds: [Bool]) -> Bool { @seen.all(sign => holds[sign]) }
 
 pub fn Evidence.conflict_with(self, theory: Theory, holds: [Bool]) -> Conflict? {
+  claim (result is none)
+    == ((every sign in @absent { not holds_in(holds, sign) })
+      and every exclusion in theory.exclusions {
+        exclusion.facts.count(fact => holds_in(holds, fact)) <= exclusion.most
+      })
+
   for sign in @absent {
     if holds[sign] { return :predicts_absent(sign) }
   }

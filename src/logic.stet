@@ -53,6 +53,17 @@ pub spec fn follows(rules: [Rule], given: [Fact], fact: Int) -> Bool {
   }
 }
 
+pub spec fn is_subset(some_facts: [Fact], facts: [Fact]) -> Bool {
+  every fact in some_facts { facts.has(fact) }
+}
+
+pub proof fn more_gives_more(rules: [Rule], given: [Fact], more: [Fact]) {
+  require is_subset(given, more)
+  claim every fact: Fact {
+    if follows(rules, given, fact) { follows(rules, more, fact) }
+  }
+}
+
 pub fn Theory.new() -> Theory { Theory {} }
 
 pub fn Theory.fact_count(self) -> Size { @is_assumable.size }

@@ -5,7 +5,7 @@
 // is tried in turn, and then closed to the branches after it, so that no set is visited twice.
 import ./backward
 import ./evidence { Evidence }
-import ./logic { Fact, Theory }
+import ./logic { Fact, Theory, holds_in, is_subset }
 
 pub data Findings {
   // Each is a set of assumptions in rising order, and the smallest sets come first.
@@ -17,6 +17,10 @@ pub data Findings {
 type Search { theory: read Theory, evidence: read Evidence, limit: Size, is_attainable: List<Bool> }
 
 pub fn explain(theory: Theory, evidence: Evidence, limit: Size) -> Findings {
+  claim every assumed in result.explanations {
+    evidence.has_explanation(theory, assumed) and assumed.size <= limit
+  }
+
   open = evidence.open_assumptions(theory)
   var is_open = List.filled(theory.fact_count(), false)
   for fact in open { is_open[fact] = true }
@@ -30,6 +34,15 @@ pub fn explain(theory: Theory, evidence: Evidence, limit: Size) -> Findings {
 
 // Adds the explanations that consist of `assumed` and any facts that are still open.
 fn Search.grow(self, assumed: [Fact], is_open: [Bool], edit findings: Findings) {
+  proved require assumed.size <= @limit
+  proved require every fact in assumed { holds_in(@theory.is_assumable, fact) }
+  proved require every fact: Fact {
+    if holds_in(is_open, fact) { holds_in(@theory.is_assumable, fact) }
+  }
+
+  proved require @is_sound(findings)
+  claim @is_sound(findings)
+
   holds = @predict(assumed)
 
   // More assumptions only predict more, so they can't mend a conflict.
@@ -55,9 +68,17 @@ fn Search.grow(self, assumed: [Fact], is_open: [Bool], edit findings: Findings) 
   }
 }
 
+spec fn Search.is_sound(self, findings: Findings) -> Bool {
+  every assumed in findings.explanations {
+    @evidence.has_explanation(@theory, assumed) and assumed.size <= @limit
+  }
+}
+
 fn Search.predict(self, assumed: [Fact]) -> List<Bool> { @evidence.predict(@theory, assumed).holds }
 
 fn Search.needs_each(self, assumed: [Fact]) -> Bool {
+  claim result == @evidence.needs_all_of(@theory, assumed)
+
   for fact in assumed {
     others = assumed.filter(other => other != fact)
     if @evidence.is_explained_by(@predict(others)) { return false }
@@ -68,6 +89,8 @@ fn Search.needs_each(self, assumed: [Fact]) -> Bool {
 
 // Returns the open assumptions that could help with the unexplained sign that has fewest of them.
 fn Search.candidates(self, holds: [Bool], is_open: [Bool]) -> List<Fact> {
+  claim every fact in result { holds_in(is_open, fact) }
+
   var fewest: List<Fact>? = none
   for sign in @evidence.seen {
     if holds[sign] { continue }
