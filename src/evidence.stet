@@ -83,10 +83,43 @@ pub fn Evidence.conflict_with(self, theory: Theory, holds: [Bool]) -> Conflict? 
 // Says why no explanation, of any size, can include these assumptions. The seen signs are taken as
 // given here, since every explanation has to predict them.
 pub fn Evidence.objection_to(self, theory: Theory, assumed: [Fact]) -> Conflict? {
+  claim (result is none) == @allows(theory, @seen + assumed)
+
   @conflict_with(theory, @predict(theory, @seen + assumed).holds)
 }
 
 // Returns the facts that may be assumed, and that meet no objection by themselves.
 pub fn Evidence.open_assumptions(self, theory: Theory) -> List<Fact> {
+  claim every fact in result { holds_in(theory.is_assumable, fact) }
+  claim every assumed: List<Fact> {
+    if @has_explanation(theory, assumed) { is_subset(assumed, result) }
+  }
+
+  prove every assumed: List<Fact> {
+    if @has_explanation(theory, assumed) {
+      every fact in assumed { @allows(theory, @seen + [fact]) }
+    }
+  } by {
+    prove every fact in assumed { @allows(theory, @seen + [fact]) } by {
+      allows_what_is_predicted(self, theory, assumed, @seen + [fact])
+    }
+  }
+
   theory.facts().filter(fact => theory.is_assumable[fact] and @objection_to(theory, [fact]) is none)
+}
+
+// Whatever an explanation predicts is safe to add to the evidence, or to assume.
+pub proof fn allows_what_is_predicted(
+  evidence: Evidence,
+  theory: Theory,
+  assumed: [Fact],
+  part: [Fact],
+) {
+  require evidence.allows(theory, assumed)
+  require every fact in part { evidence.predicts(theory, assumed, fact) }
+  claim evidence.allows(theory, part)
+
+  prove every fact: Fact {
+    if evidence.predicts(theory, part, fact) { evidence.predicts(theory, assumed, fact) }
+  }
 }

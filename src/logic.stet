@@ -57,18 +57,16 @@ pub spec fn is_subset(some_facts: [Fact], facts: [Fact]) -> Bool {
   every fact in some_facts { facts.has(fact) }
 }
 
-pub proof fn more_gives_more(rules: [Rule], given: [Fact], more: [Fact]) {
-  require is_subset(given, more)
-  claim every fact: Fact {
-    if follows(rules, given, fact) { follows(rules, more, fact) }
-  }
-}
-
 pub fn Theory.new() -> Theory { Theory {} }
 
 pub fn Theory.fact_count(self) -> Size { @is_assumable.size }
 
-pub fn Theory.facts(self) -> List<Fact> { List.filled_by(@fact_count(), fact => Fact(fact)) }
+pub fn Theory.facts(self) -> List<Fact> {
+  claim every fact in 0..@fact_count() { result[fact] == fact }
+  claim every fact: Fact { result.has(fact) == (fact < @fact_count()) }
+
+  List.filled_by(@fact_count(), fact => Fact(fact))
+}
 
 pub fn Theory.role(self, fact: Fact) -> Role {
   if @is_assumable[fact] { return :assumable }

@@ -4,7 +4,7 @@
 // still unexplained, and works backward to the assumptions that could help with it. Each of those
 // is tried in turn, and then closed to the branches after it, so that no set is visited twice.
 import ./backward
-import ./evidence { Evidence }
+import ./evidence { Evidence, allows_what_is_predicted }
 import ./logic { Fact, Theory, holds_in, is_subset }
 
 pub data Findings {
@@ -14,11 +14,21 @@ pub data Findings {
   is_cut_short: Bool = false,
 }
 
+// The set is listed, or else it's over the limit and the findings say that they're cut short.
+spec fn Findings.accounts_for(self, target: [Fact], limit: Int) -> Bool {
+  (any listed in @explanations { is_subset(listed, target) and is_subset(target, listed) })
+    or (@is_cut_short and target.size > limit)
+}
+
 type Search { theory: read Theory, evidence: read Evidence, limit: Size, is_attainable: List<Bool> }
 
 pub fn explain(theory: Theory, evidence: Evidence, limit: Size) -> Findings {
   claim every assumed in result.explanations {
     evidence.has_explanation(theory, assumed) and assumed.size <= limit
+  }
+
+  claim every target: List<Fact> {
+    if evidence.has_explanation(theory, target) { result.accounts_for(target, limit) }
   }
 
   open = evidence.open_assumptions(theory)
@@ -41,11 +51,23 @@ fn Search.grow(self, assumed: [Fact], is_open: [Bool], edit findings: Findings) 
   }
 
   proved require @is_sound(findings)
+  proved require assumed.all_distinct(fact => fact)
   claim @is_sound(findings)
+  claim every target: List<Fact> {
+    if (old findings).accounts_for(target, @limit) or @is_below(target, assumed, is_open) {
+      findings.accounts_for(target, @limit)
+    }
+  }
 
   holds = @predict(assumed)
 
   // More assumptions only predict more, so they can't mend a conflict.
+  prove every target: List<Fact> {
+    if @is_below(target, assumed, is_open) { @evidence.allows(@theory, assumed) }
+  } by {
+    allows_what_is_predicted(@evidence, @theory, target, assumed)
+  }
+
   if @evidence.conflict_with(@theory, holds) is not none { return }
 
   if @evidence.is_explained_by(holds) {
@@ -54,15 +76,36 @@ fn Search.grow(self, assumed: [Fact], is_open: [Bool], edit findings: Findings) 
   }
 
   if assumed.size >= @limit {
-    if not findings.is_cut_short and not @candidates(holds, is_open).is_empty() {
+    if not findings.is_cut_short and not @candidates(assumed, holds, is_open).is_empty() {
       findings.is_cut_short = true
+    }
+
+    prove every target: List<Fact> {
+      if @is_below(target, assumed, is_open) { target.size > @limit }
+    } by {
+      proper_subset_is_smaller(assumed, target)
     }
 
     return
   }
 
   var is_still_open = copy is_open
-  for fact in @candidates(holds, is_open) {
+  candidates = @candidates(assumed, holds, is_open)
+  for at, fact in candidates {
+    invariant @is_sound(findings)
+    invariant every other: Fact {
+      holds_in(is_still_open, other)
+        == (holds_in(is_open, other) and not candidates[..at].has(other))
+    }
+
+    invariant every target: List<Fact> {
+      if (old findings).accounts_for(target, @limit)
+          or (@is_below(target, assumed, is_open)
+            and any tried in candidates[..at] { target.has(tried) }) {
+        findings.accounts_for(target, @limit)
+      }
+    }
+
     is_still_open[fact] = false
     @grow(assumed + [fact], is_still_open, edit findings)
   }
@@ -72,6 +115,20 @@ spec fn Search.is_sound(self, findings: Findings) -> Bool {
   every assumed in findings.explanations {
     @evidence.has_explanation(@theory, assumed) and assumed.size <= @limit
   }
+}
+
+// The target is an explanation that this branch of the search is responsible for.
+spec fn Search.is_below(self, target: [Fact], assumed: [Fact], is_open: [Bool]) -> Bool {
+  @evidence.has_explanation(@theory, target)
+    and is_subset(assumed, target)
+    and every fact in target { assumed.has(fact) or holds_in(is_open, fact) }
+}
+
+proof fn proper_subset_is_smaller(part: [Fact], whole: [Fact]) {
+  require part.all_distinct(fact => fact) and is_subset(part, whole) and not is_subset(whole, part)
+  claim part.size < whole.size
+
+  pigeonhole(part, fact => fact, whole)
 }
 
 fn Search.predict(self, assumed: [Fact]) -> List<Bool> { @evidence.predict(@theory, assumed).holds }
@@ -88,17 +145,44 @@ fn Search.needs_each(self, assumed: [Fact]) -> Bool {
 }
 
 // Returns the open assumptions that could help with the unexplained sign that has fewest of them.
-fn Search.candidates(self, holds: [Bool], is_open: [Bool]) -> List<Fact> {
-  claim every fact in result { holds_in(is_open, fact) }
+fn Search.candidates(self, assumed: [Fact], holds: [Bool], is_open: [Bool]) -> List<Fact> {
+  proved require @is_prediction(holds, assumed)
+  claim @are_candidates(result, assumed, is_open)
 
   var fewest: List<Fact>? = none
   for sign in @evidence.seen {
+    invariant if fewest is some(best) { @are_candidates(best, assumed, is_open) }
+
     if holds[sign] { continue }
     links = backward.missing_links(@theory, holds, @is_attainable, sign)
     candidates = links.filter(fact => is_open[fact])
+    prove every target: List<Fact> {
+      if @is_below(target, assumed, is_open) {
+        any fact in candidates { target.has(fact) }
+      }
+    } by {
+      backward.some_link_is_given(@theory, links, @evidence.known + target, sign)
+    }
+
     if fewest is some(best) and best.size <= candidates.size { continue }
     fewest = candidates
   }
 
   fewest else panic("some sign is unexplained")
+}
+
+spec fn Search.is_prediction(self, holds: [Bool], assumed: [Fact]) -> Bool {
+  holds.size == @theory.is_assumable.size and every fact: Fact {
+    holds_in(holds, fact) == @evidence.predicts(@theory, assumed, fact)
+  }
+}
+
+// Each is new and open, and every explanation in this branch has one of them.
+spec fn Search.are_candidates(self, facts: [Fact], assumed: [Fact], is_open: [Bool]) -> Bool {
+  (every fact in facts { holds_in(is_open, fact) and not assumed.has(fact) })
+    and every target: List<Fact> {
+      if @is_below(target, assumed, is_open) {
+        any fact in facts { target.has(fact) }
+      }
+    }
 }
