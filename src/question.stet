@@ -13,6 +13,19 @@ pub fn next_question(
   explanations: [List<Fact>],
   observable: [Fact],
 ) -> Fact? {
+  claim (result is none) == every fact in observable {
+    not is_unasked(evidence, fact) or supporters(theory, evidence, explanations, fact) == 0
+  }
+
+  claim if result is some(chosen) {
+    observable.has(chosen) and is_unasked(evidence, chosen) and every other in observable {
+      if is_unasked(evidence, other) {
+        larger_side(theory, evidence, explanations, chosen)
+          <= larger_side(theory, evidence, explanations, other)
+      }
+    }
+  }
+
   votes = count_predictions(theory, evidence, explanations)
   observable
     .filter(fact => votes[fact] > 0 and not evidence.mentions(fact))
@@ -21,12 +34,49 @@ pub fn next_question(
 
 // For each fact, returns how many of the explanations predict it.
 fn count_predictions(theory: Theory, evidence: Evidence, explanations: [List<Fact>]) -> List<Int> {
+  claim every fact, count in result { count == supporters(theory, evidence, explanations, fact) }
+
   var votes = List.filled(theory.fact_count(), 0)
-  for assumed in explanations {
+  for done, assumed in explanations {
+    invariant votes.size == theory.fact_count()
+    invariant every fact, count in votes {
+      count == supporters(theory, evidence, explanations[..done], fact)
+    }
+
     for fact, is_predicted in evidence.predict(theory, assumed).holds {
+      invariant votes.size == theory.fact_count()
+      invariant every other, count in votes {
+        count
+          == supporters(theory, evidence, explanations[..done], other)
+            + (if other < fact and evidence.predicts(theory, assumed, other) { 1 } else { 0 })
+      }
+
       if is_predicted { votes[fact] += 1 }
     }
   }
 
   votes
+}
+
+spec fn is_unasked(evidence: Evidence, fact: Fact) -> Bool {
+  not (evidence.seen + evidence.absent + evidence.known + evidence.unsure).has(fact)
+}
+
+spec fn supporters(
+  theory: Theory,
+  evidence: Evidence,
+  explanations: [List<Fact>],
+  fact: Int,
+) -> Int {
+  explanations.count(assumed => evidence.predicts(theory, assumed, fact))
+}
+
+spec fn larger_side(
+  theory: Theory,
+  evidence: Evidence,
+  explanations: [List<Fact>],
+  fact: Int,
+) -> Int {
+  for_it = supporters(theory, evidence, explanations, fact)
+  max(for_it, explanations.size - for_it)
 }
