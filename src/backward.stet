@@ -34,24 +34,12 @@ pub fn missing_links(
   is_link[sign] = true
   var next = 0
   while next < links.size {
-    invariant 0 <= next <= links.size and links.has(sign)
-    invariant every link in links { not holds_in(holds, link) }
     invariant every fact in 0..is_link.size {
       if is_link[fact] { links.has(fact) }
     }
 
-    invariant every rule in theory.rules {
-      if links[..next].has(rule.effect) { needs_one_of(rule, links) }
-    }
-
     effect = links[next]
     for at, position in theory.rules_causing[effect] {
-      invariant 0 <= next < links.size and links[next] == effect and links.has(sign)
-      invariant every link in links { not holds_in(holds, link) }
-      invariant every fact in 0..is_link.size {
-        if is_link[fact] { links.has(fact) }
-      }
-
       invariant every rule in theory.rules {
         if links[..next].has(rule.effect) { needs_one_of(rule, links) }
       }

@@ -118,8 +118,4 @@ pub proof fn allows_what_is_predicted(
   require evidence.allows(theory, assumed)
   require every fact in part { evidence.predicts(theory, assumed, fact) }
   claim evidence.allows(theory, part)
-
-  prove every fact: Fact {
-    if evidence.predicts(theory, part, fact) { evidence.predicts(theory, assumed, fact) }
-  }
 }

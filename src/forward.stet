@@ -17,9 +17,7 @@ pub fn predict(theory: Theory, given: [Fact]) -> Prediction {
   }
 
   var holds = List.filled(theory.fact_count(), false), steps = List<Step>()
-  for at, fact in given {
-    invariant is_sound(theory, given, holds) and all_hold_in(holds, given[..at])
-    invariant every step in steps { holds_in(holds, step.fact) }
+  for fact in given {
     invariant every other in 0..holds.size {
       if holds[other] { is_waiting(steps, 0, other) }
     }
@@ -33,13 +31,11 @@ pub fn predict(theory: Theory, given: [Fact]) -> Prediction {
   // The steps double as a queue, so only rules that touch a predicted fact are ever looked at.
   var next = 0
   while next < steps.size {
-    invariant 0 <= next <= steps.size
-    invariant is_sound(theory, given, holds) and all_hold_in(holds, given)
+    // Once the queue is empty, this says that no rule is left to fire.
     invariant every rule in theory.rules { is_settled(rule, holds, steps, next) }
 
     cause = steps[next].fact
     for at, position in theory.rules_needing[cause] {
-      invariant 0 <= next < steps.size and steps[next].fact == cause
       invariant is_sound(theory, given, holds) and all_hold_in(holds, given)
       invariant every index, rule in theory.rules {
         is_settled(rule, holds, steps, next + 1) or theory.rules_needing[cause][at..].has(index)
@@ -47,7 +43,6 @@ pub fn predict(theory: Theory, given: [Fact]) -> Prediction {
 
       rule = theory.rules[position]
       if not holds[rule.effect] and rule.causes.all(fact => holds[fact]) {
-        prove follows(theory.rules, given, rule.effect)
         holds[rule.effect] = true
         steps.push(Step { fact: rule.effect, rule: position })
       }

@@ -88,11 +88,7 @@ pub fn Theory.add_rule(edit self, take rule: Rule) {
 
   position = @rules.size
   for at, cause in rule.causes {
-    invariant @rules_needing.size == @is_assumable.size
     invariant every earlier in rule.causes[..at] { is_listed(@rules_needing, earlier, position) }
-    invariant every other_position, other in @rules {
-      every fact in other.causes { is_listed(@rules_needing, fact, other_position) }
-    }
 
     @rules_needing[cause].push(position)
   }

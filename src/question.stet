@@ -38,19 +38,11 @@ fn count_predictions(theory: Theory, evidence: Evidence, explanations: [List<Fac
 
   var votes = List.filled(theory.fact_count(), 0)
   for done, assumed in explanations {
-    invariant votes.size == theory.fact_count()
     invariant every fact, count in votes {
       count == supporters(theory, evidence, explanations[..done], fact)
     }
 
     for fact, is_predicted in evidence.predict(theory, assumed).holds {
-      invariant votes.size == theory.fact_count()
-      invariant every other, count in votes {
-        count
-          == supporters(theory, evidence, explanations[..done], other)
-            + (if other < fact and evidence.predicts(theory, assumed, other) { 1 } else { 0 })
-      }
-
       if is_predicted { votes[fact] += 1 }
     }
   }
