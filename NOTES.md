@@ -17,5 +17,21 @@
 3. No assumption can be taken out of an explanation without breaking it.
 4. No explanation is kept from me in silence. All those within the size limit are listed, and if
    there's a larger one, I'm told that the limit cut the search short.
-5. A sign that I didn't mention stays unknown. It never counts for or against an explanation.
+5. A sign that I didn't mention stays unknown. It's never taken to be present or absent.
 6. The next question is one that I haven't answered, and no other splits the explanations more evenly.
+
+## Other rules that a user would notice
+- "Cut short" means that a set which might have grown into an explanation was dropped. A higher
+  limit may still find nothing new.
+- Explanations of the same size are in the order that the rules first mention their causes. That's
+  not an order of likelihood.
+- Of equally good questions, one with an `ask` line wins, and then the one that's mentioned first.
+- If no question separates the explanations, or there's only one, we suggest one that they all predict.
+- A `seen` fact that may be assumed can explain itself, and then counts toward the limit.
+- A fact that's neither caused nor assumable only holds if it's `known`. While it's unknown, the
+  output names it if it bears on the seen signs.
+- A name in a case or a mark that no rule or exclusion mentions is refused. So is a name under two
+  headings of a case, and a case with nothing seen.
+- A case that contradicts the rules by itself has no explanation, and the output says why.
+- Names ignore extra spaces and a final period, and are printed as the rules first spell them.
+- Files are UTF-8, and only the first mistake that's found is reported.

@@ -137,3 +137,18 @@ test "a reader that goes away ends the tool with 141" with scenarios {
     expect process.wait_for_exit(1m) == 141
   })
 }
+
+const cattle_rules: [u8] = embed "../examples/cattle.rules"
+const lone_pine: [u8] = embed "../examples/lone-pine.case"
+
+test "answering the questions narrows the README's example to one explanation" with scenarios {
+  files = [("rules", cattle_rules), ("case", lone_pine)]
+  scenarios.run(main, autostart: false, files: files, () => {
+    first = run_command("explain rules case").stdout
+    expect first.contains("Found 3 explanations.") and first.contains("(absent: lead in reach)")
+    second = run_command("explain rules case --absent 'lead in reach'").stdout
+    expect second.contains("Found 2 explanations.") and second.contains("(seen: scours)")
+    third = run_command("explain rules case --absent 'lead in reach' --seen scours").stdout
+    expect third.contains("Found 1 explanation.") and third.contains("Assume high-sulfate water\n")
+  })
+}
