@@ -119,3 +119,19 @@ pub proof fn allows_what_is_predicted(
   require every fact in part { evidence.predicts(theory, assumed, fact) }
   claim evidence.allows(theory, part)
 }
+
+pub proof fn order_is_ignored(
+  evidence: Evidence,
+  theory: Theory,
+  assumed: [Fact],
+  reordered: [Fact],
+) {
+  require evidence.has_explanation(theory, assumed)
+  require is_subset(assumed, reordered) and is_subset(reordered, assumed)
+  claim evidence.has_explanation(theory, reordered)
+
+  // Both predict the same.
+  prove every fact: Fact {
+    evidence.predicts(theory, reordered, fact) == evidence.predicts(theory, assumed, fact)
+  }
+}

@@ -4,7 +4,7 @@
 // still unexplained, and works backward to the assumptions that could help with it. Each of those
 // is tried in turn, and then closed to the branches after it, so that no set is visited twice.
 import ./backward
-import ./evidence { Evidence, allows_what_is_predicted }
+import ./evidence { Evidence, allows_what_is_predicted, order_is_ignored }
 import ./logic { Fact, Theory, holds_in, is_subset }
 
 pub data Findings {
@@ -71,7 +71,14 @@ fn Search.grow(self, assumed: [Fact], is_open: [Bool], edit findings: Findings) 
   if @evidence.conflict_with(@theory, holds) is not none { return }
 
   if @evidence.is_explained_by(holds) {
-    if @needs_each(assumed) { findings.explanations.push(assumed.sorted()) }
+    if @needs_each(assumed) {
+      sorted = assumed.sorted()
+
+      // Without this step, the proof takes a much longer search.
+      proof order_is_ignored(@evidence, @theory, assumed, sorted)
+      findings.explanations.push(sorted)
+    }
+
     return
   }
 
