@@ -99,6 +99,7 @@ fn Search.grow(self, assumed: [Fact], is_open: [Bool], edit findings: Findings) 
   var is_still_open = copy is_open
   candidates = @candidates(assumed, holds, is_open)
   for at, fact in candidates {
+    // All that has been found is right, and nothing that has a tried candidate has been missed.
     invariant @is_sound(findings)
     invariant every other: Fact {
       holds_in(is_still_open, other)
