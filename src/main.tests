@@ -79,6 +79,51 @@ test "says when the limit cut the search short, and exits with 1 if nothing was 
   })
 }
 
+test "says that the search was cut short even when it found several explanations" with scenarios {
+  files: [(Str, [u8])] = [("rules", "may assume: a, b, c, d\na -> s\nb -> s\nc and d -> s")]
+  scenarios.run(main, autostart: false, files: files, () => {
+    expect run_command("explain rules --seen s --limit 1").stdout.contains("""
+      Found 2 explanations within the size limit of 1 assumption.
+      The size limit cut the search short, so larger explanations may exist.
+      """)
+  })
+}
+
+test "prints every explanation, however many there are" with scenarios {
+  with_tool(() => {
+    causes = List.filled_by(120, index => "may assume: c{index + 1}\nc{index + 1} -> s\n")
+    scenarios.write_file("wide", causes.join(""))
+    listed = List.filled_by(120, index => {
+      "\n{index + 1}. Assume c{index + 1}\n   line {2 * index + 2}: c{index + 1} -> s\n"
+    })
+
+    expect run_command("explain wide --seen s").stdout
+      .starts_with("Seen: s\n{listed.join("")}\nFound 120 explanations.")
+  })
+}
+
+test "the limit is 3 unless it's set" with scenarios {
+  files: [(Str, [u8])] = [
+    ("rules", "may assume: a, b, c, d, e\na and b and c -> s\nb and c and d and e -> s"),
+  ]
+  scenarios.run(main, autostart: false, files: files, () => {
+    unset = run_command("explain rules --seen s")
+    expect unset == run_command("explain rules --seen s --limit 3")
+    expect unset.stdout.contains("Found 1 explanation within the size limit of 3 assumptions.")
+  })
+}
+
+test "an unsure sign isn't asked about again, and is still shown as a prediction" with scenarios {
+  with_tool(() => {
+    report = run_command("explain rules case --unsure bellowing").stdout
+    expect report.contains("Unsure: bellowing\n")
+    expect report.contains("Also predicts, unconfirmed: brain damage, bellowing\n")
+    expect report.contains("Found 2 explanations.") and report.contains("No next question")
+    expect run_command("explain rules - --seen blindness --known heat", input: "unsure: bellowing")
+      == CommandResult { stdout: report }
+  })
+}
+
 test "lists the names in the rules" with scenarios {
   expected = """
     May be assumed:

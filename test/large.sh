@@ -11,6 +11,7 @@ awk 'BEGIN {
 signs='sign 0, sign 1, sign 2, sign 3'
 "$PROGRAM" explain wide --seen "$signs" --limit 4 > out
 grep -q '^Found 50,625 explanations. The search was complete' out
+[ "$(grep -c '^[0-9]*\. Assume' out)" = 50625 ]
 
 code=0
 "$PROGRAM" explain wide --seen "$signs" --limit 3 > out || code=$?

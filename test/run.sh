@@ -28,5 +28,11 @@ expect_text out 'Found no explanation'
 expect_exit 2 "$PROGRAM" explain missing --seen blindness
 expect_text err 'no such file or folder'
 
+# A report that couldn't be written mustn't pass for a whole one.
+if [ -w /dev/full ]; then
+  expect_exit 3 sh -c '"$PROGRAM" explain rules --seen blindness > /dev/full'
+  expect_text err 'the output is incomplete'
+fi
+
 expect_exit 0 "$PROGRAM" --help
 expect_text out usage
