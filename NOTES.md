@@ -35,3 +35,4 @@
 - A case that contradicts the rules by itself has no explanation, and the output says why.
 - Names ignore extra spaces and a final period, and are printed as the rules first spell them.
 - Files are UTF-8, and only the first mistake that's found is reported.
+- Lines end with LF or CR LF. Any other line break between words is refused, even in a comment.

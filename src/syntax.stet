@@ -13,6 +13,14 @@ pub data Name { spelling: Text, key: Text }
 pub fn statements(source: Str) -> List<Statement> {
   var found = List<Statement>()
   for index, line in source.trim_prefix("\u{feff}").lines() {
+    // An editor may show this as two lines, and a comment on the first would hide the second.
+    if unicode.trim(line).chars.any(c => is_unusual_line_break(c)) {
+      fail Mistake {
+        message: "this line has an unusual line break. Save the file with LF or CR LF line endings",
+        line: index + 1,
+      }
+    }
+
     var words = unicode.words(line)
     if words.is_empty() or words[0].starts_with("#") { continue }
     if words.find("#") is some(comment) { words.truncate(comment) }
@@ -26,6 +34,10 @@ pub fn statements(source: Str) -> List<Statement> {
   }
 
   found
+}
+
+fn is_unusual_line_break(c: Char) -> Bool {
+  c is '\r' | '\u{b}' | '\u{c}' | '\u{85}' | '\u{2028}' | '\u{2029}'
 }
 
 // Splits "seen: a, b" into its heading and the rest, or returns none if there's no colon.

@@ -5,6 +5,13 @@ expect statements("\u{feff}# title\r\n\r\n  a \t b  # why\r\n#c\nd #4")
 
 expect statements("a\nb\u{1b}[2J") fails Mistake { line: 2, .. }
 
+test "an unusual line break can't hide a line in a comment, or join two lines" {
+  line_break = each("\r", "\u{b}", "\u{c}", "\u{85}", "\u{2028}", "\u{2029}")
+  first = each("# Lone Pine", "seen: blindness # by phone", "seen: blindness")
+  expect statements("\n{first}{line_break}absent: fever") fails Mistake { line: 2, .. }
+  expect statements("{line_break}a{line_break}\r\n") == [Statement { text: "a", line: 1 }]
+}
+
 expect parse_name("  Head \u{a0}Pressing ")
   == Name { spelling: "Head Pressing", key: "head pressing" }
 
