@@ -1,6 +1,7 @@
 // These tests run the real main on a simulated machine.
 import tasks
 import server/scenarios { CommandResult, run_command, start_command }
+import ./calls { Call, random_call }
 
 const rules = """
   may assume: lead, sulfate, grubs
@@ -195,5 +196,54 @@ test "answering the questions narrows the README's example to one explanation" w
     expect second.contains("Found 2 explanations.") and second.contains("(seen: scours)")
     third = run_command("explain rules case --absent 'lead in reach' --seen scours").stdout
     expect third.contains("Found 1 explanation.") and third.contains("Assume high-sulfate water\n")
+  })
+}
+
+// Gives the case in a file and then as options, and returns the report.
+fn expect_same_as_model(call: Call) -> Text {
+  scenarios.write_file("rules", call.rule_file())
+  scenarios.write_file("case", call.case_file())
+  result = run_command("explain rules case --limit {call.limit}")
+  expect run_command("explain rules {call.case_options()} --limit {call.limit}") == result
+
+  if call.world.evidence.seen.is_empty() {
+    expect result
+      == refusal("nothing to explain: give a case file with a \"seen:\" line, or use --seen")
+  } else {
+    call.expect_report(result.stdout)
+    expect result.exit_code == if call.explanations().is_empty() { 1 } else { 0 }
+    expect result.stderr == ""
+  }
+
+  result.stdout
+}
+
+test "the whole report agrees with the model" (seed: u64) with scenarios {
+  scenarios.run(main, autostart: false, () => { _ = expect_same_as_model(random_call(seed)) })
+}
+
+test "the report agrees with the model on a fixed sample, which has reports of every kind"
+    with scenarios {
+  set_time_limit(120s)
+  scenarios.run(main, autostart: false, () => {
+    reports = List.filled_by(1000, seed => expect_same_as_model(random_call(u64(seed))))
+    for kind in [
+      "\n5. Assume",
+      "Assume nothing",
+      "2 explanations within the size limit",
+      "no explanation within the size limit",
+      "contradicts the rules",
+      "which is confirmed absent (lines",
+      "can't occur together (line",
+      "Unknown and not assumable",
+      "Each sign has a possible cause",
+      "Nothing that can be assumed",
+      "No next question",
+      "one question tests them all",
+      "Next question: What of",
+      "Next question: Is there",
+    ] {
+      expect reports.any(report => report.contains(kind))
+    }
   })
 }

@@ -89,11 +89,15 @@ pub fn World.predicted(self, assumed: [Fact]) -> Set<Fact> {
   consequences(@rules, @evidence.known + assumed)
 }
 
+pub fn World.allows(self, assumed: [Fact]) -> Bool {
+  facts = @predicted(assumed)
+  not @evidence.absent.any(sign => facts.has(sign))
+    and @exclusions.all(group => group.facts.count(fact => facts.has(fact)) <= group.most)
+}
+
 fn World.fits(self, assumed: [Fact]) -> Bool {
   facts = @predicted(assumed)
-  @evidence.seen.all(sign => facts.has(sign))
-    and not @evidence.absent.any(sign => facts.has(sign))
-    and @exclusions.all(group => group.facts.count(fact => facts.has(fact)) <= group.most)
+  @evidence.seen.all(sign => facts.has(sign)) and @allows(assumed)
 }
 
 // Tries every set of assumptions, and keeps those that fit and contain no other that does.

@@ -1,0 +1,316 @@
+// Generated calls from a ranch, written out as a user would write them, and a slow model of the
+// report that each should get. The model uses none of the real code.
+import random
+import ./evidence { Evidence }
+import ./logic { Exclusion, Fact }
+import ./worlds { SmallFact, SmallRule, World, consequences, fact_count, random_world }
+
+// These are long enough that some of a report's lines wrap.
+const fact_names: List<Text> = [
+  "lead in reach",
+  "high-sulfate water",
+  "drought-stressed forage",
+  "algae bloom on the pond",
+  "brain damage",
+  "blindness",
+  "labored breathing",
+  "sudden deaths among the calves",
+]
+
+pub data Call {
+  world: World,
+  facts: List<Fact>,  // In the order that the rule file first mentions them.
+  hidden: List<Fact>,
+  worded: List<Fact>,  // These have an `ask` line.
+  limit: Int,
+}
+
+pub fn random_call(seed: u64) -> Call {
+  var world = random_world(seed), rng = random.new(~seed)
+
+  // Most of those worlds have one explanation or none, so half of the calls get a plainer one.
+  if rng.below(2) == 0 { world = layered_world(edit rng) }
+
+  for index, edit exclusion in world.exclusions { exclusion.line = world.rules.size + index + 1 }
+  facts = Set.of(
+    world.rules.flat_map(rule => rule.causes() + [rule.effect])
+      + world.exclusions.flat_map(exclusion => exclusion.facts)
+  ).keys()
+
+  // The command refuses a name that the rules don't have.
+  world.assumable = facts.filter(fact => world.assumable.has(fact))
+  world.evidence.seen.retain(fact => facts.has(fact))
+  world.evidence.absent.retain(fact => facts.has(fact))
+  world.evidence.known.retain(fact => facts.has(fact))
+  world.evidence.unsure.retain(fact => facts.has(fact))
+
+  hidden = facts.filter(_ => rng.below(6) == 0)
+  worded = facts.filter(fact => not hidden.has(fact) and rng.below(3) == 0)
+  Call { world, facts, hidden, worded, limit: rng.below(4) }
+}
+
+// Five causes lead straight to three signs, alone or in pairs, and some exclude each other.
+fn layered_world(edit rng: random.Rng) -> World {
+  var world = World { assumable: [0, 1, 2, 3, 4], evidence: Evidence { seen: [5] } }
+  for _ in 0..4 + rng.below(14) {
+    other_cause: SmallFact? = if rng.below(3) == 0 { SmallFact(rng.below(5)) } else { none }
+    world.rules.push(SmallRule { cause: rng.below(5), other_cause, effect: 5 + rng.below(3) })
+  }
+
+  if rng.below(2) == 0 { world.evidence.seen.push(6) }
+  if rng.below(4) == 0 { world.evidence.unsure.push(7) }
+  if rng.below(4) == 0 {
+    world.exclusions.push(Exclusion { facts: [0, 1, 2], most: 1, line: 0 })
+  }
+
+  world
+}
+
+fn names(facts: [Fact], separator: Str = ", ") -> Text {
+  facts.map(fact => fact_names[fact]).join(separator)
+}
+
+fn rule_text(rule: SmallRule) -> Text {
+  "{names(rule.causes(), " and ")} -> {fact_names[rule.effect]}"
+}
+
+fn wording(fact: Fact) -> Text { "What of {fact_names[fact]}?" }
+
+pub fn Call.rule_file(self) -> Text {
+  var lines = @world.rules.map(rule => rule_text(rule))
+  for exclusion in @world.exclusions {
+    is_all = exclusion.most == exclusion.facts.size - 1
+    lines.push(
+      "{if is_all { "never together" } else { "at most one of" }}: {names(exclusion.facts)}"
+    )
+  }
+
+  for fact in @world.assumable { lines.push("may assume: {fact_names[fact]}") }
+  for fact in @hidden { lines.push("hidden: {fact_names[fact]}") }
+  for fact in @worded { lines.push("ask {fact_names[fact]}: {wording(fact)}") }
+  lines.join("\n")
+}
+
+// Each heading of the case, how a report labels it, and what's under it.
+fn Call.headings(self) -> List<(Text, Text, List<Fact>)> {
+  [
+    ("seen", "Seen", @world.evidence.seen),
+    ("absent", "Confirmed absent", @world.evidence.absent),
+    ("known", "Known", @world.evidence.known),
+    ("unsure", "Unsure", @world.evidence.unsure),
+  ]
+}
+
+pub fn Call.case_file(self) -> Text {
+  @headings().map(((heading, _, facts)) => "{heading}: {names(facts)}\n").join("")
+}
+
+pub fn Call.case_options(self) -> Text {
+  @headings()
+    .flat_map(((heading, _, facts)) => facts.map(fact => "--{heading} '{fact_names[fact]}'"))
+    .join(" ")
+}
+
+// Returns the explanations within the limit, in the order that they're to be listed.
+pub fn Call.explanations(self) -> List<List<Fact>> {
+  @world.explanations()
+    .filter(set => set.size <= @limit)
+    .sorted_by(set => (set.size, set.map(fact => @facts.find(fact) else panic("it's mentioned"))))
+}
+
+// Checks every paragraph of the report, however its lines are wrapped.
+pub fn Call.expect_report(self, report: Str) {
+  var unread = report.split_text("\n\n").map(text => text.words().list().join(" ")).reversed()
+  expect unread.pop() == @case_paragraph()
+
+  explanations = @explanations()
+  for index, assumed in explanations {
+    @expect_explanation(index + 1, assumed, unread.pop() else "")
+  }
+
+  is_cut_short = report.contains("cut the search short")
+  if @world.explanations().size > explanations.size { expect is_cut_short }
+  if @limit >= @world.assumable.size { expect not is_cut_short }
+
+  if not @world.allows(@world.evidence.seen) {
+    heading = "The case contradicts the rules, whatever is assumed: - "
+    @expect_reason([], (unread.pop() else "").trim_prefix(heading))
+  } else {
+    if not @ruled_out().is_empty() { @expect_ruled_out(unread.pop() else "") }
+    if @circumstances_paragraph() is some(paragraph) { expect unread.pop() == paragraph }
+    if explanations.is_empty() and not is_cut_short { expect unread.pop() == @dead_end_paragraph() }
+  }
+
+  expect unread.pop() == @summary_paragraph(explanations.size, is_cut_short)
+  if not explanations.is_empty() { expect unread.pop() == @question_paragraph(explanations) }
+  expect unread == []
+}
+
+fn Call.case_paragraph(self) -> Text {
+  @headings()
+    .filter(((_, _, facts)) => not facts.is_empty())
+    .map(((_, label, facts)) => "{label}: {names(facts)}")
+    .join(" ")
+}
+
+fn Call.rule_at(self, line: Str) -> SmallRule {
+  @world.rules[(line.to_int() else panic("{line} isn't a line number")) - 1]
+}
+
+// Any chain of the file's rules will do, if it leads from the assumptions to the signs.
+fn Call.expect_explanation(self, number: Int, assumed: [Fact], paragraph: Str) {
+  (reasoning, also) = paragraph.cut_text(" Also predicts, unconfirmed: ")
+  parts = reasoning.split_text(" line ").list()
+  what = if assumed.is_empty() { "nothing beyond what's known" } else { names(assumed, " and ") }
+  expect parts[0] == "{number}. Assume {what}"
+
+  evidence = @world.evidence
+  var reached = Set.of(evidence.known + assumed)
+  for step in parts[1..] {
+    (line, text) = step.cut_text(": ")
+    rule = @rule_at(line)
+    expect text == rule_text(rule)[..]
+    expect rule.causes().all(cause => reached.has(cause)) and reached.add(rule.effect)
+  }
+
+  expect evidence.seen.all(sign => reached.has(sign))
+
+  unconfirmed =
+    @world.predicted(assumed).difference(Set.of(evidence.seen + evidence.known + assumed))
+  listed = if also is some(text) { text.split_text(", ").map(name => Text(name)) } else { [] }
+  expect listed.sorted() == unconfirmed.map(fact => fact_names[fact]).sorted()
+}
+
+// Returns the seen signs, and all that the rules could use on the way to one.
+fn Call.relevant(self) -> Set<Fact> {
+  backward = @world.rules.flat_map(rule => {
+    rule.causes().map(cause => SmallRule { cause: rule.effect, other_cause: none, effect: cause })
+  })
+
+  consequences(backward, @world.evidence.seen)
+}
+
+fn Call.ruled_out(self) -> List<Fact> {
+  @world.assumable.filter(fact => {
+    @relevant().has(fact)
+      and not @world.evidence.absent.has(fact)
+      and not @world.allows(@world.evidence.seen + [fact])
+  })
+}
+
+fn Call.expect_ruled_out(self, paragraph: Str) {
+  items = paragraph.split_text(" - ").list()
+  expect items[0] == "Ruled out:" and items.size == 1 + @ruled_out().size
+  for index, fact in @ruled_out() {
+    (name, reason) = items[index + 1].cut_text(": ")
+    expect name == fact_names[fact][..]
+    @expect_reason([fact], reason else "")
+  }
+}
+
+// Any conflict will do, if it's real and the lines that are cited show it.
+fn Call.expect_reason(self, assumed: [Fact], reason: Str) {
+  evidence = @world.evidence
+  if reason.cut_text(", which is confirmed absent (line") is (start, some(cited)) {
+    rules = cited.trim_chars(ascii_set("s )")).split_text(", ").map(line => @rule_at(line))
+    shown = consequences(rules, evidence.seen + evidence.known + assumed)
+    expect evidence.absent.any(sign => start == "predicts {fact_names[sign]}" and shown.has(sign))
+  } else {
+    predicted = @world.predicted(evidence.seen + assumed)
+    expect @world.exclusions.any(exclusion => {
+      together = exclusion.facts.filter(fact => predicted.has(fact))
+      together.size > exclusion.most
+        and reason == "{names(together, " and ")} can't occur together (line {exclusion.line})"
+    })
+  }
+}
+
+fn Call.is_caused(self, fact: Fact) -> Bool { @world.rules.any(rule => rule.effect == fact) }
+
+fn Call.circumstances_paragraph(self) -> Text? {
+  evidence = @world.evidence
+  relevant = @relevant()
+  touching = @world.exclusions.filter(exclusion => exclusion.facts.any(fact => relevant.has(fact)))
+  missing = @facts.filter(fact => {
+    (relevant.has(fact) or touching.any(exclusion => exclusion.facts.has(fact)))
+      and not @is_caused(fact)
+      and not (@world.assumable + evidence.seen + evidence.known + evidence.absent).has(fact)
+  })
+
+  if missing.is_empty() { return none }
+  items = missing.map(fact => {
+    " - {fact_names[fact]}{if @worded.has(fact) { ": {wording(fact)}" } else { "" }}"
+  })
+
+  "Unknown and not assumable, so left out (if true, add as known):{items.join("")}"
+}
+
+fn Call.dead_end_paragraph(self) -> Text {
+  seen = @world.evidence.seen
+  attainable = @world.predicted(@world.assumable.filter(fact => @world.allows(seen + [fact])))
+  stranded = seen.filter(sign => not attainable.has(sign))
+  if stranded.is_empty() {
+    "Each sign has a possible cause, but every set that covers them all predicts something absent, "
+      + "or things that can't occur together."
+  } else {
+    "Nothing that can be assumed here accounts for: {names(stranded)} "
+      + "If something needs no explanation, list it as known instead of seen."
+  }
+}
+
+fn Call.summary_paragraph(self, count: Int, is_cut_short: Bool) -> Text {
+  found = match count {
+    0 => "Found no explanation"
+    1 => "Found 1 explanation"
+    else => "Found {count} explanations"
+  }
+
+  if not is_cut_short {
+    return "{found}. The search was complete: these rules give no other."
+  }
+
+  "{found} within the size limit of {@limit} assumption{if @limit == 1 { "" } else { "s" }}. "
+    + "The size limit cut the search short, so larger explanations may exist. "
+    + "To look for them, use --limit {@limit + 1}."
+}
+
+// Returns the numbers of the explanations that still stand after this answer.
+fn Call.kept(self, explanations: [List<Fact>], fact: Fact, is_seen: Bool) -> List<Int> {
+  List
+    .filled_by(explanations.size, index => index + 1)
+    .filter(number => @world.predicted(explanations[number - 1]).has(fact) == is_seen)
+}
+
+fn numbered(kept: [Int]) -> Text {
+  match kept {
+    [] => "none"
+    [only] => "explanation {only}"
+    else => "explanations {kept.map(number => "{number}").join(", ")}"
+  }
+}
+
+fn Call.question_paragraph(self, explanations: [List<Fact>]) -> Text {
+  answered = @headings().flat_map(((_, _, facts)) => facts)
+  askable = @facts.filter(fact => {
+    is_sign = @is_caused(fact) and not (@world.assumable + @hidden).has(fact)
+    (is_sign or @worded.has(fact))
+      and not answered.has(fact)
+      and not @kept(explanations, fact, true).is_empty()
+  })
+
+  best = askable.min_by(fact => {
+    worst = max(@kept(explanations, fact, true).size, @kept(explanations, fact, false).size)
+    (worst, not @worded.has(fact))
+  }) else return "No next question: nothing that's left to ask would test what was found."
+
+  (yes, no) = (@kept(explanations, best, true), @kept(explanations, best, false))
+  caveat = if no.is_empty() and yes.size > 1 {
+    "Nothing that's left to ask separates these, but one question tests them all. "
+  } else {
+    ""
+  }
+
+  name = fact_names[best]
+  "{caveat}Next question: {if @worded.has(best) { wording(best) } else { "Is there any sign of {name}?" }}"
+    + " Yes (seen: {name}) keeps {numbered(yes)} No (absent: {name}) keeps {numbered(no)}"
+}
