@@ -29,14 +29,13 @@ pub fn missing_links(
   proved require not holds_in(holds, sign)
   claim result.has(sign) and every link in result { not holds_in(holds, link) }
   claim is_cut_off(theory.rules, result)
+  claim result.all_distinct(link => link)
 
   var links: List<Fact> = [sign], is_link = List.filled(theory.fact_count(), false)
   is_link[sign] = true
   var next = 0
   while next < links.size {
-    invariant every fact in 0..is_link.size {
-      if is_link[fact] { links.has(fact) }
-    }
+    invariant every fact: Fact { holds_in(is_link, fact) == links.has(fact) }
 
     effect = links[next]
     for at, position in theory.rules_causing[effect] {

@@ -20,6 +20,14 @@ spec fn Findings.accounts_for(self, target: [Fact], limit: Int) -> Bool {
     or (@is_cut_short and target.size > limit)
 }
 
+// No set is listed twice, even in another order, and none has an assumption twice.
+spec fn Findings.has_no_repeats(self) -> Bool {
+  every at, assumed in @explanations {
+    assumed.all_distinct(fact => fact)
+      and every other_at, other in @explanations { other_at == at or not is_subset(assumed, other) }
+  }
+}
+
 type Search { theory: read Theory, evidence: read Evidence, limit: Size, is_attainable: List<Bool> }
 
 pub fn explain(theory: Theory, evidence: Evidence, limit: Size) -> Findings {
@@ -31,6 +39,11 @@ pub fn explain(theory: Theory, evidence: Evidence, limit: Size) -> Findings {
     if evidence.has_explanation(theory, target) { result.accounts_for(target, limit) }
   }
 
+  claim result.has_no_repeats()
+  claim every at in 1..result.explanations.size {
+    result.explanations[at - 1].size <= result.explanations[at].size
+  }
+
   open = evidence.open_assumptions(theory)
   var is_open = List.filled(theory.fact_count(), false)
   for fact in open { is_open[fact] = true }
@@ -38,7 +51,10 @@ pub fn explain(theory: Theory, evidence: Evidence, limit: Size) -> Findings {
 
   var findings = Findings {}
   Search { theory, evidence, limit, is_attainable }.grow([], is_open, edit findings)
-  findings.explanations.sort_by(assumed => (assumed.size, assumed[..]))
+
+  // The second sort is stable, so sets of the same size stay in the order of their facts.
+  findings.explanations.sort()
+  findings.explanations.sort_by_int(assumed => assumed.size)
   findings
 }
 
@@ -52,7 +68,13 @@ fn Search.grow(self, assumed: [Fact], is_open: [Bool], edit findings: Findings) 
 
   proved require @is_sound(findings)
   proved require assumed.all_distinct(fact => fact)
-  claim @is_sound(findings)
+  proved require findings.has_no_repeats()
+  proved require every listed in findings.explanations { not @is_below(listed, assumed, is_open) }
+  claim @is_sound(findings) and findings.has_no_repeats()
+  claim every listed in findings.explanations {
+    (old findings).explanations.has(listed) or @is_below(listed, assumed, is_open)
+  }
+
   claim every target: List<Fact> {
     if (old findings).accounts_for(target, @limit) or @is_below(target, assumed, is_open) {
       findings.accounts_for(target, @limit)
@@ -100,7 +122,7 @@ fn Search.grow(self, assumed: [Fact], is_open: [Bool], edit findings: Findings) 
   candidates = @candidates(assumed, holds, is_open)
   for at, fact in candidates {
     // All that has been found is right, and nothing that has a tried candidate has been missed.
-    invariant @is_sound(findings)
+    invariant @is_sound(findings) and findings.has_no_repeats()
     invariant every other: Fact {
       holds_in(is_still_open, other)
         == (holds_in(is_open, other) and not candidates[..at].has(other))
@@ -112,6 +134,13 @@ fn Search.grow(self, assumed: [Fact], is_open: [Bool], edit findings: Findings) 
             and any tried in candidates[..at] { target.has(tried) }) {
         findings.accounts_for(target, @limit)
       }
+    }
+
+    // Each new set has a tried candidate, which is closed to the later branches.
+    invariant every listed in findings.explanations {
+      (old findings).explanations.has(listed)
+        or (@is_below(listed, assumed, is_open)
+          and any tried in candidates[..at] { listed.has(tried) })
     }
 
     is_still_open[fact] = false
@@ -187,7 +216,8 @@ spec fn Search.is_prediction(self, holds: [Bool], assumed: [Fact]) -> Bool {
 
 // Each is new and open, and every explanation in this branch has one of them.
 spec fn Search.are_candidates(self, facts: [Fact], assumed: [Fact], is_open: [Bool]) -> Bool {
-  (every fact in facts { holds_in(is_open, fact) and not assumed.has(fact) })
+  facts.all_distinct(fact => fact)
+    and (every fact in facts { holds_in(is_open, fact) and not assumed.has(fact) })
     and every target: List<Fact> {
       if @is_below(target, assumed, is_open) {
         any fact in facts { target.has(fact) }
