@@ -1,5 +1,5 @@
 // Runs the rules backward, from a sign to the assumptions that could bring it about.
-import ./logic { Fact, Rule, Theory, all_hold_in, follows, holds_in, obeys }
+import ./logic { Fact, Rule, Theory, all_hold_in, follows, holds_in, leads_to, obeys }
 
 // Returns these signs, and everything that a chain of rules could use on the way to one.
 pub fn all_causes(theory: Theory, signs: [Fact]) -> Set<Fact> {
@@ -30,12 +30,14 @@ pub fn missing_links(
   claim result.has(sign) and every link in result { not holds_in(holds, link) }
   claim is_cut_off(theory.rules, result)
   claim result.all_distinct(link => link)
+  claim every link in result { leads_to(theory.rules, link, sign) }
 
   var links: List<Fact> = [sign], is_link = List.filled(theory.fact_count(), false)
   is_link[sign] = true
   var next = 0
   while next < links.size {
     invariant every fact: Fact { holds_in(is_link, fact) == links.has(fact) }
+    invariant every link in links { leads_to(theory.rules, link, sign) }
 
     effect = links[next]
     for at, position in theory.rules_causing[effect] {

@@ -1,6 +1,6 @@
 // What the ranch has reported, and how a prediction is judged against it.
 import ./forward { Prediction }
-import ./logic { Fact, Theory, follows, holds_in, is_subset }
+import ./logic { Fact, Theory, follows, holds_in, is_subset, leads_to }
 
 // A fact that's in none of these lists is unknown.
 pub data Evidence {
@@ -40,6 +40,36 @@ pub spec fn Evidence.has_explanation(self, theory: Theory, assumed: [Fact]) -> B
     and @is_covered_by(theory, assumed)
     and @allows(theory, assumed)
     and @needs_all_of(theory, assumed)
+}
+
+// The fact may be assumed, and the case doesn't rule it out by itself.
+pub spec fn Evidence.may_assume(self, theory: Theory, fact: Fact) -> Bool {
+  holds_in(theory.is_assumable, fact) and @allows(theory, @seen + [fact])
+}
+
+// These assumptions conflict with nothing, and the fact is a new one that bears on a sign which
+// they leave unexplained.
+pub spec fn Evidence.could_help(self, theory: Theory, assumed: [Fact], fact: Fact) -> Bool {
+  @allows(theory, assumed)
+    and @may_assume(theory, fact)
+    and not @predicts(theory, assumed, fact)
+    and any sign in @seen {
+      not @predicts(theory, assumed, sign) and leads_to(theory.rules, fact, sign)
+    }
+}
+
+// Each assumption could help the ones before it.
+pub spec fn Evidence.is_promising(self, theory: Theory, assumed: [Fact]) -> Bool {
+  every at, fact in assumed { @could_help(theory, assumed[..at], fact) }
+}
+
+// Some promising set has reached the limit, and another assumption could still help it.
+pub spec fn Evidence.outgrows(self, theory: Theory, limit: Int) -> Bool {
+  any assumed: List<Fact> {
+    assumed.size == limit
+      and @is_promising(theory, assumed)
+      and any fact: Fact { @could_help(theory, assumed, fact) }
+  }
 }
 
 pub fn Evidence.is_present(self, fact: Fact) -> Bool { @seen.has(fact) or @known.has(fact) }
@@ -90,7 +120,7 @@ pub fn Evidence.objection_to(self, theory: Theory, assumed: [Fact]) -> Conflict?
 
 // Returns the facts that may be assumed, and that meet no objection by themselves.
 pub fn Evidence.open_assumptions(self, theory: Theory) -> List<Fact> {
-  claim every fact in result { holds_in(theory.is_assumable, fact) }
+  claim every fact in result { @may_assume(theory, fact) }
   claim every assumed: List<Fact> {
     if @has_explanation(theory, assumed) { is_subset(assumed, result) }
   }
@@ -133,5 +163,42 @@ pub proof fn order_is_ignored(
   // Both predict the same.
   prove every fact: Fact {
     evidence.predicts(theory, reordered, fact) == evidence.predicts(theory, assumed, fact)
+  }
+}
+
+pub proof fn stays_promising(evidence: Evidence, theory: Theory, assumed: [Fact], fact: Fact) {
+  require evidence.is_promising(theory, assumed) and evidence.could_help(theory, assumed, fact)
+  claim evidence.is_promising(theory, assumed + [fact])
+}
+
+proof fn promising_set_is_small(evidence: Evidence, theory: Theory, assumed: [Fact]) {
+  require evidence.is_promising(theory, assumed)
+  claim assumed.size <= theory.is_assumable.count(is_marked => is_marked)
+
+  assumable =
+    range_list(0, theory.is_assumable.size).filter(fact => holds_in(theory.is_assumable, fact))
+  prove assumable.size == theory.is_assumable.count(is_marked => is_marked)
+  prove every at, fact in assumed { not assumed[..at].has(fact) }
+  prove assumed.all_distinct(fact => Int(fact))
+  prove every fact in assumed { holds_in(theory.is_assumable, fact) }
+  prove every fact in assumed { range_list(0, theory.is_assumable.size)[fact] == fact }
+  prove every fact in assumed { assumable.has(fact) }
+  pigeonhole(assumed, fact => Int(fact), assumable)
+}
+
+pub proof fn limit_is_below_cause_count(evidence: Evidence, theory: Theory, limit: Int) {
+  claim if evidence.outgrows(theory, limit) {
+    limit < theory.is_assumable.count(is_marked => is_marked)
+  }
+
+  prove every assumed: List<Fact> {
+    every fact: Fact {
+      if evidence.is_promising(theory, assumed) and evidence.could_help(theory, assumed, fact) {
+        assumed.size < theory.is_assumable.count(is_marked => is_marked)
+      }
+    }
+  } by {
+    stays_promising(evidence, theory, assumed, fact)
+    promising_set_is_small(evidence, theory, assumed + [fact])
   }
 }

@@ -27,6 +27,10 @@ pub type Theory {
     every cause in rule.causes { is_listed(@rules_needing, cause, position) }
   }
   claim every position, rule in @rules { is_listed(@rules_causing, rule.effect, position) }
+  // No rule is listed as causing a fact that it doesn't.
+  claim every fact, positions in @rules_causing {
+    every position in positions { position < @rules.size and @rules[position].effect == fact }
+  }
 
 pub spec fn is_listed(index: [List<Size>], fact: Int, position: Int) -> Bool {
   0 <= fact < index.size and any listed in index[fact] { listed == position }
@@ -50,6 +54,20 @@ pub spec fn obeys(world: [Bool], rules: [Rule]) -> Bool {
 pub spec fn follows(rules: [Rule], given: [Fact], fact: Int) -> Bool {
   every world: List<Bool> {
     if obeys(world, rules) and all_hold_in(world, given) { holds_in(world, fact) }
+  }
+}
+
+// The fact is the sign, or a chain of rules could use it on the way there. That is, it's in every
+// set that has the sign, and has the causes of whatever it has.
+pub spec fn leads_to(rules: [Rule], fact: Fact, sign: Fact) -> Bool {
+  every facts: List<Fact> {
+    if facts.has(sign) and has_its_causes(rules, facts) { facts.has(fact) }
+  }
+}
+
+spec fn has_its_causes(rules: [Rule], facts: [Fact]) -> Bool {
+  every rule in rules {
+    if facts.has(rule.effect) { is_subset(rule.causes, facts) }
   }
 }
 

@@ -4,7 +4,9 @@
 // still unexplained, and works backward to the assumptions that could help with it. Each of those
 // is tried in turn, and then closed to the branches after it, so that no set is visited twice.
 import ./backward
-import ./evidence { Evidence, allows_what_is_predicted, order_is_ignored }
+import ./evidence {
+  Evidence, allows_what_is_predicted, limit_is_below_cause_count, order_is_ignored, stays_promising,
+}
 import ./logic { Fact, Theory, holds_in, is_subset }
 
 pub data Findings {
@@ -44,6 +46,10 @@ pub fn explain(theory: Theory, evidence: Evidence, limit: Size) -> Findings {
     result.explanations[at - 1].size <= result.explanations[at].size
   }
 
+  // The limit is only blamed if it stopped a promising set from growing.
+  claim if result.is_cut_short { evidence.outgrows(theory, limit) }
+  claim if result.is_cut_short { limit < theory.is_assumable.count(is_marked => is_marked) }
+
   open = evidence.open_assumptions(theory)
   var is_open = List.filled(theory.fact_count(), false)
   for fact in open { is_open[fact] = true }
@@ -55,15 +61,16 @@ pub fn explain(theory: Theory, evidence: Evidence, limit: Size) -> Findings {
   // The second sort is stable, so sets of the same size stay in the order of their facts.
   findings.explanations.sort()
   findings.explanations.sort_by_int(assumed => assumed.size)
+  proof limit_is_below_cause_count(evidence, theory, limit)
   findings
 }
 
 // Adds the explanations that consist of `assumed` and any facts that are still open.
 fn Search.grow(self, assumed: [Fact], is_open: [Bool], edit findings: Findings) {
   proved require assumed.size <= @limit
-  proved require every fact in assumed { holds_in(@theory.is_assumable, fact) }
+  proved require @evidence.is_promising(@theory, assumed)
   proved require every fact: Fact {
-    if holds_in(is_open, fact) { holds_in(@theory.is_assumable, fact) }
+    if holds_in(is_open, fact) { @evidence.may_assume(@theory, fact) }
   }
 
   proved require @is_sound(findings)
@@ -105,7 +112,8 @@ fn Search.grow(self, assumed: [Fact], is_open: [Bool], edit findings: Findings) 
   }
 
   if assumed.size >= @limit {
-    if not findings.is_cut_short and not @candidates(assumed, holds, is_open).is_empty() {
+    if not findings.is_cut_short and @candidates(assumed, holds, is_open).first() is some(fact) {
+      prove @evidence.could_help(@theory, assumed, fact)
       findings.is_cut_short = true
     }
 
@@ -143,15 +151,16 @@ fn Search.grow(self, assumed: [Fact], is_open: [Bool], edit findings: Findings) 
           and any tried in candidates[..at] { listed.has(tried) })
     }
 
+    proof stays_promising(@evidence, @theory, assumed, fact)
     is_still_open[fact] = false
     @grow(assumed + [fact], is_still_open, edit findings)
   }
 }
 
 spec fn Search.is_sound(self, findings: Findings) -> Bool {
-  every assumed in findings.explanations {
+  (every assumed in findings.explanations {
     @evidence.has_explanation(@theory, assumed) and assumed.size <= @limit
-  }
+  }) and (not findings.is_cut_short or @evidence.outgrows(@theory, @limit))
 }
 
 // The target is an explanation that this branch of the search is responsible for.
@@ -183,7 +192,11 @@ fn Search.needs_each(self, assumed: [Fact]) -> Bool {
 
 // Returns the open assumptions that could help with the unexplained sign that has fewest of them.
 fn Search.candidates(self, assumed: [Fact], holds: [Bool], is_open: [Bool]) -> List<Fact> {
-  proved require @is_prediction(holds, assumed)
+  proved require @is_prediction(holds, assumed) and @evidence.allows(@theory, assumed)
+  proved require every fact: Fact {
+    if holds_in(is_open, fact) { @evidence.may_assume(@theory, fact) }
+  }
+
   claim @are_candidates(result, assumed, is_open)
 
   var fewest: List<Fact>? = none
@@ -217,7 +230,11 @@ spec fn Search.is_prediction(self, holds: [Bool], assumed: [Fact]) -> Bool {
 // Each is new and open, and every explanation in this branch has one of them.
 spec fn Search.are_candidates(self, facts: [Fact], assumed: [Fact], is_open: [Bool]) -> Bool {
   facts.all_distinct(fact => fact)
-    and (every fact in facts { holds_in(is_open, fact) and not assumed.has(fact) })
+    and (every fact in facts {
+      holds_in(is_open, fact)
+        and not assumed.has(fact)
+        and @evidence.could_help(@theory, assumed, fact)
+    })
     and every target: List<Fact> {
       if @is_below(target, assumed, is_open) {
         any fact in facts { target.has(fact) }
