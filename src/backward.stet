@@ -1,5 +1,5 @@
 // Runs the rules backward, from a sign to the assumptions that could bring it about.
-import ./logic { Fact, Rule, Theory, all_hold_in, follows, holds_in, leads_to, obeys }
+import ./logic { Fact, Rule, Theory, all_hold_in, follows, holds_in, is_within, leads_to, obeys }
 
 // Returns these signs, and everything that a chain of rules could use on the way to one.
 pub fn all_causes(theory: Theory, signs: [Fact]) -> Set<Fact> {
@@ -27,10 +27,14 @@ pub fn missing_links(
   sign: Fact,
 ) -> List<Fact> {
   proved require not holds_in(holds, sign)
+  proved require obeys(is_attainable, theory.rules) and is_within(holds, is_attainable)
   claim result.has(sign) and every link in result { not holds_in(holds, link) }
   claim is_cut_off(theory.rules, result)
   claim result.all_distinct(link => link)
   claim every link in result { leads_to(theory.rules, link, sign) }
+  claim if not holds_in(is_attainable, sign) {
+    every link in result { not holds_in(is_attainable, link) }
+  }
 
   var links: List<Fact> = [sign], is_link = List.filled(theory.fact_count(), false)
   is_link[sign] = true
@@ -38,6 +42,9 @@ pub fn missing_links(
   while next < links.size {
     invariant every fact: Fact { holds_in(is_link, fact) == links.has(fact) }
     invariant every link in links { leads_to(theory.rules, link, sign) }
+    invariant if not holds_in(is_attainable, sign) {
+      every link in links { not holds_in(is_attainable, link) }
+    }
 
     effect = links[next]
     for at, position in theory.rules_causing[effect] {
@@ -65,6 +72,9 @@ pub fn missing_links(
 // Prefers a cause that's out of reach, so that a rule that can never fire suggests no assumption.
 fn missing_cause(rule: Rule, holds: [Bool], is_attainable: [Bool]) -> Fact {
   claim rule.causes.has(result) and not holds_in(holds, result)
+  claim if is_within(holds, is_attainable) and not all_hold_in(is_attainable, rule.causes) {
+    not holds_in(is_attainable, result)
+  }
 
   for cause in rule.causes {
     if not holds[cause] and not is_attainable[cause] { return cause }

@@ -1,6 +1,6 @@
 // What the ranch has reported, and how a prediction is judged against it.
 import ./forward { Prediction }
-import ./logic { Fact, Theory, follows, holds_in, is_subset, leads_to }
+import ./logic { Fact, Theory, all_hold_in, follows, holds_in, is_subset, leads_to, obeys }
 
 // A fact that's in none of these lists is unknown.
 pub data Evidence {
@@ -47,6 +47,13 @@ pub spec fn Evidence.may_assume(self, theory: Theory, fact: Fact) -> Bool {
   holds_in(theory.is_assumable, fact) and @allows(theory, @seen + [fact])
 }
 
+// Some assumptions that aren't ruled out by themselves would account for every sign.
+pub spec fn Evidence.is_in_reach(self, theory: Theory) -> Bool {
+  any assumed: List<Fact> {
+    @is_covered_by(theory, assumed) and every fact in assumed { @may_assume(theory, fact) }
+  }
+}
+
 // These assumptions conflict with nothing, and the fact is a new one that bears on a sign which
 // they leave unexplained.
 pub spec fn Evidence.could_help(self, theory: Theory, assumed: [Fact], fact: Fact) -> Bool {
@@ -65,6 +72,7 @@ pub spec fn Evidence.is_promising(self, theory: Theory, assumed: [Fact]) -> Bool
 
 // Some promising set has reached the limit, and another assumption could still help it.
 pub spec fn Evidence.outgrows(self, theory: Theory, limit: Int) -> Bool {
+  opaque
   any assumed: List<Fact> {
     assumed.size == limit
       and @is_promising(theory, assumed)
@@ -81,6 +89,7 @@ pub fn Evidence.mentions(self, fact: Fact) -> Bool {
 // Runs these assumptions forward, along with what's known.
 pub fn Evidence.predict(self, theory: Theory, assumed: [Fact]) -> Prediction {
   claim result.holds.size == theory.fact_count()
+  claim obeys(result.holds, theory.rules) and all_hold_in(result.holds, @known + assumed)
   claim every fact: Fact {
     holds_in(result.holds, fact) == @predicts(theory, assumed, fact)
   }

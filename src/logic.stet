@@ -43,6 +43,12 @@ pub spec fn all_hold_in(world: [Bool], facts: [Fact]) -> Bool {
   every fact in facts { holds_in(world, fact) }
 }
 
+pub spec fn is_within(world: [Bool], larger: [Bool]) -> Bool {
+  every fact in 0..world.size {
+    if world[fact] { holds_in(larger, fact) }
+  }
+}
+
 pub spec fn obeys(world: [Bool], rules: [Rule]) -> Bool {
   every rule in rules {
     if all_hold_in(world, rule.causes) { holds_in(world, rule.effect) }

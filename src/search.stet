@@ -7,7 +7,7 @@ import ./backward
 import ./evidence {
   Evidence, allows_what_is_predicted, limit_is_below_cause_count, order_is_ignored, stays_promising,
 }
-import ./logic { Fact, Theory, holds_in, is_subset }
+import ./logic { Fact, Theory, all_hold_in, holds_in, is_subset, is_within, obeys }
 
 pub data Findings {
   // Each is a set of assumptions in rising order, and the smallest sets come first.
@@ -31,6 +31,7 @@ spec fn Findings.has_no_repeats(self) -> Bool {
 }
 
 type Search { theory: read Theory, evidence: read Evidence, limit: Size, is_attainable: List<Bool> }
+  claim obeys(@is_attainable, @theory.rules) and all_hold_in(@is_attainable, @evidence.known)
 
 pub fn explain(theory: Theory, evidence: Evidence, limit: Size) -> Findings {
   claim every assumed in result.explanations {
@@ -48,6 +49,9 @@ pub fn explain(theory: Theory, evidence: Evidence, limit: Size) -> Findings {
 
   // The limit is only blamed if it stopped a promising set from growing.
   claim if result.is_cut_short { evidence.outgrows(theory, limit) }
+
+  // Nor is it blamed for a sign that nothing could explain, or when it covers every cause.
+  claim if result.is_cut_short { evidence.is_in_reach(theory) }
   claim if result.is_cut_short { limit < theory.is_assumable.count(is_marked => is_marked) }
 
   open = evidence.open_assumptions(theory)
@@ -57,22 +61,25 @@ pub fn explain(theory: Theory, evidence: Evidence, limit: Size) -> Findings {
 
   var findings = Findings {}
   Search { theory, evidence, limit, is_attainable }.grow([], is_open, edit findings)
-
-  // The second sort is stable, so sets of the same size stay in the order of their facts.
-  findings.explanations.sort()
-  findings.explanations.sort_by_int(assumed => assumed.size)
+  findings.sort()
   proof limit_is_below_cause_count(evidence, theory, limit)
   findings
+}
+
+fn Findings.sort(edit self) {
+  claim is_permutation(@explanations, old @explanations) and @is_cut_short == old @is_cut_short
+  claim if (old self).has_no_repeats() { @has_no_repeats() }
+
+  // The second sort is stable, so sets of the same size stay in the order of their facts.
+  @explanations.sort()
+  @explanations.sort_by_int(assumed => assumed.size)
 }
 
 // Adds the explanations that consist of `assumed` and any facts that are still open.
 fn Search.grow(self, assumed: [Fact], is_open: [Bool], edit findings: Findings) {
   proved require assumed.size <= @limit
   proved require @evidence.is_promising(@theory, assumed)
-  proved require every fact: Fact {
-    if holds_in(is_open, fact) { @evidence.may_assume(@theory, fact) }
-  }
-
+  proved require @may_try(assumed, is_open)
   proved require @is_sound(findings)
   proved require assumed.all_distinct(fact => fact)
   proved require findings.has_no_repeats()
@@ -120,6 +127,8 @@ fn Search.grow(self, assumed: [Fact], is_open: [Bool], edit findings: Findings) 
     prove every target: List<Fact> {
       if @is_below(target, assumed, is_open) { target.size > @limit }
     } by {
+      // The target explains the signs and this set doesn't.
+      prove not is_subset(target, assumed)
       proper_subset_is_smaller(assumed, target)
     }
 
@@ -160,7 +169,18 @@ fn Search.grow(self, assumed: [Fact], is_open: [Bool], edit findings: Findings) 
 spec fn Search.is_sound(self, findings: Findings) -> Bool {
   (every assumed in findings.explanations {
     @evidence.has_explanation(@theory, assumed) and assumed.size <= @limit
-  }) and (not findings.is_cut_short or @evidence.outgrows(@theory, @limit))
+  })
+    and (not findings.is_cut_short
+      or (@evidence.outgrows(@theory, @limit) and all_hold_in(@is_attainable, @evidence.seen)))
+}
+
+// What has been assumed and what's still open are attainable, and nothing open is ruled out.
+spec fn Search.may_try(self, assumed: [Fact], is_open: [Bool]) -> Bool {
+  all_hold_in(@is_attainable, assumed) and every fact: Fact {
+    if holds_in(is_open, fact) {
+      holds_in(@is_attainable, fact) and @evidence.may_assume(@theory, fact)
+    }
+  }
 }
 
 // The target is an explanation that this branch of the search is responsible for.
@@ -193,14 +213,14 @@ fn Search.needs_each(self, assumed: [Fact]) -> Bool {
 // Returns the open assumptions that could help with the unexplained sign that has fewest of them.
 fn Search.candidates(self, assumed: [Fact], holds: [Bool], is_open: [Bool]) -> List<Fact> {
   proved require @is_prediction(holds, assumed) and @evidence.allows(@theory, assumed)
-  proved require every fact: Fact {
-    if holds_in(is_open, fact) { @evidence.may_assume(@theory, fact) }
-  }
-
+  proved require @may_try(assumed, is_open)
   claim @are_candidates(result, assumed, is_open)
+  claim result.is_empty() or all_hold_in(@is_attainable, @evidence.seen)
 
   var fewest: List<Fact>? = none
-  for sign in @evidence.seen {
+  for at, sign in @evidence.seen {
+    invariant all_hold_in(@is_attainable, @evidence.seen[..at])
+      or (fewest is some(best) and best.is_empty())
     invariant if fewest is some(best) { @are_candidates(best, assumed, is_open) }
 
     if holds[sign] { continue }
