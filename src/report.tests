@@ -74,3 +74,8 @@ test "a question that can't separate the explanations says so" {
 
     """)
 }
+
+test "a long line wraps under its own start, and a long word isn't cut" {
+  expect line("1. ", "cow ".repeat(20) + "calf") == "1. {"cow ".repeat(18)}cow\n   cow calf\n"
+  expect line("1. ", "a {"x".repeat(90)} b") == "1. a\n   {"x".repeat(90)}\n   b\n"
+}
