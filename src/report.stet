@@ -17,14 +17,36 @@ const page_width = 80
 type Report { book: read Rulebook, evidence: read Evidence }
 
 pub fn write(book: Rulebook, evidence: Evidence, findings: Findings, limit: Size) -> Text {
+  spec parts = Report { book, evidence }
+  spec explanations = findings.explanations
+
+  // Every explanation is printed once, in order, and the summary is never left out.
+  claim result.bytes
+    == parts.opening().bytes
+      + parts.listing(explanations, explanations.size)
+      + parts.obstacles(findings).bytes
+      + summary(findings, limit).bytes
+      + if explanations.is_empty() { [] } else { parts.advice(explanations).bytes }
+
   report = Report { book, evidence }
   var text = report.opening()
-  for index, assumed in findings.explanations { text.add(report.explanation(index + 1, assumed)) }
+  for index, assumed in findings.explanations {
+    invariant text.bytes == report.opening().bytes + report.listing(explanations, index)
+
+    text.add(report.explanation(index + 1, assumed))
+  }
+
   text.add(report.obstacles(findings))
   text.add(summary(findings, limit))
   if not findings.explanations.is_empty() { text.add(report.advice(findings.explanations)) }
 
   text
+}
+
+// The first `count` explanations, numbered from 1.
+spec fn Report.listing(self, explanations: [List<Fact>], count: Int) -> [u8] {
+  if count <= 0 or count > explanations.size { return [] }
+  @listing(explanations, count - 1) + @explanation(count, explanations[count - 1]).bytes
 }
 
 fn Report.opening(self) -> Text {
@@ -145,17 +167,30 @@ fn Report.dead_end(self) -> Text {
 }
 
 fn summary(findings: Findings, limit: Size) -> Text {
-  count = findings.explanations.size
-  found = if count == 0 { "no explanation" } else { count.with_noun("explanation", "explanations") }
+  claim if findings.is_cut_short {
+    result.contains(
+      line("", "The size limit cut the search short, so larger explanations may exist.")
+    )
+  } else {
+    result.ends_with(
+      line("", "Found {found(findings)}. The search was complete: these rules give no other.")
+    )
+  }
+
   if findings.is_cut_short {
     size = limit.with_noun("assumption", "assumptions")
     "\n"
-      + line("", "Found {found} within the size limit of {size}.")
+      + line("", "Found {found(findings)} within the size limit of {size}.")
       + line("", "The size limit cut the search short, so larger explanations may exist.")
       + line("", "To look for them, use --limit {limit + 1}.")
   } else {
-    "\n" + line("", "Found {found}. The search was complete: these rules give no other.")
+    "\n" + line("", "Found {found(findings)}. The search was complete: these rules give no other.")
   }
+}
+
+fn found(findings: Findings) -> Text {
+  count = findings.explanations.size
+  if count == 0 { "no explanation" } else { count.with_noun("explanation", "explanations") }
 }
 
 // Gives the next question, and what each answer would keep.
