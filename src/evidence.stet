@@ -1,5 +1,5 @@
 // What the ranch has reported, and how a prediction is judged against it.
-import ./forward { Prediction }
+import ./forward { Prediction, shows_what_is_derived }
 import ./logic { Fact, Theory, all_hold_in, follows, holds_in, is_subset, leads_to, obeys }
 
 // A fact that's in none of these lists is unknown.
@@ -93,6 +93,8 @@ pub fn Evidence.predict(self, theory: Theory, assumed: [Fact]) -> Prediction {
   claim every fact: Fact {
     holds_in(result.holds, fact) == @predicts(theory, assumed, fact)
   }
+
+  claim shows_what_is_derived(result.steps, result.holds, @known + assumed)
 
   forward.predict(theory, @known + assumed)
 }

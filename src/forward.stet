@@ -16,8 +16,11 @@ pub fn predict(theory: Theory, given: [Fact]) -> Prediction {
     is_predicted == follows(theory.rules, given, fact)
   }
 
+  claim shows_what_is_derived(result.steps, result.holds, given)
+
   var holds = List.filled(theory.fact_count(), false), steps = List<Step>()
   for fact in given {
+    invariant every step in steps { step.rule is none }
     invariant every other in 0..holds.size {
       if holds[other] { is_waiting(steps, 0, other) }
     }
@@ -33,10 +36,12 @@ pub fn predict(theory: Theory, given: [Fact]) -> Prediction {
   while next < steps.size {
     // Once the queue is empty, this says that no rule is left to fire.
     invariant every rule in theory.rules { is_settled(rule, holds, steps, next) }
+    invariant shows_what_is_derived(steps, holds, given)
 
     cause = steps[next].fact
     for at, position in theory.rules_needing[cause] {
       invariant is_sound(theory, given, holds) and all_hold_in(holds, given)
+      invariant shows_what_is_derived(steps, holds, given)
       invariant every index, rule in theory.rules {
         is_settled(rule, holds, steps, next + 1) or theory.rules_needing[cause][at..].has(index)
       }
@@ -52,6 +57,14 @@ pub fn predict(theory: Theory, given: [Fact]) -> Prediction {
   }
 
   Prediction { holds, steps }
+}
+
+// The steps that have a rule are for just those facts that hold and weren't given.
+pub spec fn shows_what_is_derived(steps: [Step], holds: [Bool], given: [Fact]) -> Bool {
+  every fact: Fact {
+    (any step in steps { step.fact == fact and step.rule is not none })
+      == (holds_in(holds, fact) and not given.has(fact))
+  }
 }
 
 spec fn is_sound(theory: Theory, given: [Fact], holds: [Bool]) -> Bool {

@@ -57,11 +57,32 @@ fn Report.opening(self) -> Text {
 }
 
 fn Report.explanation(self, number: Int, assumed: [Fact]) -> Text {
+  claim if not assumed.is_empty() {
+    result.starts_with("\n" + line("{number}. ", "Assume {@names(assumed, " and ")}"))
+  }
+
+  claim if @evidence.predict(@book.theory, assumed) returns prediction
+      and @unconfirmed(prediction) returns facts {
+    @are_unconfirmed(facts, assumed)
+      and (facts.is_empty()
+        or result.ends_with(line("   Also predicts, unconfirmed: ", @names(facts, ", "))))
+  }
+
   what = if assumed.is_empty() { "nothing beyond what's known" } else { @names(assumed, " and ") }
   prediction = @evidence.predict(@book.theory, assumed)
   heading = line("{number}. ", "Assume {what}")
   also = @fact_line("   Also predicts, unconfirmed: ", @unconfirmed(prediction))
   "\n{heading}{@reasoning(prediction)}{also}"
+}
+
+// These are all that's predicted and not yet present. So a sign that's unmentioned or unsure is
+// one.
+spec fn Report.are_unconfirmed(self, facts: [Fact], assumed: [Fact]) -> Bool {
+  every fact: Fact {
+    facts.has(fact)
+      == (@evidence.predicts(@book.theory, assumed, fact)
+        and not (@evidence.seen + @evidence.known + assumed).has(fact))
+  }
 }
 
 // Shows the rules that lead to the seen signs.
