@@ -93,7 +93,11 @@ pub fn Theory.facts(self) -> List<Fact> {
 }
 
 pub fn Theory.role(self, fact: Fact) -> Role {
+  claim (result is :effect)
+    == (not @is_assumable[fact] and any rule in @rules { rule.effect == fact })
+
   if @is_assumable[fact] { return :assumable }
+  prove if @rules_causing.get(fact)?.first() is some(position) { @rules[position].effect == fact }
   if @rules_causing[fact].is_empty() { :circumstance } else { :effect }
 }
 

@@ -32,6 +32,39 @@ pub fn next_question(
     .min_by(fact => max(votes[fact], explanations.size - votes[fact]))
 }
 
+// The numbers of the explanations that each answer keeps, counting from 1.
+pub data Split { if_seen: List<Int> = [], if_absent: List<Int> = [] }
+
+pub fn split(theory: Theory, evidence: Evidence, explanations: [List<Fact>], fact: Fact) -> Split {
+  claim result.sorts(theory, evidence, explanations, fact)
+
+  var kept = Split {}
+  for index, assumed in explanations {
+    invariant kept.sorts(theory, evidence, explanations[..index], fact)
+
+    is_predicted = evidence.predict(theory, assumed).holds[fact]
+    edit standing = if is_predicted { kept.if_seen } else { kept.if_absent }
+    standing.push(index + 1)
+  }
+
+  kept
+}
+
+// A yes keeps just those that predict the fact, and a no keeps just the others.
+spec fn Split.sorts(
+  self,
+  theory: Theory,
+  evidence: Evidence,
+  explanations: [List<Fact>],
+  fact: Fact,
+) -> Bool {
+  (every number in @if_seen + @if_absent { 1 <= number <= explanations.size })
+    and every index, assumed in explanations {
+      @if_seen.has(index + 1) == evidence.predicts(theory, assumed, fact)
+        and @if_absent.has(index + 1) != evidence.predicts(theory, assumed, fact)
+    }
+}
+
 // For each fact, returns how many of the explanations predict it.
 fn count_predictions(theory: Theory, evidence: Evidence, explanations: [List<Fact>]) -> List<Int> {
   claim every fact, count in result { count == supporters(theory, evidence, explanations, fact) }

@@ -214,32 +214,37 @@ fn found(findings: Findings) -> Text {
   if count == 0 { "no explanation" } else { count.with_noun("explanation", "explanations") }
 }
 
-// Gives the next question, and what each answer would keep.
+// Gives the next question, if there is one.
 fn Report.advice(self, explanations: [List<Fact>]) -> Text {
+  claim if question.next_question(
+    @book.theory,
+    @evidence,
+    explanations,
+    @book.observable(),
+  ) returns some(fact) {
+    result.ends_with(@ask(fact, question.split(@book.theory, @evidence, explanations, fact)))
+  }
+
   theory = @book.theory
   fact = question.next_question(theory, @evidence, explanations, @book.observable())
     else return "\n"
       + line("", "No next question: nothing that's left to ask would test what was found.")
 
-  var if_seen = List<Int>(), if_absent = List<Int>()
-  for index, assumed in explanations {
-    is_predicted = @evidence.predict(theory, assumed).holds[fact]
-    edit standing = if is_predicted { if_seen } else { if_absent }
-    standing.push(index + 1)
+  kept = question.split(theory, @evidence, explanations, fact)
+  caveat = if kept.if_absent.is_empty() and explanations.size > 1 {
+    line("", "Nothing that's left to ask separates these, but one question tests them all.")
+  } else {
+    ""
   }
 
+  "\n{caveat}{@ask(fact, kept)}"
+}
+
+fn Report.ask(self, fact: Fact, kept: question.Split) -> Text {
   name = @book.name(fact)
-  var text = "\n"
-  if if_absent.is_empty() and explanations.size > 1 {
-    text.add(
-      line("", "Nothing that's left to ask separates these, but one question tests them all.")
-    )
-  }
-
-  text
-    + line("Next question: ", @book.wording(fact) else "Is there any sign of {name}?")
-    + line("   Yes ", "(seen: {name}) keeps {numbered("explanation", if_seen)}")
-    + line("   No ", "(absent: {name}) keeps {numbered("explanation", if_absent)}")
+  line("Next question: ", @book.wording(fact) else "Is there any sign of {name}?")
+    + line("   Yes ", "(seen: {name}) keeps {numbered("explanation", kept.if_seen)}")
+    + line("   No ", "(absent: {name}) keeps {numbered("explanation", kept.if_absent)}")
 }
 
 // Gives "none", "line 4" or "lines 4, 7".

@@ -137,12 +137,24 @@ pub fn Rulebook.wording(self, fact: Fact) -> Str? {
 
 // Returns what the ranch can be asked about, starting with the facts that have a question.
 pub fn Rulebook.observable(self) -> List<Fact> {
+  claim every fact: Fact { result.has(fact) == @can_ask_about(fact) }
+
   worded = @theory.facts().filter(fact => @entries[fact].asking is :worded(_))
   signs = @theory.facts().filter(fact => {
     @entries[fact].asking is :unmarked and @theory.role(fact) is :effect
   })
 
   worded + signs
+}
+
+// It has an `ask` line, or else a rule causes it and it's neither hidden nor assumable.
+spec fn Rulebook.can_ask_about(self, fact: Fact) -> Bool {
+  fact < @theory.fact_count() and fact < @entries.size and match @entries[fact].asking {
+    :worded(_) => true
+    :hidden => false
+    :unmarked => not @theory.is_assumable[fact]
+      and any rule in @theory.rules { rule.effect == fact }
+  }
 }
 
 // Lists every name by its role. They're sorted, so that a misspelling tends to stand by its twin.
