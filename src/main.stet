@@ -2,8 +2,9 @@
 import cli
 import io
 import system
-import ./case { Case, Status }
+import ./case { Case, Status, facts_under, is_in_file, is_named }
 import ./evidence { Evidence }
+import ./logic { Fact }
 import ./report
 import ./rulebook { Rulebook }
 import ./search
@@ -62,24 +63,25 @@ fn read_rules(file: cli.File) -> Rulebook {
 }
 
 fn read_evidence(book: Rulebook, options: Explain) -> Evidence {
+  // Under each heading is all that the file and the options put there, and nothing else.
+  claim if succeeds {
+    every status: Status, fact: Fact {
+      facts_under(result, status).has(fact)
+        == (options.gives(book, status, fact)
+          or any read_text(_, _) returned text { is_in_file(book, text, status, fact) })
+    }
+  }
+
   var case = Case.new()
   if options.case is some(file) {
     text = read_text(file.path(), file.text())
     case.add_file(book, text) catch e { fail bad_input(file.text(), e) }
   }
 
-  for status in Status.all {
-    lists = match status {
-      :seen => options.seen
-      :absent => options.absent
-      :known => options.known
-      :unsure => options.unsure
-    }
-
-    for names in lists {
-      case.add(book, status, names) catch e { fail bad_input("--{status.name}", e) }
-    }
-  }
+  add_option(edit case, book, :seen, options.seen)
+  add_option(edit case, book, :absent, options.absent)
+  add_option(edit case, book, :known, options.known)
+  add_option(edit case, book, :unsure, options.unsure)
 
   evidence = case.evidence()
   if evidence.seen.is_empty() {
@@ -89,6 +91,41 @@ fn read_evidence(book: Rulebook, options: Explain) -> Evidence {
   }
 
   evidence
+}
+
+// An option may be repeated, so there's a list of names for each time that it was given.
+fn add_option(edit case: Case, book: Rulebook, option: Status, lists: [Text]) {
+  claim if succeeds {
+    every status: Status, fact: Fact {
+      case.has(status, fact)
+        == ((old case).has(status, fact) or (status == option and is_in_lists(book, lists, fact)))
+    }
+  }
+
+  for at, names in lists {
+    invariant every status: Status, fact: Fact {
+      case.has(status, fact)
+        == ((old case).has(status, fact)
+          or (status == option and is_in_lists(book, lists[..at], fact)))
+    }
+
+    case.add(book, option, names) catch e { fail bad_input("--{option.name}", e) }
+  }
+}
+
+spec fn is_in_lists(book: Rulebook, lists: [Text], fact: Fact) -> Bool {
+  any names in lists { is_named(book, names, fact) }
+}
+
+spec fn Explain.gives(self, book: Rulebook, status: Status, fact: Fact) -> Bool {
+  lists = match status {
+    :seen => @seen
+    :absent => @absent
+    :known => @known
+    :unsure => @unsure
+  }
+
+  is_in_lists(book, lists, fact)
 }
 
 fn run(command: Command) -> (Text, Outcome) {
