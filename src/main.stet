@@ -129,6 +129,17 @@ spec fn Explain.gives(self, book: Rulebook, status: Status, fact: Fact) -> Bool 
 }
 
 fn run(command: Command) -> (Text, Outcome) {
+  // The report is on the rules and case that were read, and on all that the search found.
+  claim if succeeds and command is :explain(options) {
+    any read_rules(_) returned book {
+      any read_evidence(used_book, used_options) returned evidence {
+        identical(used_book, book)
+          and identical(used_options, options)
+          and is_answer(result.0, result.1, book, evidence, options.limit)
+      }
+    }
+  }
+
   match command {
     :explain(options) => {
       book = read_rules(options.rules)
@@ -141,11 +152,29 @@ fn run(command: Command) -> (Text, Outcome) {
   }
 }
 
+spec fn is_answer(
+  text: Str,
+  outcome: Outcome,
+  book: Rulebook,
+  evidence: Evidence,
+  limit: Size,
+) -> Bool {
+  findings = search.explain(book.theory, evidence, limit)
+  text == report.write(book, evidence, findings, limit)
+    and outcome == if findings.explanations.is_empty() { :unexplained } else { :done }
+}
+
 fn stop(outcome: Outcome, message: Str) -> u8 {
   io.report(outcome.exit_code, "herdwhy: {system.unquoted_line(message)}")
 }
 
 fn main() -> u8 {
+  // The whole answer is printed, or else the exit code says that it wasn't.
+  claim every run(_) returned answer {
+    result == Outcome.output_lost.exit_code
+      or (io.printed() == answer.0.bytes and result == answer.1.exit_code)
+  }
+
   command = cli.read<Command>("herdwhy") catch e { return cli.report(e) }
   (text, outcome) = run(command) catch e { return stop(:bad_input, e.message) }
   io.with_stdout(add => add(text)) catch e {
