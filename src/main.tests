@@ -103,6 +103,25 @@ test "prints every explanation, however many there are" with scenarios {
   })
 }
 
+test "a question names every explanation that each answer keeps" with scenarios {
+  with_tool(() => {
+    causes = List.filled_by(40, index => {
+      "may assume: c{index}\nc{index} -> s, {if index < 20 { "fever" } else { "chills" }}\n"
+    })
+
+    scenarios.write_file("wide", causes.join(""))
+    numbers = List.filled_by(40, index => "{index + 1}")
+    expect run_command("explain wide --seen s").stdout
+      .words()
+      .list()
+      .join(" ")
+      .ends_with(
+        "Yes (seen: fever) keeps explanations {numbers[..20].join(", ")} "
+          + "No (absent: fever) keeps explanations {numbers[20..].join(", ")}"
+      )
+  })
+}
+
 test "the limit is 3 unless it's set" with scenarios {
   files: [(Str, [u8])] = [
     ("rules", "may assume: a, b, c, d, e\na and b and c -> s\nb and c and d and e -> s"),

@@ -51,3 +51,84 @@ test "an exclusion needs two different names" {
   line = each("never together: a", "never together: a, A", "at most one of: a, b, a")
   expect mistake_in(line) == "1: list two or more names here, each of them once"
 }
+
+// With so few names, generated lines often share them and mark one twice.
+type Word = Int where 0 <= it < 12
+type Words = List<Word> where it.size > 0
+
+type Line =
+  | rule(causes: Words, effects: Words)
+  | may_assume(Words)
+  | hidden(Words)
+  | never_together(Words)
+  | at_most_one(Words)
+  | comment
+
+fn written(words: [Word], separator: Str = ", ") -> Text {
+  words.map(word => "fact {word}").join(separator)
+}
+
+fn facts_for(words: [Word]) -> List<Fact> { words.map(word => Fact(word)) }
+
+// The first line mentions every name in order, so that a word's number is its fact's.
+fn expect_read_as_written(lines: [Line]) {
+  all = List.filled_by(12, word => Word(word))
+  var source = "", rules = List<Rule>(), exclusions = List<Exclusion>()
+  var assumable = List<Word>(), hidden = List<Word>()
+  for index, kind in [Line.rule(all, [0])] + lines {
+    line = index + 1
+    match kind {
+      :rule(causes, effects) => {
+        source.add("{written(causes, " and ")} -> {written(effects)}")
+        rules += effects.map(effect => Rule { causes: facts_for(causes), effect, line })
+      }
+      :may_assume(words) => {
+        source.add("may assume: {written(words)}")
+        assumable += words
+      }
+      :hidden(words) => {
+        source.add("hidden: {written(words)}")
+        hidden += words
+      }
+      :never_together(words) | :at_most_one(words) => {
+        group = Set.of(words + [0, 1]).keys()  // An exclusion needs two or more different names.
+        is_all = kind is :never_together(_)
+        source.add("{if is_all { "never together" } else { "at most one of" }}: {written(group)}")
+        most = if is_all { group.size - 1 } else { 1 }
+        exclusions.push(Exclusion { facts: facts_for(group), most, line })
+      }
+      :comment => source.add("# may assume: fact 0")
+    }
+
+    source.add("\n")
+  }
+
+  book = parse(source)
+  expect names(book, book.theory.facts()) == all.map(word => written([word]))
+  expect book.theory.rules == rules
+  expect book.theory.exclusions == exclusions
+  expect book.theory.is_assumable == all.map(word => assumable.has(word))
+  expect book.observable() == facts_for(all).filter(fact => {
+    rules.any(rule => rule.effect == fact) and not facts_for(assumable + hidden).has(fact)
+  })
+}
+
+test "a rule file is read as it was written" (lines: List<Line>) { expect_read_as_written(lines) }
+
+test "no name is dropped from a long list, and a line may be repeated" {
+  many = List.filled_by(12, word => Word(word))
+  line = each(
+    Line.rule(many, many),
+    :may_assume(many),
+    :hidden(many),
+    :never_together(many),
+    :at_most_one(many),
+  )
+
+  expect_read_as_written(List.filled(each(1, 2, 5), line) + [:rule([0], many)])
+}
+
+test "the glossary sorts names whatever their case, and has no empty section" {
+  expect parse("may assume: Lead, algae\nLead and algae -> scours").glossary()
+    == "May be assumed:\n  algae\n  Lead\n\nEffects:\n  scours\n"
+}
