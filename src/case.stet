@@ -75,6 +75,11 @@ pub fn Case.evidence(self) -> Evidence {
 
   var evidence = Evidence {}
   for fact, status in @statuses {
+    // The facts that are done are each under their own heading.
+    invariant every heading: Status, other: Fact {
+      facts_under(evidence, heading).has(other) == (@has(heading, other) and not _rest.has(other))
+    }
+
     match status {
       :seen => evidence.seen.push(fact)
       :absent => evidence.absent.push(fact)
