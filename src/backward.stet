@@ -41,7 +41,6 @@ pub fn missing_links(
   var next = 0
   while next < links.size {
     invariant every fact: Fact { holds_in(is_link, fact) == links.has(fact) }
-    invariant every link in links { leads_to(theory.rules, link, sign) }
     invariant if not holds_in(is_attainable, sign) {
       every link in links { not holds_in(is_attainable, link) }
     }

@@ -188,12 +188,10 @@ proof fn promising_set_is_small(evidence: Evidence, theory: Theory, assumed: [Fa
 
   assumable =
     range_list(0, theory.is_assumable.size).filter(fact => holds_in(theory.is_assumable, fact))
-  prove assumable.size == theory.is_assumable.count(is_marked => is_marked)
+
+  // What's assumed is predicted, so no assumption can come twice.
   prove every at, fact in assumed { not assumed[..at].has(fact) }
-  prove assumed.all_distinct(fact => Int(fact))
-  prove every fact in assumed { holds_in(theory.is_assumable, fact) }
   prove every fact in assumed { range_list(0, theory.is_assumable.size)[fact] == fact }
-  prove every fact in assumed { assumable.has(fact) }
   pigeonhole(assumed, fact => Int(fact), assumable)
 }
 
@@ -209,7 +207,6 @@ pub proof fn limit_is_below_cause_count(evidence: Evidence, theory: Theory, limi
       }
     }
   } by {
-    stays_promising(evidence, theory, assumed, fact)
     promising_set_is_small(evidence, theory, assumed + [fact])
   }
 }

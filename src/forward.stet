@@ -21,9 +21,6 @@ pub fn predict(theory: Theory, given: [Fact]) -> Prediction {
   var holds = List.filled(theory.fact_count(), false), steps = List<Step>()
   for fact in given {
     invariant every step in steps { step.rule is none }
-    invariant every other in 0..holds.size {
-      if holds[other] { is_waiting(steps, 0, other) }
-    }
 
     if not holds[fact] {
       holds[fact] = true
@@ -36,12 +33,10 @@ pub fn predict(theory: Theory, given: [Fact]) -> Prediction {
   while next < steps.size {
     // Once the queue is empty, this says that no rule is left to fire.
     invariant every rule in theory.rules { is_settled(rule, holds, steps, next) }
-    invariant shows_what_is_derived(steps, holds, given)
 
     cause = steps[next].fact
     for at, position in theory.rules_needing[cause] {
       invariant is_sound(theory, given, holds) and all_hold_in(holds, given)
-      invariant shows_what_is_derived(steps, holds, given)
       invariant every index, rule in theory.rules {
         is_settled(rule, holds, steps, next + 1) or theory.rules_needing[cause][at..].has(index)
       }

@@ -97,7 +97,6 @@ pub fn Theory.role(self, fact: Fact) -> Role {
     == (not @is_assumable[fact] and any rule in @rules { rule.effect == fact })
 
   if @is_assumable[fact] { return :assumable }
-  prove if @rules_causing.get(fact)?.first() is some(position) { @rules[position].effect == fact }
   if @rules_causing[fact].is_empty() { :circumstance } else { :effect }
 }
 

@@ -102,13 +102,7 @@ fn add_option(edit case: Case, book: Rulebook, option: Status, lists: [Text]) {
     }
   }
 
-  for at, names in lists {
-    invariant every status: Status, fact: Fact {
-      case.has(status, fact)
-        == ((old case).has(status, fact)
-          or (status == option and is_in_lists(book, lists[..at], fact)))
-    }
-
+  for names in lists {
     case.add(book, option, names) catch e { fail bad_input("--{option.name}", e) }
   }
 }

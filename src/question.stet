@@ -40,8 +40,6 @@ pub fn split(theory: Theory, evidence: Evidence, explanations: [List<Fact>], fac
 
   var kept = Split {}
   for index, assumed in explanations {
-    invariant kept.sorts(theory, evidence, explanations[..index], fact)
-
     is_predicted = evidence.predict(theory, assumed).holds[fact]
     edit standing = if is_predicted { kept.if_seen } else { kept.if_absent }
     standing.push(index + 1)

@@ -205,6 +205,15 @@ fn Search.needs_each(self, assumed: [Fact]) -> Bool {
   for fact in assumed {
     others = assumed.filter(other => other != fact)
     if @evidence.is_explained_by(@predict(others)) { return false }
+
+    // Any set without this fact predicts no more than the others do, so it falls short too.
+    prove every fewer: List<Fact> {
+      if is_subset(fewer, assumed) and not fewer.has(fact) {
+        not @evidence.is_covered_by(@theory, fewer)
+      }
+    } by {
+      prove is_subset(fewer, others) and not @evidence.is_covered_by(@theory, others)
+    }
   }
 
   true
