@@ -163,6 +163,11 @@ fn stop(outcome: Outcome, message: Str) -> u8 {
 }
 
 fn main() -> u8 {
+  // A command that's understood is run as it was given, unless its input is refused.
+  claim after cli.read<Command>(_, _, _, _, _) returned asked {
+    result == Outcome.bad_input.exit_code or any run(given) returned _ { identical(given, asked) }
+  }
+
   // The whole answer is printed, or else the exit code says that it wasn't.
   claim every run(_) returned answer {
     result == Outcome.output_lost.exit_code
