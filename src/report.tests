@@ -13,8 +13,8 @@ const rules = """
   ask heat: Has it been hot?
   """
 
-fn report_on(source: Str) -> Text {
-  book = rulebook.parse(rules)
+fn report_on(source: Str, rule_file: Str = rules) -> Text {
+  book = rulebook.parse(rule_file)
   var case = Case.new()
   case.add_file(book, source)
   write(book, case.evidence(), search.explain(book.theory, case.evidence(), 3), 3)
@@ -59,6 +59,13 @@ test "says why nothing was found" {
   expect frosty.contains("accounts for: lumps\n")
   expect report_on("seen: blindness, heat").contains("accounts for: heat\n")
   expect report_on("seen: blindness, itching").contains("Each sign has a possible cause, but")
+}
+
+test "halves of different rules don't use up the limit" {
+  pairs =
+    List.filled_by(30, n => "may assume: toxin {n}, dose {n}\ntoxin {n} and dose {n} -> deaths\n")
+  expect report_on("seen: deaths", pairs.join(""))
+    .contains("Found 30 explanations. The search was complete")
 }
 
 test "an explanation may need no assumption" {
