@@ -1,4 +1,5 @@
-import ./logic { Exclusion }
+import random
+import ./logic { Exclusion, Rule }
 import ./worlds { SmallFact, SmallRule, World, random_world }
 
 fn rule(cause: SmallFact, effect: SmallFact, other_cause: SmallFact? = none) -> SmallRule {
@@ -73,4 +74,55 @@ test "agrees with the model on a fixed sample, which has worlds of every kind" {
   }
 
   expect none_found >= 50 and several >= 50 and large >= 50
+}
+
+// Rules in which no cause is used twice, so that the explanations can be counted as they're built.
+type Forest { rng: random.Rng, theory: Theory = Theory.new(), rules: List<Rule> = [] }
+
+// Returns new facts, and the size of each explanation of them all.
+fn Forest.add_facts(edit self, count: Int, depth: Int) -> (List<Fact>, List<Int>) {
+  var facts = List<Fact>(), sizes: List<Int> = [0]
+  for _ in 0..count {
+    fact = @theory.add_fact()
+    facts.push(fact)
+    ways = @add_causes(fact, depth)
+    sizes = sizes.flat_map(size => ways.map(way => size + way))
+  }
+
+  (facts, sizes)
+}
+
+// Returns the size of each explanation of the effect.
+fn Forest.add_causes(edit self, effect: Fact, depth: Int) -> List<Int> {
+  if depth == 0 {
+    @theory.allow_assuming(effect)
+    return [1]
+  }
+
+  var sizes = List<Int>()
+  for _ in 0..1 + @rng.below(3) {
+    (count, below) = (1 + @rng.below(3), @rng.below(depth))
+    (causes, ways) = @add_facts(count, below)
+    @rules.push(Rule { causes, effect, line: 0 })
+    sizes += ways
+  }
+
+  sizes
+}
+
+test "if rules share no cause, the search is cut short just when an explanation is too large" (
+  seed: u64,
+) {
+  var rng = random.new(seed), forest = Forest { rng: random.new(~seed) }
+  (seen, sizes) = forest.add_facts(1 + rng.below(2), 2)
+  rng.shuffle(edit forest.rules)
+  for rule in forest.rules { forest.theory.add_rule(rule) }
+
+  largest = sizes.max() else panic("every fact has a cause")
+  for limit in [rng.below(largest), largest] {
+    findings = explain(forest.theory, Evidence { seen }, limit)
+    expect findings.explanations.map(set => Int(set.size))
+      == sizes.filter(size => size <= limit).sorted()
+    expect findings.is_cut_short == (limit < largest)
+  }
 }
