@@ -1,12 +1,34 @@
 // Runs the rules backward, from a sign to the assumptions that could bring it about.
-import ./logic { Fact, Rule, Theory, all_hold_in, follows, holds_in, is_within, leads_to, obeys }
+import ./logic {
+  Fact, Rule, Theory, all_hold_in, follows, has_its_causes, holds_in, is_subset, is_within,
+  leads_to, obeys,
+}
 
 // Returns these signs, and everything that a chain of rules could use on the way to one.
 pub fn all_causes(theory: Theory, signs: [Fact]) -> Set<Fact> {
+  claim is_subset(signs, result.keys()) and has_its_causes(theory.rules, result.keys())
+  claim all_lead_to(theory.rules, result.keys(), signs)
+
   var causes = Set.of(signs), waiting = copy signs
   while waiting.pop() is some(effect) {
-    for position in theory.rules_causing[effect] {
-      for cause in theory.rules[position].causes {
+    invariant all_lead_to(theory.rules, causes.keys(), signs) and is_subset(waiting, causes.keys())
+    invariant every rule in theory.rules { is_traced(rule, causes, waiting) }
+
+    for at, position in theory.rules_causing[effect] {
+      invariant all_lead_to(theory.rules, causes.keys(), signs)
+        and is_subset(waiting, causes.keys())
+      invariant every index, rule in theory.rules {
+        is_traced(rule, causes, waiting) or theory.rules_causing[effect][at..].has(index)
+      }
+
+      for done, cause in theory.rules[position].causes {
+        invariant all_lead_to(theory.rules, causes.keys(), signs)
+          and is_subset(waiting, causes.keys())
+        invariant every earlier in theory.rules[position].causes[..done] { causes.has(earlier) }
+        invariant every index, rule in theory.rules {
+          is_traced(rule, causes, waiting) or theory.rules_causing[effect][at..].has(index)
+        }
+
         if causes.add(cause) { waiting.push(cause) }
       }
     }
@@ -15,35 +37,38 @@ pub fn all_causes(theory: Theory, signs: [Fact]) -> Set<Fact> {
   causes
 }
 
-// Returns facts of which at least one has to be added, before `sign` can hold.
+// If the rule's effect has been found, then so have its causes, or they will be.
+spec fn is_traced(rule: Rule, found: Set<Fact>, waiting: [Fact]) -> Bool {
+  not found.has(rule.effect)
+    or waiting.has(rule.effect)
+    or every cause in rule.causes { found.has(cause) }
+}
+
+// Returns facts of which at least one has to be added, before any of the goals can hold.
 //
-// `holds` is a finished prediction that lacks the sign. Every rule for the sign then lacks a cause,
+// `holds` is a finished prediction that lacks the goals. Every rule for a goal then lacks a cause,
 // and since a rule needs all its causes, it's enough to follow one of them back. `is_attainable`
 // only guides that choice.
 pub fn missing_links(
   theory: Theory,
   holds: [Bool],
   is_attainable: [Bool],
-  sign: Fact,
+  goals: [Fact],
 ) -> List<Fact> {
-  proved require not holds_in(holds, sign)
+  proved require none_hold_in(holds, goals) and goals.all_distinct(goal => goal)
   proved require obeys(is_attainable, theory.rules) and is_within(holds, is_attainable)
-  claim result.has(sign) and every link in result { not holds_in(holds, link) }
+  claim is_subset(goals, result) and none_hold_in(holds, result)
   claim is_cut_off(theory.rules, result)
   claim result.all_distinct(link => link)
-  claim every link in result { leads_to(theory.rules, link, sign) }
-  claim if not holds_in(is_attainable, sign) {
-    every link in result { not holds_in(is_attainable, link) }
-  }
+  claim all_lead_to(theory.rules, result, goals)
+  claim if none_hold_in(is_attainable, goals) { none_hold_in(is_attainable, result) }
 
-  var links: List<Fact> = [sign], is_link = List.filled(theory.fact_count(), false)
-  is_link[sign] = true
+  var links = copy goals, is_link = List.filled(theory.fact_count(), false)
+  for goal in goals { is_link[goal] = true }
   var next = 0
   while next < links.size {
     invariant every fact: Fact { holds_in(is_link, fact) == links.has(fact) }
-    invariant if not holds_in(is_attainable, sign) {
-      every link in links { not holds_in(is_attainable, link) }
-    }
+    invariant if none_hold_in(is_attainable, goals) { none_hold_in(is_attainable, links) }
 
     effect = links[next]
     for at, position in theory.rules_causing[effect] {
@@ -68,6 +93,47 @@ pub fn missing_links(
   links
 }
 
+// Some assumption makes the difference between `holds` and `holds_anyway`. Returns a missing cause
+// of each rule that it has begun, whose effect is wanted and doesn't hold yet.
+pub fn missing_partners(
+  theory: Theory,
+  holds: [Bool],
+  holds_anyway: [Bool],
+  is_attainable: [Bool],
+  wanted: Set<Fact>,
+) -> List<Fact> {
+  proved require has_its_causes(theory.rules, wanted.keys())
+  claim none_hold_in(holds, result) and result.all_distinct(partner => partner)
+  claim is_subset(result, wanted.keys())
+  claim every rule in theory.rules {
+    if wanted.has(rule.effect) and is_begun(rule, holds, holds_anyway) {
+      needs_one_of(rule, result)
+    }
+  }
+
+  var partners = Set<Fact>()
+  for at, rule in theory.rules {
+    invariant every done in theory.rules[..at] {
+      if wanted.has(done.effect) and is_begun(done, holds, holds_anyway) {
+        any cause in done.causes { partners.has(cause) }
+      }
+    }
+
+    if not holds[rule.effect]
+        and rule.causes.any(cause => holds[cause] and not holds_anyway[cause])
+        and wanted.has(rule.effect) {
+      partners.add(missing_cause(rule, holds, is_attainable))
+    }
+  }
+
+  partners.keys()
+}
+
+pub spec fn is_begun(rule: Rule, holds: [Bool], holds_anyway: [Bool]) -> Bool {
+  not holds_in(holds, rule.effect)
+    and any cause in rule.causes { holds_in(holds, cause) and not holds_in(holds_anyway, cause) }
+}
+
 // Prefers a cause that's out of reach, so that a rule that can never fire suggests no assumption.
 fn missing_cause(rule: Rule, holds: [Bool], is_attainable: [Bool]) -> Fact {
   claim rule.causes.has(result) and not holds_in(holds, result)
@@ -81,6 +147,16 @@ fn missing_cause(rule: Rule, holds: [Bool], is_attainable: [Bool]) -> Fact {
 
   rule.causes.first_where(cause => not holds[cause])
     else panic("a finished prediction has the effect of any rule whose causes all hold")
+}
+
+pub spec fn none_hold_in(world: [Bool], facts: [Fact]) -> Bool {
+  every fact in facts { not holds_in(world, fact) }
+}
+
+pub spec fn all_lead_to(rules: [Rule], facts: [Fact], goals: [Fact]) -> Bool {
+  every fact in facts {
+    any goal in goals { leads_to(rules, fact, goal) }
+  }
 }
 
 pub spec fn needs_one_of(rule: Rule, links: [Fact]) -> Bool {
@@ -104,4 +180,43 @@ pub proof fn some_link_is_given(theory: Theory, links: [Fact], given: [Fact], si
   world = range_list(0, theory.is_assumable.size).map(fact => not links.has(fact))
   prove obeys(world, theory.rules)
   prove not all_hold_in(world, given)
+}
+
+// `given` has only facts that already hold, beyond those in `fewer`. They lead to nothing more
+// that's wanted, if each rule that would need them also needs a link, and no link is given.
+pub proof fn adds_nothing_wanted(
+  theory: Theory,
+  holds: [Bool],
+  holds_anyway: [Bool],
+  wanted: [Fact],
+  links: [Fact],
+  given: [Fact],
+  fewer: [Fact],
+) {
+  require has_its_causes(theory.rules, wanted) and is_cut_off(theory.rules, links)
+  require every fact in given {
+    fact < theory.is_assumable.size and (fewer.has(fact) or holds_in(holds, fact))
+  }
+
+  require every fact: Fact {
+    if holds_in(holds_anyway, fact) { follows(theory.rules, fewer, fact) }
+  }
+
+  require every rule in theory.rules {
+    if wanted.has(rule.effect) and is_begun(rule, holds, holds_anyway) { needs_one_of(rule, links) }
+  }
+
+  claim (any fact in given { links.has(fact) }) or every fact in wanted {
+    if follows(theory.rules, given, fact) {
+      holds_in(holds, fact) or follows(theory.rules, fewer, fact)
+    }
+  }
+
+  world = range_list(0, theory.is_assumable.size).map(fact => {
+    not links.has(fact)
+      and (not wanted.has(fact) or holds_in(holds, fact) or follows(theory.rules, fewer, fact))
+  })
+
+  prove obeys(world, theory.rules)
+  prove (any fact in given { links.has(fact) }) or all_hold_in(world, given)
 }

@@ -71,7 +71,7 @@ pub spec fn leads_to(rules: [Rule], fact: Fact, sign: Fact) -> Bool {
   }
 }
 
-spec fn has_its_causes(rules: [Rule], facts: [Fact]) -> Bool {
+pub spec fn has_its_causes(rules: [Rule], facts: [Fact]) -> Bool {
   every rule in rules {
     if facts.has(rule.effect) { is_subset(rule.causes, facts) }
   }

@@ -1,8 +1,9 @@
 // Finds the sets of assumptions that explain the evidence, with none to spare.
 //
 // The search grows a set one assumption at a time. It runs the set forward, takes a sign that's
-// still unexplained, and works backward to the assumptions that could help with it. Each of those
-// is tried in turn, and then closed to the branches after it, so that no set is visited twice.
+// still unexplained, and works backward to the assumptions that could help with it. Or, if they're
+// fewer, it takes those that could complete a rule that the set has begun. Each is tried in turn,
+// and then closed to the branches after it, so that no set is visited twice.
 import ./backward
 import ./evidence {
   Evidence, allows_what_is_predicted, limit_is_below_cause_count, order_is_ignored, stays_promising,
@@ -219,8 +220,33 @@ fn Search.needs_each(self, assumed: [Fact]) -> Bool {
   true
 }
 
-// Returns the open assumptions that could help with the unexplained sign that has fewest of them.
+// Returns open assumptions of which the branch needs at least one, and as few as it can find.
 fn Search.candidates(self, assumed: [Fact], holds: [Bool], is_open: [Bool]) -> List<Fact> {
+  proved require @is_prediction(holds, assumed) and @evidence.allows(@theory, assumed)
+  proved require @may_try(assumed, is_open)
+  claim @are_candidates(result, assumed, is_open)
+  claim result.is_empty() or all_hold_in(@is_attainable, @evidence.seen)
+
+  var fewest = @candidates_for_a_sign(assumed, holds, is_open)
+  for fact in assumed {
+    invariant @are_candidates(fewest, assumed, is_open)
+
+    if @candidates_to_join(fact, assumed, holds, is_open) is some(facts)
+        and facts.size <= fewest.size {
+      fewest = facts
+    }
+  }
+
+  fewest
+}
+
+// Returns the open assumptions that could help with the unexplained sign that has fewest of them.
+fn Search.candidates_for_a_sign(
+  self,
+  assumed: [Fact],
+  holds: [Bool],
+  is_open: [Bool],
+) -> List<Fact> {
   proved require @is_prediction(holds, assumed) and @evidence.allows(@theory, assumed)
   proved require @may_try(assumed, is_open)
   claim @are_candidates(result, assumed, is_open)
@@ -233,7 +259,7 @@ fn Search.candidates(self, assumed: [Fact], holds: [Bool], is_open: [Bool]) -> L
     invariant if fewest is some(best) { @are_candidates(best, assumed, is_open) }
 
     if holds[sign] { continue }
-    links = backward.missing_links(@theory, holds, @is_attainable, sign)
+    links = backward.missing_links(@theory, holds, @is_attainable, [sign])
     candidates = links.filter(fact => is_open[fact])
     prove every target: List<Fact> {
       if @is_below(target, assumed, is_open) {
@@ -248,6 +274,59 @@ fn Search.candidates(self, assumed: [Fact], holds: [Bool], is_open: [Bool]) -> L
   }
 
   fewest else panic("some sign is unexplained")
+}
+
+// An assumption that no seen sign depends on is one to spare, unless others complete a rule that it
+// has begun. Returns the open assumptions that could, or none if a sign does depend on it.
+fn Search.candidates_to_join(
+  self,
+  assumption: Fact,
+  assumed: [Fact],
+  holds: [Bool],
+  is_open: [Bool],
+) -> List<Fact>? {
+  proved require @is_prediction(holds, assumed) and @evidence.allows(@theory, assumed)
+  proved require @may_try(assumed, is_open) and assumed.has(assumption)
+  claim if result is some(facts) { @are_candidates(facts, assumed, is_open) }
+
+  others = assumed.filter(other => other != assumption)
+  holds_anyway = @predict(others)
+  if @evidence.seen.any(sign => holds[sign] and not holds_anyway[sign]) { return none }
+
+  wanted = backward.all_causes(@theory, @evidence.seen.filter(sign => not holds[sign]))
+  partners = backward.missing_partners(@theory, holds, holds_anyway, @is_attainable, wanted)
+  links = backward.missing_links(@theory, holds, @is_attainable, partners)
+  prove is_subset(links, wanted.keys())
+  prove every link in links {
+    any sign in @evidence.seen {
+      not holds_in(holds, sign) and logic.leads_to(@theory.rules, link, sign)
+    }
+  }
+
+  prove every target: List<Fact> {
+    if @is_below(target, assumed, is_open) {
+      any fact in @evidence.known + target { links.has(fact) }
+    }
+  } by {
+    fewer = target.filter(other => other != assumption)
+    prove is_subset(others, fewer) and is_subset(fewer, target) and not is_subset(target, fewer)
+    prove not @evidence.is_covered_by(@theory, fewer)
+    prove every fact: Fact {
+      if holds_in(holds_anyway, fact) { @evidence.predicts(@theory, fewer, fact) }
+    }
+
+    backward.adds_nothing_wanted(
+      @theory,
+      holds,
+      holds_anyway,
+      wanted.keys(),
+      links,
+      @evidence.known + target,
+      @evidence.known + fewer,
+    )
+  }
+
+  links.filter(fact => is_open[fact])
 }
 
 spec fn Search.is_prediction(self, holds: [Bool], assumed: [Fact]) -> Bool {

@@ -34,3 +34,12 @@ awk 'BEGIN { for (i = 0; i < 300; i++) printf "may assume: c%d\nc%d -> s%d\n", i
 awk 'BEGIN { for (i = 0; i < 300; i++) printf "seen: s%d\n", i }' |
   "$PROGRAM" explain many - --limit 300 > out
 grep -q '^Found 1 explanation. The search was complete' out
+
+# 200 causes that each give the sign only with one of two others. No mix of halves may be tried.
+awk 'BEGIN {
+  print "may assume: heavy dose, young stock"
+  for (i = 0; i < 200; i++) printf "may assume: toxin %d\ntoxin %d and heavy dose -> deaths\n", i, i
+  for (i = 0; i < 200; i++) printf "toxin %d and young stock -> deaths\n", i
+}' > joint
+"$PROGRAM" explain joint --seen deaths --limit 100 > out
+grep -q '^Found 400 explanations. The search was complete' out
