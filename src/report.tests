@@ -86,3 +86,8 @@ test "a long line wraps under its own start, and a long word isn't cut" {
   expect line("1. ", "cow ".repeat(20) + "calf") == "1. {"cow ".repeat(18)}cow\n   cow calf\n"
   expect line("1. ", "a {"x".repeat(90)} b") == "1. a\n   {"x".repeat(90)}\n   b\n"
 }
+
+test "a rule still counts if it comes from a second file that was joined on, with its byte-order mark" {
+  joined = "\u{feff}may assume: lead\nlead -> blindness\n\u{feff}lead -> bellowing"
+  expect report_on("seen: blindness\nabsent: bellowing", joined).contains("Found no explanation")
+}
