@@ -30,3 +30,23 @@ test "a slip isn't taken for a name" {
     each("", "a and", "and a", "a and and b", "a, b", "a or b")
   ) fails Mistake { .. }
 }
+
+test "nothing invisible makes a name a different one, or makes one by itself" {
+  name = "head pressing."
+  for code in 0..=0x10ffff {
+    c = Char.of(u32(code)) else continue
+    if not unicode.is_default_ignorable(c) { continue }
+    for at in 0..=name.size {
+      expect parse_name("{name[..at]}{c}{name[at..]}").key == "head pressing"
+    }
+
+    expect parse_name("{c} head {c} pressing. {c}").key == "head pressing"
+    expect parse_name("{c}") fails Mistake { .. }
+  }
+}
+
+test "files that are joined read as they did apart" {
+  file = "\u{feff}{each("# Plants", "may assume: a", "a -> b", "seen: b", "")}\n"
+  expect statements(file + file).map(found => found.text)
+    == (statements(file) + statements(file)).map(found => found.text)
+}
