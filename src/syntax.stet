@@ -12,7 +12,10 @@ pub data Name { spelling: Text, key: Text }
 
 pub fn statements(source: Str) -> List<Statement> {
   var found = List<Statement>()
-  for index, line in source.trim_prefix("\u{feff}").lines() {
+  for index, written in source.lines() {
+    // Files that were joined may each begin with a byte-order mark.
+    line = written.trim_prefix("\u{feff}")
+
     // An editor may show this as two lines, and a comment on the first would hide the second.
     if unicode.trim(line).chars.any(c => is_unusual_line_break(c)) {
       fail Mistake {
@@ -48,7 +51,8 @@ pub fn Statement.heading(self) -> (Str, Str)? {
 
 pub fn parse_name(text: Str) -> Name {
   spelling = unicode.words(text).join(" ")
-  key = unicode.name_key(spelling.trim_suffix("."))
+  visible = unicode.split_where(text, c => unicode.is_default_ignorable(c)).join("")
+  key = unicode.name_key(unicode.words(visible).join(" ").trim_suffix("."))
   if key.is_empty() { fail Mistake { message: "a name is missing" } }
 
   // Taking any of these as part of a name would quietly turn a slip into a new fact.
