@@ -132,3 +132,7 @@ test "the glossary sorts names whatever their case, and has no empty section" {
   expect parse("may assume: Lead, algae\nLead and algae -> scours").glossary()
     == "May be assumed:\n  algae\n  Lead\n\nEffects:\n  scours\n"
 }
+
+test "a long arrow isn't read as part of a cause" {
+  expect mistake_in("lead -> blindness\nlead --> bellowing") == "2: write the arrow as \" -> \""
+}
