@@ -136,3 +136,15 @@ test "the glossary sorts names whatever their case, and has no empty section" {
 test "a long arrow isn't read as part of a cause" {
   expect mistake_in("lead -> blindness\nlead --> bellowing") == "2: write the arrow as \" -> \""
 }
+
+test "an arrow that's drawn any other way is refused" {
+  tail = each("", "-", "--", "<", "<-", "=", "~", ">", "–", "—")
+  head = each("", ">", ">>", "-", "=")
+  space = each("", " ")
+  expect (mistake_in("a{space}{tail}->{head}{space}b") == "none") == (tail == "" and head == "")
+}
+
+test "a name may have a piece of an arrow, if a space sets it apart" {
+  book = parse("BVD- -> >40 C")
+  expect names(book, book.theory.facts()) == ["BVD-", ">40 C"]
+}
