@@ -37,3 +37,4 @@
   first spell them.
 - Files are UTF-8, and only the first mistake that's found is reported.
 - Lines end with LF or CR LF. Any other line break between words is refused, even in a comment.
+- An arrow such as `-->` or `<->` is refused. A name such as `BVD-` needs a space before the arrow.

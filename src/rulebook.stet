@@ -59,7 +59,17 @@ fn parse_declaration(statement: Statement) -> Declaration {
 
 fn parse_rule(text: Str) -> Declaration {
   (causes, some(effects)) = text.cut_text("->") else fail not_understood()
+
+  // The rest of an arrow such as "-->" would quietly become part of a name.
+  if is_part_of_arrow(causes.char_list().last()) or is_part_of_arrow(effects.char_list().first()) {
+    fail Mistake { message: "write the arrow as \" -> \"" }
+  }
+
   :rule(syntax.parse_conjunction(causes), syntax.parse_list(effects))
+}
+
+fn is_part_of_arrow(neighbor: Char?) -> Bool {
+  neighbor is some('-' | '–' | '—' | '=' | '~' | '<' | '>')
 }
 
 fn parse_group(text: Str) -> List<Name> {
