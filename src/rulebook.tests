@@ -148,3 +148,8 @@ test "a name may have a piece of an arrow, if a space sets it apart" {
   book = parse("BVD- -> >40 C")
   expect names(book, book.theory.facts()) == ["BVD-", ">40 C"]
 }
+
+test "a name that trails off can be given back as it's printed" {
+  book = parse("lead -> blindness, fits...")
+  expect book.find(syntax.parse_name(book.name(2))) == 2
+}
