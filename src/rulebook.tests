@@ -153,3 +153,10 @@ test "a name that trails off can be given back as it's printed" {
   book = parse("lead -> blindness, fits...")
   expect book.find(syntax.parse_name(book.name(2))) == 2
 }
+
+test "however a name ends, it's printed in a way that names the same fact" {
+  ending = List.filled_by(4, _ => Text(each("", ".", " ", "\u{200b}", "s"))).join("")
+  book = parse("lead -> fit{ending}")
+  expect book.find(syntax.parse_name(book.name(1))) == 1
+  expect book.name(1) == book.name(1).trim()
+}
