@@ -33,7 +33,7 @@
 - A name in a case or a mark that no rule or exclusion mentions is refused. So is a name under two
   headings of a case, and a case with nothing seen.
 - A case that contradicts the rules by itself has no explanation, and the output says why.
-- Names ignore extra spaces, invisible characters and a final period, and are printed as the rules
+- Names ignore extra spaces, invisible characters and final periods, and are printed as the rules
   first spell them.
 - Files are UTF-8, and only the first mistake that's found is reported.
 - Lines end with LF or CR LF. Any other line break between words is refused, even in a comment.

@@ -102,7 +102,7 @@ fn Rulebook.find_or_add(edit self, name: Name) -> Fact {
   if @facts_by_key.get(name.key) is some(fact) { return fact }
 
   fact = @theory.add_fact()
-  @entries.push(Entry { spelling: name.spelling.trim_suffix(".") })
+  @entries.push(Entry { spelling: syntax.without_final_periods(name.spelling) })
   @facts_by_key[name.key] = fact
   fact
 }

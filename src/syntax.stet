@@ -52,7 +52,7 @@ pub fn Statement.heading(self) -> (Str, Str)? {
 pub fn parse_name(text: Str) -> Name {
   spelling = unicode.words(text).join(" ")
   visible = unicode.split_where(text, c => unicode.is_default_ignorable(c)).join("")
-  key = unicode.name_key(unicode.words(visible).join(" ").trim_suffix("."))
+  key = unicode.name_key(without_final_periods(unicode.words(visible).join(" ")))
   if key.is_empty() { fail Mistake { message: "a name is missing" } }
 
   // Taking any of these as part of a name would quietly turn a slip into a new fact.
@@ -72,6 +72,10 @@ pub fn parse_name(text: Str) -> Name {
   }
 
   Name { spelling, key }
+}
+
+pub fn without_final_periods(name: Str) -> Str {
+  unicode.split_suffix_where(name, c => c is '.' | ' ').0
 }
 
 // Reads "a, b, c".
