@@ -91,3 +91,8 @@ test "a rule still counts if it comes from a second file that was joined on, wit
   joined = "\u{feff}may assume: lead\nlead -> blindness\n\u{feff}lead -> bellowing"
   expect report_on("seen: blindness\nabsent: bellowing", joined).contains("Found no explanation")
 }
+
+test "the question tests the assumption, and not the weather" {
+  sunny = "may assume: lead\nheat -> panting\nlead -> blindness, bellowing"
+  expect report_on("seen: blindness\nknown: heat", sunny).contains("any sign of bellowing?")
+}
