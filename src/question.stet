@@ -26,6 +26,17 @@ pub fn next_question(
     }
   }
 
+  // What follows from the case by itself tests no assumption, so it's the last resort.
+  claim if result is some(chosen)
+      and evidence.predicts(theory, evidence.seen, chosen)
+      and not separates(theory, evidence, explanations, chosen) {
+    every other in observable {
+      if is_unasked(evidence, other) and supporters(theory, evidence, explanations, other) > 0 {
+        evidence.predicts(theory, evidence.seen, other)
+      }
+    }
+  }
+
   votes = count_predictions(theory, evidence, explanations)
   observable
     .filter(fact => votes[fact] > 0 and not evidence.mentions(fact))
@@ -102,4 +113,13 @@ spec fn larger_side(
 ) -> Int {
   for_it = supporters(theory, evidence, explanations, fact)
   max(for_it, explanations.size - for_it)
+}
+
+spec fn separates(
+  theory: Theory,
+  evidence: Evidence,
+  explanations: [List<Fact>],
+  fact: Fact,
+) -> Bool {
+  0 < supporters(theory, evidence, explanations, fact) < explanations.size
 }
