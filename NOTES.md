@@ -27,6 +27,7 @@
   not an order of likelihood.
 - Of equally good questions, one with an `ask` line wins, and then the one that's mentioned first.
 - If no question separates the explanations, or there's only one, we suggest one that they all predict.
+  What follows from the case by itself, whatever is assumed, is only asked as a last resort.
 - A `seen` fact that may be assumed can explain itself, and then counts toward the limit.
 - A fact that's neither caused nor assumable only holds if it's `known`. While it's unknown, the
   output names it if it bears on the seen signs.

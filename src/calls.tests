@@ -300,7 +300,7 @@ fn Call.question_paragraph(self, explanations: [List<Fact>]) -> Text {
 
   best = askable.min_by(fact => {
     worst = max(@kept(explanations, fact, true).size, @kept(explanations, fact, false).size)
-    (worst, not @worded.has(fact))
+    (worst, @world.predicted(@world.evidence.seen).has(fact), not @worded.has(fact))
   }) else return "No next question: nothing that's left to ask would test what was found."
 
   (yes, no) = (@kept(explanations, best, true), @kept(explanations, best, false))

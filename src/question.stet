@@ -38,9 +38,10 @@ pub fn next_question(
   }
 
   votes = count_predictions(theory, evidence, explanations)
+  is_foregone = evidence.predict(theory, evidence.seen).holds
   observable
     .filter(fact => votes[fact] > 0 and not evidence.mentions(fact))
-    .min_by(fact => max(votes[fact], explanations.size - votes[fact]))
+    .min_by(fact => (max(votes[fact], explanations.size - votes[fact]), is_foregone[fact]))
 }
 
 // The numbers of the explanations that each answer keeps, counting from 1.
