@@ -96,3 +96,33 @@ test "the question tests the assumption, and not the weather" {
   sunny = "may assume: lead\nheat -> panting\nlead -> blindness, bellowing"
   expect report_on("seen: blindness\nknown: heat", sunny).contains("any sign of bellowing?")
 }
+
+test "asks about something that can't occur together with one of the explanations" {
+  watered = """
+    may assume: algae, lead
+    algae -> staggering
+    lead -> staggering
+    never together: algae, well water
+    ask well water: Do they only drink from a well?
+    """
+  expect report_on("seen: staggering", watered).ends_with("""
+
+    Next question: Do they only drink from a well?
+       Yes (known: well water) rules out explanation 1
+       No (absent: well water) keeps explanations 1, 2
+
+    """)
+}
+
+test "asks about something that would make one of the explanations predict an absent sign" {
+  scouring = """
+    may assume: sulfate, worms
+    sulfate -> scours, thin
+    worms -> scours, thin
+    sulfate and heat -> blindness
+    ask heat: Has it been hot?
+    """
+  report = report_on("seen: scours\nabsent: blindness", scouring)
+  expect not report.contains("Nothing that's left to ask separates these")
+  expect report.contains("Yes (known: heat) rules out explanation 1\n")
+}
