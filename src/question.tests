@@ -53,3 +53,33 @@ test "no other question leaves fewer explanations standing" (seed: u64) {
     if not answered.has(other) { expect left <= left_after_worse_answer(world, other) }
   }
 }
+
+// Returns the explanations that an answer contradicts, so that no more assumptions could save them.
+fn refutable(world: World, fact: Fact) -> List<List<Fact>> {
+  var yes = copy world, no = copy world
+  yes.evidence.known.push(fact)
+  no.evidence.absent.push(fact)
+  possible = [yes, no].filter(answered => answered.allows(world.evidence.seen))
+  world.explanations().filter(set => possible.any(answered => not answered.allows(set)))
+}
+
+test "if some answer could tell explanations apart, or refute any, the chosen question's can" (
+  seed: u64,
+) {
+  world = random_world(seed)
+  evidence = world.evidence
+  answered = evidence.seen + evidence.absent + evidence.known + evidence.unsure
+  explanations = world.explanations()
+
+  // Each question is withdrawn in turn, which leaves ever poorer ones.
+  var left = List.filled_by(fact_count, fact => Fact(fact)).filter(fact => not answered.has(fact))
+  while next_question(world.theory(), evidence, explanations, left) is some(chosen) {
+    counts = left.map(fact => refutable(world, fact).size)
+    refuted = refutable(world, chosen).size
+    expect (0 < refuted < explanations.size) == counts.any(count => 0 < count < explanations.size)
+    expect (refuted > 0) == counts.any(count => count > 0)
+    left.retain(fact => fact != chosen)
+  }
+
+  expect left.all(fact => refutable(world, fact).is_empty())
+}
