@@ -26,8 +26,11 @@
 - Explanations of the same size are in the order that the rules first mention their causes. That's
   not an order of likelihood.
 - Of equally good questions, one with an `ask` line wins, and then the one that's mentioned first.
-- If no question separates the explanations, or there's only one, we suggest one that they all predict.
-  What follows from the case by itself, whatever is assumed, is only asked as a last resort.
+- If no prediction separates the explanations, we ask about something that conflicts with as near to
+  half of them as we can. A yes goes under `seen` if it's an effect that can't be assumed, or else
+  under `known`.
+- If no question separates them, or there's only one, we suggest what they all predict, or else what
+  they all conflict with. What follows from the case by itself is only asked as a last resort.
 - A `seen` fact that may be assumed can explain itself, and then counts toward the limit.
 - A fact that's neither caused nor assumable only holds if it's `known`. While it's unknown, the
   output names it if it bears on the seen signs.

@@ -281,6 +281,13 @@ fn Call.kept(self, explanations: [List<Fact>], fact: Fact, is_seen: Bool) -> Lis
     .filter(number => @world.predicted(explanations[number - 1]).has(fact) == is_seen)
 }
 
+// Returns the numbers of the explanations that conflict with the fact.
+fn Call.lost(self, explanations: [List<Fact>], fact: Fact) -> List<Int> {
+  List
+    .filled_by(explanations.size, index => index + 1)
+    .filter(number => not @world.allows(explanations[number - 1] + [fact]))
+}
+
 fn numbered(kept: [Int]) -> Text {
   match kept {
     [] => "none"
@@ -295,22 +302,39 @@ fn Call.question_paragraph(self, explanations: [List<Fact>]) -> Text {
     is_sign = @is_caused(fact) and not (@world.assumable + @hidden).has(fact)
     (is_sign or @worded.has(fact))
       and not answered.has(fact)
-      and not @kept(explanations, fact, true).is_empty()
+      and not (@kept(explanations, fact, true) + @lost(explanations, fact)).is_empty()
+      and @world.allows(@world.evidence.seen + [fact])
   })
 
   best = askable.min_by(fact => {
     worst = max(@kept(explanations, fact, true).size, @kept(explanations, fact, false).size)
-    (worst, @world.predicted(@world.evidence.seen).has(fact), not @worded.has(fact))
+    conflicts = if worst < explanations.size { 0 } else { @lost(explanations, fact).size }
+    is_foregone = @world.predicted(@world.evidence.seen).has(fact)
+    (
+      worst,
+      (explanations.size - 2 * conflicts).abs(),
+      is_foregone,
+      conflicts > 0,
+      not @worded.has(fact),
+    )
   }) else return "No next question: nothing that's left to ask would test what was found."
 
   (yes, no) = (@kept(explanations, best, true), @kept(explanations, best, false))
-  caveat = if no.is_empty() and yes.size > 1 {
+  lost = @lost(explanations, best)
+  caveat = if (no.is_empty() or lost.size == explanations.size) and explanations.size > 1 {
     "Nothing that's left to ask separates these, but one question tests them all. "
   } else {
     ""
   }
 
   name = fact_names[best]
+  heading = if not yes.is_empty() or (@is_caused(best) and not @world.assumable.has(best)) {
+    "seen"
+  } else {
+    "known"
+  }
+
+  after_yes = if yes.is_empty() { "rules out {numbered(lost)}" } else { "keeps {numbered(yes)}" }
   "{caveat}Next question: {if @worded.has(best) { wording(best) } else { "Is there any sign of {name}?" }}"
-    + " Yes (seen: {name}) keeps {numbered(yes)} No (absent: {name}) keeps {numbered(no)}"
+    + " Yes ({heading}: {name}) {after_yes} No (absent: {name}) keeps {numbered(no)}"
 }

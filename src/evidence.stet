@@ -42,6 +42,10 @@ pub spec fn Evidence.has_explanation(self, theory: Theory, assumed: [Fact]) -> B
     and @needs_all_of(theory, assumed)
 }
 
+pub spec fn Evidence.allows_each(self, theory: Theory, explanations: [List<Fact>]) -> Bool {
+  every assumed in explanations { @allows(theory, assumed) }
+}
+
 // The fact may be assumed, and the case doesn't rule it out by itself.
 pub spec fn Evidence.may_assume(self, theory: Theory, fact: Fact) -> Bool {
   holds_in(theory.is_assumable, fact) and @allows(theory, @seen + [fact])

@@ -261,6 +261,8 @@ test "the report agrees with the model on a fixed sample, which has reports of e
       "one question tests them all",
       "Next question: What of",
       "Next question: Is there",
+      "Yes (known: ",
+      ") rules out explanation",
     ] {
       expect reports.any(report => report.contains(kind))
     }

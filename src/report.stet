@@ -17,6 +17,7 @@ const page_width = 80
 type Report { book: read Rulebook, evidence: read Evidence }
 
 pub fn write(book: Rulebook, evidence: Evidence, findings: Findings, limit: Size) -> Text {
+  proved require evidence.allows_each(book.theory, findings.explanations)
   spec parts = Report { book, evidence }
   spec explanations = findings.explanations
 
@@ -216,6 +217,7 @@ fn found(findings: Findings) -> Text {
 
 // Gives the next question, if there is one.
 fn Report.advice(self, explanations: [List<Fact>]) -> Text {
+  proved require @evidence.allows_each(@book.theory, explanations)
   claim if question.next_question(
     @book.theory,
     @evidence,
@@ -231,7 +233,8 @@ fn Report.advice(self, explanations: [List<Fact>]) -> Text {
       + line("", "No next question: nothing that's left to ask would test what was found.")
 
   kept = question.split(theory, @evidence, explanations, fact)
-  caveat = if kept.if_absent.is_empty() and explanations.size > 1 {
+  tests_all = kept.if_absent.is_empty() or kept.ruled_out.size == explanations.size
+  caveat = if tests_all and explanations.size > 1 {
     line("", "Nothing that's left to ask separates these, but one question tests them all.")
   } else {
     ""
@@ -242,8 +245,15 @@ fn Report.advice(self, explanations: [List<Fact>]) -> Text {
 
 fn Report.ask(self, fact: Fact, kept: question.Split) -> Text {
   name = @book.name(fact)
+  yes = if kept.if_seen.is_empty() {
+    heading = if @book.theory.role(fact) is :effect { "seen" } else { "known" }
+    "({heading}: {name}) rules out {numbered("explanation", kept.ruled_out)}"
+  } else {
+    "(seen: {name}) keeps {numbered("explanation", kept.if_seen)}"
+  }
+
   line("Next question: ", @book.wording(fact) else "Is there any sign of {name}?")
-    + line("   Yes ", "(seen: {name}) keeps {numbered("explanation", kept.if_seen)}")
+    + line("   Yes ", yes)
     + line("   No ", "(absent: {name}) keeps {numbered("explanation", kept.if_absent)}")
 }
 
