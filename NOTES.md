@@ -10,6 +10,18 @@
   none to spare, smallest first, so one rare cause doesn't hide two common ones.
 - **What can be observed?** The spec has no mark for it. We take it to be whatever a rule causes and
   may not be assumed, and let the rules correct that with `hidden` and `ask`.
+- **Should every name be declared?** A misspelled name in a rule or an exclusion is a new fact, and so
+  is "Johne's" with another apostrophe. After `laed -> bellowing`, absent bellowing doesn't rule out
+  lead, and only `names` shows why. Declaring names would catch that, at the cost of more writing.
+- **Should the next question look for new explanations?** It only tests those that were found. An
+  unknown circumstance that would give another, as heat would for panting, is listed but not asked.
+- **Should a circumstance be asked about with no `ask` line?** It isn't. So one that could only rule
+  an explanation out, by leading to an absent sign, isn't mentioned until it has such a line.
+- **Must "cut short" mean that there is a larger explanation?** It only means that there may be, since
+  finding out can take as long as a search with no limit.
+- **Should a long search give up?** Only `--limit` bounds it. Eight signs with 15 unrelated causes
+  each take a minute to find nothing at a limit of 7, and have 2.6 billion explanations at 8. A cap
+  on time or on their number would bend rule 4.
 
 ## Rules that must always hold
 1. Each explanation accounts for every sign that I reported, and assumes only what I said it may.
@@ -19,6 +31,7 @@
    there's a larger one, I'm told that the limit cut the search short.
 5. A sign that I didn't mention stays unknown. It's never taken to be present or absent.
 6. The next question is one that I haven't answered, and no other splits the explanations more evenly.
+   I'm never told that nothing separates them while an answer could rule out some and not others.
 
 ## Other rules that a user would notice
 - "Cut short" means that a set which might have grown into an explanation was dropped. A higher
