@@ -218,5 +218,7 @@ pub proof fn adds_nothing_wanted(
   })
 
   prove obeys(world, theory.rules)
+
+  // Unless a link is given, this world has the given facts, and so all that follows from them.
   prove (any fact in given { links.has(fact) }) or all_hold_in(world, given)
 }

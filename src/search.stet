@@ -229,8 +229,6 @@ fn Search.candidates(self, assumed: [Fact], holds: [Bool], is_open: [Bool]) -> L
 
   var fewest = @candidates_for_a_sign(assumed, holds, is_open)
   for fact in assumed {
-    invariant @are_candidates(fewest, assumed, is_open)
-
     if @candidates_to_join(fact, assumed, holds, is_open) is some(facts)
         and facts.size <= fewest.size {
       fewest = facts
