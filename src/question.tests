@@ -54,19 +54,16 @@ test "no other question leaves fewer explanations standing" (seed: u64) {
   }
 }
 
-// Returns the explanations that an answer contradicts, so that no more assumptions could save them.
-fn refutable(world: World, fact: Fact) -> List<List<Fact>> {
+// For each answer that the case allows, counts the explanations that it contradicts.
+fn refuted(world: World, fact: Fact) -> List<Int> {
   var yes = copy world, no = copy world
   yes.evidence.known.push(fact)
   no.evidence.absent.push(fact)
   possible = [yes, no].filter(answered => answered.allows(world.evidence.seen))
-  world.explanations().filter(set => possible.any(answered => not answered.allows(set)))
+  possible.map(answered => Int(world.explanations().count(set => not answered.allows(set))))
 }
 
-test "if some answer could tell explanations apart, or refute any, the chosen question's can" (
-  seed: u64,
-) {
-  world = random_world(seed)
+fn expect_no_question_is_overlooked(world: World) {
   evidence = world.evidence
   answered = evidence.seen + evidence.absent + evidence.known + evidence.unsure
   explanations = world.explanations()
@@ -74,12 +71,24 @@ test "if some answer could tell explanations apart, or refute any, the chosen qu
   // Each question is withdrawn in turn, which leaves ever poorer ones.
   var left = List.filled_by(fact_count, fact => Fact(fact)).filter(fact => not answered.has(fact))
   while next_question(world.theory(), evidence, explanations, left) is some(chosen) {
-    counts = left.map(fact => refutable(world, fact).size)
-    refuted = refutable(world, chosen).size
-    expect (0 < refuted < explanations.size) == counts.any(count => 0 < count < explanations.size)
-    expect (refuted > 0) == counts.any(count => count > 0)
+    (by_chosen, by_any) = (refuted(world, chosen), left.flat_map(fact => refuted(world, fact)))
+    expect by_chosen.any(count => 0 < count < explanations.size)
+      == by_any.any(count => 0 < count < explanations.size)
+    expect by_chosen.any(count => count > 0) == by_any.any(count => count > 0)
     left.retain(fact => fact != chosen)
   }
 
-  expect left.all(fact => refutable(world, fact).is_empty())
+  expect left.all(fact => refuted(world, fact).sum() == 0)
+}
+
+test "if some answer could tell explanations apart, or refute any, the chosen question's can" (
+  seed: u64,
+) {
+  expect_no_question_is_overlooked(random_world(seed))
+}
+
+test "a question separates the explanations if a yes refutes some, and a no refutes the rest" {
+  expect_no_question_is_overlooked(
+    random_world(each(u64(14738604985835), u64(8421019727186181971)))
+  )
 }
