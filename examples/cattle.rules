@@ -29,3 +29,5 @@ ask sudden deaths: Have you found any dead that looked well the day before?
 ask green scum: Is there a scum like green paint on the pond?
 ask lead in reach: Can they get at old batteries, paint or a burn pile?
 ask sorghum pasture: Are they grazing sorghum or sudan grass?
+
+circumstances: hot weather, sorghum pasture, well water only, hard frost

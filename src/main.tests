@@ -14,6 +14,14 @@ const rules = """
   ask bellowing: Are they bawling?
   """
 
+const summer_rules = """
+  may assume: lead, sulfate, thirst
+  lead -> blindness, bellowing
+  sulfate -> scours
+  sulfate and hot weather -> blindness
+  thirst and hot weather -> blindness
+  """
+
 fn with_tool(scene: fn()) {
   files: [(Str, [u8])] = [
     ("rules", rules),
@@ -180,6 +188,22 @@ test "a mistake is reported with its place" with scenarios {
       == refusal("nothing to explain: give a case file with a \"seen:\" line, or use --seen")
     expect run_command("explain rules case --limit -1").exit_code == 2
     expect run_command("--help").stdout.contains("usage")
+  })
+}
+
+test "once circumstances are listed, both commands refuse a misspelled cause or a listed effect"
+    with scenarios {
+  misspelled = "circumstances:\nmay assume: lead\nlead -> blindness\nlaed -> bellowing\n"
+  with_tool(() => {
+    command = each("explain herd --seen blindness --absent bellowing", "names herd")
+    scenarios.write_file("herd", misspelled)
+    expect run_command(command) == refusal(
+      "herd:4: \"laed\" isn't listed as a circumstance, but no rule causes it and it can't be assumed"
+    )
+
+    scenarios.write_file("herd", "{summer_rules}\ncircumstances: hot weather, scours\n")
+    expect run_command(command)
+      == refusal("herd:6: \"scours\" isn't a circumstance, since a rule causes it")
   })
 }
 

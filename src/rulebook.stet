@@ -6,7 +6,7 @@ import ./syntax { Mistake, Name, Statement }
 // How a fact is to be asked about.
 type Asking = unmarked | hidden | worded(Text)
 
-type Entry { spelling: Text, asking: Asking = :unmarked }
+type Entry { spelling: Text, first_line: Int, asking: Asking = :unmarked }
 
 pub type Rulebook {
   pub readonly theory: Theory = Theory.new(),
@@ -21,15 +21,20 @@ type Declaration =
   | rule(causes: List<Name>, effects: List<Name>)
   | exclusion(names: List<Name>, most: Size)
   | marks(names: List<Name>, mark: Mark)
+  | circumstances(names: List<Name>)
+
+// A "circumstances:" line.
+data Listing { names: List<Name>, line: Int }
 
 pub fn parse(source: Str) -> Rulebook {
-  var book = Rulebook {}, marks = List<(Name, Mark, Int)>()
+  var book = Rulebook {}, marks = List<(Name, Mark, Int)>(), listings = List<Listing>()
   for statement in syntax.statements(source) {
     line = statement.line
     match parse_declaration(statement) catch e { fail Mistake { ..e, line } } {
       :rule(causes, effects) => book.add_rules(causes, effects, line)
       :exclusion(names, most) => book.add_exclusion(names, most, line)
       :marks(names, mark) => for name in names { marks.push((name, mark, line)) }
+      :circumstances(names) => listings.push(Listing { names, line })
     }
   }
 
@@ -39,6 +44,7 @@ pub fn parse(source: Str) -> Rulebook {
   }
 
   if book.theory.rules.is_empty() { fail Mistake { message: "there are no rules" } }
+  if not listings.is_empty() { book.check_circumstances(listings) }
 
   book
 }
@@ -48,6 +54,7 @@ fn parse_declaration(statement: Statement) -> Declaration {
   match heading.lower_ascii()[..] {
     "may assume" => :marks(syntax.parse_list(rest), :assumable)
     "hidden" => :marks(syntax.parse_list(rest), :asking(:hidden))
+    "circumstances" => :circumstances(if rest.is_empty() { [] } else { syntax.parse_list(rest) })
     "at most one of" => :exclusion(parse_group(rest), 1)
     "never together" => {
       names = parse_group(rest)
@@ -94,29 +101,29 @@ fn parse_question(heading: Str, question: Str) -> Declaration {
 fn not_understood() -> Mistake {
   Mistake {
     message: "expected \"CAUSE -> EFFECT\", \"may assume:\", \"never together:\", "
-      + "\"at most one of:\", \"hidden:\" or \"ask NAME:\"",
+      + "\"at most one of:\", \"circumstances:\", \"hidden:\" or \"ask NAME:\"",
   }
 }
 
-fn Rulebook.find_or_add(edit self, name: Name) -> Fact {
+fn Rulebook.find_or_add(edit self, name: Name, line: Int) -> Fact {
   if @facts_by_key.get(name.key) is some(fact) { return fact }
 
   fact = @theory.add_fact()
-  @entries.push(Entry { spelling: syntax.without_final_periods(name.spelling) })
+  @entries.push(Entry { spelling: syntax.without_final_periods(name.spelling), first_line: line })
   @facts_by_key[name.key] = fact
   fact
 }
 
 fn Rulebook.add_rules(edit self, cause_names: [Name], effect_names: [Name], line: Int) {
-  causes = cause_names.map(name => @find_or_add(name))
+  causes = cause_names.map(name => @find_or_add(name, line))
   for name in effect_names {
-    effect = @find_or_add(name)
+    effect = @find_or_add(name, line)
     @theory.add_rule(Rule { causes, effect, line })
   }
 }
 
 fn Rulebook.add_exclusion(edit self, names: [Name], most: Size, line: Int) {
-  facts = names.map(name => @find_or_add(name))
+  facts = names.map(name => @find_or_add(name, line))
   @theory.add_exclusion(Exclusion { facts, most, line })
 }
 
@@ -133,6 +140,36 @@ fn Rulebook.mark(edit self, name: Name, mark: Mark) {
       entry.asking = asking
     }
   }
+}
+
+// Refuses the rules unless the lines name every circumstance, and nothing else.
+fn Rulebook.check_circumstances(self, listings: [Listing]) {
+  listed = Set.of(listings.flat_map(listing => listing.names).map(name => name.key))
+  for key, fact in @facts_by_key {
+    if @theory.role(fact) is :circumstance and not listed.has(key) {
+      fail Mistake {
+        message: "\"{@name(fact)}\" isn't listed as a circumstance, but no rule causes it and it "
+          + "can't be assumed",
+        line: @entries[fact].first_line,
+      }
+    }
+  }
+
+  for listing in listings {
+    for name in listing.names {
+      @check_circumstance(name) catch e { fail Mistake { ..e, line: listing.line } }
+    }
+  }
+}
+
+fn Rulebook.check_circumstance(self, name: Name) {
+  reason = match @theory.role(@find(name)) {
+    :circumstance => return
+    :assumable => "it may be assumed"
+    :effect => "a rule causes it"
+  }
+
+  fail Mistake { message: "\"{name.spelling}\" isn't a circumstance, since {reason}" }
 }
 
 pub fn Rulebook.find(self, name: Name) -> Fact {

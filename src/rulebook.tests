@@ -160,3 +160,47 @@ test "however a name ends, it's printed in a way that names the same fact" {
   expect book.find(syntax.parse_name(book.name(1))) == 1
   expect book.name(1) == book.name(1).trim()
 }
+
+fn unlisted(line: Int, name: Str) -> Text {
+  "{line}: \"{name}\" isn't listed as a circumstance, but no rule causes it and it can't be assumed"
+}
+
+test "the first circumstance that isn't listed is refused, at the line that first mentions it" {
+  start = "circumstances: heat\nhidden: frost, laed\nmay assume: lead\nlead and heat -> blindness\n"
+  expect mistake_in(start + "Laed -> bellowing\nfrost and laed -> fits") == unlisted(5, "Laed")
+  expect mistake_in(start + "never together: lead, frost\nlaed and frost -> fits")
+    == unlisted(5, "frost")
+}
+
+test "a circumstances line may be anywhere, repeated or empty, and changes nothing that's read" {
+  rules = "lead and heat and frost -> blindness\nmay assume: lead"
+  (first, last) = each(
+    ("circumstances: Frost, heat.", ""),
+    ("", "Circumstances: frost, heat, frost"),
+    ("circumstances: frost", "circumstances: heat\ncircumstances: heat"),
+    ("circumstances: # none yet", "circumstances: heat, frost\ncircumstances:"),
+  )
+
+  expect parse("{first}\n{rules}\n{last}") == parse("\n{rules}")
+}
+
+test "a listed name has to be a circumstance, even if what makes it something else comes later" {
+  rules = "lead -> scours\nmay assume: lead"
+  expect mistake_in("circumstances:\n{rules}") == "none"
+  expect mistake_in("circumstances: lead\n{rules}")
+    == "1: \"lead\" isn't a circumstance, since it may be assumed"
+  expect mistake_in("circumstances:\ncircumstances: scours\n{rules}")
+    == "2: \"scours\" isn't a circumstance, since a rule causes it"
+  expect mistake_in("{rules}\ncircumstances: heat") == "3: no rule mentions \"heat\""
+  expect mistake_in("{rules}\ncircumstances: ,") == "3: a name is missing"
+}
+
+test "a circumstance that's misspelled in its only rule is reported there" {
+  expect mistake_in("circumstances: heat\nhaet -> panting") == unlisted(2, "haet")
+}
+
+test "rules with a circumstances line are accepted just if it has them all, and nothing else" {
+  rules = "may assume: a\na and b -> c\nc and d -> e\nnever together: a, f"
+  listed = ["a", "b", "c", "d", "e", "f", "g"].filter(_ => each(false, true)).join(", ")
+  expect (mistake_in("{rules}\ncircumstances: {listed}") == "none") == (listed == "b, d, f")
+}
