@@ -31,6 +31,30 @@ pub fn random_call(seed: u64) -> Call {
   // Most of those worlds have one explanation or none, so half of the calls get a plainer one.
   if rng.below(2) == 0 { world = layered_world(edit rng) }
 
+  call_about(world, edit rng)
+}
+
+// Few of those calls turn on a circumstance, so here two or three of the five causes can't be
+// assumed.
+pub fn circumstantial_call(seed: u64) -> Call {
+  var rng = random.new(seed), world = World { evidence: Evidence { seen: [5] } }
+  for _ in 0..4 + rng.below(8) {
+    other_cause: SmallFact? = if rng.below(3) > 0 { SmallFact(rng.below(7)) } else { none }
+    world.rules.push(SmallRule { cause: rng.below(5), other_cause, effect: 5 + rng.below(3) })
+  }
+
+  world.assumable = List.filled_by(2 + rng.below(2), fact => Fact(fact))
+  if rng.below(2) == 0 { world.evidence.seen.push(6) }
+  if rng.below(2) == 0 { world.evidence.absent.push(7) }
+  if rng.below(4) == 0 { world.evidence.unsure.push(4) }
+  if rng.below(2) == 0 {
+    world.exclusions.push(Exclusion { facts: [rng.below(5), 7], most: 1, line: 0 })
+  }
+
+  call_about(world, edit rng)
+}
+
+fn call_about(take world: World, edit rng: random.Rng) -> Call {
   for index, edit exclusion in world.exclusions { exclusion.line = world.rules.size + index + 1 }
   facts = Set.of(
     world.rules.flat_map(rule => rule.causes() + [rule.effect])
@@ -232,7 +256,9 @@ fn Call.circumstances_paragraph(self) -> Text? {
   relevant = @relevant()
   touching = @world.exclusions.filter(exclusion => exclusion.facts.any(fact => relevant.has(fact)))
   missing = @facts.filter(fact => {
-    (relevant.has(fact) or touching.any(exclusion => exclusion.facts.has(fact)))
+    rules_out =
+      not @lost(@explanations(), fact).is_empty() and @world.allows(evidence.seen + [fact])
+    (relevant.has(fact) or touching.any(exclusion => exclusion.facts.has(fact)) or rules_out)
       and not @is_caused(fact)
       and not (@world.assumable + evidence.seen + evidence.known + evidence.absent).has(fact)
   })

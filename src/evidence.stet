@@ -90,6 +90,13 @@ pub fn Evidence.mentions(self, fact: Fact) -> Bool {
   @seen.has(fact) or @absent.has(fact) or @known.has(fact) or @unsure.has(fact)
 }
 
+// One that the ranch is unsure of is still unknown.
+pub fn Evidence.unknown_circumstances(self, theory: Theory) -> List<Fact> {
+  theory.facts().filter(fact => {
+    theory.role(fact) is :circumstance and not @is_present(fact) and not @absent.has(fact)
+  })
+}
+
 // Runs these assumptions forward, along with what's known.
 pub fn Evidence.predict(self, theory: Theory, assumed: [Fact]) -> Prediction {
   claim result.holds.size == theory.fact_count()

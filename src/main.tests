@@ -1,7 +1,7 @@
 // These tests run the real main on a simulated machine.
 import tasks
 import server/scenarios { CommandResult, run_command, start_command }
-import ./calls { Call, random_call }
+import ./calls { Call, circumstantial_call, random_call }
 
 const rules = """
   may assume: lead, sulfate, grubs
@@ -290,5 +290,12 @@ test "the report agrees with the model on a fixed sample, which has reports of e
     ] {
       expect reports.any(report => report.contains(kind))
     }
+  })
+}
+
+test "the report agrees with the model when much depends on circumstances" (seed: u64)
+    with scenarios {
+  scenarios.run(main, autostart: false, () => {
+    _ = expect_same_as_model(circumstantial_call(seed))
   })
 }

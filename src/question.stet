@@ -164,7 +164,7 @@ fn count_predictions(theory: Theory, evidence: Evidence, explanations: [List<Fac
 }
 
 // For each of these facts, returns how many of the explanations it would rule out. The rest get 0.
-fn count_conflicts(
+pub fn count_conflicts(
   theory: Theory,
   evidence: Evidence,
   explanations: [List<Fact>],

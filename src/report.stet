@@ -107,12 +107,14 @@ fn Report.unconfirmed(self, prediction: Prediction) -> List<Fact> {
 
 // Says why there aren't more explanations.
 fn Report.obstacles(self, findings: Findings) -> Text {
+  proved require @evidence.allows_each(@book.theory, findings.explanations)
+
   if @evidence.objection_to(@book.theory, []) is some(conflict) {
     return list("The case contradicts the rules, whatever is assumed:", [@describe(conflict, [])])
   }
 
   relevant = backward.all_causes(@book.theory, @evidence.seen)
-  var text = @ruled_out(relevant) + @missing_circumstances(relevant)
+  var text = @ruled_out(relevant) + @missing_circumstances(relevant, findings.explanations)
   if findings == Findings {} { text.add(@dead_end()) }
 
   text
@@ -145,20 +147,19 @@ fn Report.describe(self, conflict: Conflict, assumed: [Fact]) -> Text {
 
 // A circumstance can't be assumed, so until it's reported, the rules that need it stay idle. This
 // also brings a misspelled cause to light.
-fn Report.missing_circumstances(self, relevant: Set<Fact>) -> Text {
+fn Report.missing_circumstances(self, relevant: Set<Fact>, explanations: [List<Fact>]) -> Text {
+  proved require @evidence.allows_each(@book.theory, explanations)
+
   theory = @book.theory
   var wanted = copy relevant
   for exclusion in theory.exclusions {
     if exclusion.facts.any(fact => relevant.has(fact)) { wanted.extend(exclusion.facts) }
   }
 
-  missing = theory.facts().filter(fact => {
-    wanted.has(fact)
-      and theory.role(fact) is :circumstance
-      and not @evidence.is_present(fact)
-      and not @evidence.absent.has(fact)
-  })
-
+  unknown = @evidence.unknown_circumstances(theory)
+  others = unknown.filter(fact => not wanted.has(fact))
+  vetoes = question.count_conflicts(theory, @evidence, explanations, others)
+  missing = unknown.filter(fact => wanted.has(fact) or vetoes[fact] > 0)
   items = missing.map(fact => {
     if @book.wording(fact) is some(wording) {
       "{@book.name(fact)}: {wording}"

@@ -126,3 +126,41 @@ test "asks about something that would make one of the explanations predict an ab
   expect not report.contains("Nothing that's left to ask separates these")
   expect report.contains("Yes (known: heat) rules out explanation 1\n")
 }
+
+test "lists a circumstance that would rule an explanation out, unless the case rules it out" {
+  breath = """
+    may assume: sulfate
+    sulfate -> scours
+    sulfate and hot weather -> foul breath
+    wild garlic -> foul breath
+    """
+  expect report_on("seen: scours\nabsent: foul breath", breath) == """
+    Seen: scours
+    Confirmed absent: foul breath
+
+    1. Assume sulfate
+       line 2: sulfate -> scours
+
+    Unknown and not assumable, so left out (if true, add as known):
+     - hot weather
+
+    Found 1 explanation. The search was complete: these rules give no other.
+
+    No next question: nothing that's left to ask would test what was found.
+
+    """
+}
+
+test "circumstances are listed in the order of the rules, whatever the reason for each" {
+  seasons = """
+    may assume: algae, lice
+    hard frost -> ice
+    algae -> scours
+    algae and heat -> scours
+    lice and shade -> itching
+    algae and wind -> itching
+    never together: algae, ice
+    """
+  expect report_on("seen: scours\nabsent: itching\nunsure: wind", seasons)
+    .contains("as known):\n - hard frost\n - heat\n - wind\n\n")
+}
