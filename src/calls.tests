@@ -94,6 +94,10 @@ fn names(facts: [Fact], separator: Str = ", ") -> Text {
   facts.map(fact => fact_names[fact]).join(separator)
 }
 
+pub fn fact_named(name: Str) -> Fact {
+  fact_names.find_where(other => other == name) else panic("{name} isn't a name")
+}
+
 fn rule_text(rule: SmallRule) -> Text {
   "{names(rule.causes(), " and ")} -> {fact_names[rule.effect]}"
 }
@@ -251,6 +255,34 @@ fn Call.expect_reason(self, assumed: [Fact], reason: Str) {
 
 fn Call.is_caused(self, fact: Fact) -> Bool { @world.rules.any(rule => rule.effect == fact) }
 
+fn Call.is_unknown_circumstance(self, fact: Fact) -> Bool {
+  evidence = @world.evidence
+  not @is_caused(fact)
+    and not (@world.assumable + evidence.seen + evidence.known + evidence.absent).has(fact)
+}
+
+// The same call, once the ranch has said that the fact is true.
+pub fn Call.knowing(self, fact: Fact) -> Call {
+  var call = copy self
+  call.world.evidence.unsure.retain(other => other != fact)
+  call.world.evidence.known.push(fact)
+  call
+}
+
+fn Call.opened_by(self, fact: Fact) -> List<List<Fact>> {
+  found = @explanations()
+  @knowing(fact).explanations().filter(set => {
+    not found.has(set) and found.all(other => set.size <= other.size)
+  })
+}
+
+fn Call.if_true(self, fact: Fact) -> Text {
+  opened = @opened_by(fact)
+  first = opened.first() else return ""
+  " If true, explained by: {if first.is_empty() { "that alone" } else { names(first, " and ") }}"
+    + if opened.size == 1 { "" } else { " (first of {opened.size})" }
+}
+
 fn Call.circumstances_paragraph(self) -> Text? {
   evidence = @world.evidence
   relevant = @relevant()
@@ -259,13 +291,13 @@ fn Call.circumstances_paragraph(self) -> Text? {
     rules_out =
       not @lost(@explanations(), fact).is_empty() and @world.allows(evidence.seen + [fact])
     (relevant.has(fact) or touching.any(exclusion => exclusion.facts.has(fact)) or rules_out)
-      and not @is_caused(fact)
-      and not (@world.assumable + evidence.seen + evidence.known + evidence.absent).has(fact)
+      and @is_unknown_circumstance(fact)
   })
 
   if missing.is_empty() { return none }
   items = missing.map(fact => {
     " - {fact_names[fact]}{if @worded.has(fact) { ": {wording(fact)}" } else { "" }}"
+      + @if_true(fact)
   })
 
   "Unknown and not assumable, so left out (if true, add as known):{items.join("")}"

@@ -207,6 +207,34 @@ test "once circumstances are listed, both commands refuse a misspelled cause or 
   })
 }
 
+test "says what a circumstance would explain, and keeps a question that tests what was found"
+    with scenarios {
+  expected = """
+    Seen: blindness, scours
+
+    1. Assume lead and sulfate
+       line 2: lead -> blindness
+       line 3: sulfate -> scours
+       Also predicts, unconfirmed: bellowing
+
+    Unknown and not assumable, so left out (if true, add as known):
+     - hot weather
+       If true, explained by: sulfate
+
+    Found 1 explanation. The search was complete: these rules give no other.
+
+    Next question: Is there any sign of bellowing?
+       Yes (seen: bellowing) keeps explanation 1
+       No (absent: bellowing) keeps none
+
+    """
+  with_tool(() => {
+    scenarios.write_file("herd", summer_rules)
+    expect run_command("explain herd --seen 'blindness, scours'")
+      == CommandResult { stdout: expected }
+  })
+}
+
 // Changes one byte of the rules, or truncates them there.
 test "damaged rules are refused or used, with no panic or hang" (position: u16, new_byte: u8?) {
   var input = copy rules.bytes
@@ -297,5 +325,38 @@ test "the report agrees with the model when much depends on circumstances" (seed
     with scenarios {
   scenarios.run(main, autostart: false, () => {
     _ = expect_same_as_model(circumstantial_call(seed))
+  })
+}
+
+// Adds each circumstance that the report says would explain something, and runs the command again.
+fn expect_promises_are_kept(call: Call, report: Str) {
+  for item in report.split_text("\n\n").list().flat_map(text => text.split_text("\n - ").list()) {
+    unwrapped = item.words().list().join(" ")
+    (label, some(promise)) = unwrapped.cut_text(" If true, explained by: ") else continue
+    assumed = promise.cut_text(" (first of").0.replace("that alone", "nothing beyond what's known")
+    options = call.knowing(calls.fact_named(label.cut(':').0)).case_options()
+    answer = run_command("explain rules {options} --limit {call.limit}")
+    headings = answer.stdout.split_text("\n\n")
+      .map(text => { Text(text.words().list().join(" ").cut_text(" line ").0) })
+
+    expect answer.exit_code == 0
+      and headings.any(heading => heading.ends_with(". Assume {assumed}"))
+  }
+}
+
+test "what a circumstance would explain is listed once it's known, in a sample of every kind"
+    with scenarios {
+  set_time_limit(120s)
+  scenarios.run(main, autostart: false, () => {
+    reports = List.filled_by(500, seed => {
+      call = circumstantial_call(u64(seed))
+      report = expect_same_as_model(call)
+      expect_promises_are_kept(call, report)
+      report
+    })
+
+    for kind in ["explained by: that alone", "explained by: lead in reach and", "(first of 2)"] {
+      expect reports.any(report => report.contains(kind))
+    }
   })
 }

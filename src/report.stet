@@ -8,6 +8,7 @@ import ./backward
 import ./evidence { Conflict, Evidence }
 import ./forward { Prediction }
 import ./logic { Fact }
+import ./prospects { Prospect }
 import ./question
 import ./rulebook { Rulebook }
 import ./search { Findings }
@@ -20,12 +21,13 @@ pub fn write(book: Rulebook, evidence: Evidence, findings: Findings, limit: Size
   proved require evidence.allows_each(book.theory, findings.explanations)
   spec parts = Report { book, evidence }
   spec explanations = findings.explanations
+  spec all_prospects = prospects.find(book.theory, evidence, explanations, limit)
 
   // Every explanation is printed once, in order, and the summary is never left out.
   claim result.bytes
     == parts.opening().bytes
       + parts.listing(explanations, explanations.size)
-      + parts.obstacles(findings).bytes
+      + parts.obstacles(findings, all_prospects).bytes
       + summary(findings, limit).bytes
       + if explanations.is_empty() { [] } else { parts.advice(explanations).bytes }
 
@@ -37,7 +39,8 @@ pub fn write(book: Rulebook, evidence: Evidence, findings: Findings, limit: Size
     text.add(report.explanation(index + 1, assumed))
   }
 
-  text.add(report.obstacles(findings))
+  opened = prospects.find(book.theory, evidence, findings.explanations, limit)
+  text.add(report.obstacles(findings, opened))
   text.add(summary(findings, limit))
   if not findings.explanations.is_empty() { text.add(report.advice(findings.explanations)) }
 
@@ -106,7 +109,7 @@ fn Report.unconfirmed(self, prediction: Prediction) -> List<Fact> {
 }
 
 // Says why there aren't more explanations.
-fn Report.obstacles(self, findings: Findings) -> Text {
+fn Report.obstacles(self, findings: Findings, opened: [Prospect]) -> Text {
   proved require @evidence.allows_each(@book.theory, findings.explanations)
 
   if @evidence.objection_to(@book.theory, []) is some(conflict) {
@@ -114,7 +117,7 @@ fn Report.obstacles(self, findings: Findings) -> Text {
   }
 
   relevant = backward.all_causes(@book.theory, @evidence.seen)
-  var text = @ruled_out(relevant) + @missing_circumstances(relevant, findings.explanations)
+  var text = @ruled_out(relevant) + @missing_circumstances(relevant, findings.explanations, opened)
   if findings == Findings {} { text.add(@dead_end()) }
 
   text
@@ -147,7 +150,12 @@ fn Report.describe(self, conflict: Conflict, assumed: [Fact]) -> Text {
 
 // A circumstance can't be assumed, so until it's reported, the rules that need it stay idle. This
 // also brings a misspelled cause to light.
-fn Report.missing_circumstances(self, relevant: Set<Fact>, explanations: [List<Fact>]) -> Text {
+fn Report.missing_circumstances(
+  self,
+  relevant: Set<Fact>,
+  explanations: [List<Fact>],
+  opened: [Prospect],
+) -> Text {
   proved require @evidence.allows_each(@book.theory, explanations)
 
   theory = @book.theory
@@ -160,15 +168,28 @@ fn Report.missing_circumstances(self, relevant: Set<Fact>, explanations: [List<F
   others = unknown.filter(fact => not wanted.has(fact))
   vetoes = question.count_conflicts(theory, @evidence, explanations, others)
   missing = unknown.filter(fact => wanted.has(fact) or vetoes[fact] > 0)
-  items = missing.map(fact => {
-    if @book.wording(fact) is some(wording) {
-      "{@book.name(fact)}: {wording}"
-    } else {
-      Text(@book.name(fact))
-    }
-  })
+  if missing.is_empty() { return "" }
 
-  list("Unknown and not assumable, so left out (if true, add as known):", items)
+  notes = Map.of(opened, prospect => (prospect.circumstance, @if_true(prospect)))
+  var text = "\nUnknown and not assumable, so left out (if true, add as known):\n"
+  for fact in missing {
+    name = @book.name(fact)
+    text.add(
+      line(
+        " - ",
+        if @book.wording(fact) is some(wording) { "{name}: {wording}" } else { Text(name) },
+      )
+    )
+    if notes.get(fact) is some(note) { text.add(note) }
+  }
+
+  text
+}
+
+fn Report.if_true(self, prospect: Prospect) -> Text {
+  what = if prospect.first.is_empty() { "that alone" } else { @names(prospect.first, " and ") }
+  others = if prospect.count > 1 { " (first of {prospect.count})" } else { "" }
+  line("   If true, explained by: ", "{what}{others}")
 }
 
 // Says why a complete search found nothing.

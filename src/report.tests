@@ -42,7 +42,8 @@ test "shows the rules behind an explanation, and why another cause is ruled out"
 }
 
 test "names an unreported circumstance that a rule needs, but no unrelated one" {
-  expect report_on("seen: blindness").contains("as known):\n - heat: Has it been hot?\n\n")
+  expect report_on("seen: blindness")
+    .contains("as known):\n - heat: Has it been hot?\n   If true, explained by: sulfate\n\n")
   expect not report_on("seen: blindness\nabsent: heat").contains("as known")
 }
 
@@ -163,4 +164,29 @@ test "circumstances are listed in the order of the rules, whatever the reason fo
     """
   expect report_on("seen: scours\nabsent: itching\nunsure: wind", seasons)
     .contains("as known):\n - hard frost\n - heat\n - wind\n\n")
+}
+
+test "what a circumstance opens is wrapped under its label, and is within the limit" {
+  long = """
+    may assume: drought-stressed forage, high-sulfate water, lead in reach, grubs
+    drought-stressed forage and high-sulfate water and lead in reach and heat -> fits
+    high-sulfate water and lead in reach and grubs and heat -> fits
+    drought-stressed forage and high-sulfate water and lead in reach and grubs and frost -> fits
+    """
+  expect report_on("seen: fits", long).contains("""
+    as known):
+     - heat
+       If true, explained by: drought-stressed forage and high-sulfate water and
+                              lead in reach (first of 2)
+     - frost
+
+
+    """)
+}
+
+test "circumstances are tried one at a time" {
+  both = "heat and drought -> panting"
+  expect report_on("seen: panting", both).contains(" - heat\n - drought\n\n")
+  expect report_on("seen: panting\nknown: heat", both)
+    .contains("as known):\n - drought\n   If true, explained by: that alone\n\n")
 }
