@@ -170,7 +170,12 @@ pub fn Call.expect_report(self, report: Str) {
   }
 
   expect unread.pop() == @summary_paragraph(explanations.size, is_cut_short)
-  if not explanations.is_empty() { expect unread.pop() == @question_paragraph(explanations) }
+  if (@question_paragraph(explanations) else @opening_question()) is some(paragraph) {
+    expect unread.pop() == paragraph
+  } else if not explanations.is_empty() {
+    expect unread.pop() == "No next question: nothing that's left to ask would test what was found."
+  }
+
   expect unread == []
 }
 
@@ -354,7 +359,26 @@ fn numbered(kept: [Int]) -> Text {
   }
 }
 
-fn Call.question_paragraph(self, explanations: [List<Fact>]) -> Text {
+fn Call.question_about(self, fact: Fact) -> Text {
+  if @worded.has(fact) { wording(fact) } else { "Is there any sign of {fact_names[fact]}?" }
+}
+
+fn Call.opening_question(self) -> Text? {
+  askable = (@worded + @facts).filter(fact => {
+    @is_unknown_circumstance(fact) and not (@hidden + @world.evidence.unsure).has(fact)
+  })
+
+  for size in 0..=@limit {
+    best = askable.first_where(fact => @opened_by(fact).any(set => set.size == size)) else continue
+    name = fact_names[best]
+    return "Next question: {@question_about(best)}"
+      + " Yes (known: {name}) opens a new explanation No (absent: {name}) opens none"
+  }
+
+  none
+}
+
+fn Call.question_paragraph(self, explanations: [List<Fact>]) -> Text? {
   answered = @headings().flat_map(((_, _, facts)) => facts)
   askable = @facts.filter(fact => {
     is_sign = @is_caused(fact) and not (@world.assumable + @hidden).has(fact)
@@ -375,7 +399,7 @@ fn Call.question_paragraph(self, explanations: [List<Fact>]) -> Text {
       conflicts > 0,
       not @worded.has(fact),
     )
-  }) else return "No next question: nothing that's left to ask would test what was found."
+  }) else return none
 
   (yes, no) = (@kept(explanations, best, true), @kept(explanations, best, false))
   lost = @lost(explanations, best)
@@ -393,6 +417,6 @@ fn Call.question_paragraph(self, explanations: [List<Fact>]) -> Text {
   }
 
   after_yes = if yes.is_empty() { "rules out {numbered(lost)}" } else { "keeps {numbered(yes)}" }
-  "{caveat}Next question: {if @worded.has(best) { wording(best) } else { "Is there any sign of {name}?" }}"
+  "{caveat}Next question: {@question_about(best)}"
     + " Yes ({heading}: {name}) {after_yes} No (absent: {name}) keeps {numbered(no)}"
 }

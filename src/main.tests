@@ -235,6 +235,35 @@ test "says what a circumstance would explain, and keeps a question that tests wh
   })
 }
 
+test "asks about a circumstance when nothing was found, and still exits with 1" with scenarios {
+  expected = """
+    Seen: blindness
+    Confirmed absent: bellowing
+
+    Ruled out:
+     - lead: predicts bellowing, which is confirmed absent (line 2)
+
+    Unknown and not assumable, so left out (if true, add as known):
+     - hot weather
+       If true, explained by: sulfate (first of 2)
+
+    Nothing that can be assumed here accounts for: blindness
+    If something needs no explanation, list it as known instead of seen.
+
+    Found no explanation. The search was complete: these rules give no other.
+
+    Next question: Is there any sign of hot weather?
+       Yes (known: hot weather) opens a new explanation
+       No (absent: hot weather) opens none
+
+    """
+  with_tool(() => {
+    scenarios.write_file("herd", "{summer_rules}\ncircumstances: hot weather\n")
+    expect run_command("explain herd --seen blindness --absent bellowing")
+      == CommandResult { exit_code: 1, stdout: expected }
+  })
+}
+
 // Changes one byte of the rules, or truncates them there.
 test "damaged rules are refused or used, with no panic or hang" (position: u16, new_byte: u8?) {
   var input = copy rules.bytes
@@ -267,6 +296,18 @@ test "answering the questions narrows the README's example to one explanation" w
     expect second.contains("Found 2 explanations.") and second.contains("(seen: scours)")
     third = run_command("explain rules case --absent 'lead in reach' --seen scours").stdout
     expect third.contains("Found 1 explanation.") and third.contains("Assume high-sulfate water\n")
+  })
+}
+
+test "the README's rules show what hot weather would open or rule out" with scenarios {
+  scenarios.run(main, autostart: false, files: [("rules", cattle_rules)], () => {
+    opens = run_command(
+      "explain rules --seen 'blindness, staggering, scours' --absent 'lead in reach, weeping eyes'"
+    ).stdout
+    expect opens.contains(" - hot weather\n   If true, explained by: high-sulfate water\n")
+    expect opens.contains("Next question: Is there any sign of hot weather?\n")
+    expect run_command("explain rules --seen scours --absent 'rotten-egg breath'").stdout
+      .contains("as known):\n - hot weather\n\n")
   })
 }
 
@@ -355,7 +396,12 @@ test "what a circumstance would explain is listed once it's known, in a sample o
       report
     })
 
-    for kind in ["explained by: that alone", "explained by: lead in reach and", "(first of 2)"] {
+    for kind in [
+      "explained by: that alone",
+      "explained by: lead in reach and",
+      "(first of 2)",
+      "opens none",
+    ] {
       expect reports.any(report => report.contains(kind))
     }
   })

@@ -2,6 +2,7 @@
 import ./backward
 import ./evidence { Evidence }
 import ./logic { Fact, Theory }
+import ./rulebook { Rulebook }
 import ./search
 
 // A circumstance, the first of the explanations that it opens, and how many it opens.
@@ -39,4 +40,15 @@ fn opened_by(
   search.explain(theory, supposed, most).explanations.filter(assumed => {
     not evidence.is_explained_by(evidence.predict(theory, assumed).holds)
   })
+}
+
+// Returns the circumstance that opens the smallest explanation, of those that can be asked about.
+pub fn best_to_ask(book: Rulebook, evidence: Evidence, prospects: [Prospect]) -> Fact? {
+  askable = prospects.filter(prospect => {
+    not book.is_hidden(prospect.circumstance) and not evidence.mentions(prospect.circumstance)
+  })
+
+  askable.min_by(
+    prospect => (prospect.first.size, book.wording(prospect.circumstance) is none)
+  )?.circumstance
 }

@@ -29,7 +29,7 @@ pub fn write(book: Rulebook, evidence: Evidence, findings: Findings, limit: Size
       + parts.listing(explanations, explanations.size)
       + parts.obstacles(findings, all_prospects).bytes
       + summary(findings, limit).bytes
-      + if explanations.is_empty() { [] } else { parts.advice(explanations).bytes }
+      + parts.advice(explanations, all_prospects).bytes
 
   report = Report { book, evidence }
   var text = report.opening()
@@ -42,7 +42,7 @@ pub fn write(book: Rulebook, evidence: Evidence, findings: Findings, limit: Size
   opened = prospects.find(book.theory, evidence, findings.explanations, limit)
   text.add(report.obstacles(findings, opened))
   text.add(summary(findings, limit))
-  if not findings.explanations.is_empty() { text.add(report.advice(findings.explanations)) }
+  text.add(report.advice(findings.explanations, opened))
 
   text
 }
@@ -238,7 +238,7 @@ fn found(findings: Findings) -> Text {
 }
 
 // Gives the next question, if there is one.
-fn Report.advice(self, explanations: [List<Fact>]) -> Text {
+fn Report.advice(self, explanations: [List<Fact>], opened: [Prospect]) -> Text {
   proved require @evidence.allows_each(@book.theory, explanations)
   claim if question.next_question(
     @book.theory,
@@ -250,9 +250,15 @@ fn Report.advice(self, explanations: [List<Fact>]) -> Text {
   }
 
   theory = @book.theory
-  fact = question.next_question(theory, @evidence, explanations, @book.observable())
-    else return "\n"
+  fact = question.next_question(theory, @evidence, explanations, @book.observable()) else {
+    if prospects.best_to_ask(@book, @evidence, opened) is some(circumstance) {
+      return "\n" + @ask_to_open(circumstance)
+    }
+
+    if explanations.is_empty() { return "" }
+    return "\n"
       + line("", "No next question: nothing that's left to ask would test what was found.")
+  }
 
   kept = question.split(theory, @evidence, explanations, fact)
   tests_all = kept.if_absent.is_empty() or kept.ruled_out.size == explanations.size
@@ -274,9 +280,20 @@ fn Report.ask(self, fact: Fact, kept: question.Split) -> Text {
     "(seen: {name}) keeps {numbered("explanation", kept.if_seen)}"
   }
 
-  line("Next question: ", @book.wording(fact) else "Is there any sign of {name}?")
+  @question_line(fact)
     + line("   Yes ", yes)
     + line("   No ", "(absent: {name}) keeps {numbered("explanation", kept.if_absent)}")
+}
+
+fn Report.ask_to_open(self, circumstance: Fact) -> Text {
+  name = @book.name(circumstance)
+  @question_line(circumstance)
+    + line("   Yes ", "(known: {name}) opens a new explanation")
+    + line("   No ", "(absent: {name}) opens none")
+}
+
+fn Report.question_line(self, fact: Fact) -> Text {
+  line("Next question: ", @book.wording(fact) else "Is there any sign of {@book.name(fact)}?")
 }
 
 // Gives "none", "line 4" or "lines 4, 7".

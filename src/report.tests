@@ -190,3 +190,88 @@ test "circumstances are tried one at a time" {
   expect report_on("seen: panting\nknown: heat", both)
     .contains("as known):\n - drought\n   If true, explained by: that alone\n\n")
 }
+
+const lameness_rules = """
+  may assume: fescue, ergot, worms
+  fescue and ergot and hard frost -> lameness
+  worms and wet ground -> lameness
+  ergot and rye pasture -> lameness
+  stony track -> lameness
+  ask hard frost: Has there been a hard frost?
+  ask rye pasture: Are they on rye?
+  """
+
+const lameness_findings = """
+  Unknown and not assumable, so left out (if true, add as known):
+   - hard frost: Has there been a hard frost?
+     If true, explained by: fescue and ergot
+   - wet ground
+     If true, explained by: worms
+   - rye pasture: Are they on rye?
+     If true, explained by: ergot
+   - stony track
+     If true, explained by: that alone
+
+  Nothing that can be assumed here accounts for: lameness
+  If something needs no explanation, list it as known instead of seen.
+
+  Found no explanation. The search was complete: these rules give no other.
+  """
+
+test "asks about the circumstance that opens the smallest explanation, even with no ask line" {
+  expect report_on("seen: lameness", lameness_rules) == """
+    Seen: lameness
+
+    {lameness_findings}
+
+    Next question: Is there any sign of stony track?
+       Yes (known: stony track) opens a new explanation
+       No (absent: stony track) opens none
+
+    """
+}
+
+test "an unsure circumstance isn't asked about, and an ask line settles a tie" {
+  expect report_on("seen: lameness\nunsure: stony track", lameness_rules) == """
+    Seen: lameness
+    Unsure: stony track
+
+    {lameness_findings}
+
+    Next question: Are they on rye?
+       Yes (known: rye pasture) opens a new explanation
+       No (absent: rye pasture) opens none
+
+    """
+}
+
+test "a hidden circumstance isn't asked about, and none opens more assumptions than were found" {
+  hooves = """
+    may assume: foot rot, fescue, ergot, worms
+    foot rot -> lameness
+    fescue and ergot and hard frost -> lameness
+    ergot and weak hooves -> lameness
+    worms and wet ground -> lameness
+    hidden: weak hooves
+    """
+  expect report_on("seen: lameness", hooves) == """
+    Seen: lameness
+
+    1. Assume foot rot
+       line 2: foot rot -> lameness
+
+    Unknown and not assumable, so left out (if true, add as known):
+     - hard frost
+     - weak hooves
+       If true, explained by: ergot
+     - wet ground
+       If true, explained by: worms
+
+    Found 1 explanation. The search was complete: these rules give no other.
+
+    Next question: Is there any sign of wet ground?
+       Yes (known: wet ground) opens a new explanation
+       No (absent: wet ground) opens none
+
+    """
+}

@@ -182,6 +182,8 @@ pub fn Rulebook.wording(self, fact: Fact) -> Str? {
   if @entries[fact].asking is :worded(question) { question } else { none }
 }
 
+pub fn Rulebook.is_hidden(self, fact: Fact) -> Bool { @entries[fact].asking is :hidden }
+
 // Returns what the ranch can be asked about, starting with the facts that have a question.
 pub fn Rulebook.observable(self) -> List<Fact> {
   claim every fact: Fact { result.has(fact) == @can_ask_about(fact) }
