@@ -43,3 +43,20 @@ awk 'BEGIN {
 }' > joint
 "$PROGRAM" explain joint --seen deaths --limit 100 > out
 grep -q '^Found 400 explanations. The search was complete' out
+
+# 2,000 circumstances that each open one explanation.
+awk 'BEGIN { for (i = 0; i < 2000; i++) printf "may assume: c%d\nc%d and w%d -> s\n", i, i, i }' > open
+code=0
+"$PROGRAM" explain open --seen s > out || code=$?
+[ "$code" = 1 ]
+[ "$(grep -c '^   If true, explained by: c[0-9]*$' out)" = 2000 ]
+grep -q '^Next question: Is there any sign of w0?' out
+
+# One circumstance opens 15^3 explanations. 20,000 that have no bearing mustn't each cost a search.
+awk 'BEGIN {
+  print "heat -> sign 0"
+  for (i = 0; i < 20000; i++) printf "weather %d -> mud\n", i
+}' >> wide
+"$PROGRAM" explain wide --seen "$signs" --limit 4 > out
+grep -q '^Found 50,625 explanations. The search was complete' out
+grep -q 'explained by: cause 1-0 and cause 2-0 and cause 3-0 (first of 3375)$' out
