@@ -91,10 +91,23 @@ pub fn Evidence.mentions(self, fact: Fact) -> Bool {
 }
 
 // One that the ranch is unsure of is still unknown.
+pub spec fn Evidence.is_unknown_circumstance(self, theory: Theory, fact: Fact) -> Bool {
+  theory.is_circumstance(fact) and not (@seen + @known + @absent).has(fact)
+}
+
 pub fn Evidence.unknown_circumstances(self, theory: Theory) -> List<Fact> {
+  claim every fact: Fact { result.has(fact) == @is_unknown_circumstance(theory, fact) }
+
   theory.facts().filter(fact => {
     theory.role(fact) is :circumstance and not @is_present(fact) and not @absent.has(fact)
   })
+}
+
+// The same case, with one more fact known.
+pub fn Evidence.knowing(self, fact: Fact) -> Evidence {
+  claim result.known == @known + [fact] and result.seen == @seen and result.absent == @absent
+
+  Evidence { ..self, known: @known + [fact] }
 }
 
 // Runs these assumptions forward, along with what's known.

@@ -95,9 +95,16 @@ pub fn Theory.facts(self) -> List<Fact> {
 pub fn Theory.role(self, fact: Fact) -> Role {
   claim (result is :effect)
     == (not @is_assumable[fact] and any rule in @rules { rule.effect == fact })
+  claim (result is :circumstance) == @is_circumstance(fact)
 
   if @is_assumable[fact] { return :assumable }
   if @rules_causing[fact].is_empty() { :circumstance } else { :effect }
+}
+
+pub spec fn Theory.is_circumstance(self, fact: Fact) -> Bool {
+  fact < @is_assumable.size
+    and not @is_assumable[fact]
+    and every rule in @rules { rule.effect != fact }
 }
 
 pub fn Theory.add_fact(edit self) -> Fact {

@@ -1,7 +1,8 @@
 // Tries the unknown circumstances one at a time, to see which explanations each would open.
 import ./backward
 import ./evidence { Evidence }
-import ./logic { Fact, Theory }
+import ./logic { Fact, Theory, all_hold_in, has_its_causes, holds_in, is_subset, obeys }
+import ./question
 import ./rulebook { Rulebook }
 import ./search
 
@@ -15,12 +16,45 @@ pub fn find(
   found: [List<Fact>],
   limit: Size,
 ) -> List<Prospect> {
+  claim every prospect in result {
+    evidence.is_unknown_circumstance(theory, prospect.circumstance)
+      and is_new(theory, evidence, evidence.knowing(prospect.circumstance), prospect.first)
+      and is_small_enough(prospect.first, found, limit)
+  }
+
+  // None that opens an explanation is left out, and it opens none smaller than its first.
+  claim every fact: Fact, target: List<Fact> {
+    if evidence.is_unknown_circumstance(theory, fact)
+        and is_new(theory, evidence, evidence.knowing(fact), target)
+        and is_small_enough(target, found, limit) {
+      any prospect in result {
+        prospect.circumstance == fact and prospect.first.size <= target.size
+      }
+    }
+  }
+
   most = if found.first() is some(smallest) { smallest.size } else { limit }
   relevant = backward.all_causes(theory, evidence.seen)
   var prospects = List<Prospect>()
-  for circumstance in evidence.unknown_circumstances(theory) {
-    if not relevant.has(circumstance) { continue }
-    opened = opened_by(theory, evidence, circumstance, most)
+  unknown = evidence.unknown_circumstances(theory)
+  for at, circumstance in unknown {
+    invariant every fact: Fact, target: List<Fact> {
+      if unknown[..at].has(fact)
+          and is_new(theory, evidence, evidence.knowing(fact), target)
+          and target.size <= most {
+        any prospect in prospects {
+          prospect.circumstance == fact and prospect.first.size <= target.size
+        }
+      }
+    }
+
+    supposed = evidence.knowing(circumstance)
+    if not relevant.has(circumstance) {
+      proof irrelevant_opens_none(theory, evidence, supposed, relevant.keys(), circumstance)
+      continue
+    }
+
+    opened = new_explanations(theory, evidence, supposed, most)
     if opened.first() is some(first) {
       prospects.push(Prospect { circumstance, first, count: opened.size })
     }
@@ -30,20 +64,60 @@ pub fn find(
 }
 
 // A set that accounts for the signs without the circumstance has been found already.
-fn opened_by(
+fn new_explanations(
   theory: Theory,
-  evidence: Evidence,
-  circumstance: Fact,
+  before: Evidence,
+  after: Evidence,
   most: Size,
 ) -> List<List<Fact>> {
-  supposed = Evidence { ..evidence, known: evidence.known + [circumstance] }
-  search.explain(theory, supposed, most).explanations.filter(assumed => {
-    not evidence.is_explained_by(evidence.predict(theory, assumed).holds)
-  })
+  proved require is_subset(before.known, after.known)
+  proved require after.seen == before.seen and after.absent == before.absent
+  claim every assumed in result {
+    is_new(theory, before, after, assumed) and assumed.size <= most
+  }
+
+  claim every target: List<Fact> {
+    if is_new(theory, before, after, target) and target.size <= most {
+      any listed in result { listed.size <= target.size }
+    }
+  }
+
+  claim every listed in result { result[0].size <= listed.size }
+
+  all = search.explain(theory, after, most).explanations
+  proof new_ones_need_it(theory, before, after)
+  prove every listed in all {
+    every target: List<Fact> {
+      if is_subset(listed, target) { listed.size <= target.size }
+    }
+  } by {
+    pigeonhole(listed, fact => fact, target)
+  }
+
+  prove every listed in all {
+    every target: List<Fact> {
+      if is_subset(listed, target) and before.is_covered_by(theory, listed) {
+        before.is_covered_by(theory, target)
+      }
+    }
+  }
+
+  all.filter(assumed => not before.is_explained_by(before.predict(theory, assumed).holds))
 }
 
 // Returns the circumstance that opens the smallest explanation, of those that can be asked about.
 pub fn best_to_ask(book: Rulebook, evidence: Evidence, prospects: [Prospect]) -> Fact? {
+  claim (result is none)
+    == every prospect in prospects { not can_ask(book, evidence, prospect.circumstance) }
+
+  claim if result is some(fact) {
+    can_ask(book, evidence, fact) and any chosen in prospects {
+      chosen.circumstance == fact and every other in prospects {
+        if can_ask(book, evidence, other.circumstance) { chosen.first.size <= other.first.size }
+      }
+    }
+  }
+
   askable = prospects.filter(prospect => {
     not book.is_hidden(prospect.circumstance) and not evidence.mentions(prospect.circumstance)
   })
@@ -51,4 +125,73 @@ pub fn best_to_ask(book: Rulebook, evidence: Evidence, prospects: [Prospect]) ->
   askable.min_by(
     prospect => (prospect.first.size, book.wording(prospect.circumstance) is none)
   )?.circumstance
+}
+
+spec fn is_new(theory: Theory, before: Evidence, after: Evidence, assumed: [Fact]) -> Bool {
+  after.has_explanation(theory, assumed) and not before.has_explanation(theory, assumed)
+}
+
+spec fn is_small_enough(assumed: [Fact], found: [List<Fact>], limit: Int) -> Bool {
+  if found.is_empty() { assumed.size <= limit } else { assumed.size <= found[0].size }
+}
+
+spec fn can_ask(book: Rulebook, evidence: Evidence, fact: Fact) -> Bool {
+  not book.hides(fact) and question.is_unasked(evidence, fact)
+}
+
+// What a circumstance is said to explain is found, at the same limit, once it's known.
+pub proof fn promise_is_kept(theory: Theory, evidence: Evidence, limit: Size) {
+  claim if search.explain(theory, evidence, limit) returns now
+      and find(theory, evidence, now.explanations, limit) returns prospects {
+    every prospect in prospects {
+      if evidence.knowing(prospect.circumstance) returns answered
+          and search.explain(theory, answered, limit) returns later {
+        any listed in later.explanations {
+          is_subset(listed, prospect.first) and is_subset(prospect.first, listed)
+        }
+      }
+    }
+  }
+}
+
+// An explanation is only new if it needs the added fact to account for the signs.
+proof fn new_ones_need_it(theory: Theory, before: Evidence, after: Evidence) {
+  require is_subset(before.known, after.known)
+  require after.seen == before.seen and after.absent == before.absent
+  claim every assumed: List<Fact> {
+    if is_new(theory, before, after, assumed) { not before.is_covered_by(theory, assumed) }
+  }
+
+  prove every assumed: List<Fact>, fact: Fact {
+    if before.predicts(theory, assumed, fact) { after.predicts(theory, assumed, fact) }
+  }
+}
+
+proof fn irrelevant_opens_none(
+  theory: Theory,
+  before: Evidence,
+  after: Evidence,
+  relevant: [Fact],
+  fact: Fact,
+) {
+  require has_its_causes(theory.rules, relevant) and is_subset(before.seen, relevant)
+  require fact < theory.is_assumable.size and not relevant.has(fact)
+  require after.known == before.known + [fact]
+  require after.seen == before.seen and after.absent == before.absent
+  claim every assumed: List<Fact> { not is_new(theory, before, after, assumed) }
+
+  new_ones_need_it(theory, before, after)
+
+  // Even if all that isn't relevant held, no more of the signs would.
+  prove every assumed: List<Fact>, world: List<Bool> {
+    if after.is_covered_by(theory, assumed)
+        and obeys(world, theory.rules)
+        and all_hold_in(world, before.known + assumed) {
+      all_hold_in(world, before.seen)
+    }
+  } by {
+    fuller = range_list(0, max(world.size, theory.is_assumable.size))
+      .map(other => not relevant.has(other) or holds_in(world, other))
+    prove obeys(fuller, theory.rules) and all_hold_in(fuller, after.known + assumed)
+  }
 }

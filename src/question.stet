@@ -235,7 +235,7 @@ proof fn is_harmless(
   }
 }
 
-spec fn is_unasked(evidence: Evidence, fact: Fact) -> Bool {
+pub spec fn is_unasked(evidence: Evidence, fact: Fact) -> Bool {
   not (evidence.seen + evidence.absent + evidence.known + evidence.unsure).has(fact)
 }
 
@@ -249,7 +249,7 @@ spec fn supporters(
 }
 
 // What the case rules out by itself isn't worth asking about, so it has none.
-spec fn opponents(
+pub spec fn opponents(
   theory: Theory,
   evidence: Evidence,
   explanations: [List<Fact>],

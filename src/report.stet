@@ -158,16 +158,7 @@ fn Report.missing_circumstances(
 ) -> Text {
   proved require @evidence.allows_each(@book.theory, explanations)
 
-  theory = @book.theory
-  var wanted = copy relevant
-  for exclusion in theory.exclusions {
-    if exclusion.facts.any(fact => relevant.has(fact)) { wanted.extend(exclusion.facts) }
-  }
-
-  unknown = @evidence.unknown_circumstances(theory)
-  others = unknown.filter(fact => not wanted.has(fact))
-  vetoes = question.count_conflicts(theory, @evidence, explanations, others)
-  missing = unknown.filter(fact => wanted.has(fact) or vetoes[fact] > 0)
+  missing = @circumstances_to_list(relevant, explanations)
   if missing.is_empty() { return "" }
 
   notes = Map.of(opened, prospect => (prospect.circumstance, @if_true(prospect)))
@@ -184,6 +175,32 @@ fn Report.missing_circumstances(
   }
 
   text
+}
+
+fn Report.circumstances_to_list(
+  self,
+  relevant: Set<Fact>,
+  explanations: [List<Fact>],
+) -> List<Fact> {
+  proved require @evidence.allows_each(@book.theory, explanations)
+  claim every fact in result { @evidence.is_unknown_circumstance(@book.theory, fact) }
+  claim every fact: Fact {
+    if @evidence.is_unknown_circumstance(@book.theory, fact)
+        and question.opponents(@book.theory, @evidence, explanations, fact) > 0 {
+      result.has(fact)
+    }
+  }
+
+  theory = @book.theory
+  var wanted = copy relevant
+  for exclusion in theory.exclusions {
+    if exclusion.facts.any(fact => relevant.has(fact)) { wanted.extend(exclusion.facts) }
+  }
+
+  unknown = @evidence.unknown_circumstances(theory)
+  others = unknown.filter(fact => not wanted.has(fact))
+  vetoes = question.count_conflicts(theory, @evidence, explanations, others)
+  unknown.filter(fact => wanted.has(fact) or vetoes[fact] > 0)
 }
 
 fn Report.if_true(self, prospect: Prospect) -> Text {
@@ -247,6 +264,20 @@ fn Report.advice(self, explanations: [List<Fact>], opened: [Prospect]) -> Text {
     @book.observable(),
   ) returns some(fact) {
     result.ends_with(@ask(fact, question.split(@book.theory, @evidence, explanations, fact)))
+  }
+
+  claim if question.next_question(
+    @book.theory,
+    @evidence,
+    explanations,
+    @book.observable(),
+  ) returns none and prospects.best_to_ask(@book, @evidence, opened) returns some(circumstance) {
+    result.ends_with(@ask_to_open(circumstance))
+  }
+
+  claim if explanations.is_empty()
+      and prospects.best_to_ask(@book, @evidence, opened) returns none {
+    result.is_empty()
   }
 
   theory = @book.theory

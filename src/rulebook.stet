@@ -144,6 +144,20 @@ fn Rulebook.mark(edit self, name: Name, mark: Mark) {
 
 // Refuses the rules unless the lines name every circumstance, and nothing else.
 fn Rulebook.check_circumstances(self, listings: [Listing]) {
+  claim succeeds
+    == ((every key, fact in @facts_by_key {
+      if @theory.is_circumstance(fact) {
+        any listing in listings {
+          any name in listing.names { name.key == key }
+        }
+      }
+    })
+      and every listing in listings {
+        every name in listing.names {
+          @facts_by_key.get(name.key) is some(fact) and @theory.is_circumstance(fact)
+        }
+      })
+
   listed = Set.of(listings.flat_map(listing => listing.names).map(name => name.key))
   for key, fact in @facts_by_key {
     if @theory.role(fact) is :circumstance and not listed.has(key) {
@@ -183,6 +197,10 @@ pub fn Rulebook.wording(self, fact: Fact) -> Str? {
 }
 
 pub fn Rulebook.is_hidden(self, fact: Fact) -> Bool { @entries[fact].asking is :hidden }
+
+pub spec fn Rulebook.hides(self, fact: Fact) -> Bool {
+  fact < @entries.size and @entries[fact].asking is :hidden
+}
 
 // Returns what the ranch can be asked about, starting with the facts that have a question.
 pub fn Rulebook.observable(self) -> List<Fact> {
