@@ -34,6 +34,7 @@ pub fn write(book: Rulebook, evidence: Evidence, findings: Findings, limit: Size
   report = Report { book, evidence }
   var text = report.opening()
   for index, assumed in findings.explanations {
+    // So far, the text is the case and the explanations before this one.
     invariant text.bytes == report.opening().bytes + report.listing(explanations, index)
 
     text.add(report.explanation(index + 1, assumed))
