@@ -4,18 +4,23 @@
 None.
 
 ## Rules that must always hold
-1. Each explanation accounts for every sign that I reported, and assumes only what I said it may.
-2. No explanation predicts something that I confirmed absent, or things that can't occur together.
-3. No assumption can be taken out of an explanation without breaking it.
+1. Each explanation assumes only what I said it may, and has one course that accounts for all my signs
+   together, with nothing that I confirmed absent and no things that can't occur together.
+2. No explanation is lost because a sign is absent that it needn't have given.
+3. No assumption, or group of them, can be taken out of an explanation and leave a course that fits.
 4. No explanation is kept from me in silence. All those within the size limit are listed, and if
    there's a larger one, I'm told that the limit cut the search short.
 5. A sign that I didn't mention stays unknown. It's never taken to be present or absent.
-6. The next question is one that I haven't answered, and no other splits the explanations more evenly.
-   I'm never told that nothing separates them while an answer could rule out some and not others.
+6. The next question is one that I haven't answered, and no other leaves fewer explanations after its
+   worse answer. I'm never told that nothing separates them while an answer could rule out some and
+   not others.
 7. What I'm told a circumstance would explain is listed as an explanation once I add it as known.
 8. I'm never left with nothing to ask while one circumstance that I could ask about would open an
    explanation.
 9. Once I list my circumstances, no name in my rules becomes one by accident.
+10. If I'm told that an answer keeps an explanation, it's still listed once I add that answer.
+11. I'm never asked about a fact if both answers would keep every explanation, unless it's a
+    circumstance that opens one.
 
 ## Other rules that a user would notice
 - Only `--limit` bounds a search. There's no cap on its time, or on the number of explanations.
@@ -23,8 +28,17 @@ None.
   limit may still find nothing new.
 - Explanations of the same size are in the order that the rules first mention their causes. That's
   not an order of likelihood.
+- "Ruled out", "The case contradicts the rules" and "what follows from the case by itself" go by
+  ordinary rules alone. A sometimes rule counts like any other in deciding what's an effect or a
+  circumstance, what bears on a sign, and whether a sign has a possible cause.
+- A fact rules out an explanation if no course fits once it's known.
+- The rules under an explanation come from one fitting course, and use no sometimes effect that they
+  could do without. "May also give" is in the order that the rules first mention its names.
+- Of the facts that some fitting course has, we ask the one that leaves fewest explanations after its
+  worse answer, and then after its better one. If every worse answer keeps them all, we ask the one
+  whose other answer keeps nearest to half, but neither none nor all.
 - Of equally good questions, one with an `ask` line wins, and then the one that's mentioned first.
-- If no prediction separates the explanations, we ask about something that conflicts with as near to
+- If no such fact separates the explanations, we ask about something that conflicts with as near to
   half of them as we can. A yes goes under `seen` if it's an effect that can't be assumed, or else
   under `known`.
 - If no question separates them, or there's only one, we suggest what they all predict, or else what
