@@ -56,7 +56,7 @@ pub fn missing_links(
   goals: [Fact],
 ) -> List<Fact> {
   proved require none_hold_in(holds, goals) and goals.all_distinct(goal => goal)
-  proved require obeys(is_attainable, theory.rules) and is_within(holds, is_attainable)
+  proved require obeys(is_attainable, theory.rules, []) and is_within(holds, is_attainable)
   claim is_subset(goals, result) and none_hold_in(holds, result)
   claim is_cut_off(theory.rules, result)
   claim result.all_distinct(link => link)
@@ -173,12 +173,12 @@ pub spec fn is_cut_off(rules: [Rule], links: [Fact]) -> Bool {
 pub proof fn some_link_is_given(theory: Theory, links: [Fact], given: [Fact], sign: Fact) {
   require is_cut_off(theory.rules, links) and links.has(sign)
   require every fact in given { fact < theory.is_assumable.size }
-  require follows(theory.rules, given, sign)
+  require follows(theory.rules, given, sign, [])
   claim any fact in given { links.has(fact) }
 
   // Otherwise this world would have the given facts, obey the rules, and lack the sign.
   world = range_list(0, theory.is_assumable.size).map(fact => not links.has(fact))
-  prove obeys(world, theory.rules)
+  prove obeys(world, theory.rules, [])
   prove not all_hold_in(world, given)
 }
 
@@ -199,7 +199,7 @@ pub proof fn adds_nothing_wanted(
   }
 
   require every fact: Fact {
-    if holds_in(holds_anyway, fact) { follows(theory.rules, fewer, fact) }
+    if holds_in(holds_anyway, fact) { follows(theory.rules, fewer, fact, []) }
   }
 
   require every rule in theory.rules {
@@ -207,17 +207,17 @@ pub proof fn adds_nothing_wanted(
   }
 
   claim (any fact in given { links.has(fact) }) or every fact in wanted {
-    if follows(theory.rules, given, fact) {
-      holds_in(holds, fact) or follows(theory.rules, fewer, fact)
+    if follows(theory.rules, given, fact, []) {
+      holds_in(holds, fact) or follows(theory.rules, fewer, fact, [])
     }
   }
 
   world = range_list(0, theory.is_assumable.size).map(fact => {
     not links.has(fact)
-      and (not wanted.has(fact) or holds_in(holds, fact) or follows(theory.rules, fewer, fact))
+      and (not wanted.has(fact) or holds_in(holds, fact) or follows(theory.rules, fewer, fact, []))
   })
 
-  prove obeys(world, theory.rules)
+  prove obeys(world, theory.rules, [])
 
   // Unless a link is given, this world has the given facts, and so all that follows from them.
   prove (any fact in given { links.has(fact) }) or all_hold_in(world, given)

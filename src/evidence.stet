@@ -15,7 +15,7 @@ pub type Conflict = predicts_absent(Fact) | together(facts: List<Fact>, line: In
 // The next five definitions are the requirements, as the claims use them.
 
 pub spec fn Evidence.predicts(self, theory: Theory, assumed: [Fact], fact: Int) -> Bool {
-  follows(theory.rules, @known + assumed, fact)
+  follows(theory.rules, @known + assumed, fact, [])
 }
 
 pub spec fn Evidence.is_covered_by(self, theory: Theory, assumed: [Fact]) -> Bool {
@@ -113,7 +113,7 @@ pub fn Evidence.knowing(self, fact: Fact) -> Evidence {
 // Runs these assumptions forward, along with what's known.
 pub fn Evidence.predict(self, theory: Theory, assumed: [Fact]) -> Prediction {
   claim result.holds.size == theory.fact_count()
-  claim obeys(result.holds, theory.rules) and all_hold_in(result.holds, @known + assumed)
+  claim obeys(result.holds, theory.rules, []) and all_hold_in(result.holds, @known + assumed)
   claim every fact: Fact {
     holds_in(result.holds, fact) == @predicts(theory, assumed, fact)
   }

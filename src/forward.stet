@@ -1,5 +1,5 @@
 // Runs the rules forward, from some facts to all that they predict.
-import ./logic { Fact, Rule, Theory, all_hold_in, follows, holds_in, obeys }
+import ./logic { Fact, Rule, Theory, all_hold_in, follows, holds_in, is_in_force, obeys }
 
 // A fact that holds, and the position of the rule that first gave it. A starting fact has no rule.
 pub data Step { fact: Fact, rule: Size? }
@@ -9,11 +9,11 @@ pub data Prediction {
   steps: List<Step>,  // Each comes after the steps for its causes.
 }
 
-pub fn predict(theory: Theory, given: [Fact]) -> Prediction {
+pub fn predict(theory: Theory, given: [Fact], gives: [Bool] = []) -> Prediction {
   claim result.holds.size == theory.fact_count()
-  claim obeys(result.holds, theory.rules) and all_hold_in(result.holds, given)
+  claim obeys(result.holds, theory.rules, gives) and all_hold_in(result.holds, given)
   claim every fact, is_predicted in result.holds {
-    is_predicted == follows(theory.rules, given, fact)
+    is_predicted == follows(theory.rules, given, fact, gives)
   }
 
   claim shows_what_is_derived(result.steps, result.holds, given)
@@ -32,17 +32,18 @@ pub fn predict(theory: Theory, given: [Fact]) -> Prediction {
   var next = 0
   while next < steps.size {
     // Once the queue is empty, this says that no rule is left to fire.
-    invariant every rule in theory.rules { is_settled(rule, holds, steps, next) }
+    invariant every rule in theory.rules { is_settled(rule, gives, holds, steps, next) }
 
     cause = steps[next].fact
     for at, position in theory.rules_needing[cause] {
-      invariant is_sound(theory, given, holds) and all_hold_in(holds, given)
+      invariant is_sound(theory, given, gives, holds) and all_hold_in(holds, given)
       invariant every index, rule in theory.rules {
-        is_settled(rule, holds, steps, next + 1) or theory.rules_needing[cause][at..].has(index)
+        is_settled(rule, gives, holds, steps, next + 1)
+          or theory.rules_needing[cause][at..].has(index)
       }
 
       rule = theory.rules[position]
-      if not holds[rule.effect] and rule.causes.all(fact => holds[fact]) {
+      if rule.applies(gives) and not holds[rule.effect] and rule.causes.all(fact => holds[fact]) {
         holds[rule.effect] = true
         steps.push(Step { fact: rule.effect, rule: position })
       }
@@ -62,9 +63,9 @@ pub spec fn shows_what_is_derived(steps: [Step], holds: [Bool], given: [Fact]) -
   }
 }
 
-spec fn is_sound(theory: Theory, given: [Fact], holds: [Bool]) -> Bool {
+spec fn is_sound(theory: Theory, given: [Fact], gives: [Bool], holds: [Bool]) -> Bool {
   holds.size == theory.is_assumable.size and every fact in 0..holds.size {
-    if holds[fact] { follows(theory.rules, given, fact) }
+    if holds[fact] { follows(theory.rules, given, fact, gives) }
   }
 }
 
@@ -72,9 +73,10 @@ spec fn is_waiting(steps: [Step], next: Int, fact: Int) -> Bool {
   any at in max(next, 0)..steps.size { steps[at].fact == fact }
 }
 
-// The rule has fired, or can't yet, or will be looked at again.
-spec fn is_settled(rule: Rule, holds: [Bool], steps: [Step], next: Int) -> Bool {
-  holds_in(holds, rule.effect)
+// The rule is withheld, or has fired, or can't yet, or will be looked at again.
+spec fn is_settled(rule: Rule, gives: [Bool], holds: [Bool], steps: [Step], next: Int) -> Bool {
+  not is_in_force(rule, gives)
+    or holds_in(holds, rule.effect)
     or any cause in rule.causes { not holds_in(holds, cause) or is_waiting(steps, next, cause) }
 }
 

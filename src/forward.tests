@@ -18,10 +18,21 @@ test "a cycle can't start itself" {
   expect predicted(cycle, [1]) == [1, 0]
 }
 
-test "predicts what the slow model does" (rules: List<SmallRule>, start: List<SmallFact>) {
+test "a sometimes rule only gives the effects that it's told to, and they set off other rules" {
+  theory = theory_of([SmallRule { ..rule(0, 1), is_sometimes: true }, rule(1, 2)])
+  expect predict(theory, [0]).steps.map(step => step.fact) == [0]
+  expect predict(theory, [0], [false, true]).steps.map(step => step.fact) == [0, 1, 2]
+  expect predict(theory, [], [false, true]).steps.is_empty()
+}
+
+test "predicts what the slow model does" (
+  rules: List<SmallRule>,
+  start: List<SmallFact>,
+  gives: [Bool; fact_count],
+) {
   given = start.map(fact => Fact(fact))
-  prediction = predict(theory_of(rules), given)
-  expected = consequences(rules, given)
+  prediction = predict(theory_of(rules), given, gives)
+  expected = consequences(rules.filter(rule => not rule.is_sometimes or gives[rule.effect]), given)
   for fact in 0..fact_count { expect prediction.holds[fact] == expected.has(fact) }
   expect prediction.steps.map(step => step.fact).sorted() == expected.keys().sorted()
 }
@@ -33,7 +44,7 @@ test "the rules behind a fact reach it in order, with none to spare" (
 ) {
   given = start.map(fact => Fact(fact))
   theory = theory_of(rules)
-  chain = predict(theory, given).rules_behind(theory, [goal])
+  chain = predict(theory, given, [true; fact_count]).rules_behind(theory, [goal])
   var reached = Set.of(given)
   for link in chain {
     expect link.causes.all(cause => reached.has(cause))

@@ -3,8 +3,8 @@
 // Something that may hold in a herd: a cause, a sign or a circumstance. Facts count up from 0.
 pub type Fact = Size
 
-// When all the causes hold, so does the effect.
-pub data Rule { causes: List<Fact>, effect: Fact, line: Int }
+// When all the causes hold, so does the effect, unless this is a sometimes rule that withholds it.
+pub data Rule { causes: List<Fact>, effect: Fact, line: Int, is_sometimes: Bool = false }
 
 // No more than `most` of these facts can hold together.
 pub data Exclusion { facts: List<Fact>, most: Size, line: Int }
@@ -49,17 +49,23 @@ pub spec fn is_within(world: [Bool], larger: [Bool]) -> Bool {
   }
 }
 
-pub spec fn obeys(world: [Bool], rules: [Rule]) -> Bool {
+// Throughout the program, `gives` marks the effects that sometimes rules give. They withhold the
+// rest, so where it's empty, only the ordinary rules count.
+pub spec fn is_in_force(rule: Rule, gives: [Bool]) -> Bool {
+  not rule.is_sometimes or holds_in(gives, rule.effect)
+}
+
+pub spec fn obeys(world: [Bool], rules: [Rule], gives: [Bool]) -> Bool {
   every rule in rules {
-    if all_hold_in(world, rule.causes) { holds_in(world, rule.effect) }
+    if is_in_force(rule, gives) and all_hold_in(world, rule.causes) { holds_in(world, rule.effect) }
   }
 }
 
 // What rules mean: a fact follows if it holds in every world that obeys them and has the given
 // facts.
-pub spec fn follows(rules: [Rule], given: [Fact], fact: Int) -> Bool {
+pub spec fn follows(rules: [Rule], given: [Fact], fact: Int, gives: [Bool]) -> Bool {
   every world: List<Bool> {
-    if obeys(world, rules) and all_hold_in(world, given) { holds_in(world, fact) }
+    if obeys(world, rules, gives) and all_hold_in(world, given) { holds_in(world, fact) }
   }
 }
 
@@ -79,6 +85,12 @@ pub spec fn has_its_causes(rules: [Rule], facts: [Fact]) -> Bool {
 
 pub spec fn is_subset(some_facts: [Fact], facts: [Fact]) -> Bool {
   every fact in some_facts { facts.has(fact) }
+}
+
+pub fn Rule.applies(self, gives: [Bool]) -> Bool {
+  claim result == is_in_force(self, gives)
+
+  not @is_sometimes or (@effect < gives.size and gives[@effect])
 }
 
 pub fn Theory.new() -> Theory { Theory {} }

@@ -185,13 +185,13 @@ proof fn irrelevant_opens_none(
   // Even if all that isn't relevant held, no more of the signs would.
   prove every assumed: List<Fact>, world: List<Bool> {
     if after.is_covered_by(theory, assumed)
-        and obeys(world, theory.rules)
+        and obeys(world, theory.rules, [])
         and all_hold_in(world, before.known + assumed) {
       all_hold_in(world, before.seen)
     }
   } by {
     fuller = range_list(0, max(world.size, theory.is_assumable.size))
       .map(other => not relevant.has(other) or holds_in(world, other))
-    prove obeys(fuller, theory.rules) and all_hold_in(fuller, after.known + assumed)
+    prove obeys(fuller, theory.rules, []) and all_hold_in(fuller, after.known + assumed)
   }
 }

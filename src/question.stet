@@ -219,7 +219,7 @@ proof fn is_harmless(
 
   // Even if all that isn't risky held, nothing more that's risky would.
   prove every world: List<Bool> {
-    if obeys(world, theory.rules) and all_hold_in(world, evidence.known + assumed) {
+    if obeys(world, theory.rules, []) and all_hold_in(world, evidence.known + assumed) {
       every other in risky {
         if evidence.predicts(theory, assumed + [fact], other) { holds_in(world, other) }
       }
@@ -227,7 +227,8 @@ proof fn is_harmless(
   } by {
     fuller = range_list(0, max(world.size, theory.is_assumable.size))
       .map(other => not risky.has(other) or holds_in(world, other))
-    prove obeys(fuller, theory.rules) and all_hold_in(fuller, evidence.known + (assumed + [fact]))
+    prove obeys(fuller, theory.rules, [])
+      and all_hold_in(fuller, evidence.known + (assumed + [fact]))
   }
 
   prove every other in risky {

@@ -32,7 +32,7 @@ spec fn Findings.has_no_repeats(self) -> Bool {
 }
 
 type Search { theory: read Theory, evidence: read Evidence, limit: Size, is_attainable: List<Bool> }
-  claim obeys(@is_attainable, @theory.rules) and all_hold_in(@is_attainable, @evidence.known)
+  claim obeys(@is_attainable, @theory.rules, []) and all_hold_in(@is_attainable, @evidence.known)
 
 pub fn explain(theory: Theory, evidence: Evidence, limit: Size) -> Findings {
   claim every assumed in result.explanations {

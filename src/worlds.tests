@@ -7,7 +7,13 @@ pub const fact_count = 8
 
 // With so few facts, generated rules often share causes, chain and form cycles.
 pub type SmallFact = Int where 0 <= it < fact_count
-pub data SmallRule { cause: SmallFact, other_cause: SmallFact?, effect: SmallFact }
+
+pub data SmallRule {
+  cause: SmallFact,
+  other_cause: SmallFact?,
+  effect: SmallFact,
+  is_sometimes: Bool = false,
+}
 
 pub fn SmallRule.causes(self) -> List<Fact> {
   if @other_cause is some(other) { [@cause, other] } else { [@cause] }
@@ -17,7 +23,12 @@ pub fn theory_of(rules: [SmallRule]) -> Theory {
   var theory = Theory.new()
   for _ in 0..fact_count { _ = theory.add_fact() }
   for line, rule in rules {
-    theory.add_rule(Rule { causes: rule.causes(), effect: rule.effect, line })
+    theory.add_rule(Rule {
+      causes: rule.causes(),
+      effect: rule.effect,
+      line,
+      is_sometimes: rule.is_sometimes,
+    })
   }
 
   theory
