@@ -12,7 +12,7 @@ pub data Evidence {
 
 pub type Conflict = predicts_absent(Fact) | together(facts: List<Fact>, line: Int)
 
-// The next five definitions are the requirements, as the claims use them.
+// The definitions from here to `has_explanation` are the requirements, as the claims use them.
 
 pub spec fn Evidence.predicts(self, theory: Theory, assumed: [Fact], fact: Int) -> Bool {
   follows(theory.rules, @known + assumed, fact, [])
@@ -27,6 +27,22 @@ pub spec fn Evidence.allows(self, theory: Theory, assumed: [Fact]) -> Bool {
     and every exclusion in theory.exclusions {
       exclusion.facts.count(fact => @predicts(theory, assumed, fact)) <= exclusion.most
     }
+}
+
+pub spec fn Evidence.has_no_conflict(self, theory: Theory, world: [Bool]) -> Bool {
+  (every sign in @absent { not holds_in(world, sign) }) and every exclusion in theory.exclusions {
+    exclusion.facts.count(fact => holds_in(world, fact)) <= exclusion.most
+  }
+}
+
+pub spec fn Evidence.fits(self, theory: Theory, assumed: [Fact], course: [Bool]) -> Bool {
+  theory.has_course(@known + assumed, course)
+    and all_hold_in(course, @seen)
+    and @has_no_conflict(theory, course)
+}
+
+pub spec fn Evidence.can_fit(self, theory: Theory, assumed: [Fact]) -> Bool {
+  any course: List<Bool> { @fits(theory, assumed, course) }
 }
 
 pub spec fn Evidence.needs_all_of(self, theory: Theory, assumed: [Fact]) -> Bool {
@@ -111,26 +127,22 @@ pub fn Evidence.knowing(self, fact: Fact) -> Evidence {
 }
 
 // Runs these assumptions forward, along with what's known.
-pub fn Evidence.predict(self, theory: Theory, assumed: [Fact]) -> Prediction {
+pub fn Evidence.predict(self, theory: Theory, assumed: [Fact], gives: [Bool] = []) -> Prediction {
   claim result.holds.size == theory.fact_count()
-  claim obeys(result.holds, theory.rules, []) and all_hold_in(result.holds, @known + assumed)
+  claim obeys(result.holds, theory.rules, gives) and all_hold_in(result.holds, @known + assumed)
   claim every fact: Fact {
-    holds_in(result.holds, fact) == @predicts(theory, assumed, fact)
+    holds_in(result.holds, fact) == follows(theory.rules, @known + assumed, fact, gives)
   }
 
   claim shows_what_is_derived(result.steps, result.holds, @known + assumed)
 
-  forward.predict(theory, @known + assumed)
+  forward.predict(theory, @known + assumed, gives)
 }
 
 pub fn Evidence.is_explained_by(self, holds: [Bool]) -> Bool { @seen.all(sign => holds[sign]) }
 
 pub fn Evidence.conflict_with(self, theory: Theory, holds: [Bool]) -> Conflict? {
-  claim (result is none)
-    == ((every sign in @absent { not holds_in(holds, sign) })
-      and every exclusion in theory.exclusions {
-        exclusion.facts.count(fact => holds_in(holds, fact)) <= exclusion.most
-      })
+  claim (result is none) == @has_no_conflict(theory, holds)
 
   for sign in @absent {
     if holds[sign] { return :predicts_absent(sign) }
@@ -143,6 +155,10 @@ pub fn Evidence.conflict_with(self, theory: Theory, holds: [Bool]) -> Conflict? 
   }
 
   none
+}
+
+pub fn Evidence.accepts(self, theory: Theory, holds: [Bool]) -> Bool {
+  @is_explained_by(holds) and @conflict_with(theory, holds) is none
 }
 
 // Says why no explanation, of any size, can include these assumptions. The seen signs are taken as

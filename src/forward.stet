@@ -92,3 +92,7 @@ pub fn Prediction.rules_behind(self, theory: Theory, facts: [Fact]) -> List<Rule
 
   rules.reversed()
 }
+
+pub fn Prediction.sometimes_effects_behind(self, theory: Theory, facts: [Fact]) -> List<Fact> {
+  @rules_behind(theory, facts).filter(rule => rule.is_sometimes).map(rule => rule.effect)
+}

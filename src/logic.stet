@@ -69,6 +69,23 @@ pub spec fn follows(rules: [Rule], given: [Fact], fact: Int, gives: [Bool]) -> B
   }
 }
 
+// A course is one way that things could go. It has the given facts and obeys the ordinary rules,
+// and all that it has follows when the sometimes rules give just the effects that are in it.
+pub spec fn Theory.has_course(self, given: [Fact], course: [Bool]) -> Bool {
+  course.size == @is_assumable.size
+    and all_hold_in(course, given)
+    and obeys(course, @rules, [])
+    and every fact: Fact {
+      if holds_in(course, fact) { follows(@rules, given, fact, course) }
+    }
+}
+
+pub spec fn gives_only(rules: [Rule], course: [Bool], gives: [Bool]) -> Bool {
+  every rule in rules {
+    if holds_in(course, rule.effect) { is_in_force(rule, gives) }
+  }
+}
+
 // The fact is the sign, or a chain of rules could use it on the way there. That is, it's in every
 // set that has the sign, and has the causes of whatever it has.
 pub spec fn leads_to(rules: [Rule], fact: Fact, sign: Fact) -> Bool {
@@ -102,6 +119,13 @@ pub fn Theory.facts(self) -> List<Fact> {
   claim every fact: Fact { result.has(fact) == (fact < @fact_count()) }
 
   List.filled_by(@fact_count(), fact => Fact(fact))
+}
+
+// Says, for each fact, whether it's one of these.
+pub fn Theory.marks(self, facts: [Fact]) -> List<Bool> {
+  var is_marked = List.filled(@fact_count(), false)
+  for fact in facts { is_marked[fact] = true }
+  is_marked
 }
 
 pub fn Theory.role(self, fact: Fact) -> Role {

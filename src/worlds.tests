@@ -89,6 +89,45 @@ pub fn random_world(seed: u64) -> World {
   world
 }
 
+// About half of the rules are sometimes rules.
+pub fn uncertain_world(seed: u64) -> World {
+  var rng = random.new(~seed)
+  var world = if rng.below(3) == 0 { random_world(seed) } else { tangled_world(edit rng) }
+  world.loosen(edit rng)
+  world
+}
+
+pub fn World.loosen(edit self, edit rng: random.Rng) {
+  for edit rule in @rules {
+    rule.is_sometimes = rng.below(4) < (if rule.cause < 3 { 3 } else { 1 })
+  }
+}
+
+// Three causes lead to two signs, mostly by way of three facts that may conflict with anything.
+fn tangled_world(edit rng: random.Rng) -> World {
+  var world = World { assumable: [0, 1, 2], evidence: Evidence { seen: [6] } }
+  for _ in 0..6 + rng.below(8) {
+    other_cause: SmallFact? = if rng.below(4) == 0 { SmallFact(rng.below(6)) } else { none }
+    cause = rng.below(6)
+    effect = if (cause < 3) == (rng.below(6) > 0) { 3 + rng.below(3) } else { 6 + rng.below(2) }
+    world.rules.push(SmallRule { cause, other_cause, effect })
+  }
+
+  if rng.below(3) == 0 { world.assumable = [0, 1, 3] }
+  match rng.below(4) {
+    0 => world.evidence.absent.push(7)
+    1 | 2 => world.evidence.seen.push(7)
+    else => {}
+  }
+
+  for line in 0..rng.below(4) {
+    fact = 3 + rng.below(3)
+    world.exclusions.push(Exclusion { facts: [rng.below(fact), fact], most: 1, line })
+  }
+
+  world
+}
+
 pub fn World.theory(self) -> Theory {
   var theory = theory_of(@rules)
   for fact in @assumable { theory.allow_assuming(fact) }
@@ -96,8 +135,9 @@ pub fn World.theory(self) -> Theory {
   theory
 }
 
+// Goes by the ordinary rules alone.
 pub fn World.predicted(self, assumed: [Fact]) -> Set<Fact> {
-  consequences(@rules, @evidence.known + assumed)
+  consequences(@rules.filter(rule => not rule.is_sometimes), @evidence.known + assumed)
 }
 
 pub fn World.allows(self, assumed: [Fact]) -> Bool {
@@ -106,16 +146,38 @@ pub fn World.allows(self, assumed: [Fact]) -> Bool {
     and @exclusions.all(group => group.facts.count(fact => facts.has(fact)) <= group.most)
 }
 
-fn World.fits(self, assumed: [Fact]) -> Bool {
-  facts = @predicted(assumed)
-  @evidence.seen.all(sign => facts.has(sign)) and @allows(assumed)
+// Starts with every sometimes effect withheld, and gives one more at a time, in every possible way.
+fn World.courses(self, assumed: [Fact]) -> List<List<Fact>> {
+  var courses = Set<List<Fact>>(), waiting: List<List<Fact>> = [copy assumed]
+  while waiting.pop() is some(given) {
+    course = @predicted(given).keys().sorted()
+    if not courses.add(course) { continue }
+    for rule in @rules {
+      if not course.has(rule.effect) and rule.causes().all(cause => course.has(cause)) {
+        waiting.push(course + [rule.effect])
+      }
+    }
+  }
+
+  courses.keys()
+}
+
+pub fn World.fitting_courses(self, assumed: [Fact]) -> List<List<Fact>> {
+  @courses(assumed)
+    .filter(course => @evidence.seen.all(sign => course.has(sign)) and @allows(course))
+}
+
+pub fn World.fits(self, assumed: [Fact]) -> Bool { not @fitting_courses(assumed).is_empty() }
+
+pub fn World.assumption_sets(self) -> List<List<Fact>> {
+  var sets: List<List<Fact>> = [[]]
+  for fact in @assumable { sets += sets.map(set => set + [fact]) }
+  sets
 }
 
 // Tries every set of assumptions, and keeps those that fit and contain no other that does.
 pub fn World.explanations(self) -> List<List<Fact>> {
-  var sets: List<List<Fact>> = [[]]
-  for fact in @assumable { sets += sets.map(set => set + [fact]) }
-  fitting = sets.filter(set => @fits(set))
+  fitting = @assumption_sets().filter(set => @fits(set))
   minimal = fitting.filter(set => {
     not fitting.any(other => other.size < set.size and other.all(fact => set.has(fact)))
   })

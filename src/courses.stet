@@ -1,0 +1,103 @@
+// Looks for a course that fits the evidence, without trying every choice of sometimes effects.
+//
+// It starts from the fullest course, which gives all that it can. If that has a conflict, it keeps
+// only the effects that the signs depend on. If there's still one, it takes an effect that has a
+// part in it, and looks at the courses that have that effect, and then at those that don't.
+import ./evidence { Evidence }
+import ./forward { Prediction, shows_what_is_derived }
+import ./logic { Fact, Theory, all_hold_in, gives_only }
+
+// The courses that have all that's kept, and no sometimes effect but those that they may give.
+pub data Branch { kept: List<Fact> = [], may_give: List<Bool> }
+
+pub spec fn Branch.has(self, theory: Theory, course: [Bool]) -> Bool {
+  all_hold_in(course, @kept) and gives_only(theory.rules, course, @may_give)
+}
+
+pub fn Branch.split(self, fact: Fact) -> (Branch, Branch) {
+  var may_give = copy @may_give
+  may_give[fact] = false
+  (Branch { ..self, kept: @kept + [fact] }, Branch { ..self, may_give })
+}
+
+pub type Verdict =
+  | fits(Prediction)
+  | falls_short(fullest: List<Bool>)  // Even the fullest course lacks a seen sign.
+  | conflicts                         // Nothing in the branch fits, whatever more is assumed.
+  | turns_on(Fact)
+
+pub fn Branch.judge(self, theory: Theory, evidence: Evidence, assumed: [Fact]) -> Verdict {
+  fullest = evidence.predict(theory, assumed, @may_give)
+  if not evidence.is_explained_by(fullest.holds) { return :falls_short(fullest.holds) }
+  if evidence.conflict_with(theory, fullest.holds) is none { return :fits(fullest) }
+
+  var settled = assumed + @kept
+  if evidence.objection_to(theory, settled) is not none { return :conflicts }
+
+  effects = fullest.sometimes_effects_behind(theory, evidence.seen)
+  lean = evidence.predict(theory, assumed, theory.marks(effects))
+  if evidence.accepts(theory, lean.holds) { return :fits(lean) }
+
+  for effect in effects {
+    settled.push(effect)
+    if evidence.objection_to(theory, settled) is not none { return :turns_on(effect) }
+  }
+
+  panic("a course's conflict follows from its sometimes effects by the ordinary rules")
+}
+
+fn Branch.find(self, theory: Theory, evidence: Evidence, assumed: [Fact]) -> Prediction? {
+  claim if result is some(course) { is_fitting(theory, evidence, assumed, course) }
+  claim every course: List<Bool> {
+    if evidence.fits(theory, assumed, course) and @has(theory, course) { result is not none }
+  }
+
+  match @judge(theory, evidence, assumed) {
+    :fits(course) => course
+    :falls_short(_) | :conflicts => none
+    :turns_on(effect) => {
+      (given, withheld) = @split(effect)
+      given.find(theory, evidence, assumed) else withheld.find(theory, evidence, assumed)
+    }
+  }
+}
+
+spec fn is_fitting(
+  theory: Theory,
+  evidence: Evidence,
+  assumed: [Fact],
+  course: Prediction,
+) -> Bool {
+  evidence.fits(theory, assumed, course.holds)
+    and shows_what_is_derived(course.steps, course.holds, evidence.known + assumed)
+}
+
+// The courses of one case, whatever is assumed.
+pub type Courses {
+  pub readonly theory: read Theory,
+  pub readonly evidence: read Evidence,
+  pub readonly root: Branch,
+}
+  claim every assumed: List<Fact>, course: List<Bool> {
+    if @evidence.fits(@theory, assumed, course) { @root.has(@theory, course) }
+  }
+
+pub fn Courses.new(theory: Theory, evidence: Evidence) -> Courses {
+  // An effect that the case rules out by itself is withheld from the start.
+  may_give = theory.facts().map(fact => {
+    theory.rules_causing[fact].any(position => theory.rules[position].is_sometimes)
+      and evidence.objection_to(theory, [fact]) is none
+  })
+
+  Courses { theory, evidence, root: Branch { may_give } }
+}
+
+pub fn Courses.fullest(self, assumed: [Fact]) -> Prediction {
+  @evidence.predict(@theory, assumed, @root.may_give)
+}
+
+pub fn Courses.any_fits(self, assumed: [Fact]) -> Bool {
+  claim result == @evidence.can_fit(@theory, assumed)
+
+  @root.find(@theory, @evidence, assumed) is not none
+}
