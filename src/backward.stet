@@ -1,7 +1,7 @@
 // Runs the rules backward, from a sign to the assumptions that could bring it about.
 import ./logic {
-  Fact, Rule, Theory, all_hold_in, follows, has_its_causes, holds_in, is_subset, is_within,
-  leads_to, obeys,
+  Fact, Rule, Theory, all_hold_in, follows, has_its_causes, holds_in, is_in_force, is_subset,
+  is_within, leads_to, obeys,
 }
 
 // Returns these signs, and everything that a chain of rules could use on the way to one.
@@ -46,19 +46,20 @@ spec fn is_traced(rule: Rule, found: Set<Fact>, waiting: [Fact]) -> Bool {
 
 // Returns facts of which at least one has to be added, before any of the goals can hold.
 //
-// `holds` is a finished prediction that lacks the goals. Every rule for a goal then lacks a cause,
-// and since a rule needs all its causes, it's enough to follow one of them back. `is_attainable`
-// only guides that choice.
+// `holds` is a finished prediction that lacks the goals. Every rule for a goal is then withheld or
+// lacks a cause, and since a rule needs all its causes, it's enough to follow one of them back.
+// `is_attainable` only guides that choice.
 pub fn missing_links(
   theory: Theory,
+  gives: [Bool],
   holds: [Bool],
   is_attainable: [Bool],
   goals: [Fact],
 ) -> List<Fact> {
   proved require none_hold_in(holds, goals) and goals.all_distinct(goal => goal)
-  proved require obeys(is_attainable, theory.rules, []) and is_within(holds, is_attainable)
+  proved require obeys(is_attainable, theory.rules, gives) and is_within(holds, is_attainable)
   claim is_subset(goals, result) and none_hold_in(holds, result)
-  claim is_cut_off(theory.rules, result)
+  claim is_cut_off(theory.rules, gives, result)
   claim result.all_distinct(link => link)
   claim all_lead_to(theory.rules, result, goals)
   claim if none_hold_in(is_attainable, goals) { none_hold_in(is_attainable, result) }
@@ -73,13 +74,14 @@ pub fn missing_links(
     effect = links[next]
     for at, position in theory.rules_causing[effect] {
       invariant every rule in theory.rules {
-        if links[..next].has(rule.effect) { needs_one_of(rule, links) }
+        if links[..next].has(rule.effect) { needs_one_of(rule, gives, links) }
       }
 
       invariant every done in theory.rules_causing[effect][..at] {
-        done < theory.rules.size and needs_one_of(theory.rules[done], links)
+        done < theory.rules.size and needs_one_of(theory.rules[done], gives, links)
       }
 
+      if not theory.rules[position].applies(gives) { continue }
       cause = missing_cause(theory.rules[position], holds, is_attainable)
       if not is_link[cause] {
         is_link[cause] = true
@@ -97,6 +99,7 @@ pub fn missing_links(
 // of each rule that it has begun, whose effect is wanted and doesn't hold yet.
 pub fn missing_partners(
   theory: Theory,
+  gives: [Bool],
   holds: [Bool],
   holds_anyway: [Bool],
   is_attainable: [Bool],
@@ -107,19 +110,22 @@ pub fn missing_partners(
   claim is_subset(result, wanted.keys())
   claim every rule in theory.rules {
     if wanted.has(rule.effect) and is_begun(rule, holds, holds_anyway) {
-      needs_one_of(rule, result)
+      needs_one_of(rule, gives, result)
     }
   }
 
   var partners = Set<Fact>()
   for at, rule in theory.rules {
     invariant every done in theory.rules[..at] {
-      if wanted.has(done.effect) and is_begun(done, holds, holds_anyway) {
+      if is_in_force(done, gives)
+          and wanted.has(done.effect)
+          and is_begun(done, holds, holds_anyway) {
         any cause in done.causes { partners.has(cause) }
       }
     }
 
-    if not holds[rule.effect]
+    if rule.applies(gives)
+        and not holds[rule.effect]
         and rule.causes.any(cause => holds[cause] and not holds_anyway[cause])
         and wanted.has(rule.effect) {
       partners.add(missing_cause(rule, holds, is_attainable))
@@ -159,26 +165,33 @@ pub spec fn all_lead_to(rules: [Rule], facts: [Fact], goals: [Fact]) -> Bool {
   }
 }
 
-pub spec fn needs_one_of(rule: Rule, links: [Fact]) -> Bool {
-  any cause in rule.causes { links.has(cause) }
+// The rule can't give its effect without one of the links.
+pub spec fn needs_one_of(rule: Rule, gives: [Bool], links: [Fact]) -> Bool {
+  not is_in_force(rule, gives) or any cause in rule.causes { links.has(cause) }
 }
 
 // Every rule that leads to one of the links starts from one too.
-pub spec fn is_cut_off(rules: [Rule], links: [Fact]) -> Bool {
+pub spec fn is_cut_off(rules: [Rule], gives: [Bool], links: [Fact]) -> Bool {
   every rule in rules {
-    if links.has(rule.effect) { needs_one_of(rule, links) }
+    if links.has(rule.effect) { needs_one_of(rule, gives, links) }
   }
 }
 
-pub proof fn some_link_is_given(theory: Theory, links: [Fact], given: [Fact], sign: Fact) {
-  require is_cut_off(theory.rules, links) and links.has(sign)
+pub proof fn some_link_is_given(
+  theory: Theory,
+  gives: [Bool],
+  links: [Fact],
+  given: [Fact],
+  sign: Fact,
+) {
+  require is_cut_off(theory.rules, gives, links) and links.has(sign)
   require every fact in given { fact < theory.is_assumable.size }
-  require follows(theory.rules, given, sign, [])
+  require follows(theory.rules, given, sign, gives)
   claim any fact in given { links.has(fact) }
 
   // Otherwise this world would have the given facts, obey the rules, and lack the sign.
   world = range_list(0, theory.is_assumable.size).map(fact => not links.has(fact))
-  prove obeys(world, theory.rules, [])
+  prove obeys(world, theory.rules, gives)
   prove not all_hold_in(world, given)
 }
 
@@ -186,6 +199,7 @@ pub proof fn some_link_is_given(theory: Theory, links: [Fact], given: [Fact], si
 // that's wanted, if each rule that would need them also needs a link, and no link is given.
 pub proof fn adds_nothing_wanted(
   theory: Theory,
+  gives: [Bool],
   holds: [Bool],
   holds_anyway: [Bool],
   wanted: [Fact],
@@ -193,31 +207,35 @@ pub proof fn adds_nothing_wanted(
   given: [Fact],
   fewer: [Fact],
 ) {
-  require has_its_causes(theory.rules, wanted) and is_cut_off(theory.rules, links)
+  require has_its_causes(theory.rules, wanted) and is_cut_off(theory.rules, gives, links)
   require every fact in given {
     fact < theory.is_assumable.size and (fewer.has(fact) or holds_in(holds, fact))
   }
 
   require every fact: Fact {
-    if holds_in(holds_anyway, fact) { follows(theory.rules, fewer, fact, []) }
+    if holds_in(holds_anyway, fact) { follows(theory.rules, fewer, fact, gives) }
   }
 
   require every rule in theory.rules {
-    if wanted.has(rule.effect) and is_begun(rule, holds, holds_anyway) { needs_one_of(rule, links) }
+    if wanted.has(rule.effect) and is_begun(rule, holds, holds_anyway) {
+      needs_one_of(rule, gives, links)
+    }
   }
 
   claim (any fact in given { links.has(fact) }) or every fact in wanted {
-    if follows(theory.rules, given, fact, []) {
-      holds_in(holds, fact) or follows(theory.rules, fewer, fact, [])
+    if follows(theory.rules, given, fact, gives) {
+      holds_in(holds, fact) or follows(theory.rules, fewer, fact, gives)
     }
   }
 
   world = range_list(0, theory.is_assumable.size).map(fact => {
     not links.has(fact)
-      and (not wanted.has(fact) or holds_in(holds, fact) or follows(theory.rules, fewer, fact, []))
+      and (not wanted.has(fact)
+        or holds_in(holds, fact)
+        or follows(theory.rules, fewer, fact, gives))
   })
 
-  prove obeys(world, theory.rules, [])
+  prove obeys(world, theory.rules, gives)
 
   // Unless a link is given, this world has the given facts, and so all that follows from them.
   prove (any fact in given { links.has(fact) }) or all_hold_in(world, given)

@@ -14,6 +14,25 @@ pub spec fn Branch.has(self, theory: Theory, course: [Bool]) -> Bool {
   all_hold_in(course, @kept) and gives_only(theory.rules, course, @may_give)
 }
 
+// It has every course that fits, whatever is assumed.
+pub spec fn Branch.is_root(self, theory: Theory, evidence: Evidence) -> Bool {
+  every assumed: List<Fact>, course: List<Bool> {
+    if evidence.fits(theory, assumed, course) { @has(theory, course) }
+  }
+}
+
+pub fn Branch.root(theory: Theory, evidence: Evidence) -> Branch {
+  claim result.is_root(theory, evidence)
+
+  // An effect that the case rules out by itself is withheld from the start.
+  may_give = theory.facts().map(fact => {
+    theory.rules_causing[fact].any(position => theory.rules[position].is_sometimes)
+      and evidence.objection_to(theory, [fact]) is none
+  })
+
+  Branch { may_give }
+}
+
 pub fn Branch.split(self, fact: Fact) -> (Branch, Branch) {
   var may_give = copy @may_give
   may_give[fact] = false
@@ -46,7 +65,7 @@ pub fn Branch.judge(self, theory: Theory, evidence: Evidence, assumed: [Fact]) -
   panic("a course's conflict follows from its sometimes effects by the ordinary rules")
 }
 
-fn Branch.find(self, theory: Theory, evidence: Evidence, assumed: [Fact]) -> Prediction? {
+pub fn Branch.find(self, theory: Theory, evidence: Evidence, assumed: [Fact]) -> Prediction? {
   claim if result is some(course) { is_fitting(theory, evidence, assumed, course) }
   claim every course: List<Bool> {
     if evidence.fits(theory, assumed, course) and @has(theory, course) { result is not none }
@@ -78,22 +97,10 @@ pub type Courses {
   pub readonly evidence: read Evidence,
   pub readonly root: Branch,
 }
-  claim every assumed: List<Fact>, course: List<Bool> {
-    if @evidence.fits(@theory, assumed, course) { @root.has(@theory, course) }
-  }
+  claim @root.is_root(@theory, @evidence)
 
 pub fn Courses.new(theory: Theory, evidence: Evidence) -> Courses {
-  // An effect that the case rules out by itself is withheld from the start.
-  may_give = theory.facts().map(fact => {
-    theory.rules_causing[fact].any(position => theory.rules[position].is_sometimes)
-      and evidence.objection_to(theory, [fact]) is none
-  })
-
-  Courses { theory, evidence, root: Branch { may_give } }
-}
-
-pub fn Courses.fullest(self, assumed: [Fact]) -> Prediction {
-  @evidence.predict(@theory, assumed, @root.may_give)
+  Courses { theory, evidence, root: Branch.root(theory, evidence) }
 }
 
 pub fn Courses.any_fits(self, assumed: [Fact]) -> Bool {

@@ -1,4 +1,5 @@
 // What the ranch has reported, and how a prediction is judged against it.
+import ./backward
 import ./forward { Prediction, shows_what_is_derived }
 import ./logic { Fact, Theory, all_hold_in, follows, holds_in, is_subset, leads_to, obeys }
 
@@ -14,12 +15,13 @@ pub type Conflict = predicts_absent(Fact) | together(facts: List<Fact>, line: In
 
 // The definitions from here to `has_explanation` are the requirements, as the claims use them.
 
+// This and `allows` go by the ordinary rules alone.
 pub spec fn Evidence.predicts(self, theory: Theory, assumed: [Fact], fact: Int) -> Bool {
   follows(theory.rules, @known + assumed, fact, [])
 }
 
-pub spec fn Evidence.is_covered_by(self, theory: Theory, assumed: [Fact]) -> Bool {
-  every sign in @seen { @predicts(theory, assumed, sign) }
+pub spec fn Evidence.is_covered_by(self, theory: Theory, assumed: [Fact], gives: [Bool]) -> Bool {
+  every sign in @seen { follows(theory.rules, @known + assumed, sign, gives) }
 }
 
 pub spec fn Evidence.allows(self, theory: Theory, assumed: [Fact]) -> Bool {
@@ -47,14 +49,13 @@ pub spec fn Evidence.can_fit(self, theory: Theory, assumed: [Fact]) -> Bool {
 
 pub spec fn Evidence.needs_all_of(self, theory: Theory, assumed: [Fact]) -> Bool {
   every fewer: List<Fact> {
-    if is_subset(fewer, assumed) and @is_covered_by(theory, fewer) { is_subset(assumed, fewer) }
+    if is_subset(fewer, assumed) and @can_fit(theory, fewer) { is_subset(assumed, fewer) }
   }
 }
 
 pub spec fn Evidence.has_explanation(self, theory: Theory, assumed: [Fact]) -> Bool {
   (every fact in assumed { holds_in(theory.is_assumable, fact) })
-    and @is_covered_by(theory, assumed)
-    and @allows(theory, assumed)
+    and @can_fit(theory, assumed)
     and @needs_all_of(theory, assumed)
 }
 
@@ -69,13 +70,13 @@ pub spec fn Evidence.may_assume(self, theory: Theory, fact: Fact) -> Bool {
 
 // Some assumptions that aren't ruled out by themselves would account for every sign.
 pub spec fn Evidence.is_in_reach(self, theory: Theory) -> Bool {
-  any assumed: List<Fact> {
-    @is_covered_by(theory, assumed) and every fact in assumed { @may_assume(theory, fact) }
+  any assumed: List<Fact>, gives: List<Bool> {
+    @is_covered_by(theory, assumed, gives) and every fact in assumed { @may_assume(theory, fact) }
   }
 }
 
 // These assumptions conflict with nothing, and the fact is a new one that bears on a sign which
-// they leave unexplained.
+// they aren't sure to give.
 pub spec fn Evidence.could_help(self, theory: Theory, assumed: [Fact], fact: Fact) -> Bool {
   @allows(theory, assumed)
     and @may_assume(theory, fact)
@@ -130,13 +131,22 @@ pub fn Evidence.knowing(self, fact: Fact) -> Evidence {
 pub fn Evidence.predict(self, theory: Theory, assumed: [Fact], gives: [Bool] = []) -> Prediction {
   claim result.holds.size == theory.fact_count()
   claim obeys(result.holds, theory.rules, gives) and all_hold_in(result.holds, @known + assumed)
-  claim every fact: Fact {
-    holds_in(result.holds, fact) == follows(theory.rules, @known + assumed, fact, gives)
-  }
-
+  claim @is_prediction(theory, assumed, gives, result.holds)
   claim shows_what_is_derived(result.steps, result.holds, @known + assumed)
 
   forward.predict(theory, @known + assumed, gives)
+}
+
+pub spec fn Evidence.is_prediction(
+  self,
+  theory: Theory,
+  assumed: [Fact],
+  gives: [Bool],
+  holds: [Bool],
+) -> Bool {
+  holds.size == theory.is_assumable.size and every fact: Fact {
+    holds_in(holds, fact) == follows(theory.rules, @known + assumed, fact, gives)
+  }
 }
 
 pub fn Evidence.is_explained_by(self, holds: [Bool]) -> Bool { @seen.all(sign => holds[sign]) }
@@ -167,6 +177,15 @@ pub fn Evidence.objection_to(self, theory: Theory, assumed: [Fact]) -> Conflict?
   claim (result is none) == @allows(theory, @seen + assumed)
 
   @conflict_with(theory, @predict(theory, @seen + assumed).holds)
+}
+
+// Marks facts that can't spoil a fitting course: those that it has anyway as seen signs, and those
+// that lead to nothing that's absent or excluded.
+pub fn Evidence.harmless_facts(self, theory: Theory) -> List<Bool> {
+  risky =
+    backward.all_causes(theory, @absent + theory.exclusions.flat_map(exclusion => exclusion.facts))
+  is_seen = theory.marks(@seen)
+  theory.facts().map(fact => is_seen[fact] or not risky.has(fact))
 }
 
 // Returns the facts that may be assumed, and that meet no objection by themselves.

@@ -1,5 +1,6 @@
 // Tries the unknown circumstances one at a time, to see which explanations each would open.
 import ./backward
+import ./courses { Courses }
 import ./evidence { Evidence }
 import ./logic { Fact, Theory, all_hold_in, has_its_causes, holds_in, is_subset, obeys }
 import ./question
@@ -63,7 +64,8 @@ pub fn find(
   prospects
 }
 
-// A set that accounts for the signs without the circumstance has been found already.
+// Without the circumstance, no set smaller than `most` fits. So one of that size which fits has
+// been found already.
 fn new_explanations(
   theory: Theory,
   before: Evidence,
@@ -96,13 +98,14 @@ fn new_explanations(
 
   prove every listed in all {
     every target: List<Fact> {
-      if is_subset(listed, target) and before.is_covered_by(theory, listed) {
-        before.is_covered_by(theory, target)
+      if is_subset(listed, target) and before.is_covered_by(theory, listed, []) {
+        before.is_covered_by(theory, target, [])
       }
     }
   }
 
-  all.filter(assumed => not before.is_explained_by(before.predict(theory, assumed).holds))
+  courses = Courses(theory, before)
+  all.filter(assumed => not courses.any_fits(assumed))
 }
 
 // Returns the circumstance that opens the smallest explanation, of those that can be asked about.
@@ -159,7 +162,7 @@ proof fn new_ones_need_it(theory: Theory, before: Evidence, after: Evidence) {
   require is_subset(before.known, after.known)
   require after.seen == before.seen and after.absent == before.absent
   claim every assumed: List<Fact> {
-    if is_new(theory, before, after, assumed) { not before.is_covered_by(theory, assumed) }
+    if is_new(theory, before, after, assumed) { not before.is_covered_by(theory, assumed, []) }
   }
 
   prove every assumed: List<Fact>, fact: Fact {
@@ -184,7 +187,7 @@ proof fn irrelevant_opens_none(
 
   // Even if all that isn't relevant held, no more of the signs would.
   prove every assumed: List<Fact>, world: List<Bool> {
-    if after.is_covered_by(theory, assumed)
+    if after.is_covered_by(theory, assumed, [])
         and obeys(world, theory.rules, [])
         and all_hold_in(world, before.known + assumed) {
       all_hold_in(world, before.seen)

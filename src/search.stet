@@ -4,10 +4,12 @@
 // still unexplained, and works backward to the assumptions that could help with it. Or, if they're
 // fewer, it takes those that could complete a rule that the set has begun. Each is tried in turn,
 // and then closed to the branches after it, so that no set is visited twice.
+//
+// A set may be able to give each sign, and still have no course that fits. Its courses are then
+// split until each part lacks a sign, and any assumption that could help with a part is tried.
 import ./backward
-import ./evidence {
-  Evidence, allows_what_is_predicted, limit_is_below_cause_count, order_is_ignored, stays_promising,
-}
+import ./courses { Branch }
+import ./evidence { Evidence, limit_is_below_cause_count, order_is_ignored, stays_promising }
 import ./logic { Fact, Theory, all_hold_in, holds_in, is_subset, is_within, obeys }
 
 pub data Findings {
@@ -31,8 +33,17 @@ spec fn Findings.has_no_repeats(self) -> Bool {
   }
 }
 
-type Search { theory: read Theory, evidence: read Evidence, limit: Size, is_attainable: List<Bool> }
-  claim obeys(@is_attainable, @theory.rules, []) and all_hold_in(@is_attainable, @evidence.known)
+type Search {
+  theory: read Theory,
+  evidence: read Evidence,
+  limit: Size,
+  root: Branch,
+  is_harmless: List<Bool>,
+  is_attainable: List<Bool>,
+}
+  claim @root.is_root(@theory, @evidence)
+  claim obeys(@is_attainable, @theory.rules, @root.may_give)
+    and all_hold_in(@is_attainable, @evidence.known)
 
 pub fn explain(theory: Theory, evidence: Evidence, limit: Size) -> Findings {
   claim every assumed in result.explanations {
@@ -56,12 +67,17 @@ pub fn explain(theory: Theory, evidence: Evidence, limit: Size) -> Findings {
   claim if result.is_cut_short { limit < theory.is_assumable.count(is_marked => is_marked) }
 
   open = evidence.open_assumptions(theory)
-  var is_open = List.filled(theory.fact_count(), false)
-  for fact in open { is_open[fact] = true }
-  is_attainable = evidence.predict(theory, open).holds
+  is_open = theory.marks(open)
+  root = Branch.root(theory, evidence)
+  is_harmless = evidence.harmless_facts(theory)
+  is_attainable = evidence.predict(theory, open, root.may_give).holds
 
   var findings = Findings {}
-  Search { theory, evidence, limit, is_attainable }.grow([], is_open, edit findings)
+  Search { theory, evidence, limit, root, is_harmless, is_attainable }.grow(
+    [],
+    is_open,
+    edit findings,
+  )
   findings.sort()
   proof limit_is_below_cause_count(evidence, theory, limit)
   findings
@@ -96,18 +112,7 @@ fn Search.grow(self, assumed: [Fact], is_open: [Bool], edit findings: Findings) 
     }
   }
 
-  holds = @predict(assumed)
-
-  // More assumptions only predict more, so they can't mend a conflict.
-  prove every target: List<Fact> {
-    if @is_below(target, assumed, is_open) { @evidence.allows(@theory, assumed) }
-  } by {
-    allows_what_is_predicted(@evidence, @theory, target, assumed)
-  }
-
-  if @evidence.conflict_with(@theory, holds) is not none { return }
-
-  if @evidence.is_explained_by(holds) {
+  if @can_fit(assumed) {
     if @needs_each(assumed) {
       sorted = assumed.sorted()
 
@@ -119,8 +124,11 @@ fn Search.grow(self, assumed: [Fact], is_open: [Bool], edit findings: Findings) 
     return
   }
 
+  // More assumptions only predict more, so they can't mend a conflict that every course has.
+  if @evidence.conflict_with(@theory, @predict(assumed)) is not none { return }
+
   if assumed.size >= @limit {
-    if not findings.is_cut_short and @candidates(assumed, holds, is_open).first() is some(fact) {
+    if not findings.is_cut_short and @candidates(assumed, is_open).first() is some(fact) {
       prove @evidence.could_help(@theory, assumed, fact)
       findings.is_cut_short = true
     }
@@ -137,7 +145,7 @@ fn Search.grow(self, assumed: [Fact], is_open: [Bool], edit findings: Findings) 
   }
 
   var is_still_open = copy is_open
-  candidates = @candidates(assumed, holds, is_open)
+  candidates = @candidates(assumed, is_open)
   for at, fact in candidates {
     // All that has been found is right, and nothing that has a tried candidate has been missed.
     invariant @is_sound(findings) and findings.has_no_repeats()
@@ -198,36 +206,42 @@ proof fn proper_subset_is_smaller(part: [Fact], whole: [Fact]) {
   pigeonhole(part, fact => fact, whole)
 }
 
-fn Search.predict(self, assumed: [Fact]) -> List<Bool> { @evidence.predict(@theory, assumed).holds }
+fn Search.predict(self, assumed: [Fact], gives: [Bool] = []) -> List<Bool> {
+  @evidence.predict(@theory, assumed, gives).holds
+}
+
+fn Search.can_fit(self, assumed: [Fact]) -> Bool {
+  claim result == @evidence.can_fit(@theory, assumed)
+
+  @root.find(@theory, @evidence, assumed) is not none
+}
 
 fn Search.needs_each(self, assumed: [Fact]) -> Bool {
   claim result == @evidence.needs_all_of(@theory, assumed)
 
-  for fact in assumed {
-    others = assumed.filter(other => other != fact)
-    if @evidence.is_explained_by(@predict(others)) { return false }
+  not @can_drop_from(assumed, assumed)
+}
 
-    // Any set without this fact predicts no more than the others do, so it falls short too.
-    prove every fewer: List<Fact> {
-      if is_subset(fewer, assumed) and not fewer.has(fact) {
-        not @evidence.is_covered_by(@theory, fewer)
-      }
-    } by {
-      prove is_subset(fewer, others) and not @evidence.is_covered_by(@theory, others)
-    }
+// Says whether a course fits without one or more of the optional assumptions. It isn't enough to
+// drop one at a time, since each of two may conflict with the course that the rest would take.
+fn Search.can_drop_from(self, assumed: [Fact], optional: [Fact]) -> Bool {
+  for at, fact in optional {
+    others = assumed.filter(other => other != fact)
+    if not @evidence.is_explained_by(@predict(others, @root.may_give)) { continue }
+    if @can_fit(others) or @can_drop_from(others, optional[at + 1..]) { return true }
   }
 
-  true
+  false
 }
 
 // Returns open assumptions of which the branch needs at least one, and as few as it can find.
-fn Search.candidates(self, assumed: [Fact], holds: [Bool], is_open: [Bool]) -> List<Fact> {
-  proved require @is_prediction(holds, assumed) and @evidence.allows(@theory, assumed)
-  proved require @may_try(assumed, is_open)
-  claim @are_candidates(result, assumed, is_open)
+fn Search.candidates(self, assumed: [Fact], is_open: [Bool]) -> List<Fact> {
+  proved require @evidence.allows(@theory, assumed) and @may_try(assumed, is_open)
+  claim @are_candidates(result, @root, assumed, is_open)
   claim result.is_empty() or all_hold_in(@is_attainable, @evidence.seen)
 
-  var fewest = @candidates_for_a_sign(assumed, holds, is_open)
+  var fewest = @candidates_for(@root, assumed, is_open)
+  holds = @predict(assumed, @root.may_give)
   for fact in assumed {
     if @candidates_to_join(fact, assumed, holds, is_open) is some(facts)
         and facts.size <= fewest.size {
@@ -238,33 +252,57 @@ fn Search.candidates(self, assumed: [Fact], holds: [Bool], is_open: [Bool]) -> L
   fewest
 }
 
+// Returns the open assumptions that could make one of these courses fit.
+fn Search.candidates_for(self, courses: Branch, assumed: [Fact], is_open: [Bool]) -> List<Fact> {
+  proved require @evidence.allows(@theory, assumed) and @may_try(assumed, is_open)
+  proved require is_within(courses.may_give, @root.may_give)
+  claim @are_candidates(result, courses, assumed, is_open)
+  claim result.is_empty() or all_hold_in(@is_attainable, @evidence.seen)
+
+  match courses.judge(@theory, @evidence, assumed) {
+    :fits(_) => panic("a set that fits isn't grown")
+    :conflicts => []
+    :falls_short(holds) => @candidates_for_a_sign(courses, assumed, holds, is_open)
+    :turns_on(effect) => {
+      (given, withheld) = courses.split(effect)
+      if_given = @candidates_for(given, assumed, is_open)
+      if_withheld = @candidates_for(withheld, assumed, is_open)
+      Set.of(if_given + if_withheld).keys()
+    }
+  }
+}
+
 // Returns the open assumptions that could help with the unexplained sign that has fewest of them.
 fn Search.candidates_for_a_sign(
   self,
+  courses: Branch,
   assumed: [Fact],
   holds: [Bool],
   is_open: [Bool],
 ) -> List<Fact> {
-  proved require @is_prediction(holds, assumed) and @evidence.allows(@theory, assumed)
-  proved require @may_try(assumed, is_open)
-  claim @are_candidates(result, assumed, is_open)
+  proved require @evidence.is_prediction(@theory, assumed, courses.may_give, holds)
+  proved require @evidence.allows(@theory, assumed) and @may_try(assumed, is_open)
+  proved require is_within(courses.may_give, @root.may_give)
+  claim @are_candidates(result, courses, assumed, is_open)
   claim result.is_empty() or all_hold_in(@is_attainable, @evidence.seen)
 
   var fewest: List<Fact>? = none
   for at, sign in @evidence.seen {
     invariant all_hold_in(@is_attainable, @evidence.seen[..at])
       or (fewest is some(best) and best.is_empty())
-    invariant if fewest is some(best) { @are_candidates(best, assumed, is_open) }
+    invariant if fewest is some(best) { @are_candidates(best, courses, assumed, is_open) }
 
     if holds[sign] { continue }
-    links = backward.missing_links(@theory, holds, @is_attainable, [sign])
+    links = backward.missing_links(@theory, courses.may_give, holds, @is_attainable, [sign])
     candidates = links.filter(fact => is_open[fact])
-    prove every target: List<Fact> {
-      if @is_below(target, assumed, is_open) {
+    prove every target: List<Fact>, course: List<Bool> {
+      if @is_below(target, assumed, is_open)
+          and @evidence.fits(@theory, target, course)
+          and courses.has(@theory, course) {
         any fact in candidates { target.has(fact) }
       }
     } by {
-      backward.some_link_is_given(@theory, links, @evidence.known + target, sign)
+      backward.some_link_is_given(@theory, courses.may_give, links, @evidence.known + target, sign)
     }
 
     if fewest is some(best) and best.size <= candidates.size { continue }
@@ -275,7 +313,7 @@ fn Search.candidates_for_a_sign(
 }
 
 // An assumption that no seen sign depends on is one to spare, unless others complete a rule that it
-// has begun. Returns the open assumptions that could, or none if a sign does depend on it.
+// has begun. Returns the open assumptions that could, or none if a sign may depend on it.
 fn Search.candidates_to_join(
   self,
   assumption: Fact,
@@ -283,17 +321,19 @@ fn Search.candidates_to_join(
   holds: [Bool],
   is_open: [Bool],
 ) -> List<Fact>? {
-  proved require @is_prediction(holds, assumed) and @evidence.allows(@theory, assumed)
-  proved require @may_try(assumed, is_open) and assumed.has(assumption)
-  claim if result is some(facts) { @are_candidates(facts, assumed, is_open) }
+  proved require @evidence.is_prediction(@theory, assumed, @root.may_give, holds)
+  proved require @evidence.allows(@theory, assumed) and @may_try(assumed, is_open)
+  proved require assumed.has(assumption)
+  claim if result is some(facts) { @are_candidates(facts, @root, assumed, is_open) }
 
   others = assumed.filter(other => other != assumption)
-  holds_anyway = @predict(others)
+  holds_anyway = @predict(others, @is_harmless)
   if @evidence.seen.any(sign => holds[sign] and not holds_anyway[sign]) { return none }
 
+  gives = @root.may_give
   wanted = backward.all_causes(@theory, @evidence.seen.filter(sign => not holds[sign]))
-  partners = backward.missing_partners(@theory, holds, holds_anyway, @is_attainable, wanted)
-  links = backward.missing_links(@theory, holds, @is_attainable, partners)
+  partners = backward.missing_partners(@theory, gives, holds, holds_anyway, @is_attainable, wanted)
+  links = backward.missing_links(@theory, gives, holds, @is_attainable, partners)
   prove is_subset(links, wanted.keys())
   prove every link in links {
     any sign in @evidence.seen {
@@ -301,20 +341,21 @@ fn Search.candidates_to_join(
     }
   }
 
-  prove every target: List<Fact> {
-    if @is_below(target, assumed, is_open) {
+  prove every target: List<Fact>, course: List<Bool> {
+    if @is_below(target, assumed, is_open) and @evidence.fits(@theory, target, course) {
       any fact in @evidence.known + target { links.has(fact) }
     }
   } by {
     fewer = target.filter(other => other != assumption)
     prove is_subset(others, fewer) and is_subset(fewer, target) and not is_subset(target, fewer)
-    prove not @evidence.is_covered_by(@theory, fewer)
+    prove not @evidence.is_covered_by(@theory, fewer, course)
     prove every fact: Fact {
       if holds_in(holds_anyway, fact) { @evidence.predicts(@theory, fewer, fact) }
     }
 
     backward.adds_nothing_wanted(
       @theory,
+      course,
       holds,
       holds_anyway,
       wanted.keys(),
@@ -327,22 +368,25 @@ fn Search.candidates_to_join(
   links.filter(fact => is_open[fact])
 }
 
-spec fn Search.is_prediction(self, holds: [Bool], assumed: [Fact]) -> Bool {
-  holds.size == @theory.is_assumable.size and every fact: Fact {
-    holds_in(holds, fact) == @evidence.predicts(@theory, assumed, fact)
-  }
-}
-
-// Each is new and open, and every explanation in this branch has one of them.
-spec fn Search.are_candidates(self, facts: [Fact], assumed: [Fact], is_open: [Bool]) -> Bool {
+// Each is new and open, and every explanation below this set has one of them, if it fits by one of
+// these courses.
+spec fn Search.are_candidates(
+  self,
+  facts: [Fact],
+  courses: Branch,
+  assumed: [Fact],
+  is_open: [Bool],
+) -> Bool {
   facts.all_distinct(fact => fact)
     and (every fact in facts {
       holds_in(is_open, fact)
         and not assumed.has(fact)
         and @evidence.could_help(@theory, assumed, fact)
     })
-    and every target: List<Fact> {
-      if @is_below(target, assumed, is_open) {
+    and every target: List<Fact>, course: List<Bool> {
+      if @is_below(target, assumed, is_open)
+          and @evidence.fits(@theory, target, course)
+          and courses.has(@theory, course) {
         any fact in facts { target.has(fact) }
       }
     }

@@ -1,6 +1,6 @@
 import random
 import ./logic { Exclusion, Rule }
-import ./worlds { SmallFact, SmallRule, World, random_world }
+import ./worlds { SmallFact, SmallRule, World, random_world, uncertain_world }
 
 fn rule(cause: SmallFact, effect: SmallFact, other_cause: SmallFact? = none) -> SmallRule {
   SmallRule { cause, other_cause, effect }
@@ -76,6 +76,63 @@ test "agrees with the model on a fixed sample, which has worlds of every kind" {
   expect none_found >= 50 and several >= 50 and large >= 50
 }
 
+fn sometimes(cause: SmallFact, effect: SmallFact, other_cause: SmallFact? = none) -> SmallRule {
+  SmallRule { cause, other_cause, effect, is_sometimes: true }
+}
+
+fn apart(fact: Fact, other: Fact) -> Exclusion {
+  Exclusion { facts: [fact, other], most: 1, line: 0 }
+}
+
+test "a set that can give each sign, but not both at once, still grows" {
+  world = World {
+    rules: [sometimes(0, 4), sometimes(0, 5), rule(4, 6), rule(5, 7), rule(1, 7)],
+    assumable: [0, 1],
+    exclusions: [apart(4, 5)],
+    evidence: Evidence { seen: [6, 7] },
+  }
+
+  expect found(world, 2) == Findings { explanations: [[0, 1]] }
+}
+
+test "the limit isn't blamed for a conflict that no other cause could avoid" {
+  world = World {
+    rules: [
+      sometimes(0, 4),
+      sometimes(0, 5),
+      sometimes(1, 4),
+      sometimes(1, 5),
+      rule(4, 6),
+      rule(5, 7),
+    ],
+    assumable: [0, 1],
+    exclusions: [apart(4, 5)],
+    evidence: Evidence { seen: [6, 7] },
+  }
+
+  expect found(world, 1) == Findings {}
+}
+
+test "two assumptions may be to spare, though neither is by itself" {
+  world = World {
+    rules: [rule(1, 4, other_cause: 2), rule(4, 6, other_cause: 0), sometimes(0, 5), rule(5, 6)],
+    assumable: [0, 1, 2],
+    exclusions: [apart(1, 5), apart(2, 5)],
+    evidence: Evidence { seen: [6] },
+  }
+
+  expect world.fits([0, 1, 2]) and not world.fits([0, 1]) and not world.fits([0, 2])
+  expect found(world, 3) == Findings { explanations: [[0]] }
+}
+
+test "with sometimes rules, finds what trying every set and every course finds" (seed: u64) {
+  expect_same_as_model(uncertain_world(seed))
+}
+
+test "with sometimes rules, agrees with the model on a fixed sample" {
+  for seed in 0..5000 { expect_same_as_model(uncertain_world(u64(seed))) }
+}
+
 // Rules in which no cause is used twice, so that the explanations can be counted as they're built.
 type Forest { rng: random.Rng, theory: Theory = Theory.new(), rules: List<Rule> = [] }
 
@@ -116,7 +173,10 @@ test "if rules share no cause, the search is cut short just when an explanation 
   var rng = random.new(seed), forest = Forest { rng: random.new(~seed) }
   (seen, sizes) = forest.add_facts(1 + rng.below(2), 2)
   rng.shuffle(edit forest.rules)
-  for rule in forest.rules { forest.theory.add_rule(rule) }
+  has_sometimes = each(false, true)
+  for rule in forest.rules {
+    forest.theory.add_rule(Rule { ..rule, is_sometimes: has_sometimes and rng.below(2) == 0 })
+  }
 
   largest = sizes.max() else panic("every fact has a cause")
   for limit in [rng.below(largest), largest] {
