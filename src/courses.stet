@@ -5,7 +5,7 @@
 // part in it, and looks at the courses that have that effect, and then at those that don't.
 import ./evidence { Evidence }
 import ./forward { Prediction, shows_what_is_derived }
-import ./logic { Fact, Theory, all_hold_in, gives_only }
+import ./logic { Fact, Theory, all_hold_in, gives_only, holds_in }
 
 // The courses that have all that's kept, and no sometimes effect but those that they may give.
 pub data Branch { kept: List<Fact> = [], may_give: List<Bool> }
@@ -81,7 +81,7 @@ pub fn Branch.find(self, theory: Theory, evidence: Evidence, assumed: [Fact]) ->
   }
 }
 
-spec fn is_fitting(
+pub spec fn is_fitting(
   theory: Theory,
   evidence: Evidence,
   assumed: [Fact],
@@ -96,15 +96,49 @@ pub type Courses {
   pub readonly theory: read Theory,
   pub readonly evidence: read Evidence,
   pub readonly root: Branch,
+  pub readonly is_harmless: List<Bool>,
 }
   claim @root.is_root(@theory, @evidence)
 
 pub fn Courses.new(theory: Theory, evidence: Evidence) -> Courses {
-  Courses { theory, evidence, root: Branch.root(theory, evidence) }
+  Courses {
+    theory,
+    evidence,
+    root: Branch.root(theory, evidence),
+    is_harmless: evidence.harmless_facts(theory),
+  }
 }
 
 pub fn Courses.any_fits(self, assumed: [Fact]) -> Bool {
   claim result == @evidence.can_fit(@theory, assumed)
 
   @root.find(@theory, @evidence, assumed) is not none
+}
+
+pub fn Courses.predict(self, assumed: [Fact], gives: [Bool]) -> Prediction {
+  @evidence.predict(@theory, assumed, gives)
+}
+
+// The next three return a fitting course of their kind, if there is one.
+
+pub fn Courses.giving(self, assumed: [Fact], gives: [Bool]) -> Prediction? {
+  claim if result is some(course) { is_fitting(@theory, @evidence, assumed, course) }
+
+  course = @predict(assumed, gives)
+  if @evidence.accepts(@theory, course.holds) { course } else { none }
+}
+
+pub fn Courses.having(self, assumed: [Fact], fact: Fact) -> Prediction? {
+  claim (result is not none) == @evidence.can_fit_with(@theory, assumed, fact)
+  claim if result is some(course) {
+    is_fitting(@theory, @evidence, assumed, course) and holds_in(course.holds, fact)
+  }
+
+  @root.find(@theory, @evidence.seeing(fact), assumed)
+}
+
+pub fn Courses.lacking(self, assumed: [Fact], fact: Fact) -> Prediction? {
+  claim (result is not none) == @evidence.can_fit_without(@theory, assumed, fact)
+
+  @root.find(@theory, @evidence.denying(fact), assumed)
 }

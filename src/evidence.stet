@@ -47,6 +47,16 @@ pub spec fn Evidence.can_fit(self, theory: Theory, assumed: [Fact]) -> Bool {
   any course: List<Bool> { @fits(theory, assumed, course) }
 }
 
+pub spec fn Evidence.can_fit_with(self, theory: Theory, assumed: [Fact], fact: Int) -> Bool {
+  any course: List<Bool> { @fits(theory, assumed, course) and holds_in(course, fact) }
+}
+
+pub spec fn Evidence.can_fit_without(self, theory: Theory, assumed: [Fact], fact: Int) -> Bool {
+  any course: List<Bool> {
+    @fits(theory, assumed, course) and not holds_in(course, fact)
+  }
+}
+
 pub spec fn Evidence.needs_all_of(self, theory: Theory, assumed: [Fact]) -> Bool {
   every fewer: List<Fact> {
     if is_subset(fewer, assumed) and @can_fit(theory, fewer) { is_subset(assumed, fewer) }
@@ -125,6 +135,20 @@ pub fn Evidence.knowing(self, fact: Fact) -> Evidence {
   claim result.known == @known + [fact] and result.seen == @seen and result.absent == @absent
 
   Evidence { ..self, known: @known + [fact] }
+}
+
+// The same case, with one more fact seen.
+pub fn Evidence.seeing(self, fact: Fact) -> Evidence {
+  claim result.seen == @seen + [fact] and result.known == @known and result.absent == @absent
+
+  Evidence { ..self, seen: @seen + [fact] }
+}
+
+// The same case, with one more fact confirmed absent.
+pub fn Evidence.denying(self, fact: Fact) -> Evidence {
+  claim result.absent == @absent + [fact] and result.known == @known and result.seen == @seen
+
+  Evidence { ..self, absent: @absent + [fact] }
 }
 
 // Runs these assumptions forward, along with what's known.
