@@ -36,6 +36,20 @@ pub fn Outlook.of(courses: Courses, assumed: [Fact]) -> Outlook {
   }
 }
 
+// Returns what's in some fitting courses but not all, in rising order.
+pub fn Outlook.optional_facts(self) -> List<Fact> {
+  claim every fact: Fact {
+    result.has(fact) == (holds_in(@is_possible, fact) and not holds_in(@is_certain, fact))
+  }
+
+  var facts = List<Fact>()
+  for fact, is_possible in @is_possible {
+    if is_possible and not @is_certain[fact] { facts.push(fact) }
+  }
+
+  facts
+}
+
 fn sparest(courses: Courses, assumed: [Fact]) -> Prediction {
   claim is_fitting(courses.theory, courses.evidence, assumed, result)
 

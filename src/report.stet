@@ -5,9 +5,11 @@
 import unicode
 import unicode/wrapping
 import ./backward
+import ./courses { Courses }
 import ./evidence { Conflict, Evidence }
 import ./forward { Prediction }
 import ./logic { Fact }
+import ./outlook { Outlook }
 import ./prospects { Prospect }
 import ./question
 import ./rulebook { Rulebook }
@@ -15,11 +17,15 @@ import ./search { Findings }
 
 const page_width = 80
 
-type Report { book: read Rulebook, evidence: read Evidence }
+type Report { book: read Rulebook, evidence: read Evidence, courses: Courses }
+
+fn Report.new(book: Rulebook, evidence: Evidence) -> Report {
+  Report { book, evidence, courses: Courses(book.theory, evidence) }
+}
 
 pub fn write(book: Rulebook, evidence: Evidence, findings: Findings, limit: Size) -> Text {
   proved require evidence.allows_each(book.theory, findings.explanations)
-  spec parts = Report { book, evidence }
+  spec parts = Report(book, evidence)
   spec explanations = findings.explanations
   spec all_prospects = prospects.find(book.theory, evidence, explanations, limit)
 
@@ -31,7 +37,7 @@ pub fn write(book: Rulebook, evidence: Evidence, findings: Findings, limit: Size
       + summary(findings, limit).bytes
       + parts.advice(explanations, all_prospects).bytes
 
-  report = Report { book, evidence }
+  report = Report(book, evidence)
   var text = report.opening()
   for index, assumed in findings.explanations {
     // So far, the text is the case and the explanations before this one.
@@ -66,26 +72,25 @@ fn Report.explanation(self, number: Int, assumed: [Fact]) -> Text {
     result.starts_with("\n" + line("{number}. ", "Assume {@names(assumed, " and ")}"))
   }
 
-  claim if @evidence.predict(@book.theory, assumed) returns prediction
-      and @unconfirmed(prediction) returns facts {
-    @are_unconfirmed(facts, assumed)
-      and (facts.is_empty()
-        or result.ends_with(line("   Also predicts, unconfirmed: ", @names(facts, ", "))))
-  }
+  claim if Outlook.of(@courses, assumed) returns outlook { result.ends_with(@predictions(outlook)) }
 
   what = if assumed.is_empty() { "nothing beyond what's known" } else { @names(assumed, " and ") }
-  prediction = @evidence.predict(@book.theory, assumed)
+  outlook = Outlook.of(@courses, assumed)
   heading = line("{number}. ", "Assume {what}")
-  also = @fact_line("   Also predicts, unconfirmed: ", @unconfirmed(prediction))
-  "\n{heading}{@reasoning(prediction)}{also}"
+  "\n{heading}{@reasoning(outlook.course)}{@predictions(outlook)}"
 }
 
-// These are all that's predicted and not yet present. So a sign that's unmentioned or unsure is
-// one.
+fn Report.predictions(self, outlook: Outlook) -> Text {
+  @fact_line("   Also predicts, unconfirmed: ", @unconfirmed(outlook))
+    + @fact_line("   May also give: ", outlook.optional_facts())
+}
+
+// These are all that's in every fitting course and not yet present. So a sign that's unmentioned or
+// unsure is one.
 spec fn Report.are_unconfirmed(self, facts: [Fact], assumed: [Fact]) -> Bool {
   every fact: Fact {
     facts.has(fact)
-      == (@evidence.predicts(@book.theory, assumed, fact)
+      == (not @evidence.can_fit_without(@book.theory, assumed, fact)
         and not (@evidence.seen + @evidence.known + assumed).has(fact))
   }
 }
@@ -97,15 +102,20 @@ fn Report.reasoning(self, prediction: Prediction) -> Text {
       .group_by(rule => rule.line)
       .values() {
     effects = @names(rules.map(rule => rule.effect), ", ")
-    text.add(line("   line {rules[0].line}: ", "{@names(rules[0].causes, " and ")} -> {effects}"))
+    label = "   line {rules[0].line}{if rules[0].is_sometimes { " (sometimes)" } else { "" }}: "
+    text.add(line(label, "{@names(rules[0].causes, " and ")} -> {effects}"))
   }
 
   text
 }
 
-fn Report.unconfirmed(self, prediction: Prediction) -> List<Fact> {
-  prediction.steps
-    .filter(step => step.rule is not none and not @evidence.is_present(step.fact))
+fn Report.unconfirmed(self, outlook: Outlook) -> List<Fact> {
+  outlook.course.steps
+    .filter(
+      step => step.rule is not none
+        and outlook.is_certain[step.fact]
+        and not @evidence.is_present(step.fact)
+    )
     .map(step => step.fact)
 }
 
@@ -213,7 +223,8 @@ fn Report.if_true(self, prospect: Prospect) -> Text {
 // Says why a complete search found nothing.
 fn Report.dead_end(self) -> Text {
   theory = @book.theory
-  is_attainable = @evidence.predict(theory, @evidence.open_assumptions(theory)).holds
+  gives_all = List.filled(theory.fact_count(), true)
+  is_attainable = @evidence.predict(theory, @evidence.open_assumptions(theory), gives_all).holds
   stranded = @evidence.seen.filter(sign => not is_attainable[sign])
   if stranded.is_empty() {
     "\n" + line(

@@ -275,3 +275,36 @@ test "a hidden circumstance isn't asked about, and none opens more assumptions t
 
     """
 }
+
+test "only ordinary rules rule a cause out, but a sometimes rule gives a sign a possible cause" {
+  blocked = "may assume: lead\nsometimes: lead -> brain damage\nbrain damage -> blindness, fits"
+  report = report_on(
+    "seen: blindness\nabsent: {each("fits", "brain damage")}\nknown: {each("", "lead")}",
+    blocked,
+  )
+  expect report.contains("Each sign has a possible cause, but")
+  expect not report.contains("Ruled out") and not report.contains("contradicts")
+}
+
+test "what only the course that's shown has is listed as possible, and not as predicted" {
+  two_ways = """
+    may assume: lead
+    sometimes: lead -> brain damage, eye damage
+    brain damage -> blindness, fits, dullness
+    eye damage -> blindness, dullness
+    """
+  expect report_on("seen: blindness", two_ways).contains("""
+    1. Assume lead
+       line 2 (sometimes): lead -> brain damage
+       line 3: brain damage -> blindness
+       Also predicts, unconfirmed: dullness
+       May also give: brain damage, eye damage, fits
+
+    """)
+}
+
+test "a longer chain of ordinary rules is shown in place of a sometimes rule" {
+  both = "may assume: lead\nsometimes: lead -> blindness\nlead -> polio\npolio -> blindness"
+  expect report_on("seen: blindness", both)
+    .contains("Assume lead\n   line 3: lead -> polio\n   line 4: polio -> blindness\n")
+}

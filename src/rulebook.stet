@@ -18,7 +18,7 @@ type Mark = assumable | asking(Asking)
 
 // One line of a rule file.
 type Declaration =
-  | rule(causes: List<Name>, effects: List<Name>)
+  | rule(causes: List<Name>, effects: List<Name>, is_sometimes: Bool)
   | exclusion(names: List<Name>, most: Size)
   | marks(names: List<Name>, mark: Mark)
   | circumstances(names: List<Name>)
@@ -31,7 +31,7 @@ pub fn parse(source: Str) -> Rulebook {
   for statement in syntax.statements(source) {
     line = statement.line
     match parse_declaration(statement) catch e { fail Mistake { ..e, line } } {
-      :rule(causes, effects) => book.add_rules(causes, effects, line)
+      :rule(causes, effects, is_sometimes) => book.add_rules(causes, effects, line, is_sometimes)
       :exclusion(names, most) => book.add_exclusion(names, most, line)
       :marks(names, mark) => for name in names { marks.push((name, mark, line)) }
       :circumstances(names) => listings.push(Listing { names, line })
@@ -50,8 +50,10 @@ pub fn parse(source: Str) -> Rulebook {
 }
 
 fn parse_declaration(statement: Statement) -> Declaration {
-  some((heading, rest)) = statement.heading() else return parse_rule(statement.text)
+  some((heading, rest)) =
+    statement.heading() else return parse_rule(statement.text, is_sometimes: false)
   match heading.lower_ascii()[..] {
+    "sometimes" => parse_rule(rest, is_sometimes: true)
     "may assume" => :marks(syntax.parse_list(rest), :assumable)
     "hidden" => :marks(syntax.parse_list(rest), :asking(:hidden))
     "circumstances" => :circumstances(if rest.is_empty() { [] } else { syntax.parse_list(rest) })
@@ -64,7 +66,7 @@ fn parse_declaration(statement: Statement) -> Declaration {
   }
 }
 
-fn parse_rule(text: Str) -> Declaration {
+fn parse_rule(text: Str, is_sometimes: Bool) -> Declaration {
   (causes, some(effects)) = text.cut_text("->") else fail not_understood()
 
   // The rest of an arrow such as "-->" would quietly become part of a name.
@@ -72,7 +74,7 @@ fn parse_rule(text: Str) -> Declaration {
     fail Mistake { message: "write the arrow as \" -> \"" }
   }
 
-  :rule(syntax.parse_conjunction(causes), syntax.parse_list(effects))
+  :rule(syntax.parse_conjunction(causes), syntax.parse_list(effects), is_sometimes)
 }
 
 fn is_part_of_arrow(neighbor: Char?) -> Bool {
@@ -100,8 +102,8 @@ fn parse_question(heading: Str, question: Str) -> Declaration {
 
 fn not_understood() -> Mistake {
   Mistake {
-    message: "expected \"CAUSE -> EFFECT\", \"may assume:\", \"never together:\", "
-      + "\"at most one of:\", \"circumstances:\", \"hidden:\" or \"ask NAME:\"",
+    message: "expected \"CAUSE -> EFFECT\", \"sometimes: CAUSE -> EFFECT\", \"may assume:\", "
+      + "\"never together:\", \"at most one of:\", \"circumstances:\", \"hidden:\" or \"ask NAME:\"",
   }
 }
 
@@ -114,11 +116,17 @@ fn Rulebook.find_or_add(edit self, name: Name, line: Int) -> Fact {
   fact
 }
 
-fn Rulebook.add_rules(edit self, cause_names: [Name], effect_names: [Name], line: Int) {
+fn Rulebook.add_rules(
+  edit self,
+  cause_names: [Name],
+  effect_names: [Name],
+  line: Int,
+  is_sometimes: Bool,
+) {
   causes = cause_names.map(name => @find_or_add(name, line))
   for name in effect_names {
     effect = @find_or_add(name, line)
-    @theory.add_rule(Rule { causes, effect, line })
+    @theory.add_rule(Rule { causes, effect, line, is_sometimes })
   }
 }
 

@@ -15,6 +15,23 @@ test "a rule with several effects becomes a rule for each" {
   ]
 }
 
+test "what follows sometimes is read like any rule" {
+  book = parse("Sometimes : lead and heat -> deaths, fits # rare\nlead -> fits")
+  expect book.theory.rules == [
+    Rule { causes: [0, 1], effect: 2, line: 1, is_sometimes: true },
+    Rule { causes: [0, 1], effect: 3, line: 1, is_sometimes: true },
+    Rule { causes: [0], effect: 3, line: 2 },
+  ]
+  expect book.glossary() == parse("lead and heat -> deaths, fits").glossary()
+}
+
+test "what follows sometimes is refused like any rule" {
+  text = each("a", "a ->", "-> b", "a --> b", "a, b -> c", "a or b -> c", "a -> b -> c")
+  expect mistake_in("a -> b\nsometimes: {text}") == mistake_in("a -> b\n{text}")
+  expect mistake_in("a -> b\nsometimes: {each(text, "", "hidden: b", "sometimes: a -> b")}")
+    .starts_with("2: ")
+}
+
 test "only what's marked may be assumed, wherever the mark is" {
   book = parse("May assume: A\na and b -> c, d\nmay assume: d")
   expect book.theory.facts().map(fact => book.theory.role(fact))
