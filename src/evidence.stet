@@ -69,8 +69,8 @@ pub spec fn Evidence.has_explanation(self, theory: Theory, assumed: [Fact]) -> B
     and @needs_all_of(theory, assumed)
 }
 
-pub spec fn Evidence.allows_each(self, theory: Theory, explanations: [List<Fact>]) -> Bool {
-  every assumed in explanations { @allows(theory, assumed) }
+pub spec fn Evidence.can_fit_each(self, theory: Theory, explanations: [List<Fact>]) -> Bool {
+  every assumed in explanations { @can_fit(theory, assumed) }
 }
 
 // The fact may be assumed, and the case doesn't rule it out by itself.

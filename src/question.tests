@@ -92,3 +92,32 @@ test "a question separates the explanations if a yes refutes some, and a no refu
     random_world(each(u64(14738604985835), u64(8421019727186181971)))
   )
 }
+
+fn sometimes(cause: SmallFact, effect: SmallFact) -> SmallRule {
+  SmallRule { ..rule(cause, effect), is_sometimes: true }
+}
+
+// Four causes of sign 4, with some more rules.
+fn ask_with(rules: [SmallRule]) -> Fact? {
+  world = World {
+    rules: [rule(0, 4), rule(1, 4), rule(2, 4), rule(3, 4)] + rules,
+    assumable: [0, 1, 2, 3],
+    evidence: Evidence { seen: [4] },
+  }
+
+  next_question(world.theory(), world.evidence, world.explanations(), [5, 6, 7])
+}
+
+test "if the worse answers tie, the better ones decide" {
+  expect ask_with([rule(0, 5), sometimes(1, 5), rule(0, 6)]) == 6
+}
+
+test "a question that helps either way beats one that only a yes would halve" {
+  expect ask_with([sometimes(0, 5), sometimes(1, 5), rule(0, 6)]) == 6
+}
+
+test "a sign that they may all give is only asked about if some have to" {
+  expect ask_with([sometimes(4, 5)]) is none
+  expect ask_with([sometimes(4, 5), rule(4, 7)]) == 7
+  expect ask_with([sometimes(4, 6), rule(0, 6), rule(1, 6), sometimes(0, 5)]) == 6
+}

@@ -24,7 +24,7 @@ fn Report.new(book: Rulebook, evidence: Evidence) -> Report {
 }
 
 pub fn write(book: Rulebook, evidence: Evidence, findings: Findings, limit: Size) -> Text {
-  proved require evidence.allows_each(book.theory, findings.explanations)
+  proved require evidence.can_fit_each(book.theory, findings.explanations)
   spec parts = Report(book, evidence)
   spec explanations = findings.explanations
   spec all_prospects = prospects.find(book.theory, evidence, explanations, limit)
@@ -121,7 +121,7 @@ fn Report.unconfirmed(self, outlook: Outlook) -> List<Fact> {
 
 // Says why there aren't more explanations.
 fn Report.obstacles(self, findings: Findings, opened: [Prospect]) -> Text {
-  proved require @evidence.allows_each(@book.theory, findings.explanations)
+  proved require @evidence.can_fit_each(@book.theory, findings.explanations)
 
   if @evidence.objection_to(@book.theory, []) is some(conflict) {
     return list("The case contradicts the rules, whatever is assumed:", [@describe(conflict, [])])
@@ -167,7 +167,7 @@ fn Report.missing_circumstances(
   explanations: [List<Fact>],
   opened: [Prospect],
 ) -> Text {
-  proved require @evidence.allows_each(@book.theory, explanations)
+  proved require @evidence.can_fit_each(@book.theory, explanations)
 
   missing = @circumstances_to_list(relevant, explanations)
   if missing.is_empty() { return "" }
@@ -193,7 +193,7 @@ fn Report.circumstances_to_list(
   relevant: Set<Fact>,
   explanations: [List<Fact>],
 ) -> List<Fact> {
-  proved require @evidence.allows_each(@book.theory, explanations)
+  proved require @evidence.can_fit_each(@book.theory, explanations)
   claim every fact in result { @evidence.is_unknown_circumstance(@book.theory, fact) }
   claim every fact: Fact {
     if @evidence.is_unknown_circumstance(@book.theory, fact)
@@ -268,7 +268,7 @@ fn found(findings: Findings) -> Text {
 
 // Gives the next question, if there is one.
 fn Report.advice(self, explanations: [List<Fact>], opened: [Prospect]) -> Text {
-  proved require @evidence.allows_each(@book.theory, explanations)
+  proved require @evidence.can_fit_each(@book.theory, explanations)
   claim if question.next_question(
     @book.theory,
     @evidence,
