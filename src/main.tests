@@ -406,3 +406,221 @@ test "what a circumstance would explain is listed once it's known, in a sample o
     }
   })
 }
+
+fn expect_result(herd: Str, options: Str, expected: CommandResult) {
+  with_tool(() => {
+    scenarios.write_file("herd.rules", herd)
+    expect run_command("explain herd.rules {options}") == expected
+  })
+}
+
+test "a cause isn't ruled out for lack of a sign that it only sometimes gives" with scenarios {
+  herd = """
+    may assume: lead, pinkeye
+    lead -> blindness, bellowing
+    sometimes: lead -> sudden deaths, scours
+    pinkeye -> blindness, weeping eyes
+    """
+  stdout = """
+    Seen: blindness
+    Confirmed absent: sudden deaths
+
+    1. Assume lead
+       line 2: lead -> blindness
+       Also predicts, unconfirmed: bellowing
+       May also give: scours
+
+    2. Assume pinkeye
+       line 4: pinkeye -> blindness
+       Also predicts, unconfirmed: weeping eyes
+
+    Found 2 explanations. The search was complete: these rules give no other.
+
+    Next question: Is there any sign of bellowing?
+       Yes (seen: bellowing) keeps explanation 1
+       No (absent: bellowing) keeps explanation 2
+
+    """
+  expect_result(herd, "--seen blindness --absent 'sudden deaths'", CommandResult { stdout })
+}
+
+test "what follows from a sometimes effect that the signs need is predicted" with scenarios {
+  herd = """
+    may assume: lead
+    sometimes: lead -> brain damage, sudden deaths
+    brain damage -> blindness, staggering
+    hidden: brain damage
+    """
+  stdout = """
+    Seen: blindness
+    Confirmed absent: sudden deaths
+    Known: lead
+
+    1. Assume nothing beyond what's known
+       line 2 (sometimes): lead -> brain damage
+       line 3: brain damage -> blindness
+       Also predicts, unconfirmed: brain damage, staggering
+
+    Found 1 explanation. The search was complete: these rules give no other.
+
+    Next question: Is there any sign of staggering?
+       Yes (seen: staggering) keeps explanation 1
+       No (absent: staggering) keeps none
+
+    """
+  expect_result(herd, "--seen blindness --absent 'sudden deaths' --known lead", CommandResult {
+    stdout,
+  })
+}
+
+test "signs that need two different courses aren't explained" with scenarios {
+  herd = """
+    may assume: acorns
+    sometimes: acorns -> scours, constipation
+    scours -> dirty tails
+    constipation -> straining
+    never together: scours, constipation
+    """
+  stdout = """
+    Seen: dirty tails, straining
+
+    Each sign has a possible cause, but every set that covers them all predicts
+    something absent, or things that can't occur together.
+
+    Found no explanation. The search was complete: these rules give no other.
+
+    """
+  expect_result(herd, "--seen 'dirty tails, straining'", CommandResult { exit_code: 1, stdout })
+}
+
+test "a second cause is needed if the first one's course would give an absent sign" with scenarios {
+  herd = """
+    may assume: lead, dust
+    lead -> bellowing
+    sometimes: lead -> brain damage
+    brain damage -> blindness, staggering
+    dust -> blindness
+    """
+  stdout = """
+    Seen: bellowing, blindness
+    Confirmed absent: staggering
+
+    1. Assume lead and dust
+       line 2: lead -> bellowing
+       line 5: dust -> blindness
+
+    Found 1 explanation. The search was complete: these rules give no other.
+
+    No next question: nothing that's left to ask would test what was found.
+
+    """
+  expect_result(herd, "--seen 'bellowing, blindness' --absent staggering", CommandResult { stdout })
+}
+
+test "what may also be given is wrapped, and isn't asked about if neither answer would matter"
+    with scenarios {
+  herd = """
+    may assume: acorns
+    sometimes: acorns -> scours, constipation, s1, s2, s3, s4, s5, s6, s7, s8, s9, s10, s11, s12, s13, s14, s15, s16, s17, s18, s19, s20, s21, s22, s23, s24, s25, s26, s27, s28, s29, s30, s31, s32, s33, s34, s35, s36, s37, s38
+    never together: scours, constipation
+    """
+  stdout = """
+    Seen: scours
+
+    1. Assume acorns
+       line 2 (sometimes): acorns -> scours
+       May also give: s1, s2, s3, s4, s5, s6, s7, s8, s9, s10, s11, s12, s13, s14,
+                      s15, s16, s17, s18, s19, s20, s21, s22, s23, s24, s25, s26,
+                      s27, s28, s29, s30, s31, s32, s33, s34, s35, s36, s37, s38
+
+    Found 1 explanation. The search was complete: these rules give no other.
+
+    No next question: nothing that's left to ask would test what was found.
+
+    """
+  expect_result(herd, "--seen scours", CommandResult { stdout })
+}
+
+test "an explanation may be kept by both answers" with scenarios {
+  herd = """
+    may assume: foot rot, ergot, stone bruise, fescue
+    foot rot -> lameness, fever
+    ergot -> lameness
+    sometimes: ergot -> cold ears, fever, lameness
+    stone bruise -> lameness
+    sometimes: fescue and hard frost -> lameness
+    circumstances: hard frost
+    """
+  stdout = """
+    Seen: lameness
+
+    1. Assume foot rot
+       line 2: foot rot -> lameness
+       Also predicts, unconfirmed: fever
+
+    2. Assume ergot
+       line 3: ergot -> lameness
+       May also give: fever, cold ears
+
+    3. Assume stone bruise
+       line 5: stone bruise -> lameness
+
+    Unknown and not assumable, so left out (if true, add as known):
+     - hard frost
+       If true, explained by: fescue
+
+    Found 3 explanations. The search was complete: these rules give no other.
+
+    Next question: Is there any sign of fever?
+       Yes (seen: fever) keeps explanations 1, 2
+       No (absent: fever) keeps explanations 2, 3
+
+    """
+  expect_result(herd, "--seen lameness", CommandResult { stdout })
+}
+
+test "if every worse answer keeps them all, the other answer keeps nearest to half" with scenarios {
+  herd = """
+    may assume: worms, fluke, coccidia, lush grass
+    sometimes: worms -> scours, cough, thin, bottle jaw
+    sometimes: fluke -> scours, thin, bottle jaw
+    sometimes: coccidia -> scours, thin
+    lush grass -> scours
+    """
+  stdout = """
+    Seen: scours
+
+    1. Assume worms
+       line 2 (sometimes): worms -> scours
+       May also give: cough, thin, bottle jaw
+
+    2. Assume fluke
+       line 3 (sometimes): fluke -> scours
+       May also give: thin, bottle jaw
+
+    3. Assume coccidia
+       line 4 (sometimes): coccidia -> scours
+       May also give: thin
+
+    4. Assume lush grass
+       line 5: lush grass -> scours
+
+    Found 4 explanations. The search was complete: these rules give no other.
+
+    Next question: Is there any sign of bottle jaw?
+       Yes (seen: bottle jaw) keeps explanations 1, 2
+       No (absent: bottle jaw) keeps explanations 1, 2, 3, 4
+
+    """
+  expect_result(herd, "--seen scours", CommandResult { stdout })
+}
+
+test "a sometimes line with no arrow is refused" with scenarios {
+  with_tool(() => {
+    herd = "may assume: lead\nlead -> blindness, sudden deaths\nsometimes: sudden deaths\n"
+    scenarios.write_file("herd.rules", herd)
+    result = run_command("names herd.rules")
+    expect result.exit_code == 2 and result.stdout == ""
+    expect result.stderr.starts_with("herdwhy: herd.rules:3: expected")
+  })
+}
