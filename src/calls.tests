@@ -3,7 +3,9 @@
 import random
 import ./evidence { Evidence }
 import ./logic { Exclusion, Fact }
-import ./worlds { SmallFact, SmallRule, World, consequences, fact_count, random_world }
+import ./worlds {
+  SmallFact, SmallRule, World, consequences, fact_count, random_world, uncertain_world,
+}
 
 // These are long enough that some of a report's lines wrap.
 const fact_names: List<Text> = [
@@ -52,6 +54,16 @@ pub fn circumstantial_call(seed: u64) -> Call {
   }
 
   call_about(world, edit rng)
+}
+
+// A call of any of those kinds, or a more tangled one, in which many rules only sometimes apply.
+pub fn uncertain_call(seed: u64) -> Call {
+  var rng = random.new(seed +% 1)
+  if rng.below(2) == 0 { return call_about(uncertain_world(seed), edit rng) }
+
+  var call = if rng.below(3) == 0 { circumstantial_call(seed) } else { random_call(seed) }
+  call.world.loosen(edit rng)
+  call
 }
 
 fn call_about(take world: World, edit rng: random.Rng) -> Call {
@@ -105,7 +117,12 @@ fn rule_text(rule: SmallRule) -> Text {
 fn wording(fact: Fact) -> Text { "What of {fact_names[fact]}?" }
 
 pub fn Call.rule_file(self) -> Text {
-  var lines = @world.rules.map(rule => rule_text(rule))
+  var lines = @world.rules.map(rule => if rule.is_sometimes {
+    "sometimes: {rule_text(rule)}"
+  } else {
+    rule_text(rule)
+  })
+
   for exclusion in @world.exclusions {
     is_all = exclusion.most == exclusion.facts.size - 1
     lines.push(
@@ -190,26 +207,40 @@ fn Call.rule_at(self, line: Str) -> SmallRule {
   @world.rules[(line.to_int() else panic("{line} isn't a line number")) - 1]
 }
 
-// Any chain of the file's rules will do, if it leads from the assumptions to the signs.
+// Any chain of the file's rules will do, if it leads from the assumptions to the signs in a fitting
+// course, and needs each of its sometimes effects.
 fn Call.expect_explanation(self, number: Int, assumed: [Fact], paragraph: Str) {
-  (reasoning, also) = paragraph.cut_text(" Also predicts, unconfirmed: ")
+  (start, maybe) = paragraph.cut_text(" May also give: ")
+  (reasoning, also) = start.cut_text(" Also predicts, unconfirmed: ")
   parts = reasoning.split_text(" line ").list()
   what = if assumed.is_empty() { "nothing beyond what's known" } else { names(assumed, " and ") }
   expect parts[0] == "{number}. Assume {what}"
 
   evidence = @world.evidence
-  var reached = Set.of(evidence.known + assumed)
+  var reached = Set.of(evidence.known + assumed), chances = List<SmallRule>()
   for step in parts[1..] {
-    (line, text) = step.cut_text(": ")
-    rule = @rule_at(line)
-    expect text == rule_text(rule)[..]
+    (label, text) = step.cut_text(": ")
+    rule = @rule_at(label.trim_suffix(" (sometimes)"))
+    expect text == rule_text(rule)[..] and label.ends_with(" (sometimes)") == rule.is_sometimes
     expect rule.causes().all(cause => reached.has(cause)) and reached.add(rule.effect)
+    if rule.is_sometimes { chances.push(rule) }
   }
 
-  expect evidence.seen.all(sign => reached.has(sign))
+  expect evidence.seen.all(sign => reached.has(sign)) and @world.allows(reached.keys())
+  for spare in chances {
+    rules =
+      @world.rules.filter(rule => not rule.is_sometimes or (chances.has(rule) and rule != spare))
+    without_it = consequences(rules, evidence.known + assumed)
+    expect not evidence.seen.all(sign => without_it.has(sign))
+  }
 
-  unconfirmed =
-    @world.predicted(assumed).difference(Set.of(evidence.seen + evidence.known + assumed))
+  courses = @world.fitting_courses(assumed)
+  certain = @facts.filter(fact => courses.all(course => course.has(fact)))
+  optional =
+    @facts.filter(fact => not certain.has(fact) and courses.any(course => course.has(fact)))
+  expect (maybe else "") == names(optional) and (maybe is none) == optional.is_empty()
+
+  unconfirmed = certain.filter(fact => not (evidence.seen + evidence.known + assumed).has(fact))
   listed = if also is some(text) { text.split_text(", ").map(name => Text(name)) } else { [] }
   expect listed.sorted() == unconfirmed.map(fact => fact_names[fact]).sorted()
 }
@@ -246,6 +277,7 @@ fn Call.expect_reason(self, assumed: [Fact], reason: Str) {
   evidence = @world.evidence
   if reason.cut_text(", which is confirmed absent (line") is (start, some(cited)) {
     rules = cited.trim_chars(ascii_set("s )")).split_text(", ").map(line => @rule_at(line))
+    expect not rules.any(rule => rule.is_sometimes)
     shown = consequences(rules, evidence.seen + evidence.known + assumed)
     expect evidence.absent.any(sign => start == "predicts {fact_names[sign]}" and shown.has(sign))
   } else {
@@ -310,7 +342,8 @@ fn Call.circumstances_paragraph(self) -> Text? {
 
 fn Call.dead_end_paragraph(self) -> Text {
   seen = @world.evidence.seen
-  attainable = @world.predicted(@world.assumable.filter(fact => @world.allows(seen + [fact])))
+  open = @world.assumable.filter(fact => @world.allows(seen + [fact]))
+  attainable = consequences(@world.rules, @world.evidence.known + open)
   stranded = seen.filter(sign => not attainable.has(sign))
   if stranded.is_empty() {
     "Each sign has a possible cause, but every set that covers them all predicts something absent, "
@@ -341,14 +374,23 @@ fn Call.summary_paragraph(self, count: Int, is_cut_short: Bool) -> Text {
 fn Call.kept(self, explanations: [List<Fact>], fact: Fact, is_seen: Bool) -> List<Int> {
   List
     .filled_by(explanations.size, index => index + 1)
-    .filter(number => @world.predicted(explanations[number - 1]).has(fact) == is_seen)
+    .filter(
+      number => @world.fitting_courses(explanations[number - 1])
+        .any(course => course.has(fact) == is_seen)
+    )
 }
 
 // Returns the numbers of the explanations that conflict with the fact.
 fn Call.lost(self, explanations: [List<Fact>], fact: Fact) -> List<Int> {
   List
     .filled_by(explanations.size, index => index + 1)
-    .filter(number => not @world.allows(explanations[number - 1] + [fact]))
+    .filter(number => not @world.fits(explanations[number - 1] + [fact]))
+}
+
+// Returns how many explanations a yes leaves, and how many a no does.
+fn Call.counts(self, explanations: [List<Fact>], fact: Fact) -> List<Int> {
+  (yes, no) = (@kept(explanations, fact, true).size, @kept(explanations, fact, false).size)
+  [if yes > 0 { yes } else { explanations.size - @lost(explanations, fact).size }, no]
 }
 
 fn numbered(kept: [Int]) -> Text {
@@ -384,21 +426,26 @@ fn Call.question_paragraph(self, explanations: [List<Fact>]) -> Text? {
     is_sign = @is_caused(fact) and not (@world.assumable + @hidden).has(fact)
     (is_sign or @worded.has(fact))
       and not answered.has(fact)
-      and not (@kept(explanations, fact, true) + @lost(explanations, fact)).is_empty()
+      and @counts(explanations, fact).any(count => count < explanations.size)
       and @world.allows(@world.evidence.seen + [fact])
   })
 
   best = askable.min_by(fact => {
-    worst = max(@kept(explanations, fact, true).size, @kept(explanations, fact, false).size)
-    conflicts = if worst < explanations.size { 0 } else { @lost(explanations, fact).size }
+    total = explanations.size
+    counts = @counts(explanations, fact).sorted()
+    (better, worse) = (counts[0], counts[1])
+    from_half = (total - 2 * better).abs()
+    is_possible = not @kept(explanations, fact, true).is_empty()
+    rank = if worse < total {
+      (1, worse, better)
+    } else if is_possible and better > 0 {
+      (2, from_half, 0)
+    } else {
+      (3, from_half, 0)
+    }
+
     is_foregone = @world.predicted(@world.evidence.seen).has(fact)
-    (
-      worst,
-      (explanations.size - 2 * conflicts).abs(),
-      is_foregone,
-      conflicts > 0,
-      not @worded.has(fact),
-    )
+    (rank, is_foregone, not is_possible, not @worded.has(fact))
   }) else return none
 
   (yes, no) = (@kept(explanations, best, true), @kept(explanations, best, false))

@@ -1,7 +1,7 @@
 // These tests run the real main on a simulated machine.
 import tasks
 import server/scenarios { CommandResult, run_command, start_command }
-import ./calls { Call, circumstantial_call, random_call }
+import ./calls { Call, circumstantial_call, random_call, uncertain_call }
 
 const rules = """
   may assume: lead, sulfate, grubs
@@ -377,11 +377,7 @@ fn expect_promises_are_kept(call: Call, report: Str) {
     assumed = promise.cut_text(" (first of").0.replace("that alone", "nothing beyond what's known")
     options = call.knowing(calls.fact_named(label.cut(':').0)).case_options()
     answer = run_command("explain rules {options} --limit {call.limit}")
-    headings = answer.stdout.split_text("\n\n")
-      .map(text => { Text(text.words().list().join(" ").cut_text(" line ").0) })
-
-    expect answer.exit_code == 0
-      and headings.any(heading => heading.ends_with(". Assume {assumed}"))
+    expect answer.exit_code == 0 and assumptions_in(answer.stdout).has(assumed)
   }
 }
 
@@ -401,6 +397,60 @@ test "what a circumstance would explain is listed once it's known, in a sample o
       "explained by: lead in reach and",
       "(first of 2)",
       "opens none",
+    ] {
+      expect reports.any(report => report.contains(kind))
+    }
+  })
+}
+
+test "the report agrees with the model when rules only sometimes apply" (seed: u64) with scenarios {
+  scenarios.run(main, autostart: false, () => { _ = expect_same_as_model(uncertain_call(seed)) })
+}
+
+// Returns what each of the report's explanations assumes.
+fn assumptions_in(report: Str) -> List<Text> {
+  report.split_text("\n\n").filter_map(paragraph => {
+    unwrapped = paragraph.words().list().join(" ")
+    rest = try unwrapped.cut_text(". Assume ").1
+    Text(rest.cut_text(" line ").0.cut_text(" Also ").0.cut_text(" May ").0)
+  })
+}
+
+// Gives each answer to the report's question, and runs the command again.
+fn expect_kept_as_told(call: Call, report: Str) {
+  unwrapped = report.words().list().join(" ").replace(" No (", " Yes (")
+  for answer in unwrapped.split_text(" Yes (") {
+    (line, some(numbers)) = answer.cut_text(") keeps explanation") else continue
+    later = run_command("explain rules - --limit {call.limit}", input: call.case_file() + line)
+    for number in numbers.trim_chars(ascii_set("s ")).split_text(", ") {
+      index = (number.to_int() else panic("{number} isn't a number")) - 1
+      expect assumptions_in(later.stdout).has(assumptions_in(report)[index])
+    }
+  }
+}
+
+test "what an answer keeps is still listed once it's given, in a sample with sometimes rules"
+    with scenarios {
+  set_time_limit(120s)
+  scenarios.run(main, autostart: false, () => {
+    reports = List.filled_by(1000, seed => {
+      call = uncertain_call(u64(seed))
+      report = expect_same_as_model(call)
+      expect_kept_as_told(call, report)
+      expect_promises_are_kept(call, report)
+      report
+    })
+
+    for kind in [
+      "(sometimes)",
+      "May also give",
+      "Ruled out",
+      "Each sign has a possible cause",
+      "If true, explained by",
+      ") rules out explanation",
+      "one question tests them all",
+      "opens none",
+      "No next question",
     ] {
       expect reports.any(report => report.contains(kind))
     }
