@@ -3,6 +3,7 @@
 // It starts from the fullest course, which gives all that it can. If that has a conflict, it keeps
 // only the effects that the signs depend on. If there's still one, it takes an effect that has a
 // part in it, and looks at the courses that have that effect, and then at those that don't.
+import ./backward
 import ./evidence { Evidence }
 import ./forward { Prediction, shows_what_is_derived }
 import ./logic { Fact, Theory, all_hold_in, gives_only, holds_in }
@@ -37,6 +38,20 @@ pub fn Branch.split(self, fact: Fact) -> (Branch, Branch) {
   var may_give = copy @may_give
   may_give[fact] = false
   (Branch { ..self, kept: @kept + [fact] }, Branch { ..self, may_give })
+}
+
+// Withholds the effects that can't occur together with what's assumed and kept.
+pub fn Branch.without_rivals(self, theory: Theory, evidence: Evidence, assumed: [Fact]) -> Branch {
+  holds = evidence.predict(theory, assumed + @kept).holds
+  touched = theory.exclusions.filter(exclusion => exclusion.facts.any(fact => holds[fact]))
+  var may_give = copy @may_give
+  for fact in backward.all_causes(theory, touched.flat_map(exclusion => exclusion.facts)) {
+    if may_give[fact] and evidence.objection_to(theory, assumed + @kept + [fact]) is not none {
+      may_give[fact] = false
+    }
+  }
+
+  Branch { ..self, may_give }
 }
 
 pub type Verdict =

@@ -262,18 +262,21 @@ fn Search.candidates_for(self, courses: Branch, assumed: [Fact], is_open: [Bool]
   match courses.judge(@theory, @evidence, assumed) {
     :fits(_) => panic("a set that fits isn't grown")
     :conflicts => []
-    :falls_short(holds) => @candidates_for_a_sign(courses, assumed, holds, is_open)
+    :falls_short(_) if courses == @root => @candidates_for_a_sign(courses, assumed, is_open)
+    :falls_short(holds) => @candidates_by_effect(courses, assumed, holds, is_open)
     :turns_on(effect) => {
       (given, withheld) = courses.split(effect)
-      if_given = @candidates_for(given, assumed, is_open)
+      if_given =
+        @candidates_for(given.without_rivals(@theory, @evidence, assumed), assumed, is_open)
       if_withheld = @candidates_for(withheld, assumed, is_open)
       Set.of(if_given + if_withheld).keys()
     }
   }
 }
 
-// Returns the open assumptions that could help with the unexplained sign that has fewest of them.
-fn Search.candidates_for_a_sign(
+// A conflict has cost these courses a sign. Other causes could give it back, but often by effects
+// that would only cost another. So this looks at each such effect before it offers their causes.
+fn Search.candidates_by_effect(
   self,
   courses: Branch,
   assumed: [Fact],
@@ -286,6 +289,33 @@ fn Search.candidates_for_a_sign(
   claim @are_candidates(result, courses, assumed, is_open)
   claim result.is_empty() or all_hold_in(@is_attainable, @evidence.seen)
 
+  sign = @evidence.seen.first_where(fact => not holds[fact]) else panic("some sign is unexplained")
+  var rest = copy courses, found = Set<Fact>()
+  for link in backward.missing_links(@theory, courses.may_give, holds, @is_attainable, [sign]) {
+    if @is_harmless[link] or not rest.may_give[link] { continue }
+    (given, withheld) = rest.split(link)
+    narrowed = given.without_rivals(@theory, @evidence, assumed)
+    found.extend(@candidates_for_a_sign(narrowed, assumed, is_open))
+    rest = withheld
+  }
+
+  found.extend(@candidates_for_a_sign(rest, assumed, is_open))
+  found.keys()
+}
+
+// Returns the open assumptions that could help with the unexplained sign that has fewest of them.
+fn Search.candidates_for_a_sign(
+  self,
+  courses: Branch,
+  assumed: [Fact],
+  is_open: [Bool],
+) -> List<Fact> {
+  proved require @evidence.allows(@theory, assumed) and @may_try(assumed, is_open)
+  proved require is_within(courses.may_give, @root.may_give)
+  claim @are_candidates(result, courses, assumed, is_open)
+  claim result.is_empty() or all_hold_in(@is_attainable, @evidence.seen)
+
+  holds = @predict(assumed, courses.may_give)
   var fewest: List<Fact>? = none
   for at, sign in @evidence.seen {
     invariant all_hold_in(@is_attainable, @evidence.seen[..at])

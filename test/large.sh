@@ -60,3 +60,34 @@ awk 'BEGIN {
 "$PROGRAM" explain wide --seen "$signs" --limit 4 > out
 grep -q '^Found 50,625 explanations. The search was complete' out
 grep -q 'explained by: cause 1-0 and cause 2-0 and cause 3-0 (first of 3375)$' out
+
+# 150 causes with 40 sometimes signs each. Each seen sign has 50 of them, and some others conflict.
+awk 'BEGIN {
+  for (c = 0; c < 150; c++) {
+    printf "may assume: cause %d\nsometimes: cause %d -> sign %d", c, c, c % 3
+    for (s = 0; s < 39; s++) printf ", s%d", (c * 7 + s) % 200
+    print ""
+  }
+  for (s = 0; s < 200; s += 20) printf "never together: s%d, s%d\n", s, s + 1
+}' > often
+signs='sign 0, sign 1, sign 2'
+"$PROGRAM" explain often --seen "$signs" --absent s5 > out
+grep -q '^Found 125,000 explanations. The search was complete' out
+[ "$(grep -c '^   May also give: ' out)" = 125000 ]
+
+# Every cause could give all three signs, but two come by ways that exclude each other. No mix of
+# those causes may be tried.
+awk 'BEGIN {
+  print "may assume: dust\ndust -> sign 1"
+  for (c = 0; c < 150; c++) {
+    printf "may assume: cause %d\nsometimes: cause %d -> sign 2", c, c
+    for (w = 0; w < 39; w++) printf ", way %d", (c + w) % 80
+    print ""
+  }
+  for (w = 0; w < 80; w++) printf "way %d -> sign %d\n", w, w % 2
+  printf "at most one of: way 0"
+  for (w = 1; w < 80; w++) printf ", way %d", w
+  print ""
+}' > rivals
+"$PROGRAM" explain rivals --seen "$signs" > out
+grep -q '^Found 150 explanations. The search was complete' out
