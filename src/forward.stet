@@ -19,6 +19,7 @@ pub fn predict(theory: Theory, given: [Fact], gives: [Bool] = []) -> Prediction 
   claim shows_what_is_derived(result.steps, result.holds, given)
 
   var holds = List.filled(theory.fact_count(), false), steps = List<Step>()
+  steps.reserve(32)  // Most predictions fit, and growing the list took a fifth of the time.
   for fact in given {
     invariant every step in steps { step.rule is none }
 
