@@ -42,11 +42,12 @@ pub fn Branch.split(self, fact: Fact) -> (Branch, Branch) {
 
 // Withholds the effects that can't occur together with what's assumed and kept.
 pub fn Branch.without_rivals(self, theory: Theory, evidence: Evidence, assumed: [Fact]) -> Branch {
-  holds = evidence.predict(theory, assumed + @kept).holds
+  settled: [Fact] = assumed + @kept
+  holds = evidence.predict(theory, settled).holds
   touched = theory.exclusions.filter(exclusion => exclusion.facts.any(fact => holds[fact]))
   var may_give = copy @may_give
   for fact in backward.all_causes(theory, touched.flat_map(exclusion => exclusion.facts)) {
-    if may_give[fact] and evidence.objection_to(theory, assumed + @kept + [fact]) is not none {
+    if may_give[fact] and evidence.objection_to(theory, settled + [fact]) is not none {
       may_give[fact] = false
     }
   }

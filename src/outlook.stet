@@ -1,7 +1,7 @@
 // Sums up the fitting courses of an explanation: what's in all of them, and what's in some.
 import ./courses { Courses, is_fitting }
 import ./forward { Prediction }
-import ./logic { Fact, holds_in }
+import ./logic { Fact, Theory, holds_in }
 
 pub data Outlook {
   course: Prediction,       // It fits, and has no sometimes effect to spare.
@@ -91,12 +91,16 @@ fn possible_facts(
 ) -> List<Bool> {
   if courses.evidence.accepts(courses.theory, fullest.holds) { return fullest.holds }
 
-  // Most effects can simply be added to the course in hand, and the harmless ones all at once. Only
-  // the rest need a search.
-  var gives = copy courses.is_harmless
-  for step in course.steps { gives[step.fact] = true }
-
+  // Most effects can simply be added to the course in hand, many at a time.
   var is_possible = copy course.holds
+  while courses.giving(assumed, next_batch(courses.theory, course, fullest, is_possible))
+      is some(larger) {
+    if not mark_facts(larger, edit is_possible) { break }
+  }
+
+  // The rest are added one at a time, and only need a search if that fails too.
+  var gives = copy courses.is_harmless
+  _ = mark_facts(course, edit gives)
   for step in fullest.steps {
     fact = step.fact
     if is_possible[fact] { continue }
@@ -110,10 +114,41 @@ fn possible_facts(
       courses.having(assumed, fact)
     }
 
-    if found is some(other) {
-      for other_step in other.steps { is_possible[other_step.fact] = true }
-    }
+    if found is some(other) { _ = mark_facts(other, edit is_possible) }
   }
 
   is_possible
+}
+
+// Guesses which effects could join the course: those that aren't known to be possible yet, as far
+// as each exclusion has room for them.
+fn next_batch(
+  theory: Theory,
+  course: Prediction,
+  fullest: Prediction,
+  is_possible: [Bool],
+) -> List<Bool> {
+  var gives = copy course.holds
+  for step in fullest.steps {
+    if not is_possible[step.fact] { gives[step.fact] = true }
+  }
+
+  for exclusion in theory.exclusions {
+    var excess = exclusion.facts.count(fact => gives[fact]) - exclusion.most
+    for fact in exclusion.facts {
+      if excess > 0 and gives[fact] and not course.holds[fact] {
+        gives[fact] = false
+        excess -= 1
+      }
+    }
+  }
+
+  gives
+}
+
+// Marks all that the course has, and says whether any of it is new.
+fn mark_facts(course: Prediction, edit is_marked: List<Bool>) -> Bool {
+  has_news = course.steps.any(step => not is_marked[step.fact])
+  for step in course.steps { is_marked[step.fact] = true }
+  has_news
 }
