@@ -4,7 +4,8 @@ may assume: lead in reach, high-sulfate water, water ran out, algae bloom
 may assume: nitrate in forage, lush spring grass, drought-stressed forage, pinkeye
 
 # Nervous signs
-lead in reach -> brain damage, bellowing, sudden deaths
+lead in reach -> brain damage, bellowing
+sometimes: lead in reach -> sudden deaths
 high-sulfate water -> scours
 high-sulfate water and hot weather -> brain damage, rotten-egg breath
 water ran out -> sunken eyes

@@ -299,6 +299,15 @@ test "answering the questions narrows the README's example to one explanation" w
   })
 }
 
+test "the README's rules don't rule out lead before there are deaths" with scenarios {
+  files = [("rules", cattle_rules), ("case", lone_pine)]
+  scenarios.run(main, autostart: false, files: files, () => {
+    expect run_command("explain rules case").stdout.contains("   May also give: sudden deaths\n")
+    expect run_command("explain rules case --seen bellowing --absent 'sudden deaths'").stdout
+      .contains("\n1. Assume lead in reach\n")
+  })
+}
+
 test "the README's rules show what hot weather would open or rule out" with scenarios {
   scenarios.run(main, autostart: false, files: [("rules", cattle_rules)], () => {
     opens = run_command(
