@@ -4,9 +4,9 @@
 // only the effects that the signs depend on. If there's still one, it takes an effect that has a
 // part in it, and looks at the courses that have that effect, and then at those that don't.
 import ./backward
-import ./evidence { Evidence }
+import ./evidence { Evidence, allows_part_of_course }
 import ./forward { Prediction, shows_what_is_derived }
-import ./logic { Fact, Theory, all_hold_in, gives_only, holds_in }
+import ./logic { Fact, Theory, all_hold_in, course_follows, gives_only, holds_in, is_within }
 
 // The courses that have all that's kept, and no sometimes effect but those that they may give.
 pub data Branch { kept: List<Fact> = [], may_give: List<Bool> }
@@ -31,10 +31,26 @@ pub fn Branch.root(theory: Theory, evidence: Evidence) -> Branch {
       and evidence.objection_to(theory, [fact]) is none
   })
 
+  prove every assumed: List<Fact>, course: List<Bool> {
+    if evidence.fits(theory, assumed, course) { gives_only(theory.rules, course, may_give) }
+  } by {
+    prove every rule in theory.rules {
+      if rule.is_sometimes and holds_in(course, rule.effect) { holds_in(may_give, rule.effect) }
+    } by {
+      allows_part_of_course(evidence, theory, assumed, course, evidence.seen + [rule.effect])
+    }
+  }
+
   Branch { may_give }
 }
 
+// Returns the courses that have this effect, and then those in which it's withheld.
 pub fn Branch.split(self, fact: Fact) -> (Branch, Branch) {
+  claim is_within(result.0.may_give, @may_give) and is_within(result.1.may_give, @may_give)
+  claim every theory: Theory, course: List<Bool> {
+    if @has(theory, course) { result.0.has(theory, course) or result.1.has(theory, course) }
+  }
+
   var may_give = copy @may_give
   may_give[fact] = false
   (Branch { ..self, kept: @kept + [fact] }, Branch { ..self, may_give })
@@ -42,14 +58,42 @@ pub fn Branch.split(self, fact: Fact) -> (Branch, Branch) {
 
 // Withholds the effects that can't occur together with what's assumed and kept.
 pub fn Branch.without_rivals(self, theory: Theory, evidence: Evidence, assumed: [Fact]) -> Branch {
+  claim is_within(result.may_give, @may_give)
+  claim every target: List<Fact>, course: List<Bool> {
+    if evidence.fits(theory, target, course)
+        and all_hold_in(course, assumed)
+        and @has(theory, course) {
+      result.has(theory, course)
+    }
+  }
+
   settled: [Fact] = assumed + @kept
   holds = evidence.predict(theory, settled).holds
   touched = theory.exclusions.filter(exclusion => exclusion.facts.any(fact => holds[fact]))
   var may_give = copy @may_give
   for fact in backward.all_causes(theory, touched.flat_map(exclusion => exclusion.facts)) {
+    invariant is_within(may_give, @may_give)
+    invariant every other: Fact {
+      if holds_in(@may_give, other)
+          and evidence.allows(theory, evidence.seen + (settled + [other])) {
+        holds_in(may_give, other)
+      }
+    }
+
     if may_give[fact] and evidence.objection_to(theory, settled + [fact]) is not none {
       may_give[fact] = false
     }
+  }
+
+  prove every target: List<Fact>, course: List<Bool>, fact: Fact {
+    if evidence.fits(theory, target, course)
+        and all_hold_in(course, settled)
+        and holds_in(course, fact)
+        and holds_in(@may_give, fact) {
+      holds_in(may_give, fact)
+    }
+  } by {
+    allows_part_of_course(evidence, theory, target, course, evidence.seen + (settled + [fact]))
   }
 
   Branch { ..self, may_give }
@@ -62,6 +106,16 @@ pub type Verdict =
   | turns_on(Fact)
 
 pub fn Branch.judge(self, theory: Theory, evidence: Evidence, assumed: [Fact]) -> Verdict {
+  claim if result is :fits(course) { is_fitting(theory, evidence, assumed, course) }
+  claim if result is :falls_short(holds) {
+    evidence.is_prediction(theory, assumed, @may_give, holds)
+      and not all_hold_in(holds, evidence.seen)
+  }
+
+  claim if result is :conflicts {
+    not evidence.allows(theory, evidence.seen + (assumed + @kept))
+  }
+
   fullest = evidence.predict(theory, assumed, @may_give)
   if not evidence.is_explained_by(fullest.holds) { return :falls_short(fullest.holds) }
   if evidence.conflict_with(theory, fullest.holds) is none { return :fits(fullest) }
@@ -85,6 +139,16 @@ pub fn Branch.find(self, theory: Theory, evidence: Evidence, assumed: [Fact]) ->
   claim if result is some(course) { is_fitting(theory, evidence, assumed, course) }
   claim every course: List<Bool> {
     if evidence.fits(theory, assumed, course) and @has(theory, course) { result is not none }
+  }
+
+  prove every course: List<Bool> {
+    if evidence.fits(theory, assumed, course) and @has(theory, course) {
+      evidence.is_covered_by(theory, assumed, @may_give)
+        and evidence.allows(theory, evidence.seen + (assumed + @kept))
+    }
+  } by {
+    course_follows(theory, evidence.known + assumed, @may_give, course)
+    allows_part_of_course(evidence, theory, assumed, course, evidence.seen + (assumed + @kept))
   }
 
   match @judge(theory, evidence, assumed) {
@@ -114,9 +178,11 @@ pub type Courses {
   pub readonly root: Branch,
   pub readonly is_harmless: List<Bool>,
 }
-  claim @root.is_root(@theory, @evidence)
+  claim @root.is_root(@theory, @evidence) and @evidence.are_harmless(@theory, @is_harmless)
 
 pub fn Courses.new(theory: Theory, evidence: Evidence) -> Courses {
+  claim identical(result.theory, theory) and identical(result.evidence, evidence)
+
   Courses {
     theory,
     evidence,

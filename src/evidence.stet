@@ -1,7 +1,10 @@
 // What the ranch has reported, and how a prediction is judged against it.
 import ./backward
 import ./forward { Prediction, shows_what_is_derived }
-import ./logic { Fact, Theory, all_hold_in, follows, holds_in, is_subset, leads_to, obeys }
+import ./logic {
+  Fact, Theory, all_hold_in, follows, holds_in, is_subset, leads_to, obeys, union_of, is_within,
+  has_its_causes, choice_makes_a_course,
+}
 
 // A fact that's in none of these lists is unknown.
 pub data Evidence {
@@ -67,6 +70,12 @@ pub spec fn Evidence.has_explanation(self, theory: Theory, assumed: [Fact]) -> B
   (every fact in assumed { holds_in(theory.is_assumable, fact) })
     and @can_fit(theory, assumed)
     and @needs_all_of(theory, assumed)
+}
+
+pub spec fn Evidence.needs_at_least(self, theory: Theory, size: Int) -> Bool {
+  every assumed: List<Fact> {
+    if @has_explanation(theory, assumed) { assumed.size >= size }
+  }
 }
 
 pub spec fn Evidence.can_fit_each(self, theory: Theory, explanations: [List<Fact>]) -> Bool {
@@ -156,9 +165,12 @@ pub fn Evidence.predict(self, theory: Theory, assumed: [Fact], gives: [Bool] = [
   claim result.holds.size == theory.fact_count()
   claim obeys(result.holds, theory.rules, gives) and all_hold_in(result.holds, @known + assumed)
   claim @is_prediction(theory, assumed, gives, result.holds)
+  claim theory.has_course(@known + assumed, result.holds)
   claim shows_what_is_derived(result.steps, result.holds, @known + assumed)
 
-  forward.predict(theory, @known + assumed, gives)
+  prediction = forward.predict(theory, @known + assumed, gives)
+  proof choice_makes_a_course(theory, @known + assumed, gives, prediction.holds)
+  prediction
 }
 
 pub spec fn Evidence.is_prediction(
@@ -206,10 +218,28 @@ pub fn Evidence.objection_to(self, theory: Theory, assumed: [Fact]) -> Conflict?
 // Marks facts that can't spoil a fitting course: those that it has anyway as seen signs, and those
 // that lead to nothing that's absent or excluded.
 pub fn Evidence.harmless_facts(self, theory: Theory) -> List<Bool> {
+  claim @are_harmless(theory, result)
+
   risky =
     backward.all_causes(theory, @absent + theory.exclusions.flat_map(exclusion => exclusion.facts))
   is_seen = theory.marks(@seen)
-  theory.facts().map(fact => is_seen[fact] or not risky.has(fact))
+  is_harmless = theory.facts().map(fact => is_seen[fact] or not risky.has(fact))
+  proof only_risky_facts_harm(self, theory, risky.keys(), is_harmless)
+  is_harmless
+}
+
+// Take any facts from a fitting course and from these. They fit too, if they account for the signs
+// with no other sometimes effects.
+pub spec fn Evidence.are_harmless(self, theory: Theory, is_harmless: [Bool]) -> Bool {
+  opaque
+  is_harmless.size == theory.is_assumable.size
+    and every assumed: List<Fact>, course: List<Bool>, others: List<Fact> {
+      if @fits(theory, assumed, course)
+          and all_hold_in(union_of(course, is_harmless), others)
+          and @is_covered_by(theory, others, union_of(course, is_harmless)) {
+        @can_fit(theory, others)
+      }
+    }
 }
 
 // Returns the facts that may be assumed, and that meet no objection by themselves.
@@ -219,29 +249,126 @@ pub fn Evidence.open_assumptions(self, theory: Theory) -> List<Fact> {
     if @has_explanation(theory, assumed) { is_subset(assumed, result) }
   }
 
-  prove every assumed: List<Fact> {
-    if @has_explanation(theory, assumed) {
+  prove every assumed: List<Fact>, course: List<Bool> {
+    if @fits(theory, assumed, course) {
       every fact in assumed { @allows(theory, @seen + [fact]) }
     }
   } by {
     prove every fact in assumed { @allows(theory, @seen + [fact]) } by {
-      allows_what_is_predicted(self, theory, assumed, @seen + [fact])
+      allows_part_of_course(self, theory, assumed, course, @seen + [fact])
     }
   }
 
   theory.facts().filter(fact => theory.is_assumable[fact] and @objection_to(theory, [fact]) is none)
 }
 
-// Whatever an explanation predicts is safe to add to the evidence, or to assume.
-pub proof fn allows_what_is_predicted(
+proof fn part_has_no_conflict(evidence: Evidence, theory: Theory, part: [Bool], world: [Bool]) {
+  require evidence.has_no_conflict(theory, world) and is_within(part, world)
+  claim evidence.has_no_conflict(theory, part)
+}
+
+// Whatever a fitting course has is safe to add to the evidence, or to assume.
+pub proof fn allows_part_of_course(
   evidence: Evidence,
   theory: Theory,
   assumed: [Fact],
+  course: [Bool],
   part: [Fact],
 ) {
-  require evidence.allows(theory, assumed)
-  require every fact in part { evidence.predicts(theory, assumed, fact) }
-  claim evidence.allows(theory, part)
+  require evidence.fits(theory, assumed, course)
+  claim if all_hold_in(course, part) { evidence.allows(theory, part) } by {
+    prove all_hold_in(course, evidence.known + part)
+    prove every fact: Fact {
+      if evidence.predicts(theory, part, fact) { holds_in(course, fact) }
+    }
+  }
+}
+
+// Assumptions fit if they account for the signs without leaving a world that has no conflict.
+pub proof fn fits_within(
+  evidence: Evidence,
+  theory: Theory,
+  assumed: [Fact],
+  gives: [Bool],
+  world: [Bool],
+) {
+  require world.size == theory.is_assumable.size and evidence.has_no_conflict(theory, world)
+  require obeys(world, theory.rules, gives) and all_hold_in(world, evidence.known + assumed)
+  require evidence.is_covered_by(theory, assumed, gives)
+  claim evidence.can_fit(theory, assumed)
+
+  given = evidence.known + assumed
+  course = range_list(0, world.size).map(fact => follows(theory.rules, given, fact, gives))
+  prove all_hold_in(course, given)
+  prove obeys(course, theory.rules, gives)
+  choice_makes_a_course(theory, given, gives, course)
+  part_has_no_conflict(evidence, theory, course, world)
+  prove evidence.fits(theory, assumed, course)
+}
+
+proof fn only_risky_facts_harm(
+  evidence: Evidence,
+  theory: Theory,
+  risky: [Fact],
+  is_harmless: [Bool],
+) {
+  require has_its_causes(theory.rules, risky) and is_subset(evidence.absent, risky)
+  require every exclusion in theory.exclusions { is_subset(exclusion.facts, risky) }
+  require is_harmless.size == theory.is_assumable.size
+  require every fact in risky {
+    if holds_in(is_harmless, fact) { evidence.seen.has(fact) }
+  }
+
+  claim evidence.are_harmless(theory, is_harmless)
+
+  // Even if all that isn't risky held, nothing more that's risky would.
+  prove every assumed: List<Fact>, course: List<Bool>, others: List<Fact> {
+    if evidence.fits(theory, assumed, course)
+        and all_hold_in(union_of(course, is_harmless), others)
+        and evidence.is_covered_by(theory, others, union_of(course, is_harmless)) {
+      evidence.can_fit(theory, others)
+    }
+  } by {
+    fuller = range_list(0, course.size).map(fact => not risky.has(fact) or holds_in(course, fact))
+    prove every fact in risky { holds_in(fuller, fact) == holds_in(course, fact) }
+    prove every fact in risky {
+      holds_in(union_of(course, is_harmless), fact) == holds_in(course, fact)
+    }
+
+    prove evidence.has_no_conflict(theory, fuller)
+    fits_within(evidence, theory, others, union_of(course, is_harmless), fuller)
+  }
+}
+
+pub proof fn same_set_fits(evidence: Evidence, theory: Theory, assumed: [Fact], reordered: [Fact]) {
+  require evidence.can_fit(theory, assumed)
+  require is_subset(assumed, reordered) and is_subset(reordered, assumed)
+  claim evidence.can_fit(theory, reordered)
+
+  prove every world: List<Bool> {
+    all_hold_in(world, evidence.known + assumed) == all_hold_in(world, evidence.known + reordered)
+  }
+
+  prove every course: List<Bool> {
+    if evidence.fits(theory, assumed, course) { evidence.fits(theory, reordered, course) }
+  }
+}
+
+// A set that fits, and is no larger than any explanation, is one.
+pub proof fn smallest_fit_explains(evidence: Evidence, theory: Theory, assumed: List<Fact>) {
+  require evidence.needs_at_least(theory, assumed.size) and evidence.can_fit(theory, assumed)
+  require all_hold_in(theory.is_assumable, assumed)
+  claim evidence.has_explanation(theory, assumed)
+  decreases assumed.size
+
+  prove every fewer: List<Fact> {
+    if is_subset(fewer, assumed) and evidence.can_fit(theory, fewer) { is_subset(assumed, fewer) }
+  } by {
+    part = assumed.filter(fact => fewer.has(fact))
+    same_set_fits(evidence, theory, fewer, part)
+    if part.size < assumed.size { smallest_fit_explains(evidence, theory, part) }
+    prove part.size == assumed.size
+  }
 }
 
 pub proof fn order_is_ignored(
@@ -254,10 +381,7 @@ pub proof fn order_is_ignored(
   require is_subset(assumed, reordered) and is_subset(reordered, assumed)
   claim evidence.has_explanation(theory, reordered)
 
-  // Both predict the same.
-  prove every fact: Fact {
-    evidence.predicts(theory, reordered, fact) == evidence.predicts(theory, assumed, fact)
-  }
+  same_set_fits(evidence, theory, assumed, reordered)
 }
 
 pub proof fn stays_promising(evidence: Evidence, theory: Theory, assumed: [Fact], fact: Fact) {

@@ -49,6 +49,16 @@ pub spec fn is_within(world: [Bool], larger: [Bool]) -> Bool {
   }
 }
 
+pub spec fn union_of(world: [Bool], other: [Bool]) -> [Bool] {
+  claim result.size == world.size
+  claim every fact: Fact {
+    holds_in(result, fact)
+      == (holds_in(world, fact) or (fact < world.size and holds_in(other, fact)))
+  }
+
+  range_list(0, world.size).map(fact => holds_in(world, fact) or holds_in(other, fact))
+}
+
 // Throughout the program, `gives` marks the effects that sometimes rules give. They withhold the
 // rest, so where it's empty, only the ordinary rules count.
 pub spec fn is_in_force(rule: Rule, gives: [Bool]) -> Bool {
@@ -123,6 +133,9 @@ pub fn Theory.facts(self) -> List<Fact> {
 
 // Says, for each fact, whether it's one of these.
 pub fn Theory.marks(self, facts: [Fact]) -> List<Bool> {
+  claim result.size == @fact_count()
+  claim every fact: Fact { holds_in(result, fact) == facts.has(fact) }
+
   var is_marked = List.filled(@fact_count(), false)
   for fact in facts { is_marked[fact] = true }
   is_marked
@@ -168,3 +181,33 @@ pub fn Theory.add_rule(edit self, take rule: Rule) {
 }
 
 pub fn Theory.add_exclusion(edit self, take exclusion: Exclusion) { @exclusions.push(exclusion) }
+
+// However the sometimes rules choose, what follows is a course.
+pub proof fn choice_makes_a_course(theory: Theory, given: [Fact], gives: [Bool], course: [Bool]) {
+  require course.size == theory.is_assumable.size
+  require all_hold_in(course, given) and obeys(course, theory.rules, gives)
+  require every fact: Fact {
+    if holds_in(course, fact) { follows(theory.rules, given, fact, gives) }
+  }
+
+  claim theory.has_course(given, course)
+
+  prove every world: List<Bool> {
+    if obeys(world, theory.rules, course) and all_hold_in(world, given) {
+      every fact: Fact {
+        if holds_in(course, fact) { holds_in(world, fact) }
+      }
+    }
+  } by {
+    both = range_list(0, course.size).map(fact => holds_in(course, fact) and holds_in(world, fact))
+    prove obeys(both, theory.rules, gives) and all_hold_in(both, given)
+  }
+}
+
+// And each course comes from a choice, or is part of what follows from a more generous one.
+pub proof fn course_follows(theory: Theory, given: [Fact], gives: [Bool], course: [Bool]) {
+  require theory.has_course(given, course) and gives_only(theory.rules, course, gives)
+  claim every fact: Fact {
+    if holds_in(course, fact) { follows(theory.rules, given, fact, gives) }
+  }
+}
