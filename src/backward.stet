@@ -200,6 +200,7 @@ pub proof fn some_link_is_given(
 pub proof fn adds_nothing_wanted(
   theory: Theory,
   gives: [Bool],
+  gives_more: [Bool],
   holds: [Bool],
   holds_anyway: [Bool],
   wanted: [Fact],
@@ -207,13 +208,14 @@ pub proof fn adds_nothing_wanted(
   given: [Fact],
   fewer: [Fact],
 ) {
+  require is_within(gives, gives_more)
   require has_its_causes(theory.rules, wanted) and is_cut_off(theory.rules, gives, links)
   require every fact in given {
     fact < theory.is_assumable.size and (fewer.has(fact) or holds_in(holds, fact))
   }
 
   require every fact: Fact {
-    if holds_in(holds_anyway, fact) { follows(theory.rules, fewer, fact, gives) }
+    if holds_in(holds_anyway, fact) { follows(theory.rules, fewer, fact, gives_more) }
   }
 
   require every rule in theory.rules {
@@ -224,7 +226,7 @@ pub proof fn adds_nothing_wanted(
 
   claim (any fact in given { links.has(fact) }) or every fact in wanted {
     if follows(theory.rules, given, fact, gives) {
-      holds_in(holds, fact) or follows(theory.rules, fewer, fact, gives)
+      holds_in(holds, fact) or follows(theory.rules, fewer, fact, gives_more)
     }
   }
 
@@ -232,7 +234,7 @@ pub proof fn adds_nothing_wanted(
     not links.has(fact)
       and (not wanted.has(fact)
         or holds_in(holds, fact)
-        or follows(theory.rules, fewer, fact, gives))
+        or follows(theory.rules, fewer, fact, gives_more))
   })
 
   prove obeys(world, theory.rules, gives)

@@ -6,7 +6,9 @@
 import ./backward
 import ./evidence { Evidence, allows_part_of_course }
 import ./forward { Prediction, shows_what_is_derived }
-import ./logic { Fact, Theory, all_hold_in, course_follows, gives_only, holds_in, is_within }
+import ./logic {
+  Fact, Theory, all_hold_in, course_follows, follows, gives_only, holds_in, is_within,
+}
 
 // The courses that have all that's kept, and no sometimes effect but those that they may give.
 pub data Branch { kept: List<Fact> = [], may_give: List<Bool> }
@@ -168,6 +170,7 @@ pub spec fn is_fitting(
   course: Prediction,
 ) -> Bool {
   evidence.fits(theory, assumed, course.holds)
+    and course.has_a_step_for_each()
     and shows_what_is_derived(course.steps, course.holds, evidence.known + assumed)
 }
 
@@ -223,4 +226,24 @@ pub fn Courses.lacking(self, assumed: [Fact], fact: Fact) -> Prediction? {
   claim (result is not none) == @evidence.can_fit_without(@theory, assumed, fact)
 
   @root.find(@theory, @evidence.denying(fact), assumed)
+}
+
+pub proof fn fullest_has_each_course(
+  root: Branch,
+  theory: Theory,
+  evidence: Evidence,
+  assumed: List<Fact>,
+) {
+  require root.is_root(theory, evidence)
+  claim every course: List<Bool> {
+    if evidence.fits(theory, assumed, course) {
+      every fact: Fact {
+        if holds_in(course, fact) {
+          follows(theory.rules, evidence.known + assumed, fact, root.may_give)
+        }
+      }
+    }
+  } by {
+    course_follows(theory, evidence.known + assumed, root.may_give, course)
+  }
 }

@@ -166,6 +166,7 @@ pub fn Evidence.predict(self, theory: Theory, assumed: [Fact], gives: [Bool] = [
   claim obeys(result.holds, theory.rules, gives) and all_hold_in(result.holds, @known + assumed)
   claim @is_prediction(theory, assumed, gives, result.holds)
   claim theory.has_course(@known + assumed, result.holds)
+  claim result.has_a_step_for_each()
   claim shows_what_is_derived(result.steps, result.holds, @known + assumed)
 
   prediction = forward.predict(theory, @known + assumed, gives)
@@ -224,21 +225,26 @@ pub fn Evidence.harmless_facts(self, theory: Theory) -> List<Bool> {
     backward.all_causes(theory, @absent + theory.exclusions.flat_map(exclusion => exclusion.facts))
   is_seen = theory.marks(@seen)
   is_harmless = theory.facts().map(fact => is_seen[fact] or not risky.has(fact))
-  proof only_risky_facts_harm(self, theory, risky.keys(), is_harmless)
+  prove @keeps_apart(theory, is_harmless, risky.keys())
   is_harmless
 }
 
-// Take any facts from a fitting course and from these. They fit too, if they account for the signs
-// with no other sometimes effects.
 pub spec fn Evidence.are_harmless(self, theory: Theory, is_harmless: [Bool]) -> Bool {
   opaque
+
+  claim if result { is_harmless.size == theory.is_assumable.size }
+
   is_harmless.size == theory.is_assumable.size
-    and every assumed: List<Fact>, course: List<Bool>, others: List<Fact> {
-      if @fits(theory, assumed, course)
-          and all_hold_in(union_of(course, is_harmless), others)
-          and @is_covered_by(theory, others, union_of(course, is_harmless)) {
-        @can_fit(theory, others)
-      }
+    and any risky: List<Fact> { @keeps_apart(theory, is_harmless, risky) }
+}
+
+// All that could lead to a conflict is risky, and only a seen sign is both risky and harmless.
+spec fn Evidence.keeps_apart(self, theory: Theory, is_harmless: [Bool], risky: [Fact]) -> Bool {
+  has_its_causes(theory.rules, risky)
+    and is_subset(@absent, risky)
+    and (every exclusion in theory.exclusions { is_subset(exclusion.facts, risky) })
+    and every fact in risky {
+      if holds_in(is_harmless, fact) { @seen.has(fact) }
     }
 }
 
@@ -306,37 +312,35 @@ pub proof fn fits_within(
   prove evidence.fits(theory, assumed, course)
 }
 
-proof fn only_risky_facts_harm(
+// Take any of a fitting set of assumptions, and any harmless facts. They fit too, if they account
+// for the signs when the sometimes rules give what they did, and what's harmless.
+pub proof fn harmless_change_fits(
   evidence: Evidence,
   theory: Theory,
-  risky: [Fact],
   is_harmless: [Bool],
+  assumed: [Fact],
+  course: [Bool],
+  others: [Fact],
 ) {
-  require has_its_causes(theory.rules, risky) and is_subset(evidence.absent, risky)
-  require every exclusion in theory.exclusions { is_subset(exclusion.facts, risky) }
-  require is_harmless.size == theory.is_assumable.size
-  require every fact in risky {
-    if holds_in(is_harmless, fact) { evidence.seen.has(fact) }
+  require evidence.are_harmless(theory, is_harmless) and evidence.fits(theory, assumed, course)
+  require every fact in others { assumed.has(fact) or holds_in(is_harmless, fact) }
+  claim if evidence.is_covered_by(theory, others, union_of(course, is_harmless)) {
+    evidence.can_fit(theory, others)
   }
 
-  claim evidence.are_harmless(theory, is_harmless)
-
   // Even if all that isn't risky held, nothing more that's risky would.
-  prove every assumed: List<Fact>, course: List<Bool>, others: List<Fact> {
-    if evidence.fits(theory, assumed, course)
-        and all_hold_in(union_of(course, is_harmless), others)
-        and evidence.is_covered_by(theory, others, union_of(course, is_harmless)) {
+  gives = union_of(course, is_harmless)
+  prove every risky: List<Fact> {
+    if evidence.keeps_apart(theory, is_harmless, risky)
+        and evidence.is_covered_by(theory, others, gives) {
       evidence.can_fit(theory, others)
     }
   } by {
     fuller = range_list(0, course.size).map(fact => not risky.has(fact) or holds_in(course, fact))
     prove every fact in risky { holds_in(fuller, fact) == holds_in(course, fact) }
-    prove every fact in risky {
-      holds_in(union_of(course, is_harmless), fact) == holds_in(course, fact)
-    }
-
+    prove every fact in risky { holds_in(gives, fact) == holds_in(course, fact) }
     prove evidence.has_no_conflict(theory, fuller)
-    fits_within(evidence, theory, others, union_of(course, is_harmless), fuller)
+    fits_within(evidence, theory, others, gives, fuller)
   }
 }
 

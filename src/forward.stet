@@ -16,6 +16,7 @@ pub fn predict(theory: Theory, given: [Fact], gives: [Bool] = []) -> Prediction 
     is_predicted == follows(theory.rules, given, fact, gives)
   }
 
+  claim result.has_a_step_for_each()
   claim shows_what_is_derived(result.steps, result.holds, given)
 
   var holds = List.filled(theory.fact_count(), false), steps = List<Step>()
@@ -54,6 +55,12 @@ pub fn predict(theory: Theory, given: [Fact], gives: [Bool] = []) -> Prediction 
   }
 
   Prediction { holds, steps }
+}
+
+pub spec fn Prediction.has_a_step_for_each(self) -> Bool {
+  every fact: Fact {
+    holds_in(@holds, fact) == any step in @steps { step.fact == fact }
+  }
 }
 
 // The steps that have a rule are for just those facts that hold and weren't given.

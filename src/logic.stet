@@ -82,6 +82,7 @@ pub spec fn follows(rules: [Rule], given: [Fact], fact: Int, gives: [Bool]) -> B
 // A course is one way that things could go. It has the given facts and obeys the ordinary rules,
 // and all that it has follows when the sometimes rules give just the effects that are in it.
 pub spec fn Theory.has_course(self, given: [Fact], course: [Bool]) -> Bool {
+  opaque
   course.size == @is_assumable.size
     and all_hold_in(course, given)
     and obeys(course, @rules, [])
@@ -209,5 +210,18 @@ pub proof fn course_follows(theory: Theory, given: [Fact], gives: [Bool], course
   require theory.has_course(given, course) and gives_only(theory.rules, course, gives)
   claim every fact: Fact {
     if holds_in(course, fact) { follows(theory.rules, given, fact, gives) }
+  }
+}
+
+pub proof fn more_follows(
+  rules: [Rule],
+  given: [Fact],
+  gives: [Bool],
+  more: [Fact],
+  gives_more: [Bool],
+) {
+  require is_subset(given, more) and is_within(gives, gives_more)
+  claim every fact: Fact {
+    if follows(rules, given, fact, gives) { follows(rules, more, fact, gives_more) }
   }
 }

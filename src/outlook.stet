@@ -1,5 +1,5 @@
 // Sums up the fitting courses of an explanation: what's in all of them, and what's in some.
-import ./courses { Courses, is_fitting }
+import ./courses { Courses, fullest_has_each_course, is_fitting }
 import ./forward { Prediction }
 import ./logic { Fact, Theory, holds_in }
 
@@ -10,18 +10,13 @@ pub data Outlook {
 }
 
 pub fn Outlook.of(courses: Courses, assumed: [Fact]) -> Outlook {
-  proved require courses.evidence.can_fit(courses.theory, assumed)
-  claim is_fitting(courses.theory, courses.evidence, assumed, result.course)
-  claim every fact: Fact {
-    holds_in(result.is_certain, fact)
-      != courses.evidence.can_fit_without(courses.theory, assumed, fact)
+  claim if courses.evidence.can_fit(courses.theory, assumed) {
+    is_fitting(courses.theory, courses.evidence, assumed, result.course)
+      and are_certain(courses, assumed, result.is_certain)
+      and are_possible(courses, assumed, result.is_possible)
   }
 
-  claim every fact: Fact {
-    holds_in(result.is_possible, fact)
-      == courses.evidence.can_fit_with(courses.theory, assumed, fact)
-  }
-
+  proof fullest_has_each_course(courses.root, courses.theory, courses.evidence, assumed)
   barest = courses.predict(assumed, [])
   fullest = courses.predict(assumed, courses.root.may_give)
   if barest.holds == fullest.holds {
@@ -34,6 +29,22 @@ pub fn Outlook.of(courses: Courses, assumed: [Fact]) -> Outlook {
     is_possible: possible_facts(courses, assumed, course, fullest),
     course,
   }
+}
+
+spec fn are_certain(courses: Courses, assumed: [Fact], is_certain: [Bool]) -> Bool {
+  every fact: Fact {
+    holds_in(is_certain, fact) != courses.evidence.can_fit_without(courses.theory, assumed, fact)
+  }
+}
+
+spec fn are_possible(courses: Courses, assumed: [Fact], is_possible: [Bool]) -> Bool {
+  every fact: Fact {
+    holds_in(is_possible, fact) == may_have(courses, assumed, fact)
+  }
+}
+
+spec fn may_have(courses: Courses, assumed: [Fact], fact: Fact) -> Bool {
+  courses.evidence.can_fit_with(courses.theory, assumed, fact)
 }
 
 // Returns what's in some fitting courses but not all, in rising order.
@@ -73,8 +84,19 @@ fn certain_facts(
   course: Prediction,
   barest: Prediction,
 ) -> List<Bool> {
+  proved require is_fitting(courses.theory, courses.evidence, assumed, course)
+  proved require courses.evidence.is_prediction(courses.theory, assumed, [], barest.holds)
+  claim are_certain(courses, assumed, result)
+
   var is_certain = copy course.holds
-  for step in course.steps {
+  for at, step in course.steps {
+    invariant every other: Fact {
+      holds_in(is_certain, other)
+        == (holds_in(course.holds, other)
+          and not (courses.evidence.can_fit_without(courses.theory, assumed, other)
+            and any done in course.steps[..at] { done.fact == other }))
+    }
+
     fact = step.fact
     if barest.holds[fact] or courses.evidence.seen.has(fact) { continue }
     if courses.lacking(assumed, fact) is not none { is_certain[fact] = false }
@@ -89,19 +111,40 @@ fn possible_facts(
   course: Prediction,
   fullest: Prediction,
 ) -> List<Bool> {
+  proved require is_fitting(courses.theory, courses.evidence, assumed, course)
+  proved require courses.theory.has_course(courses.evidence.known + assumed, fullest.holds)
+  proved require every fact: Fact {
+    if may_have(courses, assumed, fact) { holds_in(fullest.holds, fact) }
+  }
+
+  proved require fullest.has_a_step_for_each()
+  claim are_possible(courses, assumed, result)
+
   if courses.evidence.accepts(courses.theory, fullest.holds) { return fullest.holds }
 
   // Most effects can simply be added to the course in hand, many at a time.
   var is_possible = copy course.holds
   while courses.giving(assumed, next_batch(courses.theory, course, fullest, is_possible))
       is some(larger) {
+    invariant every fact: Fact {
+      if holds_in(is_possible, fact) { may_have(courses, assumed, fact) }
+    }
+
     if not mark_facts(larger, edit is_possible) { break }
   }
 
   // The rest are added one at a time, and only need a search if that fails too.
   var gives = copy courses.is_harmless
   _ = mark_facts(course, edit gives)
-  for step in fullest.steps {
+  for at, step in fullest.steps {
+    invariant every other: Fact {
+      if holds_in(is_possible, other) { may_have(courses, assumed, other) }
+    }
+
+    invariant every done in fullest.steps[..at] {
+      if may_have(courses, assumed, done.fact) { holds_in(is_possible, done.fact) }
+    }
+
     fact = step.fact
     if is_possible[fact] { continue }
     was_given = replace(edit gives[fact], true)
@@ -148,6 +191,11 @@ fn next_batch(
 
 // Marks all that the course has, and says whether any of it is new.
 fn mark_facts(course: Prediction, edit is_marked: List<Bool>) -> Bool {
+  proved require course.has_a_step_for_each()
+  claim every fact: Fact {
+    holds_in(is_marked, fact) == (holds_in(old is_marked, fact) or holds_in(course.holds, fact))
+  }
+
   has_news = course.steps.any(step => not is_marked[step.fact])
   for step in course.steps { is_marked[step.fact] = true }
   has_news

@@ -1,7 +1,7 @@
 // Tries the unknown circumstances one at a time, to see which explanations each would open.
 import ./backward
 import ./courses { Courses }
-import ./evidence { Evidence }
+import ./evidence { Evidence, fits_within, same_set_fits, smallest_fit_explains }
 import ./logic { Fact, Theory, all_hold_in, has_its_causes, holds_in, is_subset, obeys }
 import ./question
 import ./rulebook { Rulebook }
@@ -17,6 +17,7 @@ pub fn find(
   found: [List<Fact>],
   limit: Size,
 ) -> List<Prospect> {
+  proved require evidence.needs_at_least(theory, search.size_to_match(found, limit))
   claim every prospect in result {
     evidence.is_unknown_circumstance(theory, prospect.circumstance)
       and is_new(theory, evidence, evidence.knowing(prospect.circumstance), prospect.first)
@@ -51,7 +52,7 @@ pub fn find(
 
     supposed = evidence.knowing(circumstance)
     if not relevant.has(circumstance) {
-      proof irrelevant_opens_none(theory, evidence, supposed, relevant.keys(), circumstance)
+      proof irrelevant_opens_none(theory, evidence, supposed, relevant.keys(), circumstance, most)
       continue
     }
 
@@ -72,8 +73,7 @@ fn new_explanations(
   after: Evidence,
   most: Size,
 ) -> List<List<Fact>> {
-  proved require is_subset(before.known, after.known)
-  proved require after.seen == before.seen and after.absent == before.absent
+  proved require before.needs_at_least(theory, most)
   claim every assumed in result {
     is_new(theory, before, after, assumed) and assumed.size <= most
   }
@@ -87,7 +87,7 @@ fn new_explanations(
   claim every listed in result { result[0].size <= listed.size }
 
   all = search.explain(theory, after, most).explanations
-  proof new_ones_need_it(theory, before, after)
+  proof new_ones_need_it(theory, before, after, most)
   prove every listed in all {
     every target: List<Fact> {
       if is_subset(listed, target) { listed.size <= target.size }
@@ -98,10 +98,14 @@ fn new_explanations(
 
   prove every listed in all {
     every target: List<Fact> {
-      if is_subset(listed, target) and before.is_covered_by(theory, listed, []) {
-        before.is_covered_by(theory, target, [])
+      if is_subset(listed, target)
+          and is_subset(target, listed)
+          and before.can_fit(theory, listed) {
+        before.can_fit(theory, target)
       }
     }
+  } by {
+    same_set_fits(before, theory, listed, target)
   }
 
   courses = Courses(theory, before)
@@ -157,16 +161,18 @@ pub proof fn promise_is_kept(theory: Theory, evidence: Evidence, limit: Size) {
   }
 }
 
-// An explanation is only new if it needs the added fact to account for the signs.
-proof fn new_ones_need_it(theory: Theory, before: Evidence, after: Evidence) {
-  require is_subset(before.known, after.known)
-  require after.seen == before.seen and after.absent == before.absent
+// A small explanation is only new if it needs the added fact to fit. A larger one may be new
+// because that fact rules out a part of it.
+proof fn new_ones_need_it(theory: Theory, before: Evidence, after: Evidence, most: Size) {
+  require before.needs_at_least(theory, most)
   claim every assumed: List<Fact> {
-    if is_new(theory, before, after, assumed) { not before.is_covered_by(theory, assumed, []) }
-  }
-
-  prove every assumed: List<Fact>, fact: Fact {
-    if before.predicts(theory, assumed, fact) { after.predicts(theory, assumed, fact) }
+    if after.has_explanation(theory, assumed)
+        and assumed.size <= most
+        and before.can_fit(theory, assumed) {
+      before.has_explanation(theory, assumed)
+    }
+  } by {
+    smallest_fit_explains(before, theory, assumed)
   }
 }
 
@@ -176,25 +182,32 @@ proof fn irrelevant_opens_none(
   after: Evidence,
   relevant: [Fact],
   fact: Fact,
+  most: Size,
 ) {
   require has_its_causes(theory.rules, relevant) and is_subset(before.seen, relevant)
   require fact < theory.is_assumable.size and not relevant.has(fact)
   require after.known == before.known + [fact]
   require after.seen == before.seen and after.absent == before.absent
-  claim every assumed: List<Fact> { not is_new(theory, before, after, assumed) }
+  require before.needs_at_least(theory, most)
+  claim every assumed: List<Fact> {
+    if assumed.size <= most { not is_new(theory, before, after, assumed) }
+  }
 
-  new_ones_need_it(theory, before, after)
-
-  // Even if all that isn't relevant held, no more of the signs would.
-  prove every assumed: List<Fact>, world: List<Bool> {
-    if after.is_covered_by(theory, assumed, [])
-        and obeys(world, theory.rules, [])
-        and all_hold_in(world, before.known + assumed) {
-      all_hold_in(world, before.seen)
-    }
+  new_ones_need_it(theory, before, after, most)
+  prove every assumed: List<Fact>, course: List<Bool> {
+    if after.fits(theory, assumed, course) { before.can_fit(theory, assumed) }
   } by {
-    fuller = range_list(0, max(world.size, theory.is_assumable.size))
-      .map(other => not relevant.has(other) or holds_in(world, other))
-    prove obeys(fuller, theory.rules, []) and all_hold_in(fuller, after.known + assumed)
+    // Even if all that isn't relevant held, no more of the signs would.
+    prove every world: List<Bool> {
+      if obeys(world, theory.rules, course) and all_hold_in(world, before.known + assumed) {
+        all_hold_in(world, before.seen)
+      }
+    } by {
+      fuller = range_list(0, max(world.size, theory.is_assumable.size))
+        .map(other => not relevant.has(other) or holds_in(world, other))
+      prove obeys(fuller, theory.rules, course) and all_hold_in(fuller, after.known + assumed)
+    }
+
+    fits_within(before, theory, assumed, course, course)
   }
 }

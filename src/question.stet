@@ -7,9 +7,10 @@
 // A fact that none of them could give can still help, if a yes would rule some out. A no then keeps
 // them all, so it comes after any effect that separates them.
 import ./courses { Courses }
-import ./evidence { Evidence }
-import ./logic { Fact, Theory }
+import ./evidence { Evidence, fits_within, harmless_change_fits }
+import ./logic { Fact, Theory, all_hold_in, holds_in, is_subset, union_of }
 import ./outlook { Outlook }
+import ./search
 
 // `observable` is in order of preference, which settles a tie. If nothing separates the
 // explanations, this returns a fact that still puts them all to a test.
@@ -36,6 +37,12 @@ pub fn next_question(
       }
   }
 
+  // Its two answers never both keep every explanation.
+  claim if result is some(chosen) {
+    kept_by_yes(theory, evidence, explanations, chosen) < explanations.size
+      or kept_by_no(theory, evidence, explanations, chosen) < explanations.size
+  }
+
   // If any answer could tell the explanations apart, an answer to this question can.
   claim every other in observable {
     if is_unasked(evidence, other) and separates(theory, evidence, explanations, other) {
@@ -57,6 +64,16 @@ pub fn next_question(
   total = explanations.size
   unasked = observable.filter(fact => not evidence.mentions(fact))
   (yes, no) = count_kept(theory, evidence, explanations)
+
+  // Each explanation is kept by one answer at least.
+  prove every fact in unasked {
+    kept_by_yes(theory, evidence, explanations, fact)
+        + kept_by_no(theory, evidence, explanations, fact)
+      >= total
+  } by {
+    some_answer_keeps_each(theory, evidence, explanations, fact)
+  }
+
   disputed = unasked.filter(fact => max(yes[fact], no[fact]) < total)
   if not disputed.is_empty() {
     return disputed.min_by(fact => (max(yes[fact], no[fact]), min(yes[fact], no[fact])))
@@ -65,6 +82,15 @@ pub fn next_question(
   one_sided = unasked.filter(fact => 0 < min(yes[fact], no[fact]) < total)
   if not one_sided.is_empty() {
     return one_sided.min_by(fact => (total - 2 * min(yes[fact], no[fact])).abs())
+  }
+
+  // What they can all give conflicts with none of them.
+  prove every fact in unasked {
+    if yes[fact] == total { opponents(theory, evidence, explanations, fact) == 0 }
+  } by {
+    prove every assumed in explanations { evidence.can_fit(theory, assumed + [fact]) } by {
+      possible_fact_fits(theory, evidence, assumed, fact)
+    }
   }
 
   vetoes = count_conflicts(theory, evidence, explanations, unasked.filter(fact => yes[fact] == 0))
@@ -192,6 +218,14 @@ pub fn count_conflicts(
         == if facts[..at].has(other) { opponents(theory, evidence, explanations, other) } else { 0 }
     }
 
+    prove if holds_in(courses.is_harmless, fact) {
+      opponents(theory, evidence, explanations, fact) == 0
+    } by {
+      prove every assumed in explanations { evidence.can_fit(theory, assumed + [fact]) } by {
+        harmless_fact_fits(theory, evidence, courses.is_harmless, assumed, fact)
+      }
+    }
+
     // Most facts are harmless, and needn't be tried with each explanation.
     if not courses.is_harmless[fact] and evidence.objection_to(theory, [fact]) is none {
       vetoes[fact] = explanations.count(assumed => not courses.any_fits(assumed + [fact]))
@@ -199,6 +233,109 @@ pub fn count_conflicts(
   }
 
   vetoes
+}
+
+proof fn some_answer_keeps_each(
+  theory: Theory,
+  evidence: Evidence,
+  explanations: [List<Fact>],
+  fact: Fact,
+) {
+  require evidence.can_fit_each(theory, explanations)
+  claim kept_by_yes(theory, evidence, explanations, fact)
+      + kept_by_no(theory, evidence, explanations, fact)
+    >= explanations.size
+}
+
+proof fn possible_fact_fits(theory: Theory, evidence: Evidence, assumed: [Fact], fact: Fact) {
+  require evidence.can_fit_with(theory, assumed, fact)
+  claim evidence.can_fit(theory, assumed + [fact])
+
+  prove every course: List<Bool> {
+    if evidence.fits(theory, assumed, course) and holds_in(course, fact) {
+      evidence.can_fit(theory, assumed + [fact])
+    }
+  } by {
+    fits_within(evidence, theory, assumed + [fact], course, course)
+  }
+}
+
+proof fn harmless_fact_fits(
+  theory: Theory,
+  evidence: Evidence,
+  is_harmless: [Bool],
+  assumed: [Fact],
+  fact: Fact,
+) {
+  require evidence.can_fit(theory, assumed)
+  require evidence.are_harmless(theory, is_harmless) and holds_in(is_harmless, fact)
+  claim evidence.can_fit(theory, assumed + [fact])
+
+  prove every course: List<Bool> {
+    if evidence.fits(theory, assumed, course) { evidence.can_fit(theory, assumed + [fact]) }
+  } by {
+    harmless_change_fits(evidence, theory, is_harmless, assumed, course, assumed + [fact])
+    prove evidence.is_covered_by(theory, assumed + [fact], union_of(course, is_harmless))
+  }
+}
+
+// An explanation that an answer is said to keep is found, at the same limit, once it's given.
+pub proof fn kept_is_found_again(
+  theory: Theory,
+  evidence: Evidence,
+  limit: Size,
+  fact: Fact,
+  is_yes: Bool,
+  answered: Evidence,
+) {
+  require adds_answer(evidence, fact, is_yes, answered)
+  claim if search.explain(theory, evidence, limit) returns now
+      and split(theory, evidence, now.explanations, fact) returns kept
+      and search.explain(theory, answered, limit) returns later {
+    every index, assumed in now.explanations {
+      if (if is_yes { kept.if_seen.has(index + 1) } else { kept.if_absent.has(index + 1) }) {
+        any listed in later.explanations {
+          is_subset(listed, assumed) and is_subset(assumed, listed)
+        }
+      }
+    }
+  }
+
+  answer_keeps(theory, evidence, fact, is_yes, answered)
+}
+
+// The later case is the earlier one with this answer, wherever it's put in its list.
+spec fn adds_answer(earlier: Evidence, fact: Fact, is_yes: Bool, later: Evidence) -> Bool {
+  opaque
+  later.known == earlier.known and every other: Fact {
+    later.seen.has(other) == (earlier.seen.has(other) or (other == fact and is_yes))
+      and later.absent.has(other) == (earlier.absent.has(other) or (other == fact and not is_yes))
+  }
+}
+
+proof fn answer_keeps(
+  theory: Theory,
+  earlier: Evidence,
+  fact: Fact,
+  is_yes: Bool,
+  later: Evidence,
+) {
+  require adds_answer(earlier, fact, is_yes, later)
+  claim every assumed: List<Fact> {
+    if earlier.has_explanation(theory, assumed) {
+      later.has_explanation(theory, assumed)
+        == if is_yes {
+          earlier.can_fit_with(theory, assumed, fact)
+        } else {
+          earlier.can_fit_without(theory, assumed, fact)
+        }
+    }
+  }
+
+  prove every assumed: List<Fact>, course: List<Bool> {
+    later.fits(theory, assumed, course)
+      == (earlier.fits(theory, assumed, course) and holds_in(course, fact) == is_yes)
+  }
 }
 
 pub spec fn is_unasked(evidence: Evidence, fact: Fact) -> Bool {

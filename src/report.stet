@@ -8,7 +8,7 @@ import ./backward
 import ./courses { Courses }
 import ./evidence { Conflict, Evidence }
 import ./forward { Prediction }
-import ./logic { Fact }
+import ./logic { Fact, holds_in }
 import ./outlook { Outlook }
 import ./prospects { Prospect }
 import ./question
@@ -18,6 +18,7 @@ import ./search { Findings }
 const page_width = 80
 
 type Report { book: read Rulebook, evidence: read Evidence, courses: Courses }
+  claim identical(@courses.theory, @book.theory) and identical(@courses.evidence, @evidence)
 
 fn Report.new(book: Rulebook, evidence: Evidence) -> Report {
   Report { book, evidence, courses: Courses(book.theory, evidence) }
@@ -25,6 +26,10 @@ fn Report.new(book: Rulebook, evidence: Evidence) -> Report {
 
 pub fn write(book: Rulebook, evidence: Evidence, findings: Findings, limit: Size) -> Text {
   proved require evidence.can_fit_each(book.theory, findings.explanations)
+  proved require evidence.needs_at_least(
+    book.theory,
+    search.size_to_match(findings.explanations, limit),
+  )
   spec parts = Report(book, evidence)
   spec explanations = findings.explanations
   spec all_prospects = prospects.find(book.theory, evidence, explanations, limit)
@@ -73,6 +78,12 @@ fn Report.explanation(self, number: Int, assumed: [Fact]) -> Text {
   }
 
   claim if Outlook.of(@courses, assumed) returns outlook { result.ends_with(@predictions(outlook)) }
+  claim if @evidence.can_fit(@book.theory, assumed)
+      and Outlook.of(@courses, assumed) returns outlook
+      and @unconfirmed(outlook) returns certain
+      and outlook.optional_facts() returns optional {
+    @are_unconfirmed(certain, assumed) and @are_optional(optional, assumed)
+  }
 
   what = if assumed.is_empty() { "nothing beyond what's known" } else { @names(assumed, " and ") }
   outlook = Outlook.of(@courses, assumed)
@@ -81,6 +92,14 @@ fn Report.explanation(self, number: Int, assumed: [Fact]) -> Text {
 }
 
 fn Report.predictions(self, outlook: Outlook) -> Text {
+  claim if @unconfirmed(outlook) returns facts and not facts.is_empty() {
+    result.starts_with(line("   Also predicts, unconfirmed: ", @names(facts, ", ")))
+  }
+
+  claim if outlook.optional_facts() returns facts and not facts.is_empty() {
+    result.ends_with(line("   May also give: ", @names(facts, ", ")))
+  }
+
   @fact_line("   Also predicts, unconfirmed: ", @unconfirmed(outlook))
     + @fact_line("   May also give: ", outlook.optional_facts())
 }
@@ -92,6 +111,14 @@ spec fn Report.are_unconfirmed(self, facts: [Fact], assumed: [Fact]) -> Bool {
     facts.has(fact)
       == (not @evidence.can_fit_without(@book.theory, assumed, fact)
         and not (@evidence.seen + @evidence.known + assumed).has(fact))
+  }
+}
+
+spec fn Report.are_optional(self, facts: [Fact], assumed: [Fact]) -> Bool {
+  every fact: Fact {
+    facts.has(fact)
+      == (@evidence.can_fit_with(@book.theory, assumed, fact)
+        and @evidence.can_fit_without(@book.theory, assumed, fact))
   }
 }
 
@@ -110,6 +137,14 @@ fn Report.reasoning(self, prediction: Prediction) -> Text {
 }
 
 fn Report.unconfirmed(self, outlook: Outlook) -> List<Fact> {
+  claim every fact: Fact {
+    result.has(fact)
+      == (holds_in(outlook.is_certain, fact)
+        and not @evidence.seen.has(fact)
+        and not @evidence.known.has(fact)
+        and any step in outlook.course.steps { step.fact == fact and step.rule is not none })
+  }
+
   outlook.course.steps
     .filter(
       step => step.rule is not none

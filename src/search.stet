@@ -8,9 +8,14 @@
 // A set may be able to give each sign, and still have no course that fits. Its courses are then
 // split until each part lacks a sign, and any assumption that could help with a part is tried.
 import ./backward
-import ./courses { Branch }
-import ./evidence { Evidence, limit_is_below_cause_count, order_is_ignored, stays_promising }
-import ./logic { Fact, Theory, all_hold_in, holds_in, is_subset, is_within, obeys }
+import ./courses { Branch, fullest_has_each_course }
+import ./evidence {
+  Evidence, allows_part_of_course, harmless_change_fits, same_set_fits, limit_is_below_cause_count,
+  order_is_ignored, stays_promising,
+}
+import ./logic {
+  Fact, Theory, all_hold_in, holds_in, is_subset, is_within, more_follows, obeys, union_of,
+}
 
 pub data Findings {
   // Each is a set of assumptions in rising order, and the smallest sets come first.
@@ -33,6 +38,11 @@ spec fn Findings.has_no_repeats(self) -> Bool {
   }
 }
 
+// The size of the smallest explanation that was found, or else the limit.
+pub spec fn size_to_match(found: [List<Fact>], limit: Int) -> Int {
+  if found.is_empty() { limit } else { found[0].size }
+}
+
 type Search {
   theory: read Theory,
   evidence: read Evidence,
@@ -41,7 +51,7 @@ type Search {
   is_harmless: List<Bool>,
   is_attainable: List<Bool>,
 }
-  claim @root.is_root(@theory, @evidence)
+  claim @root.is_root(@theory, @evidence) and @evidence.are_harmless(@theory, @is_harmless)
   claim obeys(@is_attainable, @theory.rules, @root.may_give)
     and all_hold_in(@is_attainable, @evidence.known)
 
@@ -54,6 +64,7 @@ pub fn explain(theory: Theory, evidence: Evidence, limit: Size) -> Findings {
     if evidence.has_explanation(theory, target) { result.accounts_for(target, limit) }
   }
 
+  claim evidence.needs_at_least(theory, size_to_match(result.explanations, limit))
   claim result.has_no_repeats()
   claim every at in 1..result.explanations.size {
     result.explanations[at - 1].size <= result.explanations[at].size
@@ -79,6 +90,14 @@ pub fn explain(theory: Theory, evidence: Evidence, limit: Size) -> Findings {
     edit findings,
   )
   findings.sort()
+  prove every listed in findings.explanations {
+    every target: List<Fact> {
+      if is_subset(listed, target) { listed.size <= target.size }
+    }
+  } by {
+    pigeonhole(listed, fact => fact, target)
+  }
+
   proof limit_is_below_cause_count(evidence, theory, limit)
   findings
 }
@@ -125,6 +144,14 @@ fn Search.grow(self, assumed: [Fact], is_open: [Bool], edit findings: Findings) 
   }
 
   // More assumptions only predict more, so they can't mend a conflict that every course has.
+  prove every target: List<Fact>, course: List<Bool> {
+    if is_subset(assumed, target) and @evidence.fits(@theory, target, course) {
+      @evidence.allows(@theory, assumed)
+    }
+  } by {
+    allows_part_of_course(@evidence, @theory, target, course, assumed)
+  }
+
   if @evidence.conflict_with(@theory, @predict(assumed)) is not none { return }
 
   if assumed.size >= @limit {
@@ -199,6 +226,25 @@ spec fn Search.is_below(self, target: [Fact], assumed: [Fact], is_open: [Bool]) 
     and every fact in target { assumed.has(fact) or holds_in(is_open, fact) }
 }
 
+// The target is such an explanation, and this is one of its fitting courses.
+spec fn Search.fits_below(
+  self,
+  target: [Fact],
+  course: [Bool],
+  assumed: [Fact],
+  is_open: [Bool],
+) -> Bool {
+  opaque
+
+  claim if result {
+    is_subset(assumed, target)
+      and @evidence.fits(@theory, target, course)
+      and all_hold_in(course, assumed)
+  }
+
+  @is_below(target, assumed, is_open) and @evidence.fits(@theory, target, course)
+}
+
 proof fn proper_subset_is_smaller(part: [Fact], whole: [Fact]) {
   require part.all_distinct(fact => fact) and is_subset(part, whole) and not is_subset(whole, part)
   claim part.size < whole.size
@@ -217,6 +263,7 @@ fn Search.can_fit(self, assumed: [Fact]) -> Bool {
 }
 
 fn Search.needs_each(self, assumed: [Fact]) -> Bool {
+  proved require assumed.all_distinct(fact => fact)
   claim result == @evidence.needs_all_of(@theory, assumed)
 
   not @can_drop_from(assumed, assumed)
@@ -225,13 +272,42 @@ fn Search.needs_each(self, assumed: [Fact]) -> Bool {
 // Says whether a course fits without one or more of the optional assumptions. It isn't enough to
 // drop one at a time, since each of two may conflict with the course that the rest would take.
 fn Search.can_drop_from(self, assumed: [Fact], optional: [Fact]) -> Bool {
+  proved require is_subset(optional, assumed) and optional.all_distinct(fact => fact)
+  claim if result { not @evidence.needs_all_of(@theory, assumed) }
+  claim result or every fewer: List<Fact> {
+    if @is_fitting_part(fewer, assumed, optional) { is_subset(optional, fewer) }
+  }
+
   for at, fact in optional {
+    invariant every fewer: List<Fact> {
+      if @is_fitting_part(fewer, assumed, optional) { is_subset(optional[..at], fewer) }
+    }
+
     others = assumed.filter(other => other != fact)
+    prove every fewer: List<Fact> {
+      if @is_fitting_part(fewer, assumed, optional) and not fewer.has(fact) {
+        @is_fitting_part(fewer, others, optional[at + 1..])
+          and @evidence.is_covered_by(@theory, others, @root.may_give)
+          and (@evidence.can_fit(@theory, others) or not is_subset(optional[at + 1..], fewer))
+      }
+    } by {
+      fullest_has_each_course(@root, @theory, @evidence, fewer)
+      prove @evidence.is_covered_by(@theory, fewer, @root.may_give)
+      if is_subset(others, fewer) { same_set_fits(@evidence, @theory, fewer, others) }
+    }
+
     if not @evidence.is_explained_by(@predict(others, @root.may_give)) { continue }
     if @can_fit(others) or @can_drop_from(others, optional[at + 1..]) { return true }
   }
 
   false
+}
+
+// It fits, and has all that's assumed, apart from some that's optional.
+spec fn Search.is_fitting_part(self, part: [Fact], assumed: [Fact], optional: [Fact]) -> Bool {
+  @evidence.can_fit(@theory, part)
+    and is_subset(part, assumed)
+    and every fact in assumed { part.has(fact) or optional.has(fact) }
 }
 
 // Returns open assumptions of which the branch needs at least one, and as few as it can find.
@@ -261,7 +337,23 @@ fn Search.candidates_for(self, courses: Branch, assumed: [Fact], is_open: [Bool]
 
   match courses.judge(@theory, @evidence, assumed) {
     :fits(_) => panic("a set that fits isn't grown")
-    :conflicts => []
+    :conflicts => {
+      prove every target: List<Fact>, course: List<Bool> {
+        if is_subset(assumed, target) and @evidence.fits(@theory, target, course) {
+          not courses.has(@theory, course)
+        }
+      } by {
+        allows_part_of_course(
+          @evidence,
+          @theory,
+          target,
+          course,
+          @evidence.seen + (assumed + courses.kept),
+        )
+      }
+
+      []
+    }
     :falls_short(_) if courses == @root => @candidates_for_a_sign(courses, assumed, is_open)
     :falls_short(holds) => @candidates_by_effect(courses, assumed, holds, is_open)
     :turns_on(effect) => {
@@ -269,7 +361,7 @@ fn Search.candidates_for(self, courses: Branch, assumed: [Fact], is_open: [Bool]
       if_given =
         @candidates_for(given.without_rivals(@theory, @evidence, assumed), assumed, is_open)
       if_withheld = @candidates_for(withheld, assumed, is_open)
-      Set.of(if_given + if_withheld).keys()
+      without_repeats(if_given + if_withheld)
     }
   }
 }
@@ -290,8 +382,17 @@ fn Search.candidates_by_effect(
   claim result.is_empty() or all_hold_in(@is_attainable, @evidence.seen)
 
   sign = @evidence.seen.first_where(fact => not holds[fact]) else panic("some sign is unexplained")
-  var rest = copy courses, found = Set<Fact>()
+  var rest = copy courses, found = List<Fact>()
   for link in backward.missing_links(@theory, courses.may_give, holds, @is_attainable, [sign]) {
+    invariant is_within(rest.may_give, @root.may_give)
+    invariant every fact in found { @is_candidate(fact, assumed, is_open) }
+    invariant found.is_empty() or all_hold_in(@is_attainable, @evidence.seen)
+    invariant every target: List<Fact>, course: List<Bool> {
+      if @fits_below(target, course, assumed, is_open) and courses.has(@theory, course) {
+        rest.has(@theory, course) or any fact in found { target.has(fact) }
+      }
+    }
+
     if @is_harmless[link] or not rest.may_give[link] { continue }
     (given, withheld) = rest.split(link)
     narrowed = given.without_rivals(@theory, @evidence, assumed)
@@ -300,7 +401,13 @@ fn Search.candidates_by_effect(
   }
 
   found.extend(@candidates_for_a_sign(rest, assumed, is_open))
-  found.keys()
+  without_repeats(found)
+}
+
+fn without_repeats(facts: [Fact]) -> List<Fact> {
+  claim result.all_distinct(fact => fact) and is_subset(facts, result) and is_subset(result, facts)
+
+  Set.of(facts).keys()
 }
 
 // Returns the open assumptions that could help with the unexplained sign that has fewest of them.
@@ -326,9 +433,7 @@ fn Search.candidates_for_a_sign(
     links = backward.missing_links(@theory, courses.may_give, holds, @is_attainable, [sign])
     candidates = links.filter(fact => is_open[fact])
     prove every target: List<Fact>, course: List<Bool> {
-      if @is_below(target, assumed, is_open)
-          and @evidence.fits(@theory, target, course)
-          and courses.has(@theory, course) {
+      if @fits_below(target, course, assumed, is_open) and courses.has(@theory, course) {
         any fact in candidates { target.has(fact) }
       }
     } by {
@@ -372,30 +477,54 @@ fn Search.candidates_to_join(
   }
 
   prove every target: List<Fact>, course: List<Bool> {
-    if @is_below(target, assumed, is_open) and @evidence.fits(@theory, target, course) {
+    if @fits_below(target, course, assumed, is_open) {
       any fact in @evidence.known + target { links.has(fact) }
     }
   } by {
+    prove @evidence.needs_all_of(@theory, target) and @root.has(@theory, course)
     fewer = target.filter(other => other != assumption)
     prove is_subset(others, fewer) and is_subset(fewer, target) and not is_subset(target, fewer)
-    prove not @evidence.is_covered_by(@theory, fewer, course)
-    prove every fact: Fact {
-      if holds_in(holds_anyway, fact) { @evidence.predicts(@theory, fewer, fact) }
-    }
-
-    backward.adds_nothing_wanted(
+    prove not @evidence.can_fit(@theory, fewer)
+    prove holds_in(holds, assumption)
+    fits_without_links(
+      @evidence,
       @theory,
-      course,
+      @is_harmless,
+      gives,
+      others,
       holds,
       holds_anyway,
       wanted.keys(),
       links,
-      @evidence.known + target,
-      @evidence.known + fewer,
+      target,
+      course,
+      fewer,
     )
   }
 
-  links.filter(fact => is_open[fact])
+  prove every fact: Fact {
+    if @evidence.predicts(@theory, assumed, fact) { holds_in(holds, fact) }
+  } by {
+    more_follows(@theory.rules, @evidence.known + assumed, [], @evidence.known + assumed, gives)
+  }
+
+  prove all_hold_in(holds, @evidence.known + assumed)
+  candidates = links.filter(fact => is_open[fact])
+  prove every fact in candidates { @is_candidate(fact, assumed, is_open) }
+  prove every target: List<Fact>, course: List<Bool> {
+    if @fits_below(target, course, assumed, is_open) {
+      any fact in candidates { target.has(fact) }
+    }
+  } by {
+    prove every fact in target { assumed.has(fact) or holds_in(is_open, fact) }
+    prove any fact in target { links.has(fact) }
+  }
+
+  candidates
+}
+
+spec fn Search.is_candidate(self, fact: Fact, assumed: [Fact], is_open: [Bool]) -> Bool {
+  holds_in(is_open, fact) and not assumed.has(fact) and @evidence.could_help(@theory, assumed, fact)
 }
 
 // Each is new and open, and every explanation below this set has one of them, if it fits by one of
@@ -408,16 +537,65 @@ spec fn Search.are_candidates(
   is_open: [Bool],
 ) -> Bool {
   facts.all_distinct(fact => fact)
-    and (every fact in facts {
-      holds_in(is_open, fact)
-        and not assumed.has(fact)
-        and @evidence.could_help(@theory, assumed, fact)
-    })
+    and (every fact in facts { @is_candidate(fact, assumed, is_open) })
     and every target: List<Fact>, course: List<Bool> {
-      if @is_below(target, assumed, is_open)
-          and @evidence.fits(@theory, target, course)
-          and courses.has(@theory, course) {
+      if @fits_below(target, course, assumed, is_open) and courses.has(@theory, course) {
         any fact in facts { target.has(fact) }
       }
     }
+}
+
+// The target has only facts that already hold, beyond those in `fewer`. It can do without them, if
+// it has none of the links that would complete a rule which they've begun.
+proof fn fits_without_links(
+  evidence: Evidence,
+  theory: Theory,
+  is_harmless: [Bool],
+  gives: [Bool],
+  others: [Fact],
+  holds: [Bool],
+  holds_anyway: [Bool],
+  wanted: [Fact],
+  links: [Fact],
+  target: [Fact],
+  course: [Bool],
+  fewer: [Fact],
+) {
+  require evidence.are_harmless(theory, is_harmless)
+  require evidence.fits(theory, target, course), logic.gives_only(theory.rules, course, gives)
+  require is_subset(others, fewer), is_subset(fewer, target)
+  require every fact in target { fewer.has(fact) or holds_in(holds, fact) }
+  require evidence.is_prediction(theory, others, is_harmless, holds_anyway)
+  require every sign in evidence.seen {
+    if holds_in(holds, sign) { holds_in(holds_anyway, sign) } else { wanted.has(sign) }
+  }
+
+  require logic.has_its_causes(theory.rules, wanted),
+    backward.is_cut_off(theory.rules, gives, links)
+  require every rule in theory.rules {
+    if wanted.has(rule.effect) and backward.is_begun(rule, holds, holds_anyway) {
+      backward.needs_one_of(rule, gives, links)
+    }
+  }
+
+  claim evidence.can_fit(theory, fewer) or any fact in evidence.known + target { links.has(fact) }
+
+  known = evidence.known
+  generous = union_of(course, is_harmless)
+  harmless_change_fits(evidence, theory, is_harmless, target, course, fewer)
+  prove course.size == is_harmless.size
+  prove is_within(is_harmless, generous) and is_within(course, generous)
+  more_follows(theory.rules, known + others, is_harmless, known + fewer, generous)
+  backward.adds_nothing_wanted(
+    theory,
+    course,
+    generous,
+    holds,
+    holds_anyway,
+    wanted,
+    links,
+    known + target,
+    known + fewer,
+  )
+  prove evidence.is_covered_by(theory, target, course)
 }
