@@ -53,10 +53,12 @@ pub fn Branch.split(self, fact: Fact) -> (Branch, Branch) {
     if @has(theory, course) { result.0.has(theory, course) or result.1.has(theory, course) }
   }
 
-  var may_give = copy @may_give
-  may_give[fact] = false
-  (Branch { ..self, kept: @kept + [fact] }, Branch { ..self, may_give })
+  var withheld = copy self
+  withheld.withhold(fact)
+  (Branch { ..self, kept: @kept + [fact] }, withheld)
 }
+
+pub fn Branch.withhold(edit self, fact: Fact) { @may_give[fact] = false }
 
 // Withholds the effects that can't occur together with what's assumed and kept.
 pub fn Branch.without_rivals(self, theory: Theory, evidence: Evidence, assumed: [Fact]) -> Branch {
@@ -225,7 +227,8 @@ pub fn Courses.having(self, assumed: [Fact], fact: Fact) -> Prediction? {
 pub fn Courses.lacking(self, assumed: [Fact], fact: Fact) -> Prediction? {
   claim (result is not none) == @evidence.can_fit_without(@theory, assumed, fact)
 
-  @root.find(@theory, @evidence.denying(fact), assumed)
+  (_, withheld) = @root.split(fact)
+  withheld.find(@theory, @evidence.denying(fact), assumed)
 }
 
 pub proof fn fullest_has_each_course(

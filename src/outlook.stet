@@ -1,7 +1,7 @@
 // Sums up the fitting courses of an explanation: what's in all of them, and what's in some.
 import ./courses { Courses, fullest_has_each_course, is_fitting }
 import ./forward { Prediction }
-import ./logic { Fact, Theory, holds_in }
+import ./logic { Fact, Theory, course_follows, holds_in, is_within }
 
 pub data Outlook {
   course: Prediction,       // It fits, and has no sometimes effect to spare.
@@ -25,7 +25,7 @@ pub fn Outlook.of(courses: Courses, assumed: [Fact]) -> Outlook {
 
   course = sparest(courses, assumed)
   Outlook {
-    is_certain: certain_facts(courses, assumed, course, barest),
+    is_certain: certain_facts(courses, assumed, course),
     is_possible: possible_facts(courses, assumed, course, fullest),
     course,
   }
@@ -78,28 +78,33 @@ fn sparest(courses: Courses, assumed: [Fact]) -> Prediction {
   courses.giving(assumed, gives) else panic("part of a fitting course fits if it has the signs")
 }
 
-fn certain_facts(
-  courses: Courses,
-  assumed: [Fact],
-  course: Prediction,
-  barest: Prediction,
-) -> List<Bool> {
+fn certain_facts(courses: Courses, assumed: [Fact], course: Prediction) -> List<Bool> {
   proved require is_fitting(courses.theory, courses.evidence, assumed, course)
-  proved require courses.evidence.is_prediction(courses.theory, assumed, [], barest.holds)
   claim are_certain(courses, assumed, result)
 
-  var is_certain = copy course.holds
+  theory = courses.theory
+  evidence = courses.evidence
+  var is_certain = theory.marks(evidence.seen + evidence.known + assumed)
   for at, step in course.steps {
     invariant every other: Fact {
-      holds_in(is_certain, other)
-        == (holds_in(course.holds, other)
-          and not (courses.evidence.can_fit_without(courses.theory, assumed, other)
-            and any done in course.steps[..at] { done.fact == other }))
+      if holds_in(is_certain, other) { not evidence.can_fit_without(theory, assumed, other) }
     }
 
-    fact = step.fact
-    if barest.holds[fact] or courses.evidence.seen.has(fact) { continue }
-    if courses.lacking(assumed, fact) is not none { is_certain[fact] = false }
+    invariant every done in course.steps[..at] {
+      holds_in(is_certain, done.fact) or evidence.can_fit_without(theory, assumed, done.fact)
+    }
+
+    // What an ordinary rule gives from certain causes needs no search.
+    if step.rule is some(position) {
+      rule = theory.rules[position]
+      if not rule.is_sometimes and rule.causes.all(cause => is_certain[cause]) {
+        is_certain[rule.effect] = true
+      }
+    }
+
+    if not is_certain[step.fact] and courses.lacking(assumed, step.fact) is none {
+      is_certain[step.fact] = true
+    }
   }
 
   is_certain
@@ -136,7 +141,16 @@ fn possible_facts(
   // The rest are added one at a time, and only need a search if that fails too.
   var gives = copy courses.is_harmless
   _ = mark_facts(course, edit gives)
+  var left = copy courses.root, is_in_reach = copy fullest.holds
   for at, step in fullest.steps {
+    invariant every other: List<Bool> {
+      if courses.evidence.fits(courses.theory, assumed, other) { left.has(courses.theory, other) }
+    }
+
+    invariant every other: Fact {
+      if may_have(courses, assumed, other) { holds_in(is_in_reach, other) }
+    }
+
     invariant every other: Fact {
       if holds_in(is_possible, other) { may_have(courses, assumed, other) }
     }
@@ -146,7 +160,7 @@ fn possible_facts(
     }
 
     fact = step.fact
-    if is_possible[fact] { continue }
+    if is_possible[fact] or not is_in_reach[fact] { continue }
     was_given = replace(edit gives[fact], true)
     guess = courses.giving(assumed, gives)
     gives[fact] = was_given
@@ -157,7 +171,19 @@ fn possible_facts(
       courses.having(assumed, fact)
     }
 
-    if found is some(other) { _ = mark_facts(other, edit is_possible) }
+    if found is some(other) {
+      _ = mark_facts(other, edit is_possible)
+      continue
+    }
+
+    // What only this fact leads to is impossible too.
+    left.withhold(fact)
+    is_in_reach = courses.predict(assumed, left.may_give).holds
+    prove every other: List<Bool> {
+      if courses.evidence.fits(courses.theory, assumed, other) { is_within(other, is_in_reach) }
+    } by {
+      course_follows(courses.theory, courses.evidence.known + assumed, left.may_give, other)
+    }
   }
 
   is_possible

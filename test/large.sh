@@ -91,3 +91,16 @@ awk 'BEGIN {
 }' > rivals
 "$PROGRAM" explain rivals --seen "$signs" > out
 grep -q '^Found 150 explanations. The search was complete' out
+
+# A chain of 2,000 sometimes rules, and then 40 forks that have 2^40 fitting courses.
+awk 'BEGIN {
+  print "may assume: step 0"
+  for (i = 0; i < 2000; i++) printf "sometimes: step %d -> step %d\n", i, i + 1
+  for (; i < 2040; i++) {
+    printf "sometimes: step %d -> a%d, b%d\nnever together: a%d, b%d\n", i, i, i, i, i
+    printf "a%d -> step %d\nb%d -> step %d\n", i, i + 1, i, i + 1
+  }
+}' > forks
+"$PROGRAM" explain forks --seen 'step 2040' > out
+grep -q '^Found 1 explanation. The search was complete' out
+[ "$(grep -c '(sometimes)' out)" = 2040 ]
