@@ -76,7 +76,6 @@ pub fn Branch.without_rivals(self, theory: Theory, evidence: Evidence, assumed: 
   touched = theory.exclusions.filter(exclusion => exclusion.facts.any(fact => holds[fact]))
   var may_give = copy @may_give
   for fact in backward.all_causes(theory, touched.flat_map(exclusion => exclusion.facts)) {
-    invariant is_within(may_give, @may_give)
     invariant every other: Fact {
       if holds_in(@may_give, other)
           and evidence.allows(theory, evidence.seen + (settled + [other])) {
@@ -145,6 +144,7 @@ pub fn Branch.find(self, theory: Theory, evidence: Evidence, assumed: [Fact]) ->
     if evidence.fits(theory, assumed, course) and @has(theory, course) { result is not none }
   }
 
+  // If a course fits, the fullest has the signs too, and what's kept has no conflict.
   prove every course: List<Bool> {
     if evidence.fits(theory, assumed, course) and @has(theory, course) {
       evidence.is_covered_by(theory, assumed, @may_give)
@@ -246,7 +246,5 @@ pub proof fn fullest_has_each_course(
         }
       }
     }
-  } by {
-    course_follows(theory, evidence.known + assumed, root.may_give, course)
   }
 }

@@ -259,10 +259,6 @@ pub fn Evidence.open_assumptions(self, theory: Theory) -> List<Fact> {
     if @fits(theory, assumed, course) {
       every fact in assumed { @allows(theory, @seen + [fact]) }
     }
-  } by {
-    prove every fact in assumed { @allows(theory, @seen + [fact]) } by {
-      allows_part_of_course(self, theory, assumed, course, @seen + [fact])
-    }
   }
 
   theory.facts().filter(fact => theory.is_assumable[fact] and @objection_to(theory, [fact]) is none)
@@ -282,12 +278,7 @@ pub proof fn allows_part_of_course(
   part: [Fact],
 ) {
   require evidence.fits(theory, assumed, course)
-  claim if all_hold_in(course, part) { evidence.allows(theory, part) } by {
-    prove all_hold_in(course, evidence.known + part)
-    prove every fact: Fact {
-      if evidence.predicts(theory, part, fact) { holds_in(course, fact) }
-    }
-  }
+  claim if all_hold_in(course, part) { evidence.allows(theory, part) }
 }
 
 // Assumptions fit if they account for the signs without leaving a world that has no conflict.
@@ -305,11 +296,8 @@ pub proof fn fits_within(
 
   given = evidence.known + assumed
   course = range_list(0, world.size).map(fact => follows(theory.rules, given, fact, gives))
-  prove all_hold_in(course, given)
-  prove obeys(course, theory.rules, gives)
   choice_makes_a_course(theory, given, gives, course)
   part_has_no_conflict(evidence, theory, course, world)
-  prove evidence.fits(theory, assumed, course)
 }
 
 // Take any of a fitting set of assumptions, and any harmless facts. They fit too, if they account
@@ -348,14 +336,6 @@ pub proof fn same_set_fits(evidence: Evidence, theory: Theory, assumed: [Fact], 
   require evidence.can_fit(theory, assumed)
   require is_subset(assumed, reordered) and is_subset(reordered, assumed)
   claim evidence.can_fit(theory, reordered)
-
-  prove every world: List<Bool> {
-    all_hold_in(world, evidence.known + assumed) == all_hold_in(world, evidence.known + reordered)
-  }
-
-  prove every course: List<Bool> {
-    if evidence.fits(theory, assumed, course) { evidence.fits(theory, reordered, course) }
-  }
 }
 
 // A set that fits, and is no larger than any explanation, is one.
@@ -384,8 +364,6 @@ pub proof fn order_is_ignored(
   require evidence.has_explanation(theory, assumed)
   require is_subset(assumed, reordered) and is_subset(reordered, assumed)
   claim evidence.has_explanation(theory, reordered)
-
-  same_set_fits(evidence, theory, assumed, reordered)
 }
 
 pub proof fn stays_promising(evidence: Evidence, theory: Theory, assumed: [Fact], fact: Fact) {

@@ -131,10 +131,6 @@ fn possible_facts(
   var is_possible = copy course.holds
   while courses.giving(assumed, next_batch(courses.theory, course, fullest, is_possible))
       is some(larger) {
-    invariant every fact: Fact {
-      if holds_in(is_possible, fact) { may_have(courses, assumed, fact) }
-    }
-
     if not mark_facts(larger, edit is_possible) { break }
   }
 

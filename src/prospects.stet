@@ -88,13 +88,6 @@ fn new_explanations(
 
   all = search.explain(theory, after, most).explanations
   proof new_ones_need_it(theory, before, after, most)
-  prove every listed in all {
-    every target: List<Fact> {
-      if is_subset(listed, target) { listed.size <= target.size }
-    }
-  } by {
-    pigeonhole(listed, fact => fact, target)
-  }
 
   prove every listed in all {
     every target: List<Fact> {

@@ -250,14 +250,6 @@ proof fn some_answer_keeps_each(
 proof fn possible_fact_fits(theory: Theory, evidence: Evidence, assumed: [Fact], fact: Fact) {
   require evidence.can_fit_with(theory, assumed, fact)
   claim evidence.can_fit(theory, assumed + [fact])
-
-  prove every course: List<Bool> {
-    if evidence.fits(theory, assumed, course) and holds_in(course, fact) {
-      evidence.can_fit(theory, assumed + [fact])
-    }
-  } by {
-    fits_within(evidence, theory, assumed + [fact], course, course)
-  }
 }
 
 proof fn harmless_fact_fits(

@@ -342,14 +342,6 @@ fn Search.candidates_for(self, courses: Branch, assumed: [Fact], is_open: [Bool]
         if is_subset(assumed, target) and @evidence.fits(@theory, target, course) {
           not courses.has(@theory, course)
         }
-      } by {
-        allows_part_of_course(
-          @evidence,
-          @theory,
-          target,
-          course,
-          @evidence.seen + (assumed + courses.kept),
-        )
       }
 
       []
@@ -384,7 +376,6 @@ fn Search.candidates_by_effect(
   sign = @evidence.seen.first_where(fact => not holds[fact]) else panic("some sign is unexplained")
   var rest = copy courses, found = List<Fact>()
   for link in backward.missing_links(@theory, courses.may_give, holds, @is_attainable, [sign]) {
-    invariant is_within(rest.may_give, @root.may_give)
     invariant every fact in found { @is_candidate(fact, assumed, is_open) }
     invariant found.is_empty() or all_hold_in(@is_attainable, @evidence.seen)
     invariant every target: List<Fact>, course: List<Bool> {
@@ -583,9 +574,6 @@ proof fn fits_without_links(
   known = evidence.known
   generous = union_of(course, is_harmless)
   harmless_change_fits(evidence, theory, is_harmless, target, course, fewer)
-  prove course.size == is_harmless.size
-  prove is_within(is_harmless, generous) and is_within(course, generous)
-  more_follows(theory.rules, known + others, is_harmless, known + fewer, generous)
   backward.adds_nothing_wanted(
     theory,
     course,
@@ -597,5 +585,4 @@ proof fn fits_without_links(
     known + target,
     known + fewer,
   )
-  prove evidence.is_covered_by(theory, target, course)
 }
