@@ -1,15 +1,17 @@
 # Notes
 
 ## Open questions about the spec
-None.
+- With `--show`, what should an answer say if none of its explanations is printed? The ticket has no
+  example, and "keeps none" would be false. For now it's "keeps none of those shown (and 5 not shown)",
+  and likewise for "rules out".
 
 ## Rules that must always hold
 1. Each explanation assumes only what I said it may, and has one course that accounts for all my signs
    together, with nothing that I confirmed absent and no things that can't occur together.
 2. No explanation is lost because a sign is absent that it needn't have given.
 3. No assumption, or group of them, can be taken out of an explanation and leave a course that fits.
-4. No explanation is kept from me in silence. All those within the size limit are listed, and if
-   there's a larger one, I'm told that the limit cut the search short.
+4. No explanation is kept from me in silence. All those within the size limit are listed, or counted
+   as not shown if I used `--show`. If there's a larger one, I'm told that the limit cut the search short.
 5. A sign that I didn't mention stays unknown. It's never taken to be present or absent.
 6. The next question is one that I haven't answered, and no other leaves fewer explanations after its
    worse answer. I'm never told that nothing separates them while an answer could rule out some and
@@ -21,9 +23,14 @@ None.
 10. If I'm told that an answer keeps an explanation, it's still listed once I add that answer.
 11. I'm never asked about a fact if both answers would keep every explanation, unless it's a
     circumstance that opens one.
+12. The explanations that I'm shown are the first ones of the full report, word for word.
+13. No answer gives me the number of an explanation that isn't printed.
 
 ## Other rules that a user would notice
 - Only `--limit` bounds a search. There's no cap on its time, or on the number of explanations.
+- `--show` only shortens what's printed. The summary, the circumstances and the choice of question go
+  by every explanation that was found, and "listed" in rules 7 and 10 means in the full report.
+- A number that's too large for a signed 64-bit integer is refused, even after `--show`.
 - "Cut short" means that a set which might have grown into an explanation was dropped. A higher
   limit may still find nothing new.
 - Explanations of the same size are in the order that the rules first mention their causes. That's
