@@ -17,6 +17,9 @@ import ./search { Findings }
 
 const page_width = 80
 
+// The most explanations to print.
+pub type MostShown = Int where it >= 1
+
 type Report { book: read Rulebook, evidence: read Evidence, courses: Courses }
   claim identical(@courses.theory, @book.theory) and identical(@courses.evidence, @evidence)
 
@@ -24,7 +27,14 @@ fn Report.new(book: Rulebook, evidence: Evidence) -> Report {
   Report { book, evidence, courses: Courses(book.theory, evidence) }
 }
 
-pub fn write(book: Rulebook, evidence: Evidence, findings: Findings, limit: Size) -> Text {
+// Prints every explanation, unless `show` is set.
+pub fn write(
+  book: Rulebook,
+  evidence: Evidence,
+  findings: Findings,
+  limit: Size,
+  show: MostShown? = none,
+) -> Text {
   proved require evidence.can_fit_each(book.theory, findings.explanations)
   proved require evidence.needs_at_least(
     book.theory,
@@ -33,18 +43,27 @@ pub fn write(book: Rulebook, evidence: Evidence, findings: Findings, limit: Size
   spec parts = Report(book, evidence)
   spec explanations = findings.explanations
   spec all_prospects = prospects.find(book.theory, evidence, explanations, limit)
+  spec count = if show is some(most) and most < explanations.size {
+    Int(most)
+  } else {
+    explanations.size
+  }
 
-  // Every explanation is printed once, in order, and the summary is never left out.
+  // The first explanations are printed once each, in order, and the rest are counted. The summary
+  // is never left out.
   claim result.bytes
     == parts.opening().bytes
-      + parts.listing(explanations, explanations.size)
+      + parts.listing(explanations, count)
+      + not_shown(explanations.size, count).bytes
       + parts.obstacles(findings, all_prospects).bytes
       + summary(findings, limit).bytes
-      + parts.advice(explanations, all_prospects).bytes
+      + parts.advice(explanations, all_prospects, count).bytes
 
   report = Report(book, evidence)
+  total = findings.explanations.size
+  shown = min(show else total, total)
   var text = report.opening()
-  for index, assumed in findings.explanations {
+  for index, assumed in findings.explanations[..shown] {
     // So far, the text is the case and the explanations before this one.
     invariant text.bytes == report.opening().bytes + report.listing(explanations, index)
 
@@ -52,9 +71,10 @@ pub fn write(book: Rulebook, evidence: Evidence, findings: Findings, limit: Size
   }
 
   opened = prospects.find(book.theory, evidence, findings.explanations, limit)
+  text.add(not_shown(total, shown))
   text.add(report.obstacles(findings, opened))
   text.add(summary(findings, limit))
-  text.add(report.advice(findings.explanations, opened))
+  text.add(report.advice(findings.explanations, opened, shown))
 
   text
 }
@@ -152,6 +172,11 @@ fn Report.unconfirmed(self, outlook: Outlook) -> List<Fact> {
         and not @evidence.is_present(step.fact)
     )
     .map(step => step.fact)
+}
+
+fn not_shown(total: Int, shown: Int) -> Text {
+  if shown == total { return "" }
+  "\nNot shown: {total - shown} more. To see them, use --show {total}.\n"
 }
 
 // Says why there aren't more explanations.
@@ -301,8 +326,9 @@ fn found(findings: Findings) -> Text {
   if count == 0 { "no explanation" } else { count.with_noun("explanation", "explanations") }
 }
 
-// Gives the next question, if there is one.
-fn Report.advice(self, explanations: [List<Fact>], opened: [Prospect]) -> Text {
+// Gives the next question, if there is one. It's chosen for all the explanations, though only the
+// first `shown` were printed.
+fn Report.advice(self, explanations: [List<Fact>], opened: [Prospect], shown: Int) -> Text {
   proved require @evidence.can_fit_each(@book.theory, explanations)
   claim if question.next_question(
     @book.theory,
@@ -310,7 +336,7 @@ fn Report.advice(self, explanations: [List<Fact>], opened: [Prospect]) -> Text {
     explanations,
     @book.observable(),
   ) returns some(fact) {
-    result.ends_with(@ask(fact, question.split(@book.theory, @evidence, explanations, fact)))
+    result.ends_with(@ask(fact, question.split(@book.theory, @evidence, explanations, fact), shown))
   }
 
   claim if question.next_question(
@@ -346,21 +372,31 @@ fn Report.advice(self, explanations: [List<Fact>], opened: [Prospect]) -> Text {
     ""
   }
 
-  "\n{caveat}{@ask(fact, kept)}"
+  "\n{caveat}{@ask(fact, kept, shown)}"
 }
 
-fn Report.ask(self, fact: Fact, kept: question.Split) -> Text {
+fn Report.ask(self, fact: Fact, kept: question.Split, shown: Int) -> Text {
   name = @book.name(fact)
   yes = if kept.if_seen.is_empty() {
     heading = if @book.theory.role(fact) is :effect { "seen" } else { "known" }
-    "({heading}: {name}) rules out {numbered("explanation", kept.ruled_out)}"
+    "({heading}: {name}) rules out {cite(kept.ruled_out, shown)}"
   } else {
-    "(seen: {name}) keeps {numbered("explanation", kept.if_seen)}"
+    "(seen: {name}) keeps {cite(kept.if_seen, shown)}"
   }
 
   @question_line(fact)
     + line("   Yes ", yes)
-    + line("   No ", "(absent: {name}) keeps {numbered("explanation", kept.if_absent)}")
+    + line("   No ", "(absent: {name}) keeps {cite(kept.if_absent, shown)}")
+}
+
+// Gives the numbers of those of these explanations that were printed, and counts the others.
+fn cite(numbers: [Int], shown: Int) -> Text {
+  printed = numbers.filter(number => number <= shown)
+  others = numbers.size - printed.size
+  if others == 0 { return numbered("explanation", printed) }
+
+  which = if printed.is_empty() { "none of those shown" } else { numbered("explanation", printed) }
+  "{which} (and {others} not shown)"
 }
 
 fn Report.ask_to_open(self, circumstance: Fact) -> Text {

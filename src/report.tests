@@ -13,11 +13,11 @@ const rules = """
   ask heat: Has it been hot?
   """
 
-fn report_on(source: Str, rule_file: Str = rules) -> Text {
+fn report_on(source: Str, rule_file: Str = rules, show: MostShown? = none) -> Text {
   book = rulebook.parse(rule_file)
   var case = Case.new()
   case.add_file(book, source)
-  write(book, case.evidence(), search.explain(book.theory, case.evidence(), 3), 3)
+  write(book, case.evidence(), search.explain(book.theory, case.evidence(), 3), 3, show)
 }
 
 test "shows the rules behind an explanation, and why another cause is ruled out" {
@@ -307,4 +307,65 @@ test "a longer chain of ordinary rules is shown in place of a sometimes rule" {
   both = "may assume: lead\nsometimes: lead -> blindness\nlead -> polio\npolio -> blindness"
   expect report_on("seen: blindness", both)
     .contains("Assume lead\n   line 3: lead -> polio\n   line 4: polio -> blindness\n")
+}
+
+test "an answer doesn't just say none if its explanations aren't shown" {
+  expect report_on("seen: blindness\nknown: heat", show: 1) == """
+    Seen: blindness
+    Known: heat
+
+    1. Assume lead
+       line 2: lead -> brain damage
+       line 4: brain damage -> blindness
+       Also predicts, unconfirmed: brain damage, bellowing, staggering
+
+    Not shown: 1 more. To see them, use --show 2.
+
+    Found 2 explanations. The search was complete: these rules give no other.
+
+    Next question: Is there any sign of bellowing?
+       Yes (seen: bellowing) keeps explanation 1
+       No (absent: bellowing) keeps none of those shown (and 1 not shown)
+
+    """
+}
+
+test "an answer that keeps no explanation at all still says none when some aren't shown" {
+  expect report_on("seen: blindness\nknown: heat\nunsure: bellowing", show: 1).ends_with("""
+    Nothing that's left to ask separates these, but one question tests them all.
+    Next question: Is there any sign of staggering?
+       Yes (seen: staggering) keeps explanation 1 (and 1 not shown)
+       No (absent: staggering) keeps none
+
+    """)
+}
+
+test "a circumstance is listed and asked about, though what it would rule out isn't shown" {
+  watered = """
+    may assume: lead, algae
+    lead -> staggering
+    algae -> staggering
+    algae and wind -> scum
+    ask wind: Has it been windy?
+    """
+  report = report_on("seen: staggering\nabsent: scum", watered, 1)
+  expect report.contains("as known):\n - wind: Has it been windy?\n")
+  expect report.contains("   Yes (known: wind) rules out none of those shown (and 1 not shown)\n")
+}
+
+test "counts of what isn't shown have no commas, and wrap with their answer" {
+  causes = List.filled_by(100, n => "may assume: c{n}\nc{n} -> s{n % 2}, fever\n")
+  expect report_on("seen: s0, s1", causes.join(""), 9).ends_with("""
+
+    Not shown: 2491 more. To see them, use --show 2500.
+
+    Found 2,500 explanations. The search was complete: these rules give no other.
+
+    Nothing that's left to ask separates these, but one question tests them all.
+    Next question: Is there any sign of fever?
+       Yes (seen: fever) keeps explanations 1, 2, 3, 4, 5, 6, 7, 8, 9 (and 2491 not
+           shown)
+       No (absent: fever) keeps none
+
+    """)
 }
