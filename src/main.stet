@@ -18,11 +18,12 @@ type Command =
 data Explain {
   rules: cli.File,
   case: cli.FileOrDash?,
-  seen: List<Text>,    // signs to explain, with commas between them
-  absent: List<Text>,  // what's confirmed absent
-  known: List<Text>,   // what's true and needs no explanation
-  unsure: List<Text>,  // what the ranch can't tell you, so isn't worth asking
-  limit: Size = 3,     // the most assumptions in one explanation
+  seen: List<Text>,         // signs to explain, with commas between them
+  absent: List<Text>,       // what's confirmed absent
+  known: List<Text>,        // what's true and needs no explanation
+  unsure: List<Text>,       // what the ranch can't tell you, so isn't worth asking
+  limit: Size = 3,          // the most assumptions in one explanation
+  show: report.MostShown?,  // print only the first N explanations
 }
 
 Command is cli.Cli
@@ -129,7 +130,7 @@ fn run(command: Command) -> (Text, Outcome) {
       any read_evidence(used_book, used_options) returned evidence {
         identical(used_book, book)
           and identical(used_options, options)
-          and is_answer(result.0, result.1, book, evidence, options.limit)
+          and is_answer(result.0, result.1, book, evidence, options)
       }
     }
   }
@@ -139,7 +140,7 @@ fn run(command: Command) -> (Text, Outcome) {
       book = read_rules(options.rules)
       evidence = read_evidence(book, options)
       findings = search.explain(book.theory, evidence, options.limit)
-      text = report.write(book, evidence, findings, options.limit)
+      text = report.write(book, evidence, findings, options.limit, options.show)
       (text, if findings.explanations.is_empty() { :unexplained } else { :done })
     }
     :names(rules) => (read_rules(rules).glossary(), :done)
@@ -151,10 +152,10 @@ spec fn is_answer(
   outcome: Outcome,
   book: Rulebook,
   evidence: Evidence,
-  limit: Size,
+  options: Explain,
 ) -> Bool {
-  findings = search.explain(book.theory, evidence, limit)
-  text == report.write(book, evidence, findings, limit)
+  findings = search.explain(book.theory, evidence, options.limit)
+  text == report.write(book, evidence, findings, options.limit, options.show)
     and outcome == if findings.explanations.is_empty() { :unexplained } else { :done }
 }
 
