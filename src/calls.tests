@@ -25,6 +25,7 @@ pub data Call {
   hidden: List<Fact>,
   worded: List<Fact>,  // These have an `ask` line.
   limit: Int,
+  show: Int? = none,
 }
 
 pub fn random_call(seed: u64) -> Call {
@@ -170,7 +171,14 @@ pub fn Call.expect_report(self, report: Str) {
 
   explanations = @explanations()
   for index, assumed in explanations {
-    @expect_explanation(index + 1, assumed, unread.pop() else "")
+    if @is_shown(index + 1) {
+      @expect_explanation(index + 1, assumed, unread.pop() else "")
+    }
+  }
+
+  if @show is some(most) and explanations.size > most {
+    expect unread.pop()
+      == "Not shown: {explanations.size - most} more. To see them, use --show {explanations.size}."
   }
 
   is_cut_short = report.contains("cut the search short")
@@ -194,6 +202,10 @@ pub fn Call.expect_report(self, report: Str) {
   }
 
   expect unread == []
+}
+
+fn Call.is_shown(self, number: Int) -> Bool {
+  if @show is some(most) { number <= most } else { true }
 }
 
 fn Call.case_paragraph(self) -> Text {
@@ -393,11 +405,16 @@ fn Call.counts(self, explanations: [List<Fact>], fact: Fact) -> List<Int> {
   [if yes > 0 { yes } else { explanations.size - @lost(explanations, fact).size }, no]
 }
 
-fn numbered(kept: [Int]) -> Text {
-  match kept {
-    [] => "none"
-    [only] => "explanation {only}"
-    else => "explanations {kept.map(number => "{number}").join(", ")}"
+fn Call.numbered(self, kept: [Int]) -> Text {
+  if kept.is_empty() { return "none" }
+
+  shown = kept.filter(number => @is_shown(number))
+  left_out = kept.count(number => not @is_shown(number))
+  rest = if left_out > 0 { " (and {left_out} not shown)" } else { "" }
+  match shown {
+    [] => "none of those shown{rest}"
+    [only] => "explanation {only}{rest}"
+    else => "explanations {shown.map(number => "{number}").join(", ")}{rest}"
   }
 }
 
@@ -463,7 +480,7 @@ fn Call.question_paragraph(self, explanations: [List<Fact>]) -> Text? {
     "known"
   }
 
-  after_yes = if yes.is_empty() { "rules out {numbered(lost)}" } else { "keeps {numbered(yes)}" }
+  after_yes = if yes.is_empty() { "rules out {@numbered(lost)}" } else { "keeps {@numbered(yes)}" }
   "{caveat}Next question: {@question_about(best)}"
-    + " Yes ({heading}: {name}) {after_yes} No (absent: {name}) keeps {numbered(no)}"
+    + " Yes ({heading}: {name}) {after_yes} No (absent: {name}) keeps {@numbered(no)}"
 }

@@ -916,3 +916,62 @@ test "--show is in the help" with scenarios {
     expect run_command("explain --help").stdout.contains("--show N")
   })
 }
+
+// Tries each --show from 1 to one more than there are explanations, and returns the reports.
+fn expect_first_are_shown(call: Call) -> List<Text> {
+  if call.world.evidence.seen.is_empty() { return [] }  // This is refused, so it has no report.
+
+  scenarios.write_file("rules", call.rule_file())
+  command = "explain rules {call.case_options()} --limit {call.limit}"
+  full = run_command(command)
+  total = call.explanations().size
+  List.filled_by(total + 1, index => {
+    show = index + 1
+    short = run_command("{command} --show {show}")
+    Call { ..call, show }.expect_report(short.stdout)
+    if show >= total {
+      expect short == full
+    } else {
+      expect short.exit_code == full.exit_code and short.stderr == ""
+      expect full.stdout.starts_with("{short.stdout.cut_text("Not shown: ").0}{show + 1}. Assume ")
+    }
+
+    short.stdout
+  })
+}
+
+test "a shortened report agrees with the model, and begins as the full one does" (seed: u64)
+    with scenarios {
+  scenarios.run(main, autostart: false, () => {
+    for call in [random_call(seed), circumstantial_call(seed), uncertain_call(seed)] {
+      _ = expect_first_are_shown(call)
+    }
+  })
+}
+
+test "shortened reports agree with the model on a fixed sample, which has answers of every kind"
+    with scenarios {
+  set_time_limit(120s)
+  scenarios.run(main, autostart: false, () => {
+    shortened = List
+      .filled_by(1000, seed => u64(seed))
+      .flat_map(
+        seed => expect_first_are_shown(random_call(seed))
+          + expect_first_are_shown(uncertain_call(seed))
+      )
+      .filter(report => report.contains("Not shown: "))
+    for kind in [
+      "Not shown: 3 more",
+      "cut the search short",
+      "Ruled out",
+      "Unknown and not assumable",
+      "keeps explanations 1, 2 (and",
+      "keeps none of those shown",
+      "keeps none\n",
+      ") rules out ",
+      "No next question",
+    ] {
+      expect shortened.any(report => report.contains(kind))
+    }
+  })
+}

@@ -75,6 +75,13 @@ signs='sign 0, sign 1, sign 2'
 grep -q '^Found 125,000 explanations. The search was complete' out
 [ "$(grep -c '^   May also give: ' out)" = 125000 ]
 
+# With --show, that report begins the same way, and is short enough to read.
+"$PROGRAM" explain often --seen "$signs" --absent s5 --show 3 > short
+[ "$(sed '/^Not shown: /,$d' short)" = "$(sed '/^4\. Assume/,$d' out)" ]
+grep -qx 'Not shown: 124997 more. To see them, use --show 125000.' short
+grep -q '^Found 125,000 explanations. The search was complete' short
+[ "$(wc -l < short)" -lt 60 ]
+
 # Every cause could give all three signs, but two come by ways that exclude each other. No mix of
 # those causes may be tried.
 awk 'BEGIN {
