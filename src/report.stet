@@ -59,6 +59,13 @@ pub fn write(
       + summary(findings, limit).bytes
       + parts.advice(explanations, all_prospects, count).bytes
 
+  // It begins as any report that shows fewer does.
+  claim every fewer in 0..=count {
+    result.bytes.starts_with(parts.opening().bytes + parts.listing(explanations, fewer))
+  } by {
+    listing_grows(parts, explanations, fewer, count)
+  }
+
   report = Report(book, evidence)
   total = findings.explanations.size
   shown = min(show else total, total)
@@ -83,6 +90,38 @@ pub fn write(
 spec fn Report.listing(self, explanations: [List<Fact>], count: Int) -> [u8] {
   if count <= 0 or count > explanations.size { return [] }
   @listing(explanations, count - 1) + @explanation(count, explanations[count - 1]).bytes
+}
+
+// A shortened report begins as the full one does, to the end of its last explanation. If it leaves
+// none out, it's the full report.
+pub proof fn shown_as_in_full(
+  book: Rulebook,
+  evidence: Evidence,
+  findings: Findings,
+  limit: Size,
+  show: MostShown,
+) {
+  require evidence.can_fit_each(book.theory, findings.explanations)
+  require evidence.needs_at_least(book.theory, search.size_to_match(findings.explanations, limit))
+
+  spec parts = Report(book, evidence)
+  spec explanations = findings.explanations
+  claim if write(book, evidence, findings, limit) returns full
+      and write(book, evidence, findings, limit, show) returns short {
+    if show < explanations.size {
+      start = parts.opening().bytes + parts.listing(explanations, show)
+      short.bytes.starts_with(start) and full.bytes.starts_with(start)
+    } else {
+      short == full
+    }
+  }
+}
+
+proof fn listing_grows(report: Report, explanations: [List<Fact>], fewer: Int, more: Int) {
+  require 0 <= fewer <= more <= explanations.size
+  claim report.listing(explanations, more).starts_with(report.listing(explanations, fewer))
+
+  if fewer < more { listing_grows(report, explanations, fewer, more - 1) }
 }
 
 fn Report.opening(self) -> Text {
@@ -175,6 +214,9 @@ fn Report.unconfirmed(self, outlook: Outlook) -> List<Fact> {
 }
 
 fn not_shown(total: Int, shown: Int) -> Text {
+  // No explanation is left out in silence.
+  claim result.is_empty() == (shown == total)
+
   if shown == total { return "" }
   "\nNot shown: {total - shown} more. To see them, use --show {total}.\n"
 }
@@ -353,6 +395,11 @@ fn Report.advice(self, explanations: [List<Fact>], opened: [Prospect], shown: In
     result.is_empty()
   }
 
+  // No answer has the number of an explanation that wasn't printed.
+  claim before numbered(_, numbers) {
+    every number in numbers { 1 <= number <= shown }
+  }
+
   theory = @book.theory
   fact = question.next_question(theory, @evidence, explanations, @book.observable()) else {
     if prospects.best_to_ask(@book, @evidence, opened) is some(circumstance) {
@@ -391,6 +438,17 @@ fn Report.ask(self, fact: Fact, kept: question.Split, shown: Int) -> Text {
 
 // Gives the numbers of those of these explanations that were printed, and counts the others.
 fn cite(numbers: [Int], shown: Int) -> Text {
+  spec left_out = numbers.count(number => number > shown)
+  claim if left_out == 0 {
+    result == numbered("explanation", numbers)
+  } else {
+    result.ends_with(" (and {left_out} not shown)")
+  }
+
+  claim if numbers.filter(number => number <= shown) returns those and not those.is_empty() {
+    result.starts_with(numbered("explanation", those))
+  }
+
   printed = numbers.filter(number => number <= shown)
   others = numbers.size - printed.size
   if others == 0 { return numbered("explanation", printed) }
