@@ -299,6 +299,17 @@ test "answering the questions narrows the README's example to one explanation" w
   })
 }
 
+test "the README's example of --show leaves out the last explanations" with scenarios {
+  files = [("rules", cattle_rules), ("case", lone_pine)]
+  scenarios.run(main, autostart: false, files: files, () => {
+    two = run_command("explain rules case --show 2").stdout
+    expect two.contains("\n\nNot shown: 1 more. To see them, use --show 3.\n\n")
+    expect two.ends_with("(absent: lead in reach) keeps explanation 2 (and 1 not shown)\n")
+    expect run_command("explain rules case --show 1").stdout
+      .ends_with("(absent: lead in reach) keeps none of those shown (and 2 not shown)\n")
+  })
+}
+
 test "the README's rules don't rule out lead before there are deaths" with scenarios {
   files = [("rules", cattle_rules), ("case", lone_pine)]
   scenarios.run(main, autostart: false, files: files, () => {
