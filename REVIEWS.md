@@ -59,3 +59,64 @@ README.md or NOTES.md allows each of these, but each could mislead you on a call
 5. **With `--show`, the question may not separate the explanations that are shown.** Take
    `may assume: a, b, c, d / a -> fits, scours, fever / b -> fits, scours / c -> fits / d -> fits` with
    `--seen fits --show 2`. It asks about scours, which both 1 and 2 predict. Fever would tell them apart.
+
+## 2027-01-08, a second look, at 068b10b
+The code is the same as above. One more bug, which is another slow case. No wrong answer and no crash was found.
+
+### What was tried
+- About 79,000 small random calls (129,000 runs), in which each next question was answered and the case run
+  again. A new model checked what the first review doesn't list: which question is asked and its ties, "No next
+  question", "Nothing that's left to ask", what's ruled out and why, why nothing was found, which circumstances
+  are listed, and that a search that's called complete is. All agreed.
+- A case that pauses for over five minutes, on standard input and in a named pipe, and a reader that waits as
+  long. Also non-blocking and closed streams, Ctrl-C while reading and while searching, folders, swapped files,
+  and options with no value. Nothing was lost in silence.
+- Accents typed in two ways, very long Japanese names, direction marks, `#` in a name, and other arrows.
+- 122 rule files with 150 causes, for speed: many absent signs, ten seen signs, large exclusions, hidden signs,
+  40 circumstances, and rules between the signs. Only files with 200 rules that each join two signs were slow.
+
+### Bug: three signs against 150 causes can take over 19 minutes, with nothing that conflicts
+Each cause has up to 40 sometimes signs, and 200 ordinary rules each give a sign from two others. Unlike the
+first review's case, there's no exclusion, circumstance or absent sign, and there are explanations to find.
+
+    awk -v X=1 'function s() { X = X * 16807 % 2147483647; return "s" X % 200 }
+    BEGIN {
+      for (c = 0; c < 150; c++) {
+        printf "may assume: c%d\nsometimes: c%d -> %s", c, c, s()
+        for (k = 1; k < 40; k++) printf ", %s", s()
+        print ""
+      }
+      for (k = 0; k < 200; k++) { a = s(); b = s(); print a " and " b " -> " s() }
+    }' > tmp/web.rules
+    tmp/main explain tmp/web.rules --seen "s0, s1, s2" --show 3
+
+**The right answer** is the first three of 73,106 explanations, within seconds. The ticket in 2fd4885 says that
+this size "mustn't keep me waiting on the phone", and README.md gives 3 s with "a web of rules between the
+signs". A Python script that tries every set of up to three causes counts them in 22 s. With `sometimes: `
+taken off every line, the program itself finds as many in 4 s.
+
+**The program** had printed nothing when it was stopped after 19 minutes, at the default limit. So it was with
+`X=2`. With `X=3` it took 6 minutes, and with `X=4` 20 s, and both counts were right. With only 100 of the
+joining rules, or with `--limit 2`, each of the four takes about a second or less.
+
+### For the owner to decide
+These go on from the five above. A `/` separates lines of rules.
+
+6. **The limit can hide what a circumstance opens, and the report doesn't say so.** Take
+   `may assume: a, b, c, d / a -> fits / b -> scours / c -> fever / d and heat -> deaths` with all four signs
+   seen. It lists heat with no "If true" line, says "The search was complete", and asks nothing. With `--limit 4`
+   it gives the explanation and asks about heat, but nothing tells you to try that. Should it?
+7. **Two circumstances that cause each other are never mentioned.** Take `may assume: sulfate /
+   sulfate and heat -> fits / sometimes: heat -> drought / sometimes: drought -> heat` with `--seen fits`. Both
+   now count as effects, though nothing can start them. There's "no explanation", with no word of heat or
+   sulfate, and no question. A `circumstances:` line doesn't catch it. Should they count as circumstances?
+8. **A cause can drop out with no reason given.** Take `may assume: lead, pinkeye / pinkeye -> blindness /
+   sometimes: lead -> brain damage / brain damage -> blindness, staggering` with `--seen blindness --absent
+   staggering`. Lead is rightly gone, but the report never names it, so you can't see that it hangs on that one
+   answer. You asked that "Ruled out" go by ordinary rules, but also expect most signs to be sometimes signs.
+9. **A number sign can cut a rule short.** Take `may assume: lead / lead -> fits, lame in pen # 3, scours /
+   cold -> scours` with `--seen fits --absent scours`. It offers lead, since the rest of that line is a comment.
+   Likewise `ask lead: Is tank # 2 painted?` asks "Is tank". Should ` # ` before a digit be refused?
+10. **A second arrow of another kind becomes part of a name.** With `lead -> fits, brain damage → blindness`,
+    or with `=>`, lead predicts one thing called "brain damage → blindness", so absent blindness doesn't rule it
+    out. A second `->` is refused, and an editor can make `→` for you. Should these be refused too?
