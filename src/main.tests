@@ -986,3 +986,26 @@ test "shortened reports agree with the model on a fixed sample, which has answer
     }
   })
 }
+
+// Both commands refuse the rules, with a message that begins at the place and has the advice.
+fn expect_rules_refused(herd: Str, place: Str, advice: Str) {
+  with_tool(() => {
+    scenarios.write_file("herd.rules", herd)
+    for command in ["explain herd.rules --seen fits", "names herd.rules"] {
+      result = run_command(command)
+      expect result.exit_code == 2 and result.stdout == ""
+      expect result.stderr.starts_with("herdwhy: {place}: ") and result.stderr.contains(advice)
+    }
+  })
+}
+
+test "a misplaced sometimes is refused, and the message shows where it goes" with scenarios {
+  line = each(
+    "lead -> fits, sometimes deaths",
+    "Sometimes lead -> fits",
+    "lead -> fits, deaths (sometimes)",
+  )
+
+  herd = "may assume: lead, algae\nalgae -> fits, deaths\n{line}\n"
+  expect_rules_refused(herd, "herd.rules:3", "\"sometimes: CAUSE -> EFFECT\"")
+}
