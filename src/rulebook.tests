@@ -221,3 +221,43 @@ test "rules with a circumstances line are accepted just if it has them all, and 
   listed = ["a", "b", "c", "d", "e", "f", "g"].filter(_ => each(false, true)).join(", ")
   expect (mistake_in("{rules}\ncircumstances: {listed}") == "none") == (listed == "b, d, f")
 }
+
+// One line of each kind that has names in it.
+const every_kind: List<Text> = [
+  "lead and hot weather -> fits, sudden deaths",
+  "sometimes: lead -> scours",
+  "may assume: lead",
+  "never together: lead, hard frost",
+  "at most one of: hard frost, hot weather",
+  "hidden: scours",
+  "ask sudden deaths: Any dead?",
+]
+
+// Returns the line with these words put in after `at` of its own.
+fn with_words(line: Str, at: Int, added: Str) -> Text {
+  words = line.words().list()
+  "{words[..at].join(" ")} {added} {words[at..].join(" ")}"
+}
+
+fn with_line(index: Int, line: Str) -> Text {
+  var lines = copy every_kind
+  lines[index] = line
+  lines.join("\n")
+}
+
+test "wherever sometimes is written, it makes a sometimes rule, is in a question, or is refused" {
+  index = each(0..every_kind.size)
+  at = each(0..=every_kind[index].words().count())
+  word = each("sometimes", "SOMETIMES", "Some\u{200b}times")
+  (open, close) = each(("", ""), ("", ":"), ("", ","), ("(", ")"), ("[", "]"), ("only-", "?"))
+  line = with_words(every_kind[index], at, "{open}{word}{close}")
+  book = parse(with_line(index, line)) catch e {
+    expect e.line == index + 1
+    return
+  }
+
+  plain = parse(every_kind.join("\n"))
+  expect names(book, book.theory.facts()) == names(plain, plain.theory.facts())
+  expect book.theory.rules.any(rule => rule.line == 1 and rule.is_sometimes)
+    or book.wording(3) is some(question) and question.contains(word)
+}
