@@ -25,6 +25,7 @@
     circumstance that opens one.
 12. The explanations that I'm shown are the first ones of the full report, word for word.
 13. No answer gives me the number of an explanation that isn't printed.
+14. A misplaced "sometimes" never changes what my rules or my case mean without my being told.
 
 ## Other rules that a user would notice
 - Only `--limit` bounds a search. There's no cap on its time, or on the number of explanations.
@@ -64,6 +65,7 @@
 - A case that contradicts the rules by itself has no explanation, and the output says why.
 - Names ignore extra spaces, invisible characters and final periods, and are printed as the rules
   first spell them.
+- A name has the word "sometimes" if no letter touches it, so `sometimes-fatal` is refused too.
 - Files are UTF-8, and only the first mistake that's found is reported.
 - Lines end with LF or CR LF. Any other line break between words is refused, even in a comment.
 - An arrow such as `-->` or `<->` is refused. A name such as `BVD-` needs a space before the arrow.

@@ -56,6 +56,13 @@ pub fn parse_name(text: Str) -> Name {
   if key.is_empty() { fail Mistake { message: "a name is missing" } }
 
   // Taking any of these as part of a name would quietly turn a slip into a new fact.
+  if unicode.split_where(key, c => not unicode.is_letter(c)).has("sometimes") {
+    fail Mistake {
+      message: "a name can't contain \"sometimes\": {spelling}. Put an effect that only sometimes "
+        + "follows on a line of its own, as in \"sometimes: CAUSE -> EFFECT\"",
+    }
+  }
+
   for mark in ["->", ",", ":", ";", "#"] {
     if key.contains(mark) {
       fail Mistake { message: "a name can't contain \"{mark}\": {spelling}" }

@@ -22,6 +22,8 @@ expect keys(parse_list("sand colic,foot-and-mouth , sores"))
 
 expect keys(parse_conjunction("sandy soil AND dry land")) == ["sandy soil", "dry land"]
 
+expect keys(parse_list("sometimesy, some times")) == ["sometimesy", "some times"]
+
 test "a slip isn't taken for a name" {
   expect parse_list(
     each("", "a,", "a,,b", ".", "a and b", "a Or b", "a; b", "a: b", "a #b", "a -> b")
