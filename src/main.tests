@@ -1009,3 +1009,48 @@ test "a misplaced sometimes is refused, and the message shows where it goes" wit
   herd = "may assume: lead, algae\nalgae -> fits, deaths\n{line}\n"
   expect_rules_refused(herd, "herd.rules:3", "\"sometimes: CAUSE -> EFFECT\"")
 }
+
+test "a number after # is refused in the rules, and the message says how to reword it"
+    with scenarios {
+  line = each("lead -> fits, lame in pen # 3, scours", "ask lead: Is tank # 2 painted?")
+  herd = "may assume: lead\n{line}\ncold -> scours\nlead -> fits\n"
+  expect_rules_refused(herd, "herd.rules:2", "Take out the \"#\"")
+}
+
+test "a number after # is refused in a case" with scenarios {
+  herd = "may assume: lead, algae\nlead -> fits, scours\nalgae -> fits\ncold -> coughing\n"
+  with_tool(() => {
+    scenarios.write_file("herd.rules", herd)
+    scenarios.write_file("call.case", "seen: fits\nabsent: coughing # 2 herds checked, scours\n")
+    result = run_command("explain herd.rules call.case")
+    expect result.exit_code == 2 and result.stdout == ""
+    expect result.stderr.starts_with("herdwhy: call.case:2: ")
+  })
+}
+
+test "comments and questions may still have numbers, and the word sometimes" with scenarios {
+  herd = """
+    # 3 ranches sometimes call about this
+    may assume: lead, algae
+    lead -> fits # sometimes worst in pen # 3
+    algae -> fits #
+    ask lead: Do they sometimes lick tank #2?
+    """
+  stdout = """
+    Seen: fits
+
+    1. Assume lead
+       line 3: lead -> fits
+
+    2. Assume algae
+       line 4: algae -> fits
+
+    Found 2 explanations. The search was complete: these rules give no other.
+
+    Next question: Do they sometimes lick tank #2?
+       Yes (seen: lead) keeps explanation 1
+       No (absent: lead) keeps explanation 2
+
+    """
+  expect_result(herd, "--seen fits", CommandResult { stdout })
+}
