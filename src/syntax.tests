@@ -52,3 +52,31 @@ test "files that are joined read as they did apart" {
   expect statements(file + file).map(found => found.text)
     == (statements(file) + statements(file)).map(found => found.text)
 }
+
+type Piece = word | number | foreign_number | hidden_number | sign | joined_sign
+
+table written(piece: Piece) -> Str {
+  :word           => "pen"
+  :number         => "3rd"
+  :foreign_number => "३"
+  :hidden_number  => "\u{200b}3"
+  :sign           => "#"
+  :joined_sign    => "#2"
+}
+
+// Rules and cases are both read through `statements`.
+test "a line only loses its end to a comment that doesn't begin with a number" {
+  pieces = [Piece.word] + List.filled_by(4, _ => each(Piece.all))
+  line = pieces.map(piece => written(piece)).join(each(" ", " \t", "\u{a0}"))
+  found = statements("# 1 title\n{line}") catch e {
+    expect e.line == 2
+    expect any at in 0..4 {
+      pieces[at] is :sign and pieces[at + 1].name.ends_with("number")
+    }
+
+    return
+  }
+
+  lost = pieces[found[0].text.words().count()..]
+  expect lost is [] | [:sign] | [:sign, :word | :sign | :joined_sign, ..]
+}
