@@ -25,7 +25,8 @@
     circumstance that opens one.
 12. The explanations that I'm shown are the first ones of the full report, word for word.
 13. No answer gives me the number of an explanation that isn't printed.
-14. A misplaced "sometimes" never changes what my rules or my case mean without my being told.
+14. A misplaced "sometimes" or a number after `#` never changes what my rules or my case mean without
+    my being told.
 
 ## Other rules that a user would notice
 - Only `--limit` bounds a search. There's no cap on its time, or on the number of explanations.

@@ -26,7 +26,18 @@ pub fn statements(source: Str) -> List<Statement> {
 
     var words = unicode.words(line)
     if words.is_empty() or words[0].starts_with("#") { continue }
-    if words.find("#") is some(comment) { words.truncate(comment) }
+    if words.find("#") is some(comment) {
+      // In "lame in pen # 3, scours", a comment would quietly swallow the rest of the list.
+      if begins_with_digit(words[comment + 1..].join(" ")) {
+        fail Mistake {
+          message: "\"#\" before a number would make the rest of this line a comment. Take out the "
+            + "\"#\", as in \"pen 3\", or begin the comment with a word",
+          line: index + 1,
+        }
+      }
+
+      words.truncate(comment)
+    }
 
     text = words.join(" ")
     if text.chars.any(c => c.is_unsafe_to_print()) {
@@ -43,6 +54,15 @@ fn is_unusual_line_break(c: Char) -> Bool {
   c is '\r' | '\u{b}' | '\u{c}' | '\u{85}' | '\u{2028}' | '\u{2029}'
 }
 
+fn begins_with_digit(text: Str) -> Bool {
+  visible(text).char_list().first() is some(c) and unicode.is_digit(c)
+}
+
+// Leaves out invisible characters, and puts one space between the words that remain.
+fn visible(text: Str) -> Text {
+  unicode.words(unicode.split_where(text, c => unicode.is_default_ignorable(c)).join("")).join(" ")
+}
+
 // Splits "seen: a, b" into its heading and the rest, or returns none if there's no colon.
 pub fn Statement.heading(self) -> (Str, Str)? {
   (heading, rest) = @text.cut(':')
@@ -51,8 +71,7 @@ pub fn Statement.heading(self) -> (Str, Str)? {
 
 pub fn parse_name(text: Str) -> Name {
   spelling = unicode.words(text).join(" ")
-  visible = unicode.split_where(text, c => unicode.is_default_ignorable(c)).join("")
-  key = unicode.name_key(without_final_periods(unicode.words(visible).join(" ")))
+  key = unicode.name_key(without_final_periods(visible(text)))
   if key.is_empty() { fail Mistake { message: "a name is missing" } }
 
   // Taking any of these as part of a name would quietly turn a slip into a new fact.
