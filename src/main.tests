@@ -1054,3 +1054,52 @@ test "comments and questions may still have numbers, and the word sometimes" wit
     """
   expect_result(herd, "--seen fits", CommandResult { stdout })
 }
+
+test "a sign that's absent rules out its cause, whichever apostrophe it has" with scenarios {
+  herd = "may assume: lead\nlead -> fits, won’t eat\ncold -> won't eat\n"
+  stdout = """
+    Seen: fits
+    Confirmed absent: won’t eat
+
+    Ruled out:
+     - lead: predicts won’t eat, which is confirmed absent (line 2)
+
+    Nothing that can be assumed here accounts for: fits
+    If something needs no explanation, list it as known instead of seen.
+
+    Found no explanation. The search was complete: these rules give no other.
+
+    """
+  expect_result(herd, `--seen fits --absent "won't eat"`, CommandResult { exit_code: 1, stdout })
+}
+
+test "a name is printed with the apostrophe that the rules first give it" with scenarios {
+  herd = """
+    lead -> won't eat, can’t stand
+    bishop's weed -> won’t eat
+    may assume: lead, bishop’s weed
+    ask can't stand: Are any down?
+    """
+  stdout = """
+    Seen: won't eat
+
+    1. Assume lead
+       line 1: lead -> won't eat
+       Also predicts, unconfirmed: can’t stand
+
+    2. Assume bishop's weed
+       line 2: bishop's weed -> won't eat
+
+    Found 2 explanations. The search was complete: these rules give no other.
+
+    Next question: Are any down?
+       Yes (seen: can’t stand) keeps explanation 1
+       No (absent: can’t stand) keeps explanation 2
+
+    """
+  with_tool(() => {
+    scenarios.write_file("herd.rules", herd)
+    scenarios.write_file("call.case", "seen: won‘t eat\n")
+    expect run_command("explain herd.rules call.case") == CommandResult { stdout }
+  })
+}
