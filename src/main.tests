@@ -1,4 +1,5 @@
 // These tests run the real main on a simulated machine.
+import random
 import tasks
 import server/scenarios { CommandResult, run_command, start_command }
 import ./calls { Call, circumstantial_call, random_call, uncertain_call }
@@ -1101,5 +1102,28 @@ test "a name is printed with the apostrophe that the rules first give it" with s
     scenarios.write_file("herd.rules", herd)
     scenarios.write_file("call.case", "seen: won‘t eat\n")
     expect run_command("explain herd.rules call.case") == CommandResult { stdout }
+  })
+}
+
+// Puts an apostrophe before each "l", which most of a call's names have, and none of its headings.
+fn with_apostrophes(text: Str, kinds: [Str], edit rng: random.Rng) -> Text {
+  parts = text.split('l').list()
+  parts[0] + parts[1..].map(part => "{kinds[rng.below(kinds.size)]}l{part}").join("")
+}
+
+test "which apostrophes are typed changes only how the names are spelled" (seed: u64)
+    with scenarios {
+  call = uncertain_call(seed)
+  scenarios.run(main, autostart: false, () => {
+    var rng = random.new(seed), answers = List<Text>()
+    for kinds in [["'", "'", "'"], ["'", "’", "‘"]] {
+      scenarios.write_file("rules", with_apostrophes(call.rule_file(), kinds, edit rng))
+      scenarios.write_file("case", with_apostrophes(call.case_file(), kinds, edit rng))
+      results = [run_command("explain rules case"), run_command("names rules")]
+      printed = results.map(result => "{result.exit_code}{result.stdout}{result.stderr}").join("")
+      answers.push(printed.replace("’", "'").replace("‘", "'"))
+    }
+
+    expect answers[1] == answers[0]
   })
 }
