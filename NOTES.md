@@ -27,6 +27,7 @@
 13. No answer gives me the number of an explanation that isn't printed.
 14. A misplaced "sometimes" or a number after `#` never changes what my rules or my case mean without
     my being told.
+15. Which apostrophe I type never changes the explanations or the question.
 
 ## Other rules that a user would notice
 - Only `--limit` bounds a search. There's no cap on its time, or on the number of explanations.

@@ -1,5 +1,4 @@
 // Reads the veterinarian's rules, and keeps the names and wording that go with the logic.
-import unicode
 import ./logic { Exclusion, Fact, Role, Rule, Theory }
 import ./syntax { Mistake, Name, Statement }
 
@@ -238,7 +237,7 @@ pub fn Rulebook.glossary(self) -> Text {
   for role in Role.all {
     names = @theory.facts().filter(fact => @theory.role(fact) == role).map(fact => @name(fact))
     if names.is_empty() { continue }
-    sorted = names.sorted_by(name => unicode.name_key(name))
+    sorted = names.sorted_by(name => syntax.matching_key(name))
     sections.push("{heading_for(role)}:\n  {sorted.join("\n  ")}\n")
   }
 

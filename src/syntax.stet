@@ -71,7 +71,7 @@ pub fn Statement.heading(self) -> (Str, Str)? {
 
 pub fn parse_name(text: Str) -> Name {
   spelling = unicode.words(text).join(" ")
-  key = unicode.name_key(without_final_periods(visible(text)))
+  key = matching_key(without_final_periods(visible(text)))
   if key.is_empty() { fail Mistake { message: "a name is missing" } }
 
   // Taking any of these as part of a name would quietly turn a slip into a new fact.
@@ -98,6 +98,11 @@ pub fn parse_name(text: Str) -> Name {
   }
 
   Name { spelling, key }
+}
+
+// Ignores case, and which apostrophe was typed, since an editor may curl it either way.
+pub fn matching_key(name: Str) -> Text {
+  unicode.name_key(name).replace("’", "'").replace("‘", "'")
 }
 
 pub fn without_final_periods(name: Str) -> Str {
