@@ -1,9 +1,7 @@
 # Notes
 
 ## Open questions about the spec
-- With `--show`, what should an answer say if none of its explanations is printed? The ticket has no
-  example, and "keeps none" would be false. For now it's "keeps none of those shown (and 5 not shown)",
-  and likewise for "rules out".
+None.
 
 ## Rules that must always hold
 1. Each explanation assumes only what I said it may, and has one course that accounts for all my signs
@@ -33,6 +31,8 @@
 - Only `--limit` bounds a search. There's no cap on its time, or on the number of explanations.
 - `--show` only shortens what's printed. The summary, the circumstances and the choice of question go
   by every explanation that was found, and "listed" in rules 7 and 10 means in the full report.
+- An answer whose explanations aren't printed "keeps none of those shown (and 5 not shown)", and
+  likewise for "rules out".
 - A number that's too large for a signed 64-bit integer is refused, even after `--show`.
 - "Cut short" means that a set which might have grown into an explanation was dropped. A higher
   limit may still find nothing new.
