@@ -31,3 +31,17 @@ for count in 73,106 35,527 25,075 35,037; do
   explain
   grep -q "^Found $count explanations within the size limit" out
 done
+
+# Other webs, as they are and with conflicts, and the next step of a call with either answer.
+for seed in 5 6 7 8; do
+  write_rules $seed
+  explain
+  sign=$(sed -n 's/^Next question: Is there any sign of \(.*\)?$/\1/p' out)
+  explain --absent "$sign"
+  explain --seen "$sign"
+
+  awk -v seed=$seed 'BEGIN {
+    for (s = 10 * seed; s < 10 * seed + 20; s += 2) printf "never together: s%d, s%d\n", s, s + 1
+  }' >> rules
+  explain --absent 's190, s191, s192'
+done
