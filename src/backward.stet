@@ -1,7 +1,7 @@
 // Runs the rules backward, from a sign to the assumptions that could bring it about.
 import ./logic {
-  Fact, Rule, Theory, all_hold_in, follows, has_its_causes, holds_in, is_in_force, is_subset,
-  is_within, leads_to, obeys,
+  Fact, Rule, Theory, all_hold_in, are_apart, follows, gives_only, has_its_causes, has_mark,
+  holds_in, is_in_force, is_subset, is_within, leads_to, obeys,
 }
 
 // Returns these signs, and everything that a chain of rules could use on the way to one.
@@ -46,20 +46,21 @@ spec fn is_traced(rule: Rule, found: Set<Fact>, waiting: [Fact]) -> Bool {
 
 // Returns facts of which at least one has to be added, before any of the goals can hold.
 //
-// `holds` is a finished prediction that lacks the goals. Every rule for a goal is then withheld or
-// lacks a cause, and since a rule needs all its causes, it's enough to follow one of them back.
-// `is_attainable` only guides that choice.
+// `holds` is a finished prediction that lacks the goals. Every rule for a goal is then withheld,
+// barred or lacks a cause, and since a rule needs all its causes, it's enough to follow one of them
+// back. `is_attainable` only guides that choice.
 pub fn missing_links(
   theory: Theory,
   gives: [Bool],
   holds: [Bool],
   is_attainable: [Bool],
   goals: [Fact],
+  barred: [Bool] = [],
 ) -> List<Fact> {
   proved require none_hold_in(holds, goals) and goals.all_distinct(goal => goal)
   proved require obeys(is_attainable, theory.rules, gives) and is_within(holds, is_attainable)
   claim is_subset(goals, result) and none_hold_in(holds, result)
-  claim is_cut_off(theory.rules, gives, result)
+  claim is_cut_off(theory.rules, gives, barred, result)
   claim result.all_distinct(link => link)
   claim all_lead_to(theory.rules, result, goals)
   claim if none_hold_in(is_attainable, goals) { none_hold_in(is_attainable, result) }
@@ -71,17 +72,21 @@ pub fn missing_links(
     invariant every fact: Fact { holds_in(is_link, fact) == links.has(fact) }
     invariant if none_hold_in(is_attainable, goals) { none_hold_in(is_attainable, links) }
 
+    invariant every rule in theory.rules {
+      if links[..next].has(rule.effect) { is_stopped(rule, gives, barred, links) }
+    }
+
     effect = links[next]
     for at, position in theory.rules_causing[effect] {
       invariant every rule in theory.rules {
-        if links[..next].has(rule.effect) { needs_one_of(rule, gives, links) }
+        if links[..next].has(rule.effect) { is_stopped(rule, gives, barred, links) }
       }
 
       invariant every done in theory.rules_causing[effect][..at] {
-        done < theory.rules.size and needs_one_of(theory.rules[done], gives, links)
+        done < theory.rules.size and is_stopped(theory.rules[done], gives, barred, links)
       }
 
-      if not theory.rules[position].applies(gives) { continue }
+      if not theory.rules[position].applies(gives) or has_mark(barred, effect) { continue }
       cause = missing_cause(theory.rules[position], holds, is_attainable)
       if not is_link[cause] {
         is_link[cause] = true
@@ -170,28 +175,34 @@ pub spec fn needs_one_of(rule: Rule, gives: [Bool], links: [Fact]) -> Bool {
   not is_in_force(rule, gives) or any cause in rule.causes { links.has(cause) }
 }
 
-// Every rule that leads to one of the links starts from one too.
-pub spec fn is_cut_off(rules: [Rule], gives: [Bool], links: [Fact]) -> Bool {
+spec fn is_stopped(rule: Rule, gives: [Bool], barred: [Bool], links: [Fact]) -> Bool {
+  holds_in(barred, rule.effect) or needs_one_of(rule, gives, links)
+}
+
+// Every rule that leads to one of the links starts from one too, unless that link is barred.
+pub spec fn is_cut_off(rules: [Rule], gives: [Bool], barred: [Bool], links: [Fact]) -> Bool {
   every rule in rules {
-    if links.has(rule.effect) { needs_one_of(rule, gives, links) }
+    if links.has(rule.effect) { is_stopped(rule, gives, barred, links) }
   }
 }
 
 pub proof fn some_link_is_given(
   theory: Theory,
   gives: [Bool],
+  barred: [Bool],
   links: [Fact],
   given: [Fact],
+  course: [Bool],
   sign: Fact,
 ) {
-  require is_cut_off(theory.rules, gives, links) and links.has(sign)
-  require every fact in given { fact < theory.is_assumable.size }
-  require follows(theory.rules, given, sign, gives)
+  require is_cut_off(theory.rules, gives, barred, links) and links.has(sign)
+  require theory.has_course(given, course) and holds_in(course, sign)
+  require gives_only(theory.rules, course, gives) and are_apart(course, barred)
   claim any fact in given { links.has(fact) }
 
   // Otherwise this world would have the given facts, obey the rules, and lack the sign.
-  world = range_list(0, theory.is_assumable.size).map(fact => not links.has(fact))
-  prove obeys(world, theory.rules, gives)
+  world = range_list(0, course.size).map(fact => holds_in(course, fact) and not links.has(fact))
+  prove obeys(world, theory.rules, course)
   prove not all_hold_in(world, given)
 }
 
@@ -209,7 +220,7 @@ pub proof fn adds_nothing_wanted(
   fewer: [Fact],
 ) {
   require is_within(gives, gives_more)
-  require has_its_causes(theory.rules, wanted) and is_cut_off(theory.rules, gives, links)
+  require has_its_causes(theory.rules, wanted) and is_cut_off(theory.rules, gives, [], links)
   require every fact in given {
     fact < theory.is_assumable.size and (fewer.has(fact) or holds_in(holds, fact))
   }

@@ -1,20 +1,24 @@
 // Looks for a course that fits the evidence, without trying every choice of sometimes effects.
 //
 // It starts from the fullest course, which gives all that it can. If that has a conflict, it keeps
-// only the effects that the signs depend on. If there's still one, it takes an effect that has a
-// part in it, and looks at the courses that have that effect, and then at those that don't.
-import ./backward
+// only the effects that the signs depend on. If there's still one, it takes a fact that has a part
+// in it, and looks at the courses that have that fact, and then at those that don't. To bar the
+// fact itself, however it might be given, settles at once all the ways that lead through it.
 import ./evidence { Evidence, allows_part_of_course }
 import ./forward { Prediction, shows_what_is_derived }
 import ./logic {
-  Fact, Theory, all_hold_in, course_follows, follows, gives_only, holds_in, is_within,
+  Fact, Theory, all_hold_in, are_apart, choice_makes_a_course, course_is_within, follows,
+  gives_only, holds_in, is_within, obeys, obeys_unless_barred,
 }
 
-// The courses that have all that's kept, and no sometimes effect but those that they may give.
-pub data Branch { kept: List<Fact> = [], may_give: List<Bool> }
+// The courses that have all that's kept, nothing that's barred, and no sometimes effect but those
+// that they may give.
+pub data Branch { kept: List<Fact> = [], barred: List<Bool>, may_give: List<Bool> }
 
 pub spec fn Branch.has(self, theory: Theory, course: [Bool]) -> Bool {
-  all_hold_in(course, @kept) and gives_only(theory.rules, course, @may_give)
+  all_hold_in(course, @kept)
+    and are_apart(course, @barred)
+    and gives_only(theory.rules, course, @may_give)
 }
 
 // It has every course that fits, whatever is assumed.
@@ -43,63 +47,113 @@ pub fn Branch.root(theory: Theory, evidence: Evidence) -> Branch {
     }
   }
 
-  Branch { may_give }
+  Branch { barred: theory.marks([]), may_give }
 }
 
-// Returns the courses that have this effect, and then those in which it's withheld.
+// Returns the courses that have this fact, and then those that don't.
 pub fn Branch.split(self, fact: Fact) -> (Branch, Branch) {
   claim is_within(result.0.may_give, @may_give) and is_within(result.1.may_give, @may_give)
   claim every theory: Theory, course: List<Bool> {
     if @has(theory, course) { result.0.has(theory, course) or result.1.has(theory, course) }
   }
 
-  var withheld = copy self
-  withheld.withhold(fact)
-  (Branch { ..self, kept: @kept + [fact] }, withheld)
+  var without = copy self
+  without.bar(fact)
+  (Branch { ..self, kept: @kept + [fact] }, without)
 }
 
-pub fn Branch.withhold(edit self, fact: Fact) { @may_give[fact] = false }
-
-// Withholds the effects that can't occur together with what's assumed and kept.
-pub fn Branch.without_rivals(self, theory: Theory, evidence: Evidence, assumed: [Fact]) -> Branch {
-  claim is_within(result.may_give, @may_give)
-  claim every target: List<Fact>, course: List<Bool> {
-    if evidence.fits(theory, target, course)
-        and all_hold_in(course, assumed)
-        and @has(theory, course) {
-      result.has(theory, course)
-    }
+pub fn Branch.bar(edit self, fact: Fact) {
+  claim is_within(@may_give, old @may_give)
+  claim every theory: Theory, course: List<Bool> {
+    if (old self).has(theory, course) and not holds_in(course, fact) { @has(theory, course) }
   }
 
-  settled: [Fact] = assumed + @kept
-  holds = evidence.predict(theory, settled).holds
-  touched = theory.exclusions.filter(exclusion => exclusion.facts.any(fact => holds[fact]))
-  var may_give = copy @may_give
-  for fact in backward.all_causes(theory, touched.flat_map(exclusion => exclusion.facts)) {
-    invariant every other: Fact {
-      if holds_in(@may_give, other)
-          and evidence.allows(theory, evidence.seen + (settled + [other])) {
-        holds_in(may_give, other)
-      }
-    }
+  @barred[fact] = true
+  @may_give[fact] = false
+}
 
-    if may_give[fact] and evidence.objection_to(theory, settled + [fact]) is not none {
-      may_give[fact] = false
-    }
+// Runs the assumptions forward, as far as they go without anything that's barred. Unless a rule
+// was blocked, that's a course.
+fn Branch.predict(
+  self,
+  theory: Theory,
+  evidence: Evidence,
+  assumed: [Fact],
+  gives: [Bool],
+) -> Prediction {
+  claim result.holds.size == theory.fact_count()
+  claim all_hold_in(result.holds, evidence.known + assumed)
+  claim obeys_unless_barred(result.holds, theory.rules, gives, @barred)
+  claim forward.is_sound(theory, evidence.known + assumed, gives, result.holds)
+  claim if result.blocked is none {
+    obeys(result.holds, theory.rules, gives)
+      and theory.has_course(evidence.known + assumed, result.holds)
   }
 
-  prove every target: List<Fact>, course: List<Bool>, fact: Fact {
-    if evidence.fits(theory, target, course)
-        and all_hold_in(course, settled)
-        and holds_in(course, fact)
-        and holds_in(@may_give, fact) {
-      holds_in(may_give, fact)
-    }
+  claim result.has_a_step_for_each()
+  claim shows_what_is_derived(result.steps, result.holds, evidence.known + assumed)
+
+  prediction = forward.predict(theory, evidence.known + assumed, gives, @barred)
+  prove if prediction.blocked is none {
+    theory.has_course(evidence.known + assumed, prediction.holds)
   } by {
-    allows_part_of_course(evidence, theory, target, course, evidence.seen + (settled + [fact]))
+    choice_makes_a_course(theory, evidence.known + assumed, gives, prediction.holds)
   }
 
-  Branch { ..self, may_give }
+  prediction
+}
+
+// Returns all that these courses could have, from these assumptions.
+pub fn Branch.fullest(self, theory: Theory, evidence: Evidence, assumed: [Fact]) -> Prediction {
+  @predict(theory, evidence, assumed, @may_give)
+}
+
+// Returns what each of these courses must have to fit, with these assumptions or any more. It's
+// none if that's already too much.
+pub fn Branch.settled(self, theory: Theory, evidence: Evidence, assumed: [Fact]) -> List<Bool>? {
+  claim every target: List<Fact>, course: List<Bool> {
+    if @has_fit(theory, evidence, target, course) and all_hold_in(course, assumed) {
+      result is some(holds) and is_within(holds, course)
+    }
+  }
+
+  claim if result is some(holds) {
+    obeys(holds, theory.rules, [])
+      and all_hold_in(holds, evidence.known + assumed)
+      and are_apart(holds, @barred)
+  }
+
+  least = evidence.predict(theory, evidence.seen + assumed + @kept)
+  if least.steps.any(step => @barred[step.fact]) { return none }
+  if evidence.conflict_with(theory, least.holds) is not none { return none }
+
+  least.holds
+}
+
+pub spec fn Branch.has_fit(
+  self,
+  theory: Theory,
+  evidence: Evidence,
+  assumed: [Fact],
+  course: [Bool],
+) -> Bool {
+  evidence.fits(theory, assumed, course) and @has(theory, course)
+}
+
+// Bars the facts that plainly can't occur together with what's settled. It's none if what's settled
+// can't occur itself.
+pub fn Branch.without_rivals(self, theory: Theory, evidence: Evidence, assumed: [Fact]) -> Branch? {
+  claim if result is some(narrowed) { is_within(narrowed.may_give, @may_give) }
+  claim every target: List<Fact>, course: List<Bool> {
+    if @has_fit(theory, evidence, target, course) and all_hold_in(course, assumed) {
+      result is some(narrowed) and narrowed.has(theory, course)
+    }
+  }
+
+  settled = try @settled(theory, evidence, assumed)
+  var narrowed = copy self
+  for fact in evidence.rivals_of(theory, settled, @barred) { narrowed.bar(fact) }
+  narrowed
 }
 
 pub type Verdict =
@@ -111,31 +165,78 @@ pub type Verdict =
 pub fn Branch.judge(self, theory: Theory, evidence: Evidence, assumed: [Fact]) -> Verdict {
   claim if result is :fits(course) { is_fitting(theory, evidence, assumed, course) }
   claim if result is :falls_short(holds) {
-    evidence.is_prediction(theory, assumed, @may_give, holds)
+    is_within_reach(theory, evidence, assumed, self, holds)
       and not all_hold_in(holds, evidence.seen)
   }
 
   claim if result is :conflicts {
-    not evidence.allows(theory, evidence.seen + (assumed + @kept))
+    every target: List<Fact>, course: List<Bool> {
+      not (@has_fit(theory, evidence, target, course) and all_hold_in(course, assumed))
+    }
   }
 
-  fullest = evidence.predict(theory, assumed, @may_give)
+  fullest = @fullest(theory, evidence, assumed)
   if not evidence.is_explained_by(fullest.holds) { return :falls_short(fullest.holds) }
-  if evidence.conflict_with(theory, fullest.holds) is none { return :fits(fullest) }
+  if is_fit(theory, evidence, fullest) { return :fits(fullest) }
 
-  var settled = assumed + @kept
-  if evidence.objection_to(theory, settled) is not none { return :conflicts }
-
+  settled = @settled(theory, evidence, assumed) else return :conflicts
   effects = fullest.sometimes_effects_behind(theory, evidence.seen)
-  lean = evidence.predict(theory, assumed, theory.marks(effects))
-  if evidence.accepts(theory, lean.holds) { return :fits(lean) }
+  lean = @predict(theory, evidence, assumed, theory.marks(effects))
+  if is_fit(theory, evidence, lean) { return :fits(lean) }
 
-  for effect in effects {
-    settled.push(effect)
-    if evidence.objection_to(theory, settled) is not none { return :turns_on(effect) }
+  :turns_on(
+    clash_in(theory, evidence, lean).first_where(fact => not settled[fact])
+      else panic("what's settled has no conflict")
+  )
+}
+
+fn is_fit(theory: Theory, evidence: Evidence, prediction: Prediction) -> Bool {
+  prediction.blocked is none and evidence.accepts(theory, prediction.holds)
+}
+
+// Returns facts that the prediction has, and that can't all hold.
+fn clash_in(theory: Theory, evidence: Evidence, prediction: Prediction) -> List<Fact> {
+  if prediction.blocked is some(position) { return theory.rules[position].causes }
+
+  match evidence.conflict_with(theory, prediction.holds)
+      else panic("it has the signs, and doesn't fit") {
+    :predicts_absent(sign) => [sign]
+    :together(facts, _) => facts
+  }
+}
+
+pub spec fn is_within_reach(
+  theory: Theory,
+  evidence: Evidence,
+  assumed: [Fact],
+  courses: Branch,
+  holds: [Bool],
+) -> Bool {
+  all_hold_in(holds, evidence.known + assumed)
+    and obeys_unless_barred(holds, theory.rules, courses.may_give, courses.barred)
+    and forward.is_sound(theory, evidence.known + assumed, courses.may_give, holds)
+}
+
+// Splits the courses on the fact, and returns those parts in which one might still fit.
+pub fn Branch.parts(
+  self,
+  theory: Theory,
+  evidence: Evidence,
+  assumed: [Fact],
+  fact: Fact,
+) -> List<Branch> {
+  claim every part in result { is_within(part.may_give, @may_give) }
+  claim every target: List<Fact>, course: List<Bool> {
+    if @has_fit(theory, evidence, target, course) and all_hold_in(course, assumed) {
+      any part in result { part.has(theory, course) }
+    }
   }
 
-  panic("a course's conflict follows from its sometimes effects by the ordinary rules")
+  (having, lacking) = @split(fact)
+  var parts = List<Branch>()
+  if having.without_rivals(theory, evidence, assumed) is some(part) { parts.push(part) }
+  if lacking.without_rivals(theory, evidence, assumed) is some(part) { parts.push(part) }
+  parts
 }
 
 pub fn Branch.find(self, theory: Theory, evidence: Evidence, assumed: [Fact]) -> Prediction? {
@@ -144,23 +245,24 @@ pub fn Branch.find(self, theory: Theory, evidence: Evidence, assumed: [Fact]) ->
     if evidence.fits(theory, assumed, course) and @has(theory, course) { result is not none }
   }
 
-  // If a course fits, the fullest has the signs too, and what's kept has no conflict.
-  prove every course: List<Bool> {
-    if evidence.fits(theory, assumed, course) and @has(theory, course) {
-      evidence.is_covered_by(theory, assumed, @may_give)
-        and evidence.allows(theory, evidence.seen + (assumed + @kept))
-    }
-  } by {
-    course_follows(theory, evidence.known + assumed, @may_give, course)
-    allows_part_of_course(evidence, theory, assumed, course, evidence.seen + (assumed + @kept))
-  }
-
   match @judge(theory, evidence, assumed) {
     :fits(course) => course
-    :falls_short(_) | :conflicts => none
-    :turns_on(effect) => {
-      (given, withheld) = @split(effect)
-      given.find(theory, evidence, assumed) else withheld.find(theory, evidence, assumed)
+    :falls_short(holds) => {
+      prove every course: List<Bool> {
+        if @has_fit(theory, evidence, assumed, course) { is_within(course, holds) }
+      } by {
+        course_is_within(theory, evidence.known + assumed, @may_give, @barred, course, holds)
+      }
+
+      none
+    }
+    :conflicts => none
+    :turns_on(fact) => {
+      for part in @parts(theory, evidence, assumed, fact) {
+        if part.find(theory, evidence, assumed) is some(course) { return course }
+      }
+
+      none
     }
   }
 }
@@ -227,8 +329,9 @@ pub fn Courses.having(self, assumed: [Fact], fact: Fact) -> Prediction? {
 pub fn Courses.lacking(self, assumed: [Fact], fact: Fact) -> Prediction? {
   claim (result is not none) == @evidence.can_fit_without(@theory, assumed, fact)
 
-  (_, withheld) = @root.split(fact)
-  withheld.find(@theory, @evidence.denying(fact), assumed)
+  var without = copy @root
+  without.bar(fact)
+  without.find(@theory, @evidence.denying(fact), assumed)
 }
 
 pub proof fn fullest_has_each_course(

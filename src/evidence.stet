@@ -1,9 +1,9 @@
 // What the ranch has reported, and how a prediction is judged against it.
-import ./backward
+import ./backward { none_hold_in }
 import ./forward { Prediction, shows_what_is_derived }
 import ./logic {
-  Fact, Theory, all_hold_in, follows, holds_in, is_subset, leads_to, obeys, union_of, is_within,
-  has_its_causes, choice_makes_a_course,
+  Fact, Theory, all_hold_in, are_apart, follows, holds_in, is_subset, leads_to, obeys, union_of,
+  is_within, has_its_causes, choice_makes_a_course,
 }
 
 // A fact that's in none of these lists is unknown.
@@ -214,6 +214,53 @@ pub fn Evidence.objection_to(self, theory: Theory, assumed: [Fact]) -> Conflict?
   claim (result is none) == @allows(theory, @seen + assumed)
 
   @conflict_with(theory, @predict(theory, @seen + assumed).holds)
+}
+
+// Returns facts that can't join the settled ones, without a conflict or a fact that's barred. It
+// only looks one rule back from each such fact, so it may miss some.
+pub fn Evidence.rivals_of(self, theory: Theory, settled: [Bool], barred: [Bool]) -> Set<Fact> {
+  claim every world: List<Bool> {
+    if @is_room_for(theory, settled, barred, world) { none_hold_in(world, result.keys()) }
+  }
+
+  var rivals = Set.of(@absent)
+  for fact, is_barred in barred {
+    if is_barred { _ = rivals.add(fact) }
+  }
+
+  for exclusion in theory.exclusions {
+    if exclusion.facts.count(fact => settled[fact]) >= exclusion.most {
+      rivals.extend(exclusion.facts.filter(fact => not settled[fact]))
+    }
+  }
+
+  // If an ordinary rule for a rival lacks just one cause, that's a rival too.
+  var waiting = rivals.keys()
+  while waiting.pop() is some(effect) {
+    for position in theory.rules_causing[effect] {
+      rule = theory.rules[position]
+      if rule.is_sometimes { continue }
+      cause = rule.causes.first_where(fact => not settled[fact]) else continue
+      if rule.causes.all(fact => fact == cause or settled[fact]) and rivals.add(cause) {
+        waiting.push(cause)
+      }
+    }
+  }
+
+  rivals
+}
+
+spec fn Evidence.is_room_for(
+  self,
+  theory: Theory,
+  settled: [Bool],
+  barred: [Bool],
+  world: [Bool],
+) -> Bool {
+  is_within(settled, world)
+    and are_apart(world, barred)
+    and obeys(world, theory.rules, [])
+    and @has_no_conflict(theory, world)
 }
 
 // Marks facts that can't spoil a fitting course: those that it has anyway as seen signs, and those

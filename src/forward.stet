@@ -1,21 +1,36 @@
 // Runs the rules forward, from some facts to all that they predict.
-import ./logic { Fact, Rule, Theory, all_hold_in, follows, holds_in, is_in_force, obeys }
+import ./logic {
+  Fact, Rule, Theory, all_hold_in, follows, has_mark, holds_in, is_in_force, obeys,
+  obeys_unless_barred,
+}
 
 // A fact that holds, and the position of the rule that first gave it. A starting fact has no rule.
 pub data Step { fact: Fact, rule: Size? }
 
 pub data Prediction {
-  holds: List<Bool>,  // For each fact. False means "not predicted", and not "absent".
-  steps: List<Step>,  // Each comes after the steps for its causes.
+  holds: List<Bool>,      // For each fact. False means "not predicted", and not "absent".
+  steps: List<Step>,      // Each comes after the steps for its causes.
+  blocked: Size? = none,  // The position of the first rule that would have given a barred fact.
 }
 
-pub fn predict(theory: Theory, given: [Fact], gives: [Bool] = []) -> Prediction {
-  claim result.holds.size == theory.fact_count()
-  claim obeys(result.holds, theory.rules, gives) and all_hold_in(result.holds, given)
-  claim every fact, is_predicted in result.holds {
-    is_predicted == follows(theory.rules, given, fact, gives)
+// No rule gives a fact that's `barred`, not even an ordinary one. That shows how far the rules
+// could get without it.
+pub fn predict(
+  theory: Theory,
+  given: [Fact],
+  gives: [Bool] = [],
+  barred: [Bool] = [],
+) -> Prediction {
+  claim result.holds.size == theory.fact_count() and all_hold_in(result.holds, given)
+  claim obeys_unless_barred(result.holds, theory.rules, gives, barred)
+  claim if barred.is_empty() { result.blocked is none }
+  claim if result.blocked is none {
+    obeys(result.holds, theory.rules, gives) and every fact, is_predicted in result.holds {
+      is_predicted == follows(theory.rules, given, fact, gives)
+    }
   }
 
+  claim is_sound(theory, given, gives, result.holds)
   claim result.has_a_step_for_each()
   claim shows_what_is_derived(result.steps, result.holds, given)
 
@@ -31,30 +46,37 @@ pub fn predict(theory: Theory, given: [Fact], gives: [Bool] = []) -> Prediction 
   }
 
   // The steps double as a queue, so only rules that touch a predicted fact are ever looked at.
-  var next = 0
+  var next = 0, blocked: Size? = none
   while next < steps.size {
     // Once the queue is empty, this says that no rule is left to fire.
-    invariant every rule in theory.rules { is_settled(rule, gives, holds, steps, next) }
+    invariant every rule in theory.rules {
+      is_settled(rule, gives, holds, steps, next) or is_blocked(rule, barred, blocked)
+    }
 
     cause = steps[next].fact
     for at, position in theory.rules_needing[cause] {
       invariant is_sound(theory, given, gives, holds) and all_hold_in(holds, given)
       invariant every index, rule in theory.rules {
         is_settled(rule, gives, holds, steps, next + 1)
+          or is_blocked(rule, barred, blocked)
           or theory.rules_needing[cause][at..].has(index)
       }
 
       rule = theory.rules[position]
       if rule.applies(gives) and not holds[rule.effect] and rule.causes.all(fact => holds[fact]) {
-        holds[rule.effect] = true
-        steps.push(Step { fact: rule.effect, rule: position })
+        if has_mark(barred, rule.effect) {
+          if blocked is none { blocked = position }
+        } else {
+          holds[rule.effect] = true
+          steps.push(Step { fact: rule.effect, rule: position })
+        }
       }
     }
 
     next += 1
   }
 
-  Prediction { holds, steps }
+  Prediction { holds, steps, blocked }
 }
 
 pub spec fn Prediction.has_a_step_for_each(self) -> Bool {
@@ -71,7 +93,7 @@ pub spec fn shows_what_is_derived(steps: [Step], holds: [Bool], given: [Fact]) -
   }
 }
 
-spec fn is_sound(theory: Theory, given: [Fact], gives: [Bool], holds: [Bool]) -> Bool {
+pub spec fn is_sound(theory: Theory, given: [Fact], gives: [Bool], holds: [Bool]) -> Bool {
   holds.size == theory.is_assumable.size and every fact in 0..holds.size {
     if holds[fact] { follows(theory.rules, given, fact, gives) }
   }
@@ -86,6 +108,10 @@ spec fn is_settled(rule: Rule, gives: [Bool], holds: [Bool], steps: [Step], next
   not is_in_force(rule, gives)
     or holds_in(holds, rule.effect)
     or any cause in rule.causes { not holds_in(holds, cause) or is_waiting(steps, next, cause) }
+}
+
+spec fn is_blocked(rule: Rule, barred: [Bool], blocked: Size?) -> Bool {
+  blocked is not none and holds_in(barred, rule.effect)
 }
 
 // Returns the rules that lead to these facts, each after those that it depends on.

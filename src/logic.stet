@@ -49,6 +49,10 @@ pub spec fn is_within(world: [Bool], larger: [Bool]) -> Bool {
   }
 }
 
+pub spec fn are_apart(world: [Bool], other: [Bool]) -> Bool {
+  every fact in 0..world.size { not (world[fact] and holds_in(other, fact)) }
+}
+
 pub spec fn union_of(world: [Bool], other: [Bool]) -> [Bool] {
   claim result.size == world.size
   claim every fact: Fact {
@@ -68,6 +72,20 @@ pub spec fn is_in_force(rule: Rule, gives: [Bool]) -> Bool {
 pub spec fn obeys(world: [Bool], rules: [Rule], gives: [Bool]) -> Bool {
   every rule in rules {
     if is_in_force(rule, gives) and all_hold_in(world, rule.causes) { holds_in(world, rule.effect) }
+  }
+}
+
+// It obeys the rules too, apart from those that would give a barred fact.
+pub spec fn obeys_unless_barred(
+  world: [Bool],
+  rules: [Rule],
+  gives: [Bool],
+  barred: [Bool],
+) -> Bool {
+  every rule in rules {
+    if is_in_force(rule, gives) and all_hold_in(world, rule.causes) {
+      holds_in(world, rule.effect) or holds_in(barred, rule.effect)
+    }
   }
 }
 
@@ -118,7 +136,14 @@ pub spec fn is_subset(some_facts: [Fact], facts: [Fact]) -> Bool {
 pub fn Rule.applies(self, gives: [Bool]) -> Bool {
   claim result == is_in_force(self, gives)
 
-  not @is_sometimes or (@effect < gives.size and gives[@effect])
+  not @is_sometimes or has_mark(gives, @effect)
+}
+
+// An empty list marks nothing.
+pub fn has_mark(marks: [Bool], fact: Fact) -> Bool {
+  claim result == holds_in(marks, fact)
+
+  fact < marks.size and marks[fact]
 }
 
 pub fn Theory.new() -> Theory { Theory {} }
@@ -211,6 +236,24 @@ pub proof fn course_follows(theory: Theory, given: [Fact], gives: [Bool], course
   claim every fact: Fact {
     if holds_in(course, fact) { follows(theory.rules, given, fact, gives) }
   }
+}
+
+// A course that has nothing barred stays within what the rules can reach without those facts.
+pub proof fn course_is_within(
+  theory: Theory,
+  given: [Fact],
+  gives: [Bool],
+  barred: [Bool],
+  course: [Bool],
+  world: [Bool],
+) {
+  require theory.has_course(given, course)
+  require gives_only(theory.rules, course, gives) and are_apart(course, barred)
+  require obeys_unless_barred(world, theory.rules, gives, barred) and all_hold_in(world, given)
+  claim is_within(course, world)
+
+  both = range_list(0, course.size).map(fact => holds_in(course, fact) and holds_in(world, fact))
+  prove obeys(both, theory.rules, course) and all_hold_in(both, given)
 }
 
 pub proof fn more_follows(

@@ -1,7 +1,7 @@
 // Sums up the fitting courses of an explanation: what's in all of them, and what's in some.
 import ./courses { Courses, fullest_has_each_course, is_fitting }
 import ./forward { Prediction }
-import ./logic { Fact, Theory, course_follows, holds_in, is_within }
+import ./logic { Fact, Theory, course_is_within, holds_in, is_within }
 
 pub data Outlook {
   course: Prediction,       // It fits, and has no sometimes effect to spare.
@@ -173,12 +173,19 @@ fn possible_facts(
     }
 
     // What only this fact leads to is impossible too.
-    left.withhold(fact)
-    is_in_reach = courses.predict(assumed, left.may_give).holds
+    left.bar(fact)
+    is_in_reach = left.fullest(courses.theory, courses.evidence, assumed).holds
     prove every other: List<Bool> {
       if courses.evidence.fits(courses.theory, assumed, other) { is_within(other, is_in_reach) }
     } by {
-      course_follows(courses.theory, courses.evidence.known + assumed, left.may_give, other)
+      course_is_within(
+        courses.theory,
+        courses.evidence.known + assumed,
+        left.may_give,
+        left.barred,
+        other,
+        is_in_reach,
+      )
     }
   }
 

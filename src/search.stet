@@ -8,7 +8,7 @@
 // A set may be able to give each sign, and still have no course that fits. Its courses are then
 // split until each part lacks a sign, and any assumption that could help with a part is tried.
 import ./backward
-import ./courses { Branch, fullest_has_each_course }
+import ./courses { Branch, fullest_has_each_course, is_within_reach }
 import ./evidence {
   Evidence, allows_part_of_course, harmless_change_fits, same_set_fits, limit_is_below_cause_count,
   order_is_ignored, stays_promising,
@@ -348,12 +348,13 @@ fn Search.candidates_for(self, courses: Branch, assumed: [Fact], is_open: [Bool]
     }
     :falls_short(_) if courses == @root => @candidates_for_a_sign(courses, assumed, is_open)
     :falls_short(holds) => @candidates_by_effect(courses, assumed, holds, is_open)
-    :turns_on(effect) => {
-      (given, withheld) = courses.split(effect)
-      if_given =
-        @candidates_for(given.without_rivals(@theory, @evidence, assumed), assumed, is_open)
-      if_withheld = @candidates_for(withheld, assumed, is_open)
-      without_repeats(if_given + if_withheld)
+    :turns_on(fact) => {
+      var found = List<Fact>()
+      for part in courses.parts(@theory, @evidence, assumed, fact) {
+        found.extend(@candidates_for(part, assumed, is_open))
+      }
+
+      without_repeats(found)
     }
   }
 }
@@ -367,7 +368,7 @@ fn Search.candidates_by_effect(
   holds: [Bool],
   is_open: [Bool],
 ) -> List<Fact> {
-  proved require @evidence.is_prediction(@theory, assumed, courses.may_give, holds)
+  proved require is_within_reach(@theory, @evidence, assumed, courses, holds)
   proved require @evidence.allows(@theory, assumed) and @may_try(assumed, is_open)
   proved require is_within(courses.may_give, @root.may_give)
   claim @are_candidates(result, courses, assumed, is_open)
@@ -375,7 +376,14 @@ fn Search.candidates_by_effect(
 
   sign = @evidence.seen.first_where(fact => not holds[fact]) else panic("some sign is unexplained")
   var rest = copy courses, found = List<Fact>()
-  for link in backward.missing_links(@theory, courses.may_give, holds, @is_attainable, [sign]) {
+  for link in backward.missing_links(
+    @theory,
+    courses.may_give,
+    holds,
+    @is_attainable,
+    [sign],
+    courses.barred,
+  ) {
     invariant every fact in found { @is_candidate(fact, assumed, is_open) }
     invariant found.is_empty() or all_hold_in(@is_attainable, @evidence.seen)
     invariant every target: List<Fact>, course: List<Bool> {
@@ -386,8 +394,10 @@ fn Search.candidates_by_effect(
 
     if @is_harmless[link] or not rest.may_give[link] { continue }
     (given, withheld) = rest.split(link)
-    narrowed = given.without_rivals(@theory, @evidence, assumed)
-    found.extend(@candidates_for_a_sign(narrowed, assumed, is_open))
+    if given.without_rivals(@theory, @evidence, assumed) is some(narrowed) {
+      found.extend(@candidates_for_a_sign(narrowed, assumed, is_open))
+    }
+
     rest = withheld
   }
 
@@ -413,7 +423,12 @@ fn Search.candidates_for_a_sign(
   claim @are_candidates(result, courses, assumed, is_open)
   claim result.is_empty() or all_hold_in(@is_attainable, @evidence.seen)
 
-  holds = @predict(assumed, courses.may_give)
+  fullest = courses.fullest(@theory, @evidence, assumed)
+  if fullest.blocked is not none and courses.settled(@theory, @evidence, assumed) is none {
+    return []
+  }
+
+  holds = fullest.holds
   var fewest: List<Fact>? = none
   for at, sign in @evidence.seen {
     invariant all_hold_in(@is_attainable, @evidence.seen[..at])
@@ -421,14 +436,29 @@ fn Search.candidates_for_a_sign(
     invariant if fewest is some(best) { @are_candidates(best, courses, assumed, is_open) }
 
     if holds[sign] { continue }
-    links = backward.missing_links(@theory, courses.may_give, holds, @is_attainable, [sign])
+    links = backward.missing_links(
+      @theory,
+      courses.may_give,
+      holds,
+      @is_attainable,
+      [sign],
+      courses.barred,
+    )
     candidates = links.filter(fact => is_open[fact])
     prove every target: List<Fact>, course: List<Bool> {
       if @fits_below(target, course, assumed, is_open) and courses.has(@theory, course) {
         any fact in candidates { target.has(fact) }
       }
     } by {
-      backward.some_link_is_given(@theory, courses.may_give, links, @evidence.known + target, sign)
+      backward.some_link_is_given(
+        @theory,
+        courses.may_give,
+        courses.barred,
+        links,
+        @evidence.known + target,
+        course,
+        sign,
+      )
     }
 
     if fewest is some(best) and best.size <= candidates.size { continue }
@@ -562,7 +592,7 @@ proof fn fits_without_links(
   }
 
   require logic.has_its_causes(theory.rules, wanted),
-    backward.is_cut_off(theory.rules, gives, links)
+    backward.is_cut_off(theory.rules, gives, [], links)
   require every rule in theory.rules {
     if wanted.has(rule.effect) and backward.is_begun(rule, holds, holds_anyway) {
       backward.needs_one_of(rule, gives, links)
