@@ -54,22 +54,28 @@ pub fn predict(
     }
 
     cause = steps[next].fact
-    for at, position in theory.rules_needing[cause] {
+    for at, trigger in theory.rules_needing[cause] {
       invariant is_sound(theory, given, gives, holds) and all_hold_in(holds, given)
       invariant every index, rule in theory.rules {
         is_settled(rule, gives, holds, steps, next + 1)
           or is_blocked(rule, barred, blocked)
-          or theory.rules_needing[cause][at..].has(index)
+          or any later in theory.rules_needing[cause][at..] { later.position == index }
       }
 
-      rule = theory.rules[position]
-      if rule.applies(gives) and not holds[rule.effect] and rule.causes.all(fact => holds[fact]) {
-        if has_mark(barred, rule.effect) {
-          if blocked is none { blocked = position }
-        } else {
-          holds[rule.effect] = true
-          steps.push(Step { fact: rule.effect, rule: position })
-        }
+      // Most of the program's time is spent here. `|` takes one branch, where `or` would take two.
+      effect = trigger.effect
+      if holds[effect] | (not holds[trigger.partner]) { continue }
+      if trigger.is_sometimes and not has_mark(gives, effect) { continue }
+      if trigger.has_more_causes
+          and not theory.rules[trigger.position].causes.all(fact => holds[fact]) {
+        continue
+      }
+
+      if not has_mark(barred, effect) {
+        holds[effect] = true
+        steps.push(Step { fact: effect, rule: trigger.position })
+      } else if blocked is none {
+        blocked = trigger.position
       }
     }
 
@@ -114,19 +120,26 @@ spec fn is_blocked(rule: Rule, barred: [Bool], blocked: Size?) -> Bool {
   blocked is not none and holds_in(barred, rule.effect)
 }
 
-// Returns the rules that lead to these facts, each after those that it depends on.
-pub fn Prediction.rules_behind(self, theory: Theory, facts: [Fact]) -> List<Rule> {
-  var needed = Set.of(facts), rules = List<Rule>()
+// Returns the positions of the rules that lead to these facts, each after those that it depends on.
+fn Prediction.positions_behind(self, theory: Theory, facts: [Fact]) -> List<Size> {
+  var is_needed = theory.marks(facts), positions = List<Size>()
   for step in reverse @steps {
-    if step.rule is some(position) and needed.has(step.fact) {
-      needed.extend(theory.rules[position].causes)
-      rules.push(theory.rules[position])
+    if is_needed[step.fact] and step.rule is some(position) {
+      for cause in theory.rules[position].causes { is_needed[cause] = true }
+      positions.push(position)
     }
   }
 
-  rules.reversed()
+  positions.reverse()
+  positions
+}
+
+pub fn Prediction.rules_behind(self, theory: Theory, facts: [Fact]) -> List<Rule> {
+  @positions_behind(theory, facts).map(position => theory.rules[position])
 }
 
 pub fn Prediction.sometimes_effects_behind(self, theory: Theory, facts: [Fact]) -> List<Fact> {
-  @rules_behind(theory, facts).filter(rule => rule.is_sometimes).map(rule => rule.effect)
+  @positions_behind(theory, facts)
+    .filter(position => theory.rules[position].is_sometimes)
+    .map(position => theory.rules[position].effect)
 }

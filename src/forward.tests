@@ -12,6 +12,19 @@ expect predicted([rule(1, 2), rule(0, 1)], [0]) == [0, 1, 2]
 expect predicted([rule(0, 2, other_cause: 1)], [0]) == [0]
 expect predicted([rule(0, 2, other_cause: 1)], [1, 0, 1]) == [1, 0, 2]
 
+test "a rule needs every one of its causes, however many it has" {
+  causes = List.filled_by(each(1..=4), _ => Fact(each(0..4)))
+  given = [0, 1, 2, 3].filter(_ => each(false, true)).map(fact => Fact(fact))
+  var theory = theory_of([])
+  theory.add_rule(Rule { causes, effect: 4, line: 1 })
+  expect predict(theory, given).holds[4] == causes.all(cause => given.has(cause))
+}
+
+test "a barred fact isn't given, and the rule that would have given it is named" {
+  prediction = predict(theory_of([rule(0, 3), rule(0, 1), rule(1, 2)]), [0], barred: [false, true])
+  expect prediction.steps.map(step => step.fact) == [0, 3] and prediction.blocked == 1
+}
+
 test "a cycle can't start itself" {
   cycle = [rule(0, 1), rule(1, 0)]
   expect predicted(cycle, []).is_empty()

@@ -12,25 +12,52 @@ pub data Exclusion { facts: List<Fact>, most: Size, line: Int }
 // A circumstance is neither assumable nor caused by any rule, so it only holds if it's known.
 pub type Role = assumable | effect | circumstance
 
+// A rule as it's listed under one of its causes, with enough of it that running the rules forward
+// seldom has to look the rule up.
+pub data Trigger {
+  position: Size,
+  effect: Fact,
+  partner: Fact,  // Another of its causes, or the same one if it has no other.
+  is_sometimes: Bool,
+  has_more_causes: Bool,
+}
+
 pub type Theory {
   pub readonly rules: List<Rule> = [],
   pub readonly exclusions: List<Exclusion> = [],
-  // The next three have an item for each fact. The two indexes hold positions in `rules`.
+  // The next three have an item for each fact. The two indexes give positions in `rules`.
   pub readonly is_assumable: List<Bool> = [],
-  pub readonly rules_needing: List<List<Size>> = [],
+  pub readonly rules_needing: List<List<Trigger>> = [],
   pub readonly rules_causing: List<List<Size>> = [],
 }
   claim @rules_needing.size == @is_assumable.size and @rules_causing.size == @is_assumable.size
   claim every rule in @rules { rule.causes.size > 0 and rule.effect < @is_assumable.size }
   // The indexes leave no rule out.
   claim every position, rule in @rules {
-    every cause in rule.causes { is_listed(@rules_needing, cause, position) }
+    every cause in rule.causes { is_triggered(@rules_needing, cause, position) }
   }
   claim every position, rule in @rules { is_listed(@rules_causing, rule.effect, position) }
   // No rule is listed as causing a fact that it doesn't.
   claim every fact, positions in @rules_causing {
     every position in positions { position < @rules.size and @rules[position].effect == fact }
   }
+  // Each trigger is true to its rule.
+  claim every fact, triggers in @rules_needing {
+    every trigger in triggers {
+      trigger.position < @rules.size and trigger.stands_for(@rules[trigger.position], fact)
+    }
+  }
+
+pub spec fn Trigger.stands_for(self, rule: Rule, cause: Int) -> Bool {
+  @effect == rule.effect
+    and @is_sometimes == rule.is_sometimes
+    and rule.causes.has(@partner)
+    and (@has_more_causes or every other in rule.causes { other == cause or other == @partner })
+}
+
+spec fn is_triggered(index: [List<Trigger>], fact: Int, position: Int) -> Bool {
+  0 <= fact < index.size and any trigger in index[fact] { trigger.position == position }
+}
 
 pub spec fn is_listed(index: [List<Size>], fact: Int, position: Int) -> Bool {
   0 <= fact < index.size and any listed in index[fact] { listed == position }
@@ -197,9 +224,15 @@ pub fn Theory.add_rule(edit self, take rule: Rule) {
 
   position = @rules.size
   for at, cause in rule.causes {
-    invariant every earlier in rule.causes[..at] { is_listed(@rules_needing, earlier, position) }
+    invariant every earlier in rule.causes[..at] { is_triggered(@rules_needing, earlier, position) }
 
-    @rules_needing[cause].push(position)
+    @rules_needing[cause].push(Trigger {
+      position,
+      effect: rule.effect,
+      partner: rule.causes[if at == 0 { rule.causes.size - 1 } else { 0 }],
+      is_sometimes: rule.is_sometimes,
+      has_more_causes: rule.causes.size > 2,
+    })
   }
 
   @rules_causing[rule.effect].push(position)
