@@ -100,6 +100,23 @@ pub fn missing_links(
   links
 }
 
+// Says whether every rule that could give the effect within this world needs the cause.
+pub fn depends_on(theory: Theory, world: [Bool], effect: Fact, cause: Fact) -> Bool {
+  claim every given: List<Fact>, course: List<Bool> {
+    if result
+        and theory.has_course(given, course)
+        and is_within(course, world)
+        and holds_in(course, effect) {
+      given.has(effect) or holds_in(course, cause)
+    }
+  }
+
+  theory.rules_causing[effect].all(position => {
+    causes = theory.rules[position].causes
+    causes.has(cause) or causes.any(other => not world[other])
+  })
+}
+
 // Some assumption makes the difference between `holds` and `holds_anyway`. Returns a missing cause
 // of each rule that it has begun, whose effect is wanted and doesn't hold yet.
 pub fn missing_partners(

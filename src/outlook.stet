@@ -1,4 +1,5 @@
 // Sums up the fitting courses of an explanation: what's in all of them, and what's in some.
+import ./backward
 import ./courses { Courses, fullest_has_each_course, is_fitting }
 import ./forward { Prediction }
 import ./logic { Fact, Theory, course_is_within, holds_in, is_within }
@@ -25,7 +26,7 @@ pub fn Outlook.of(courses: Courses, assumed: [Fact]) -> Outlook {
 
   course = sparest(courses, assumed)
   Outlook {
-    is_certain: certain_facts(courses, assumed, course),
+    is_certain: certain_facts(courses, assumed, course, fullest),
     is_possible: possible_facts(courses, assumed, course, fullest),
     course,
   }
@@ -78,18 +79,21 @@ fn sparest(courses: Courses, assumed: [Fact]) -> Prediction {
   courses.giving(assumed, gives) else panic("part of a fitting course fits if it has the signs")
 }
 
-fn certain_facts(courses: Courses, assumed: [Fact], course: Prediction) -> List<Bool> {
+fn certain_facts(
+  courses: Courses,
+  assumed: [Fact],
+  course: Prediction,
+  fullest: Prediction,
+) -> List<Bool> {
   proved require is_fitting(courses.theory, courses.evidence, assumed, course)
+  proved require has_all_possible(courses, assumed, fullest.holds)
   claim are_certain(courses, assumed, result)
 
   theory = courses.theory
   evidence = courses.evidence
-  var is_certain = theory.marks(evidence.seen + evidence.known + assumed)
+  var is_certain = plainly_certain(courses, assumed, course, fullest)
   for at, step in course.steps {
-    invariant every other: Fact {
-      if holds_in(is_certain, other) { not evidence.can_fit_without(theory, assumed, other) }
-    }
-
+    invariant has_only_certain(courses, assumed, is_certain)
     invariant every done in course.steps[..at] {
       holds_in(is_certain, done.fact) or evidence.can_fit_without(theory, assumed, done.fact)
     }
@@ -110,6 +114,51 @@ fn certain_facts(courses: Courses, assumed: [Fact], course: Prediction) -> List<
   is_certain
 }
 
+// Works back from the signs. If every rule that could give a certain fact has the same cause, that
+// cause is certain too.
+fn plainly_certain(
+  courses: Courses,
+  assumed: [Fact],
+  course: Prediction,
+  fullest: Prediction,
+) -> List<Bool> {
+  proved require is_fitting(courses.theory, courses.evidence, assumed, course)
+  proved require has_all_possible(courses, assumed, fullest.holds)
+  claim has_only_certain(courses, assumed, result)
+
+  theory = courses.theory
+  var is_certain = theory.marks(courses.evidence.seen + courses.evidence.known + assumed)
+  for step in reverse course.steps {
+    invariant has_only_certain(courses, assumed, is_certain)
+
+    position = step.rule else continue
+    if not is_certain[step.fact] { continue }
+    for cause in theory.rules[position].causes {
+      invariant has_only_certain(courses, assumed, is_certain)
+
+      if not is_certain[cause] and backward.depends_on(theory, fullest.holds, step.fact, cause) {
+        is_certain[cause] = true
+      }
+    }
+  }
+
+  is_certain
+}
+
+spec fn has_only_certain(courses: Courses, assumed: [Fact], is_certain: [Bool]) -> Bool {
+  every fact: Fact {
+    if holds_in(is_certain, fact) {
+      not courses.evidence.can_fit_without(courses.theory, assumed, fact)
+    }
+  }
+}
+
+spec fn has_all_possible(courses: Courses, assumed: [Fact], world: [Bool]) -> Bool {
+  every fact: Fact {
+    if may_have(courses, assumed, fact) { holds_in(world, fact) }
+  }
+}
+
 fn possible_facts(
   courses: Courses,
   assumed: [Fact],
@@ -118,10 +167,7 @@ fn possible_facts(
 ) -> List<Bool> {
   proved require is_fitting(courses.theory, courses.evidence, assumed, course)
   proved require courses.theory.has_course(courses.evidence.known + assumed, fullest.holds)
-  proved require every fact: Fact {
-    if may_have(courses, assumed, fact) { holds_in(fullest.holds, fact) }
-  }
-
+  proved require has_all_possible(courses, assumed, fullest.holds)
   proved require fullest.has_a_step_for_each()
   claim are_possible(courses, assumed, result)
 
