@@ -237,9 +237,8 @@ pub fn Evidence.rivals_of(self, theory: Theory, settled: [Bool], barred: [Bool])
   // If an ordinary rule for a rival lacks just one cause, that's a rival too.
   var waiting = rivals.keys()
   while waiting.pop() is some(effect) {
-    for position in theory.rules_causing[effect] {
+    for position in theory.ordinary_rules_causing[effect] {
       rule = theory.rules[position]
-      if rule.is_sometimes { continue }
       cause = rule.causes.first_where(fact => not settled[fact]) else continue
       if rule.causes.all(fact => fact == cause or settled[fact]) and rivals.add(cause) {
         waiting.push(cause)

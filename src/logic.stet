@@ -25,10 +25,11 @@ pub data Trigger {
 pub type Theory {
   pub readonly rules: List<Rule> = [],
   pub readonly exclusions: List<Exclusion> = [],
-  // The next three have an item for each fact. The two indexes give positions in `rules`.
+  // The rest have an item for each fact. The indexes give positions in `rules`.
   pub readonly is_assumable: List<Bool> = [],
   pub readonly rules_needing: List<List<Trigger>> = [],
   pub readonly rules_causing: List<List<Size>> = [],
+  pub readonly ordinary_rules_causing: List<List<Size>> = [],
 }
   claim @rules_needing.size == @is_assumable.size and @rules_causing.size == @is_assumable.size
   claim every rule in @rules { rule.causes.size > 0 and rule.effect < @is_assumable.size }
@@ -40,6 +41,13 @@ pub type Theory {
   // No rule is listed as causing a fact that it doesn't.
   claim every fact, positions in @rules_causing {
     every position in positions { position < @rules.size and @rules[position].effect == fact }
+  }
+  claim every fact, positions in @ordinary_rules_causing {
+    every position in positions {
+      position < @rules.size
+        and @rules[position].effect == fact
+        and not @rules[position].is_sometimes
+    }
   }
   // Each trigger is true to its rule.
   claim every fact, triggers in @rules_needing {
@@ -213,6 +221,7 @@ pub fn Theory.add_fact(edit self) -> Fact {
   @is_assumable.push(false)
   @rules_needing.push([])
   @rules_causing.push([])
+  @ordinary_rules_causing.push([])
   @fact_count() - 1
 }
 
@@ -236,6 +245,7 @@ pub fn Theory.add_rule(edit self, take rule: Rule) {
   }
 
   @rules_causing[rule.effect].push(position)
+  if not rule.is_sometimes { @ordinary_rules_causing[rule.effect].push(position) }
   @rules.push(rule)
 }
 

@@ -1,6 +1,6 @@
 // Sums up the fitting courses of an explanation: what's in all of them, and what's in some.
 import ./backward
-import ./courses { Courses, fullest_has_each_course, is_fitting }
+import ./courses { Branch, Courses, fullest_has_each_course, is_fitting }
 import ./forward { Prediction }
 import ./logic { Fact, Theory, course_is_within, holds_in, is_within }
 
@@ -25,11 +25,9 @@ pub fn Outlook.of(courses: Courses, assumed: [Fact]) -> Outlook {
   }
 
   course = sparest(courses, assumed)
-  Outlook {
-    is_certain: certain_facts(courses, assumed, course, fullest),
-    is_possible: possible_facts(courses, assumed, course, fullest),
-    course,
-  }
+  is_certain = certain_facts(courses, assumed, course, fullest)
+  is_possible = possible_facts(courses, assumed, course, fullest, is_certain)
+  Outlook { course, is_certain, is_possible }
 }
 
 spec fn are_certain(courses: Courses, assumed: [Fact], is_certain: [Bool]) -> Bool {
@@ -153,6 +151,12 @@ spec fn has_only_certain(courses: Courses, assumed: [Fact], is_certain: [Bool]) 
   }
 }
 
+spec fn has_only_possible(courses: Courses, assumed: [Fact], is_possible: [Bool]) -> Bool {
+  every fact: Fact {
+    if holds_in(is_possible, fact) { may_have(courses, assumed, fact) }
+  }
+}
+
 spec fn has_all_possible(courses: Courses, assumed: [Fact], world: [Bool]) -> Bool {
   every fact: Fact {
     if may_have(courses, assumed, fact) { holds_in(world, fact) }
@@ -164,104 +168,145 @@ fn possible_facts(
   assumed: [Fact],
   course: Prediction,
   fullest: Prediction,
+  is_certain: [Bool],
 ) -> List<Bool> {
   proved require is_fitting(courses.theory, courses.evidence, assumed, course)
   proved require courses.theory.has_course(courses.evidence.known + assumed, fullest.holds)
   proved require has_all_possible(courses, assumed, fullest.holds)
-  proved require fullest.has_a_step_for_each()
+  proved require fullest.has_a_step_for_each() and has_only_certain(courses, assumed, is_certain)
   claim are_possible(courses, assumed, result)
 
-  if courses.evidence.accepts(courses.theory, fullest.holds) { return fullest.holds }
+  theory = courses.theory
+  evidence = courses.evidence
+  if evidence.accepts(theory, fullest.holds) { return fullest.holds }
 
-  // Most effects can simply be added to the course in hand, many at a time.
-  var is_possible = copy course.holds
-  while courses.giving(assumed, next_batch(courses.theory, course, fullest, is_possible))
-      is some(larger) {
-    if not mark_facts(larger, edit is_possible) { break }
-  }
+  certain = course.steps.map(step => step.fact).filter(fact => is_certain[fact])
+  var left = courses.root.without_rivals(theory, evidence, certain)
+    else panic("an explanation has a fitting course")
+  reached = reach(courses, assumed, left)
+  var is_possible = possible_in_batches(courses, assumed, course, left, reached)
 
-  // The rest are added one at a time, and only need a search if that fails too.
-  var gives = copy courses.is_harmless
-  _ = mark_facts(course, edit gives)
-  var left = copy courses.root, is_in_reach = copy fullest.holds
+  // Each of the rest takes a search.
+  var is_in_reach = reached.holds
   for at, step in fullest.steps {
-    invariant every other: List<Bool> {
-      if courses.evidence.fits(courses.theory, assumed, other) { left.has(courses.theory, other) }
-    }
-
-    invariant every other: Fact {
-      if may_have(courses, assumed, other) { holds_in(is_in_reach, other) }
-    }
-
-    invariant every other: Fact {
-      if holds_in(is_possible, other) { may_have(courses, assumed, other) }
-    }
-
+    invariant has_all_courses(courses, assumed, left)
+      and has_all_possible(courses, assumed, is_in_reach)
+    invariant has_only_possible(courses, assumed, is_possible)
     invariant every done in fullest.steps[..at] {
       if may_have(courses, assumed, done.fact) { holds_in(is_possible, done.fact) }
     }
 
     fact = step.fact
     if is_possible[fact] or not is_in_reach[fact] { continue }
-    was_given = replace(edit gives[fact], true)
-    guess = courses.giving(assumed, gives)
-    gives[fact] = was_given
-
-    found = if guess is some(larger) and larger.holds[fact] {
-      guess
-    } else {
-      courses.having(assumed, fact)
-    }
-
-    if found is some(other) {
+    if left.find(theory, evidence.seeing(fact), assumed) is some(other) {
       _ = mark_facts(other, edit is_possible)
-      continue
-    }
-
-    // What only this fact leads to is impossible too.
-    left.bar(fact)
-    is_in_reach = left.fullest(courses.theory, courses.evidence, assumed).holds
-    prove every other: List<Bool> {
-      if courses.evidence.fits(courses.theory, assumed, other) { is_within(other, is_in_reach) }
-    } by {
-      course_is_within(
-        courses.theory,
-        courses.evidence.known + assumed,
-        left.may_give,
-        left.barred,
-        other,
-        is_in_reach,
-      )
+    } else {
+      // What only this fact leads to is impossible too.
+      left.bar(fact)
+      is_in_reach = reach(courses, assumed, left).holds
     }
   }
 
   is_possible
 }
 
-// Guesses which effects could join the course: those that aren't known to be possible yet, as far
-// as each exclusion has room for them.
-fn next_batch(
-  theory: Theory,
+spec fn has_all_courses(courses: Courses, assumed: [Fact], branch: Branch) -> Bool {
+  every course: List<Bool> {
+    if courses.evidence.fits(courses.theory, assumed, course) { branch.has(courses.theory, course) }
+  }
+}
+
+fn reach(courses: Courses, assumed: [Fact], left: Branch) -> Prediction {
+  proved require has_all_courses(courses, assumed, left)
+  claim has_all_possible(courses, assumed, result.holds)
+
+  left.fullest(courses.theory, courses.evidence, assumed)
+}
+
+// Most facts can simply be added to the course in hand, many at a time. Returns those that could.
+fn possible_in_batches(
+  courses: Courses,
+  assumed: [Fact],
   course: Prediction,
-  fullest: Prediction,
-  is_possible: [Bool],
+  left: Branch,
+  reached: Prediction,
 ) -> List<Bool> {
-  var gives = copy course.holds
-  for step in fullest.steps {
-    if not is_possible[step.fact] { gives[step.fact] = true }
+  proved require is_fitting(courses.theory, courses.evidence, assumed, course)
+  claim has_only_possible(courses, assumed, result)
+
+  theory = courses.theory
+  var is_possible = copy course.holds, is_offered = copy reached.holds
+  var untried = reached.steps.map(step => step.fact).filter(fact => not course.holds[fact])
+  barred = if reached.blocked is none {
+    []
+  } else {
+    theory.facts().filter(fact => left.barred[fact])
   }
 
-  for exclusion in theory.exclusions {
-    var excess = exclusion.facts.count(fact => gives[fact]) - exclusion.most
-    for fact in exclusion.facts {
-      if excess > 0 and gives[fact] and not course.holds[fact] {
-        gives[fact] = false
+  while not untried.is_empty() {
+    invariant has_only_possible(courses, assumed, is_possible)
+
+    var batch = Batch {
+      theory,
+      course: course.holds,
+      is_possible,
+      gives: is_offered,
+      dropped: barred,
+    }
+
+    batch.resolve_conflicts()
+    larger = courses.giving(assumed, batch.gives) else break
+    if not mark_facts(larger, edit is_possible) { break }
+
+    // A fact that's been given needn't be again, unless a rule leads on from it or forces it.
+    for fact in untried {
+      if is_possible[fact]
+          and theory.rules_needing[fact].is_empty()
+          and theory.ordinary_rules_causing[fact].is_empty() {
+        is_offered[fact] = false
+      }
+    }
+
+    untried.retain(fact => not is_possible[fact])
+  }
+
+  is_possible
+}
+
+// Facts to give along with a fitting course.
+type Batch {
+  theory: read Theory,
+  course: [Bool],
+  is_possible: [Bool],
+  gives: List<Bool>,
+  dropped: List<Fact>,  // An ordinary rule might still bring these back.
+}
+
+fn Batch.resolve_conflicts(edit self) {
+  theory = @theory
+  for exclusion in theory.exclusions { @make_room(exclusion.facts, exclusion.most) }
+  while @dropped.pop() is some(effect) {
+    for position in theory.ordinary_rules_causing[effect] {
+      causes = theory.rules[position].causes
+      @make_room(causes, causes.size - 1)
+    }
+  }
+}
+
+// Drops facts until no more than `most` of these are left. Those that are known to be possible go
+// first, since there's nothing more to learn about them.
+inline fn Batch.make_room(edit self, facts: [Fact], most: Int) {
+  var excess = facts.count(fact => @gives[fact]) - most
+  for is_known in [true, false] {
+    for fact in facts {
+      if excess <= 0 { return }
+      if @gives[fact] & (not @course[fact]) & (@is_possible[fact] == is_known) {
+        @gives[fact] = false
         excess -= 1
+        if not @theory.ordinary_rules_causing[fact].is_empty() { @dropped.push(fact) }
       }
     }
   }
-
-  gives
 }
 
 // Marks all that the course has, and says whether any of it is new.
