@@ -32,3 +32,21 @@ expect_found() {
 
 apart='never together: fever, chill'
 expect_found 'no explanation' "$apart"
+expect_found 'no explanation' "$apart" --limit 5
+
+# The same conflict, in other shapes.
+expect_found 'no explanation' 'fever and chill -> collapse' --absent collapse
+expect_found 'no explanation' 'fever -> hot ears / chill -> cold ears / never together: hot ears, cold ears'
+expect_found 'no explanation' 'at most one of: fever, chill, heat, cold / s70 -> heat / s72 -> cold /
+  s54 and heat -> panting / s55 and cold -> shivering'
+expect_found 'no explanation' 'never together: fever, chill, sweat / s70 -> sweat / s71 -> sweat /
+  s54 and sweat -> wet coats' --seen 'wet coats'
+
+# With ways around it, which mustn't be lost.
+expect_found '26 explanations' "$apart / may assume: dust, damp / dust and damp -> shivering"
+expect_found '26 explanations' "$apart / may assume: dust, damp, smoke, smog /
+  dust and damp -> shivering / smoke and smog -> panting"
+expect_found 'no explanation within the size limit' "$apart / may assume: d1, d2, d3, d4 /
+  d1 and d2 and d3 and d4 -> shivering"
+expect_found 'no explanation' "$apart / s60 and wind -> shivering"
+grep -q '^Next question: Is there any sign of wind?' out
