@@ -87,7 +87,7 @@ pub fn missing_links(
       }
 
       if not theory.rules[position].applies(gives) or has_mark(barred, effect) { continue }
-      cause = missing_cause(theory.rules[position], holds, is_attainable)
+      cause = missing_cause(theory.rules[position], holds, is_attainable, barred)
       if not is_link[cause] {
         is_link[cause] = true
         links.push(cause)
@@ -150,7 +150,7 @@ pub fn missing_partners(
         and not holds[rule.effect]
         and rule.causes.any(cause => holds[cause] and not holds_anyway[cause])
         and wanted.has(rule.effect) {
-      partners.add(missing_cause(rule, holds, is_attainable))
+      partners.add(missing_cause(rule, holds, is_attainable, []))
     }
   }
 
@@ -162,8 +162,9 @@ pub spec fn is_begun(rule: Rule, holds: [Bool], holds_anyway: [Bool]) -> Bool {
     and any cause in rule.causes { holds_in(holds, cause) and not holds_in(holds_anyway, cause) }
 }
 
-// Prefers a cause that's out of reach, so that a rule that can never fire suggests no assumption.
-fn missing_cause(rule: Rule, holds: [Bool], is_attainable: [Bool]) -> Fact {
+// Prefers a cause that's out of reach or barred, so that a rule that can never fire suggests no
+// assumption.
+fn missing_cause(rule: Rule, holds: [Bool], is_attainable: [Bool], barred: [Bool]) -> Fact {
   claim rule.causes.has(result) and not holds_in(holds, result)
   claim if is_within(holds, is_attainable) and not all_hold_in(is_attainable, rule.causes) {
     not holds_in(is_attainable, result)
@@ -171,6 +172,10 @@ fn missing_cause(rule: Rule, holds: [Bool], is_attainable: [Bool]) -> Fact {
 
   for cause in rule.causes {
     if not holds[cause] and not is_attainable[cause] { return cause }
+  }
+
+  for cause in rule.causes {
+    if not holds[cause] and has_mark(barred, cause) { return cause }
   }
 
   rule.causes.first_where(cause => not holds[cause])

@@ -8,7 +8,7 @@ import ./evidence { Evidence, allows_part_of_course }
 import ./forward { Prediction, shows_what_is_derived }
 import ./logic {
   Fact, Theory, all_hold_in, are_apart, choice_makes_a_course, course_is_within, follows,
-  gives_only, holds_in, is_within, obeys, obeys_unless_barred,
+  gives_only, holds_in, is_subset, is_within, obeys, obeys_unless_barred,
 }
 
 // The courses that have all that's kept, nothing that's barred, and no sometimes effect but those
@@ -153,6 +153,29 @@ pub fn Branch.without_rivals(self, theory: Theory, evidence: Evidence, assumed: 
   settled = try @settled(theory, evidence, assumed)
   var narrowed = copy self
   for fact in evidence.rivals_of(theory, settled, @barred) { narrowed.bar(fact) }
+  narrowed
+}
+
+// Bars all that these courses couldn't have, even with every available assumption.
+pub fn Branch.within_reach_of(
+  self,
+  theory: Theory,
+  evidence: Evidence,
+  available: [Fact],
+) -> Branch {
+  claim is_within(result.may_give, @may_give)
+  claim every target: List<Fact>, course: List<Bool> {
+    if @has_fit(theory, evidence, target, course) and is_subset(target, available) {
+      result.has(theory, course)
+    }
+  }
+
+  is_in_reach = @fullest(theory, evidence, available.filter(fact => not @barred[fact])).holds
+  var narrowed = copy self
+  for fact, is_reached in is_in_reach {
+    if not is_reached { narrowed.bar(fact) }
+  }
+
   narrowed
 }
 

@@ -7,6 +7,7 @@
 //
 // A set may be able to give each sign, and still have no course that fits. Its courses are then
 // split until each part lacks a sign, and any assumption that could help with a part is tried.
+// Before a deep search, a trial set is used to find such a conflict early.
 import ./backward
 import ./courses { Branch, fullest_has_each_course, is_within_reach }
 import ./evidence {
@@ -325,7 +326,84 @@ fn Search.candidates(self, assumed: [Fact], is_open: [Bool]) -> List<Fact> {
     }
   }
 
+  if @limit - assumed.size >= 3
+      and not @evidence.is_explained_by(holds)
+      and @evidence.conflict_with(@theory, @is_attainable) is not none {
+    // This is only a shortcut, so it gets about as many steps as the next two levels would take.
+    var steps_left: Int = fewest.size * fewest.size
+    facts = @candidates_by_trial(@root, assumed, is_open, edit steps_left)
+    if facts.size < fewest.size { fewest = facts }
+  }
+
   fewest
+}
+
+// A conflict that only shows once every sign is covered would be met again in each set that covers
+// them. So this splits the courses now, on the conflict that a trial set meets. Each part may then
+// have few candidates, or none.
+fn Search.candidates_by_trial(
+  self,
+  courses: Branch,
+  assumed: [Fact],
+  is_open: [Bool],
+  edit steps_left: Int,
+) -> List<Fact> {
+  proved require @evidence.allows(@theory, assumed) and @may_try(assumed, is_open)
+  proved require is_within(courses.may_give, @root.may_give)
+  claim @are_candidates(result, courses, assumed, is_open)
+  claim result.is_empty() or all_hold_in(@is_attainable, @evidence.seen)
+
+  fact = @trial(courses, assumed, is_open, edit steps_left)
+    else return @candidates_for_a_sign(courses, assumed, is_open)
+
+  available = assumed + @theory.facts().filter(other => is_open[other])
+  var found = List<Fact>()
+  for part in courses.parts(@theory, @evidence, assumed, fact) {
+    narrowed = part.within_reach_of(@theory, @evidence, available)
+    if narrowed.settled(@theory, @evidence, assumed) is none { continue }
+    found.extend(@candidates_by_trial(narrowed, assumed, is_open, edit steps_left))
+  }
+
+  without_repeats(found)
+}
+
+// Adds assumptions until the signs are covered, and returns a fact in the conflict that they meet,
+// if they do. It takes the causes furthest from a sign, since those have most to go wrong.
+fn Search.trial(
+  self,
+  courses: Branch,
+  assumed: [Fact],
+  is_open: [Bool],
+  edit steps_left: Int,
+) -> Fact? {
+  proved require @may_try(assumed, is_open) and is_within(courses.may_give, @root.may_give)
+
+  var set = copy assumed
+  while steps_left > 0 {
+    invariant all_hold_in(@is_attainable, set)
+
+    steps_left -= 1
+    match courses.judge(@theory, @evidence, set) {
+      :fits(_) | :conflicts => break
+      :turns_on(fact) => return fact
+      :falls_short(holds) => {
+        links = @links_to_a_sign(courses, set, holds)
+        set.push(try links.last_where(fact => is_open[fact] and not courses.barred[fact]))
+      }
+    }
+  }
+
+  none
+}
+
+// Returns the missing links of the first sign that doesn't hold.
+fn Search.links_to_a_sign(self, courses: Branch, assumed: [Fact], holds: [Bool]) -> List<Fact> {
+  proved require is_within_reach(@theory, @evidence, assumed, courses, holds)
+  proved require all_hold_in(@is_attainable, assumed)
+    and is_within(courses.may_give, @root.may_give)
+
+  sign = @evidence.seen.first_where(fact => not holds[fact]) else panic("some sign is unexplained")
+  backward.missing_links(@theory, courses.may_give, holds, @is_attainable, [sign], courses.barred)
 }
 
 // Returns the open assumptions that could make one of these courses fit.
@@ -374,16 +452,8 @@ fn Search.candidates_by_effect(
   claim @are_candidates(result, courses, assumed, is_open)
   claim result.is_empty() or all_hold_in(@is_attainable, @evidence.seen)
 
-  sign = @evidence.seen.first_where(fact => not holds[fact]) else panic("some sign is unexplained")
   var rest = copy courses, found = List<Fact>()
-  for link in backward.missing_links(
-    @theory,
-    courses.may_give,
-    holds,
-    @is_attainable,
-    [sign],
-    courses.barred,
-  ) {
+  for link in @links_to_a_sign(courses, assumed, holds) {
     invariant every fact in found { @is_candidate(fact, assumed, is_open) }
     invariant found.is_empty() or all_hold_in(@is_attainable, @evidence.seen)
     invariant every target: List<Fact>, course: List<Bool> {
