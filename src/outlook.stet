@@ -90,6 +90,7 @@ fn certain_facts(
   theory = courses.theory
   evidence = courses.evidence
   var is_certain = plainly_certain(courses, assumed, course, fullest)
+  var is_in_each = copy course.holds  // Of the fitting courses that have been found so far.
   for at, step in course.steps {
     invariant has_only_certain(courses, assumed, is_certain)
     invariant every done in course.steps[..at] {
@@ -104,7 +105,10 @@ fn certain_facts(
       }
     }
 
-    if not is_certain[step.fact] and courses.lacking(assumed, step.fact) is none {
+    if is_certain[step.fact] or not is_in_each[step.fact] { continue }
+    if courses.lacking(assumed, step.fact) is some(other) {
+      for fact, holds in other.holds { is_in_each[fact] = is_in_each[fact] & holds }
+    } else {
       is_certain[step.fact] = true
     }
   }
