@@ -109,6 +109,8 @@ pub fn depends_on(theory: Theory, world: [Bool], effect: Fact, cause: Fact) -> B
         and holds_in(course, effect) {
       given.has(effect) or holds_in(course, cause)
     }
+  } by {
+    effect_has_a_rule(theory, given, course, effect)
   }
 
   theory.rules_causing[effect].all(position => {
@@ -206,6 +208,16 @@ pub spec fn is_cut_off(rules: [Rule], gives: [Bool], barred: [Bool], links: [Fac
   every rule in rules {
     if links.has(rule.effect) { is_stopped(rule, gives, barred, links) }
   }
+}
+
+proof fn effect_has_a_rule(theory: Theory, given: [Fact], course: [Bool], effect: Fact) {
+  require theory.has_course(given, course) and holds_in(course, effect)
+  claim given.has(effect)
+    or any rule in theory.rules { rule.effect == effect and all_hold_in(course, rule.causes) }
+
+  // Otherwise this world would have the given facts, obey the rules, and lack the effect.
+  world = range_list(0, course.size).map(fact => holds_in(course, fact) and fact != effect)
+  prove not (obeys(world, theory.rules, course) and all_hold_in(world, given))
 }
 
 pub proof fn some_link_is_given(

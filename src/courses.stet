@@ -105,6 +105,15 @@ fn Branch.predict(
 
 // Returns all that these courses could have, from these assumptions.
 pub fn Branch.fullest(self, theory: Theory, evidence: Evidence, assumed: [Fact]) -> Prediction {
+  claim is_within_reach(theory, evidence, assumed, self, result.holds)
+  claim every target: List<Fact>, course: List<Bool> {
+    if @has_fit(theory, evidence, target, course) and is_subset(target, assumed) {
+      is_within(course, result.holds)
+    }
+  } by {
+    course_is_within(theory, evidence.known + target, @may_give, @barred, course, result.holds)
+  }
+
   @predict(theory, evidence, assumed, @may_give)
 }
 
@@ -171,8 +180,21 @@ pub fn Branch.within_reach_of(
   }
 
   is_in_reach = @fullest(theory, evidence, available.filter(fact => not @barred[fact])).holds
+  prove every target: List<Fact>, course: List<Bool> {
+    if @has_fit(theory, evidence, target, course) and is_subset(target, available) {
+      is_within(course, is_in_reach)
+    }
+  } by {
+    prove all_hold_in(course, target)
+  }
+
   var narrowed = copy self
   for fact, is_reached in is_in_reach {
+    invariant is_within(narrowed.may_give, @may_give)
+    invariant every course: List<Bool> {
+      if @has(theory, course) and is_within(course, is_in_reach) { narrowed.has(theory, course) }
+    }
+
     if not is_reached { narrowed.bar(fact) }
   }
 
@@ -351,10 +373,33 @@ pub fn Courses.having(self, assumed: [Fact], fact: Fact) -> Prediction? {
 
 pub fn Courses.lacking(self, assumed: [Fact], fact: Fact) -> Prediction? {
   claim (result is not none) == @evidence.can_fit_without(@theory, assumed, fact)
+  claim if result is some(course) {
+    @evidence.fits(@theory, assumed, course.holds) and not holds_in(course.holds, fact)
+  }
 
   var without = copy @root
   without.bar(fact)
   without.find(@theory, @evidence.denying(fact), assumed)
+}
+
+// Unless what's settled has something barred, no bar stops what the ordinary rules give.
+pub proof fn fullest_has_ordinary_effects(
+  courses: Branch,
+  theory: Theory,
+  evidence: Evidence,
+  assumed: [Fact],
+  holds: [Bool],
+  settled: [Bool],
+) {
+  require is_within_reach(theory, evidence, assumed, courses, holds)
+  require obeys(settled, theory.rules, []) and all_hold_in(settled, evidence.known + assumed)
+  require are_apart(settled, courses.barred)
+  claim every fact: Fact {
+    if evidence.predicts(theory, assumed, fact) { holds_in(holds, fact) }
+  }
+
+  both = range_list(0, holds.size).map(fact => holds_in(holds, fact) and holds_in(settled, fact))
+  prove obeys(both, theory.rules, []) and all_hold_in(both, evidence.known + assumed)
 }
 
 pub proof fn fullest_has_each_course(

@@ -219,16 +219,18 @@ pub fn Evidence.objection_to(self, theory: Theory, assumed: [Fact]) -> Conflict?
 // Returns facts that can't join the settled ones, without a conflict or a fact that's barred. It
 // only looks one rule back from each such fact, so it may miss some.
 pub fn Evidence.rivals_of(self, theory: Theory, settled: [Bool], barred: [Bool]) -> Set<Fact> {
-  claim every world: List<Bool> {
-    if @is_room_for(theory, settled, barred, world) { none_hold_in(world, result.keys()) }
-  }
+  claim @are_rivals(theory, settled, barred, result.keys())
 
   var rivals = Set.of(@absent)
   for fact, is_barred in barred {
+    invariant @are_rivals(theory, settled, barred, rivals.keys())
+
     if is_barred { _ = rivals.add(fact) }
   }
 
   for exclusion in theory.exclusions {
+    invariant @are_rivals(theory, settled, barred, rivals.keys())
+
     if exclusion.facts.count(fact => settled[fact]) >= exclusion.most {
       rivals.extend(exclusion.facts.filter(fact => not settled[fact]))
     }
@@ -237,10 +239,17 @@ pub fn Evidence.rivals_of(self, theory: Theory, settled: [Bool], barred: [Bool])
   // If an ordinary rule for a rival lacks just one cause, that's a rival too.
   var waiting = rivals.keys()
   while waiting.pop() is some(effect) {
+    invariant @are_rivals(theory, settled, barred, rivals.keys())
+      and is_subset(waiting, rivals.keys())
+
     for position in theory.ordinary_rules_causing[effect] {
-      rule = theory.rules[position]
-      cause = rule.causes.first_where(fact => not settled[fact]) else continue
-      if rule.causes.all(fact => fact == cause or settled[fact]) and rivals.add(cause) {
+      invariant @are_rivals(theory, settled, barred, rivals.keys())
+        and is_subset(waiting, rivals.keys())
+      invariant rivals.has(effect)
+
+      causes = theory.rules[position].causes
+      cause = causes.first_where(fact => not settled[fact]) else continue
+      if causes.all(fact => fact == cause or settled[fact]) and rivals.add(cause) {
         waiting.push(cause)
       }
     }
@@ -249,17 +258,21 @@ pub fn Evidence.rivals_of(self, theory: Theory, settled: [Bool], barred: [Bool])
   rivals
 }
 
-spec fn Evidence.is_room_for(
+spec fn Evidence.are_rivals(
   self,
   theory: Theory,
   settled: [Bool],
   barred: [Bool],
-  world: [Bool],
+  facts: [Fact],
 ) -> Bool {
-  is_within(settled, world)
-    and are_apart(world, barred)
-    and obeys(world, theory.rules, [])
-    and @has_no_conflict(theory, world)
+  every world: List<Bool> {
+    if is_within(settled, world)
+        and are_apart(world, barred)
+        and obeys(world, theory.rules, [])
+        and @has_no_conflict(theory, world) {
+      none_hold_in(world, facts)
+    }
+  }
 }
 
 // Marks facts that can't spoil a fitting course: those that it has anyway as seen signs, and those

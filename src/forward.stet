@@ -36,8 +36,8 @@ pub fn predict(
 
   var holds = List.filled(theory.fact_count(), false), steps = List<Step>()
   steps.reserve(32)  // Most predictions fit, and growing the list took a fifth of the time.
-  for fact in given {
-    invariant every step in steps { step.rule is none }
+  for at, fact in given {
+    invariant all_hold_in(holds, given[..at]) and every step in steps { step.rule is none }
 
     if not holds[fact] {
       holds[fact] = true
@@ -52,6 +52,8 @@ pub fn predict(
     invariant every rule in theory.rules {
       is_settled(rule, gives, holds, steps, next) or is_blocked(rule, barred, blocked)
     }
+
+    invariant is_sound(theory, given, gives, holds) and all_hold_in(holds, given)
 
     cause = steps[next].fact
     for at, trigger in theory.rules_needing[cause] {
@@ -71,6 +73,10 @@ pub fn predict(
         continue
       }
 
+      spec rule = theory.rules[trigger.position]
+      prove trigger.stands_for(rule, cause) and holds_in(holds, cause)
+      prove is_in_force(rule, gives) and all_hold_in(holds, rule.causes)
+      prove follows(theory.rules, given, effect, gives)
       if not has_mark(barred, effect) {
         holds[effect] = true
         steps.push(Step { fact: effect, rule: trigger.position })

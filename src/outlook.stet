@@ -90,9 +90,10 @@ fn certain_facts(
   theory = courses.theory
   evidence = courses.evidence
   var is_certain = plainly_certain(courses, assumed, course, fullest)
-  var is_in_each = copy course.holds  // Of the fitting courses that have been found so far.
+  var others = List<List<Bool>>()  // The other fitting courses that have been found.
   for at, step in course.steps {
     invariant has_only_certain(courses, assumed, is_certain)
+    invariant every other in others { evidence.fits(theory, assumed, other) }
     invariant every done in course.steps[..at] {
       holds_in(is_certain, done.fact) or evidence.can_fit_without(theory, assumed, done.fact)
     }
@@ -105,9 +106,9 @@ fn certain_facts(
       }
     }
 
-    if is_certain[step.fact] or not is_in_each[step.fact] { continue }
+    if is_certain[step.fact] or others.any(other => not other[step.fact]) { continue }
     if courses.lacking(assumed, step.fact) is some(other) {
-      for fact, holds in other.holds { is_in_each[fact] = is_in_each[fact] & holds }
+      others.push(other.holds)
     } else {
       is_certain[step.fact] = true
     }

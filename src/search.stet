@@ -9,7 +9,7 @@
 // split until each part lacks a sign, and any assumption that could help with a part is tried.
 // Before a deep search, a trial set is used to find such a conflict early.
 import ./backward
-import ./courses { Branch, fullest_has_each_course, is_within_reach }
+import ./courses { Branch, fullest_has_each_course, fullest_has_ordinary_effects, is_within_reach }
 import ./evidence {
   Evidence, allows_part_of_course, harmless_change_fits, same_set_fits, limit_is_below_cause_count,
   order_is_ignored, stays_promising,
@@ -358,7 +358,10 @@ fn Search.candidates_by_trial(
 
   available = assumed + @theory.facts().filter(other => is_open[other])
   var found = List<Fact>()
-  for part in courses.parts(@theory, @evidence, assumed, fact) {
+  parts = courses.parts(@theory, @evidence, assumed, fact)
+  for at, part in parts {
+    invariant @cover(found, parts[..at], assumed, is_open)
+
     narrowed = part.within_reach_of(@theory, @evidence, available)
     if narrowed.settled(@theory, @evidence, assumed) is none { continue }
     found.extend(@candidates_by_trial(narrowed, assumed, is_open, edit steps_left))
@@ -428,7 +431,10 @@ fn Search.candidates_for(self, courses: Branch, assumed: [Fact], is_open: [Bool]
     :falls_short(holds) => @candidates_by_effect(courses, assumed, holds, is_open)
     :turns_on(fact) => {
       var found = List<Fact>()
-      for part in courses.parts(@theory, @evidence, assumed, fact) {
+      parts = courses.parts(@theory, @evidence, assumed, fact)
+      for at, part in parts {
+        invariant @cover(found, parts[..at], assumed, is_open)
+
         found.extend(@candidates_for(part, assumed, is_open))
       }
 
@@ -494,11 +500,16 @@ fn Search.candidates_for_a_sign(
   claim result.is_empty() or all_hold_in(@is_attainable, @evidence.seen)
 
   fullest = courses.fullest(@theory, @evidence, assumed)
-  if fullest.blocked is not none and courses.settled(@theory, @evidence, assumed) is none {
-    return []
+  holds = fullest.holds
+  if fullest.blocked is not none {
+    settled = courses.settled(@theory, @evidence, assumed) else return []
+    proof fullest_has_ordinary_effects(courses, @theory, @evidence, assumed, holds, settled)
   }
 
-  holds = fullest.holds
+  prove every fact: Fact {
+    if @evidence.predicts(@theory, assumed, fact) { holds_in(holds, fact) }
+  }
+
   var fewest: List<Fact>? = none
   for at, sign in @evidence.seen {
     invariant all_hold_in(@is_attainable, @evidence.seen[..at])
@@ -631,6 +642,24 @@ spec fn Search.are_candidates(
     and (every fact in facts { @is_candidate(fact, assumed, is_open) })
     and every target: List<Fact>, course: List<Bool> {
       if @fits_below(target, course, assumed, is_open) and courses.has(@theory, course) {
+        any fact in facts { target.has(fact) }
+      }
+    }
+}
+
+// The same holds for each of these parts, though a candidate may be repeated.
+spec fn Search.cover(
+  self,
+  facts: [Fact],
+  parts: [Branch],
+  assumed: [Fact],
+  is_open: [Bool],
+) -> Bool {
+  (every fact in facts { @is_candidate(fact, assumed, is_open) })
+    and (facts.is_empty() or all_hold_in(@is_attainable, @evidence.seen))
+    and every target: List<Fact>, course: List<Bool> {
+      if @fits_below(target, course, assumed, is_open)
+          and (any part in parts { part.has(@theory, course) }) {
         any fact in facts { target.has(fact) }
       }
     }
