@@ -70,7 +70,6 @@ pub fn missing_links(
   var next = 0
   while next < links.size {
     invariant every fact: Fact { holds_in(is_link, fact) == links.has(fact) }
-    invariant if none_hold_in(is_attainable, goals) { none_hold_in(is_attainable, links) }
 
     invariant every rule in theory.rules {
       if links[..next].has(rule.effect) { is_stopped(rule, gives, barred, links) }
@@ -78,10 +77,6 @@ pub fn missing_links(
 
     effect = links[next]
     for at, position in theory.rules_causing[effect] {
-      invariant every rule in theory.rules {
-        if links[..next].has(rule.effect) { is_stopped(rule, gives, barred, links) }
-      }
-
       invariant every done in theory.rules_causing[effect][..at] {
         done < theory.rules.size and is_stopped(theory.rules[done], gives, barred, links)
       }

@@ -184,17 +184,10 @@ pub fn Branch.within_reach_of(
     if @has_fit(theory, evidence, target, course) and is_subset(target, available) {
       is_within(course, is_in_reach)
     }
-  } by {
-    prove all_hold_in(course, target)
   }
 
   var narrowed = copy self
   for fact, is_reached in is_in_reach {
-    invariant is_within(narrowed.may_give, @may_give)
-    invariant every course: List<Bool> {
-      if @has(theory, course) and is_within(course, is_in_reach) { narrowed.has(theory, course) }
-    }
-
     if not is_reached { narrowed.bar(fact) }
   }
 

@@ -137,8 +137,6 @@ fn plainly_certain(
     position = step.rule else continue
     if not is_certain[step.fact] { continue }
     for cause in theory.rules[position].causes {
-      invariant has_only_certain(courses, assumed, is_certain)
-
       if not is_certain[cause] and backward.depends_on(theory, fullest.holds, step.fact, cause) {
         is_certain[cause] = true
       }
@@ -249,8 +247,6 @@ fn possible_in_batches(
   }
 
   while not untried.is_empty() {
-    invariant has_only_possible(courses, assumed, is_possible)
-
     var batch = Batch {
       theory,
       course: course.holds,

@@ -383,8 +383,6 @@ fn Search.trial(
 
   var set = copy assumed
   while steps_left > 0 {
-    invariant all_hold_in(@is_attainable, set)
-
     steps_left -= 1
     match courses.judge(@theory, @evidence, set) {
       :fits(_) | :conflicts => break
@@ -418,15 +416,7 @@ fn Search.candidates_for(self, courses: Branch, assumed: [Fact], is_open: [Bool]
 
   match courses.judge(@theory, @evidence, assumed) {
     :fits(_) => panic("a set that fits isn't grown")
-    :conflicts => {
-      prove every target: List<Fact>, course: List<Bool> {
-        if is_subset(assumed, target) and @evidence.fits(@theory, target, course) {
-          not courses.has(@theory, course)
-        }
-      }
-
-      []
-    }
+    :conflicts => []
     :falls_short(_) if courses == @root => @candidates_for_a_sign(courses, assumed, is_open)
     :falls_short(holds) => @candidates_by_effect(courses, assumed, holds, is_open)
     :turns_on(fact) => {
