@@ -70,7 +70,6 @@ pub fn missing_links(
   var next = 0
   while next < links.size {
     invariant every fact: Fact { holds_in(is_link, fact) == links.has(fact) }
-
     invariant every rule in theory.rules {
       if links[..next].has(rule.effect) { is_stopped(rule, gives, barred, links) }
     }

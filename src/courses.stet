@@ -2,13 +2,13 @@
 //
 // It starts from the fullest course, which gives all that it can. If that has a conflict, it keeps
 // only the effects that the signs depend on. If there's still one, it takes a fact that has a part
-// in it, and looks at the courses that have that fact, and then at those that don't. To bar the
-// fact itself, however it might be given, settles at once all the ways that lead through it.
+// in it, and looks at the courses that have that fact, and then at those that don't. For those it
+// bars the fact from every rule, so one forward run shows whether the signs can do without it.
 import ./evidence { Evidence, allows_part_of_course }
 import ./forward { Prediction, shows_what_is_derived }
 import ./logic {
-  Fact, Theory, all_hold_in, are_apart, choice_makes_a_course, course_is_within, follows,
-  gives_only, holds_in, is_subset, is_within, obeys, obeys_unless_barred,
+  Fact, Theory, all_hold_in, are_apart, choice_makes_a_course, course_follows, course_is_within,
+  follows, gives_only, holds_in, is_subset, is_within, obeys, obeys_unless_barred,
 }
 
 // The courses that have all that's kept, nothing that's barred, and no sometimes effect but those
@@ -232,7 +232,7 @@ fn is_fit(theory: Theory, evidence: Evidence, prediction: Prediction) -> Bool {
   prediction.blocked is none and evidence.accepts(theory, prediction.holds)
 }
 
-// Returns facts that the prediction has, and that can't all hold.
+// Returns facts that the prediction has, and that no fitting course in the branch has all of.
 fn clash_in(theory: Theory, evidence: Evidence, prediction: Prediction) -> List<Fact> {
   if prediction.blocked is some(position) { return theory.rules[position].causes }
 
@@ -410,5 +410,7 @@ pub proof fn fullest_has_each_course(
         }
       }
     }
+  } by {
+    course_follows(theory, evidence.known + assumed, root.may_give, course)
   }
 }

@@ -248,7 +248,7 @@ pub fn Evidence.rivals_of(self, theory: Theory, settled: [Bool], barred: [Bool])
       invariant rivals.has(effect)
 
       causes = theory.rules[position].causes
-      cause = causes.first_where(fact => not settled[fact]) else continue
+      cause = causes.first_where(fact => not settled[fact]) else panic("no rival is settled")
       if causes.all(fact => fact == cause or settled[fact]) and rivals.add(cause) {
         waiting.push(cause)
       }

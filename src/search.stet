@@ -326,9 +326,7 @@ fn Search.candidates(self, assumed: [Fact], is_open: [Bool]) -> List<Fact> {
     }
   }
 
-  if @limit - assumed.size >= 3
-      and not @evidence.is_explained_by(holds)
-      and @evidence.conflict_with(@theory, @is_attainable) is not none {
+  if @is_worth_a_trial(assumed, holds) {
     // This is only a shortcut, so it gets about as many steps as the next two levels would take.
     var steps_left: Int = fewest.size * fewest.size
     facts = @candidates_by_trial(@root, assumed, is_open, edit steps_left)
@@ -336,6 +334,14 @@ fn Search.candidates(self, assumed: [Fact], is_open: [Bool]) -> List<Fact> {
   }
 
   fewest
+}
+
+// A sign is still missing, there's room for a deep search, and sometimes effects might conflict.
+fn Search.is_worth_a_trial(self, assumed: [Fact], holds: [Bool]) -> Bool {
+  @limit - assumed.size >= 3
+    and not @evidence.is_explained_by(holds)
+    and @root.may_give.has(true)
+    and @evidence.conflict_with(@theory, @is_attainable) is not none
 }
 
 // A conflict that only shows once every sign is covered would be met again in each set that covers
