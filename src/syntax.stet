@@ -102,7 +102,8 @@ pub fn parse_name(text: Str) -> Name {
 
 // Ignores case, and which apostrophe was typed, since an editor may curl it either way.
 pub fn matching_key(name: Str) -> Text {
-  unicode.name_key(name).replace("’", "'").replace("‘", "'")
+  key = unicode.name_key(name)
+  if key.is_ascii() { key } else { key.replace("’", "'").replace("‘", "'") }
 }
 
 pub fn without_final_periods(name: Str) -> Str {
