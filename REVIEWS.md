@@ -1,4 +1,6 @@
 # Reviews
+Both slow cases below, and questions 4 and 9, have since been fixed. The owner wants no change for the
+other questions.
 
 ## 2027-01-08, at 0afd9be
 One bug, which is a slow case. No wrong answer and no crash was found.
