@@ -187,6 +187,12 @@ fn count_kept(
     }
 
     outlook = Outlook.of(courses, assumed)
+
+    // A fact that the loop skips isn't certain, so a no still keeps this explanation.
+    prove every fact: Fact {
+      holds_in(outlook.is_possible, fact) or not holds_in(outlook.is_certain, fact)
+    }
+
     for fact, is_possible in outlook.is_possible {
       if not is_possible { continue }
       yes[fact] += 1
