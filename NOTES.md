@@ -65,8 +65,9 @@ None.
 - A name in a case or a mark that no rule or exclusion mentions is refused. So is a name under two
   headings of a case, and a case with nothing seen.
 - A case that contradicts the rules by itself has no explanation, and the output says why.
-- Names ignore extra spaces, invisible characters and final periods, and are printed as the rules
-  first spell them.
+- Names ignore extra spaces, final periods and invisible characters such as a zero-width space. But a
+  line of a file is refused if it has a control character outside its comment, and a mark that sets the
+  direction of text, such as a left-to-right mark, counts as one.
 - A name has the word "sometimes" if no letter touches it, so `sometimes-fatal` is refused too.
 - Files are UTF-8, and only the first mistake that's found is reported.
 - Lines end with LF or CR LF. Any other line break between words is refused, even in a comment.

@@ -5,6 +5,15 @@ expect statements("\u{feff}# title\r\n\r\n  a \t b  # why\r\n#c\nd #4")
 
 expect statements("a\nb\u{1b}[2J") fails Mistake { line: 2, .. }
 
+test "a left-to-right mark is refused as a control character, unless it's in a comment" {
+  expect statements("a -> b\u{200e}") fails Mistake {
+    message: "this line has a control character",
+    line: 1,
+  }
+
+  expect statements("a -> b # why\u{200e}") == [Statement { text: "a -> b", line: 1 }]
+}
+
 test "an unusual line break can't hide a line in a comment, or join two lines" {
   line_break = each("\r", "\u{b}", "\u{c}", "\u{85}", "\u{2028}", "\u{2029}")
   first = each("# Lone Pine", "seen: blindness # by phone", "seen: blindness")
