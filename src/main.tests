@@ -1127,3 +1127,192 @@ test "which apostrophes are typed changes only how the names are spelled" (seed:
     expect answers[1] == answers[0]
   })
 }
+
+test "names are listed as a rule first spells them, without a final period" with scenarios {
+  herd = """
+    may assume: lead, algae
+    Lead and heat -> scours, Blindness
+    sometimes: algae -> deaths.
+    never together: algae, well water
+    """
+  stdout = """
+    May be assumed:
+      algae
+      Lead
+
+    Effects:
+      Blindness
+      deaths
+      scours
+
+    Circumstances, which only count if they're known:
+      heat
+      well water
+
+    """
+  with_tool(() => {
+    scenarios.write_file("herd.rules", herd)
+    expect run_command("names herd.rules") == CommandResult { stdout }
+  })
+}
+
+test "signs from standard input and from an option are explained together" with scenarios {
+  herd = """
+    may assume: lead, pinkeye, worms
+    lead -> blindness, scours
+    pinkeye -> blindness
+    worms -> scours
+    """
+  stdout = """
+    Seen: blindness, scours
+
+    1. Assume lead
+       line 2: lead -> blindness, scours
+
+    Found 1 explanation within the size limit of 1 assumption.
+    The size limit cut the search short, so larger explanations may exist.
+    To look for them, use --limit 2.
+
+    No next question: nothing that's left to ask would test what was found.
+
+    """
+  with_tool(() => {
+    scenarios.write_file("herd.rules", herd)
+    input = "# By phone\nseen: blindness\nabsent:\n"
+    expect run_command("explain herd.rules - --seen scours --limit 1", input)
+      == CommandResult { stdout }
+  })
+}
+
+test "a case that contradicts the rules has no explanation" with scenarios {
+  herd = """
+    may assume: lush grass
+    lush grass -> scours
+    at most one of: lush grass, drought, frost
+    """
+  stdout = """
+    Seen: scours
+    Known: drought, frost
+
+    The case contradicts the rules, whatever is assumed:
+     - drought and frost can't occur together (line 3)
+
+    Found no explanation. The search was complete: these rules give no other.
+
+    """
+  expect_result(herd, "--seen scours --known 'drought, frost'", CommandResult {
+    exit_code: 1,
+    stdout,
+  })
+}
+
+test "a hidden effect is predicted, but isn't the question that tests them all" with scenarios {
+  herd = """
+    may assume: lead, sulfate
+    lead -> brain damage
+    sulfate -> brain damage
+    brain damage -> blindness, staggering
+    hidden: brain damage
+    """
+  stdout = """
+    Seen: blindness
+
+    1. Assume lead
+       line 2: lead -> brain damage
+       line 4: brain damage -> blindness
+       Also predicts, unconfirmed: brain damage, staggering
+
+    2. Assume sulfate
+       line 3: sulfate -> brain damage
+       line 4: brain damage -> blindness
+       Also predicts, unconfirmed: brain damage, staggering
+
+    Found 2 explanations. The search was complete: these rules give no other.
+
+    Nothing that's left to ask separates these, but one question tests them all.
+    Next question: Is there any sign of staggering?
+       Yes (seen: staggering) keeps explanations 1, 2
+       No (absent: staggering) keeps none
+
+    """
+  expect_result(herd, "--seen blindness", CommandResult { stdout })
+}
+
+test "an answer may keep only explanations that aren't shown" with scenarios {
+  herd = """
+    may assume: lead, algae, salt
+    lead -> fits, bellowing
+    algae -> fits
+    salt -> fits
+    never together: algae, well water
+    """
+  stdout = """
+    Seen: fits
+    Known: well water
+
+    1. Assume lead
+       line 2: lead -> fits
+       Also predicts, unconfirmed: bellowing
+
+    Not shown: 1 more. To see them, use --show 2.
+
+    Ruled out:
+     - algae: algae and well water can't occur together (line 5)
+
+    Found 2 explanations. The search was complete: these rules give no other.
+
+    Next question: Is there any sign of bellowing?
+       Yes (seen: bellowing) keeps explanation 1
+       No (absent: bellowing) keeps none of those shown (and 1 not shown)
+
+    """
+  expect_result(herd, "--seen fits --known 'well water' --show 1", CommandResult { stdout })
+}
+
+test "an effect that no explanation gives is asked about, if a yes would rule one out"
+    with scenarios {
+  herd = """
+    may assume: lead, algae
+    lead -> fits
+    algae -> fits
+    frost -> ice
+    never together: algae, ice
+    """
+  stdout = """
+    Seen: fits
+
+    1. Assume lead
+       line 2: lead -> fits
+
+    2. Assume algae
+       line 3: algae -> fits
+
+    Unknown and not assumable, so left out (if true, add as known):
+     - frost
+
+    Found 2 explanations. The search was complete: these rules give no other.
+
+    Next question: Is there any sign of ice?
+       Yes (seen: ice) rules out explanation 2
+       No (absent: ice) keeps explanations 1, 2
+
+    """
+  expect_result(herd, "--seen fits", CommandResult { stdout })
+}
+
+test "a case is refused if it misspells a name, or has one under two headings" with scenarios {
+  herd = """
+    may assume: lead
+    lead -> fits, bellowing
+    """
+  with_tool(() => {
+    scenarios.write_file("herd.rules", herd)
+    scenarios.write_file("call.case", "seen: fits\nabsent: belowing\n")
+    expect run_command("explain herd.rules call.case")
+      == refusal("call.case:2: no rule mentions \"belowing\"")
+
+    scenarios.write_file("herd.rules", "may assume: lead\nlead -> fits, scours\n")
+    expect run_command("explain herd.rules --seen 'fits, scours' --absent Scours")
+      == refusal("--absent: \"Scours\" is both seen and absent")
+  })
+}
