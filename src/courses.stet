@@ -105,7 +105,7 @@ fn Branch.predict(
 
 // Returns all that these courses could have, from these assumptions.
 pub fn Branch.fullest(self, theory: Theory, evidence: Evidence, assumed: [Fact]) -> Prediction {
-  claim is_within_reach(theory, evidence, assumed, self, result.holds)
+  claim @is_fullest(theory, evidence, assumed, result.holds)
   claim every target: List<Fact>, course: List<Bool> {
     if @has_fit(theory, evidence, target, course) and is_subset(target, assumed) {
       is_within(course, result.holds)
@@ -115,6 +115,19 @@ pub fn Branch.fullest(self, theory: Theory, evidence: Evidence, assumed: [Fact])
   }
 
   @predict(theory, evidence, assumed, @may_give)
+}
+
+// `holds` has all that the assumptions lead to in this branch, and only what follows from them.
+pub spec fn Branch.is_fullest(
+  self,
+  theory: Theory,
+  evidence: Evidence,
+  assumed: [Fact],
+  holds: [Bool],
+) -> Bool {
+  all_hold_in(holds, evidence.known + assumed)
+    and obeys_unless_barred(holds, theory.rules, @may_give, @barred)
+    and forward.is_sound(theory, evidence.known + assumed, @may_give, holds)
 }
 
 // Returns what each of these courses must have to fit, with these assumptions or any more. It's
@@ -166,12 +179,7 @@ pub fn Branch.without_rivals(self, theory: Theory, evidence: Evidence, assumed: 
 }
 
 // Bars all that these courses couldn't have, even with every available assumption.
-pub fn Branch.within_reach_of(
-  self,
-  theory: Theory,
-  evidence: Evidence,
-  available: [Fact],
-) -> Branch {
+pub fn Branch.limited_to(self, theory: Theory, evidence: Evidence, available: [Fact]) -> Branch {
   claim is_within(result.may_give, @may_give)
   claim every target: List<Fact>, course: List<Bool> {
     if @has_fit(theory, evidence, target, course) and is_subset(target, available) {
@@ -179,16 +187,16 @@ pub fn Branch.within_reach_of(
     }
   }
 
-  is_in_reach = @fullest(theory, evidence, available.filter(fact => not @barred[fact])).holds
+  upper_bound = @fullest(theory, evidence, available.filter(fact => not @barred[fact])).holds
   prove every target: List<Fact>, course: List<Bool> {
     if @has_fit(theory, evidence, target, course) and is_subset(target, available) {
-      is_within(course, is_in_reach)
+      is_within(course, upper_bound)
     }
   }
 
   var narrowed = copy self
-  for fact, is_reached in is_in_reach {
-    if not is_reached { narrowed.bar(fact) }
+  for fact, may_hold in upper_bound {
+    if not may_hold { narrowed.bar(fact) }
   }
 
   narrowed
@@ -203,8 +211,7 @@ pub type Verdict =
 pub fn Branch.judge(self, theory: Theory, evidence: Evidence, assumed: [Fact]) -> Verdict {
   claim if result is :fits(course) { is_fitting(theory, evidence, assumed, course) }
   claim if result is :falls_short(holds) {
-    is_within_reach(theory, evidence, assumed, self, holds)
-      and not all_hold_in(holds, evidence.seen)
+    @is_fullest(theory, evidence, assumed, holds) and not all_hold_in(holds, evidence.seen)
   }
 
   claim if result is :conflicts {
@@ -241,18 +248,6 @@ fn clash_in(theory: Theory, evidence: Evidence, prediction: Prediction) -> List<
     :predicts_absent(sign) => [sign]
     :together(facts, _) => facts
   }
-}
-
-pub spec fn is_within_reach(
-  theory: Theory,
-  evidence: Evidence,
-  assumed: [Fact],
-  courses: Branch,
-  holds: [Bool],
-) -> Bool {
-  all_hold_in(holds, evidence.known + assumed)
-    and obeys_unless_barred(holds, theory.rules, courses.may_give, courses.barred)
-    and forward.is_sound(theory, evidence.known + assumed, courses.may_give, holds)
 }
 
 // Splits the courses on the fact, and returns those parts in which one might still fit.
@@ -377,16 +372,16 @@ pub fn Courses.lacking(self, assumed: [Fact], fact: Fact) -> Prediction? {
 
 // Unless what's settled has something barred, no bar stops what the ordinary rules give.
 pub proof fn fullest_has_ordinary_effects(
-  courses: Branch,
+  branch: Branch,
   theory: Theory,
   evidence: Evidence,
   assumed: [Fact],
   holds: [Bool],
   settled: [Bool],
 ) {
-  require is_within_reach(theory, evidence, assumed, courses, holds)
+  require branch.is_fullest(theory, evidence, assumed, holds)
   require obeys(settled, theory.rules, []) and all_hold_in(settled, evidence.known + assumed)
-  require are_apart(settled, courses.barred)
+  require are_apart(settled, branch.barred)
   claim every fact: Fact {
     if evidence.predicts(theory, assumed, fact) { holds_in(holds, fact) }
   }

@@ -1,5 +1,5 @@
 // What the ranch has reported, and how a prediction is judged against it.
-import ./backward { none_hold_in }
+import ./backward
 import ./forward { Prediction, shows_what_is_derived }
 import ./logic {
   Fact, Theory, all_hold_in, are_apart, follows, holds_in, is_subset, leads_to, obeys, union_of,
@@ -88,7 +88,7 @@ pub spec fn Evidence.may_assume(self, theory: Theory, fact: Fact) -> Bool {
 }
 
 // Some assumptions that aren't ruled out by themselves would account for every sign.
-pub spec fn Evidence.is_in_reach(self, theory: Theory) -> Bool {
+pub spec fn Evidence.can_be_covered(self, theory: Theory) -> Bool {
   any assumed: List<Fact>, gives: List<Bool> {
     @is_covered_by(theory, assumed, gives) and every fact in assumed { @may_assume(theory, fact) }
   }
@@ -270,7 +270,7 @@ spec fn Evidence.are_rivals(
         and are_apart(world, barred)
         and obeys(world, theory.rules, [])
         and @has_no_conflict(theory, world) {
-      none_hold_in(world, facts)
+      logic.none_hold_in(world, facts)
     }
   }
 }

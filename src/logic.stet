@@ -78,6 +78,10 @@ pub spec fn all_hold_in(world: [Bool], facts: [Fact]) -> Bool {
   every fact in facts { holds_in(world, fact) }
 }
 
+pub spec fn none_hold_in(world: [Bool], facts: [Fact]) -> Bool {
+  every fact in facts { not holds_in(world, fact) }
+}
+
 pub spec fn is_within(world: [Bool], larger: [Bool]) -> Bool {
   every fact in 0..world.size {
     if world[fact] { holds_in(larger, fact) }

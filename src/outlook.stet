@@ -186,27 +186,27 @@ fn possible_facts(
   certain = course.steps.map(step => step.fact).filter(fact => is_certain[fact])
   var left = courses.root.without_rivals(theory, evidence, certain)
     else panic("an explanation has a fitting course")
-  reached = reach(courses, assumed, left)
+  reached = upper_bound(courses, assumed, left)
   var is_possible = possible_in_batches(courses, assumed, course, left, reached)
 
   // Each of the rest takes a search.
-  var is_in_reach = reached.holds
+  var may_hold = reached.holds
   for at, step in fullest.steps {
     invariant has_all_courses(courses, assumed, left)
-      and has_all_possible(courses, assumed, is_in_reach)
+      and has_all_possible(courses, assumed, may_hold)
     invariant has_only_possible(courses, assumed, is_possible)
     invariant every done in fullest.steps[..at] {
       if may_have(courses, assumed, done.fact) { holds_in(is_possible, done.fact) }
     }
 
     fact = step.fact
-    if is_possible[fact] or not is_in_reach[fact] { continue }
+    if is_possible[fact] or not may_hold[fact] { continue }
     if left.find(theory, evidence.seeing(fact), assumed) is some(other) {
       _ = mark_facts(other, edit is_possible)
     } else {
       // What only this fact leads to is impossible too.
       left.bar(fact)
-      is_in_reach = reach(courses, assumed, left).holds
+      may_hold = upper_bound(courses, assumed, left).holds
     }
   }
 
@@ -219,7 +219,7 @@ spec fn has_all_courses(courses: Courses, assumed: [Fact], branch: Branch) -> Bo
   }
 }
 
-fn reach(courses: Courses, assumed: [Fact], left: Branch) -> Prediction {
+fn upper_bound(courses: Courses, assumed: [Fact], left: Branch) -> Prediction {
   proved require has_all_courses(courses, assumed, left)
   claim has_all_possible(courses, assumed, result.holds)
 

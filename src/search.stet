@@ -9,7 +9,7 @@
 // split until each part lacks a sign, and any assumption that could help with a part is tried.
 // Before a deep search, a trial set is used to find such a conflict early.
 import ./backward
-import ./courses { Branch, fullest_has_each_course, fullest_has_ordinary_effects, is_within_reach }
+import ./courses { Branch, fullest_has_each_course, fullest_has_ordinary_effects }
 import ./evidence {
   Evidence, allows_part_of_course, harmless_change_fits, same_set_fits, limit_is_below_cause_count,
   order_is_ignored, stays_promising,
@@ -75,7 +75,7 @@ pub fn explain(theory: Theory, evidence: Evidence, limit: Size) -> Findings {
   claim if result.is_cut_short { evidence.outgrows(theory, limit) }
 
   // Nor is it blamed for a sign that nothing could explain, or when it covers every cause.
-  claim if result.is_cut_short { evidence.is_in_reach(theory) }
+  claim if result.is_cut_short { evidence.can_be_covered(theory) }
   claim if result.is_cut_short { limit < theory.is_assumable.count(is_marked => is_marked) }
 
   open = evidence.open_assumptions(theory)
@@ -349,26 +349,26 @@ fn Search.is_worth_a_trial(self, assumed: [Fact], holds: [Bool]) -> Bool {
 // have few candidates, or none.
 fn Search.candidates_by_trial(
   self,
-  courses: Branch,
+  branch: Branch,
   assumed: [Fact],
   is_open: [Bool],
   edit steps_left: Int,
 ) -> List<Fact> {
   proved require @evidence.allows(@theory, assumed) and @may_try(assumed, is_open)
-  proved require is_within(courses.may_give, @root.may_give)
-  claim @are_candidates(result, courses, assumed, is_open)
+  proved require is_within(branch.may_give, @root.may_give)
+  claim @are_candidates(result, branch, assumed, is_open)
   claim result.is_empty() or all_hold_in(@is_attainable, @evidence.seen)
 
-  fact = @trial(courses, assumed, is_open, edit steps_left)
-    else return @candidates_for_a_sign(courses, assumed, is_open)
+  fact = @trial(branch, assumed, is_open, edit steps_left)
+    else return @candidates_for_a_sign(branch, assumed, is_open)
 
   available = assumed + @theory.facts().filter(other => is_open[other])
   var found = List<Fact>()
-  parts = courses.parts(@theory, @evidence, assumed, fact)
+  parts = branch.parts(@theory, @evidence, assumed, fact)
   for at, part in parts {
     invariant @cover(found, parts[..at], assumed, is_open)
 
-    narrowed = part.within_reach_of(@theory, @evidence, available)
+    narrowed = part.limited_to(@theory, @evidence, available)
     if narrowed.settled(@theory, @evidence, assumed) is none { continue }
     found.extend(@candidates_by_trial(narrowed, assumed, is_open, edit steps_left))
   }
@@ -380,22 +380,22 @@ fn Search.candidates_by_trial(
 // if they do. It takes the causes furthest from a sign, since those have most to go wrong.
 fn Search.trial(
   self,
-  courses: Branch,
+  branch: Branch,
   assumed: [Fact],
   is_open: [Bool],
   edit steps_left: Int,
 ) -> Fact? {
-  proved require @may_try(assumed, is_open) and is_within(courses.may_give, @root.may_give)
+  proved require @may_try(assumed, is_open) and is_within(branch.may_give, @root.may_give)
 
   var set = copy assumed
   while steps_left > 0 {
     steps_left -= 1
-    match courses.judge(@theory, @evidence, set) {
+    match branch.judge(@theory, @evidence, set) {
       :fits(_) | :conflicts => break
       :turns_on(fact) => return fact
       :falls_short(holds) => {
-        links = @links_to_a_sign(courses, set, holds)
-        set.push(try links.last_where(fact => is_open[fact] and not courses.barred[fact]))
+        links = @links_to_a_sign(branch, set, holds)
+        set.push(try links.last_where(fact => is_open[fact] and not branch.barred[fact]))
       }
     }
   }
@@ -404,30 +404,29 @@ fn Search.trial(
 }
 
 // Returns the missing links of the first sign that doesn't hold.
-fn Search.links_to_a_sign(self, courses: Branch, assumed: [Fact], holds: [Bool]) -> List<Fact> {
-  proved require is_within_reach(@theory, @evidence, assumed, courses, holds)
-  proved require all_hold_in(@is_attainable, assumed)
-    and is_within(courses.may_give, @root.may_give)
+fn Search.links_to_a_sign(self, branch: Branch, assumed: [Fact], holds: [Bool]) -> List<Fact> {
+  proved require branch.is_fullest(@theory, @evidence, assumed, holds)
+  proved require all_hold_in(@is_attainable, assumed) and is_within(branch.may_give, @root.may_give)
 
   sign = @evidence.seen.first_where(fact => not holds[fact]) else panic("some sign is unexplained")
-  backward.missing_links(@theory, courses.may_give, holds, @is_attainable, [sign], courses.barred)
+  backward.missing_links(@theory, branch.may_give, holds, @is_attainable, [sign], branch.barred)
 }
 
 // Returns the open assumptions that could make one of these courses fit.
-fn Search.candidates_for(self, courses: Branch, assumed: [Fact], is_open: [Bool]) -> List<Fact> {
+fn Search.candidates_for(self, branch: Branch, assumed: [Fact], is_open: [Bool]) -> List<Fact> {
   proved require @evidence.allows(@theory, assumed) and @may_try(assumed, is_open)
-  proved require is_within(courses.may_give, @root.may_give)
-  claim @are_candidates(result, courses, assumed, is_open)
+  proved require is_within(branch.may_give, @root.may_give)
+  claim @are_candidates(result, branch, assumed, is_open)
   claim result.is_empty() or all_hold_in(@is_attainable, @evidence.seen)
 
-  match courses.judge(@theory, @evidence, assumed) {
+  match branch.judge(@theory, @evidence, assumed) {
     :fits(_) => panic("a set that fits isn't grown")
     :conflicts => []
-    :falls_short(_) if courses == @root => @candidates_for_a_sign(courses, assumed, is_open)
-    :falls_short(holds) => @candidates_by_effect(courses, assumed, holds, is_open)
+    :falls_short(_) if branch == @root => @candidates_for_a_sign(branch, assumed, is_open)
+    :falls_short(holds) => @candidates_by_effect(branch, assumed, holds, is_open)
     :turns_on(fact) => {
       var found = List<Fact>()
-      parts = courses.parts(@theory, @evidence, assumed, fact)
+      parts = branch.parts(@theory, @evidence, assumed, fact)
       for at, part in parts {
         invariant @cover(found, parts[..at], assumed, is_open)
 
@@ -443,23 +442,23 @@ fn Search.candidates_for(self, courses: Branch, assumed: [Fact], is_open: [Bool]
 // that would only cost another. So this looks at each such effect before it offers their causes.
 fn Search.candidates_by_effect(
   self,
-  courses: Branch,
+  branch: Branch,
   assumed: [Fact],
   holds: [Bool],
   is_open: [Bool],
 ) -> List<Fact> {
-  proved require is_within_reach(@theory, @evidence, assumed, courses, holds)
+  proved require branch.is_fullest(@theory, @evidence, assumed, holds)
   proved require @evidence.allows(@theory, assumed) and @may_try(assumed, is_open)
-  proved require is_within(courses.may_give, @root.may_give)
-  claim @are_candidates(result, courses, assumed, is_open)
+  proved require is_within(branch.may_give, @root.may_give)
+  claim @are_candidates(result, branch, assumed, is_open)
   claim result.is_empty() or all_hold_in(@is_attainable, @evidence.seen)
 
-  var rest = copy courses, found = List<Fact>()
-  for link in @links_to_a_sign(courses, assumed, holds) {
+  var rest = copy branch, found = List<Fact>()
+  for link in @links_to_a_sign(branch, assumed, holds) {
     invariant every fact in found { @is_candidate(fact, assumed, is_open) }
     invariant found.is_empty() or all_hold_in(@is_attainable, @evidence.seen)
     invariant every target: List<Fact>, course: List<Bool> {
-      if @fits_below(target, course, assumed, is_open) and courses.has(@theory, course) {
+      if @fits_below(target, course, assumed, is_open) and branch.has(@theory, course) {
         rest.has(@theory, course) or any fact in found { target.has(fact) }
       }
     }
@@ -486,20 +485,20 @@ fn without_repeats(facts: [Fact]) -> List<Fact> {
 // Returns the open assumptions that could help with the unexplained sign that has fewest of them.
 fn Search.candidates_for_a_sign(
   self,
-  courses: Branch,
+  branch: Branch,
   assumed: [Fact],
   is_open: [Bool],
 ) -> List<Fact> {
   proved require @evidence.allows(@theory, assumed) and @may_try(assumed, is_open)
-  proved require is_within(courses.may_give, @root.may_give)
-  claim @are_candidates(result, courses, assumed, is_open)
+  proved require is_within(branch.may_give, @root.may_give)
+  claim @are_candidates(result, branch, assumed, is_open)
   claim result.is_empty() or all_hold_in(@is_attainable, @evidence.seen)
 
-  fullest = courses.fullest(@theory, @evidence, assumed)
+  fullest = branch.fullest(@theory, @evidence, assumed)
   holds = fullest.holds
   if fullest.blocked is not none {
-    settled = courses.settled(@theory, @evidence, assumed) else return []
-    proof fullest_has_ordinary_effects(courses, @theory, @evidence, assumed, holds, settled)
+    settled = branch.settled(@theory, @evidence, assumed) else return []
+    proof fullest_has_ordinary_effects(branch, @theory, @evidence, assumed, holds, settled)
   }
 
   prove every fact: Fact {
@@ -510,27 +509,21 @@ fn Search.candidates_for_a_sign(
   for at, sign in @evidence.seen {
     invariant all_hold_in(@is_attainable, @evidence.seen[..at])
       or (fewest is some(best) and best.is_empty())
-    invariant if fewest is some(best) { @are_candidates(best, courses, assumed, is_open) }
+    invariant if fewest is some(best) { @are_candidates(best, branch, assumed, is_open) }
 
     if holds[sign] { continue }
-    links = backward.missing_links(
-      @theory,
-      courses.may_give,
-      holds,
-      @is_attainable,
-      [sign],
-      courses.barred,
-    )
+    links =
+      backward.missing_links(@theory, branch.may_give, holds, @is_attainable, [sign], branch.barred)
     candidates = links.filter(fact => is_open[fact])
     prove every target: List<Fact>, course: List<Bool> {
-      if @fits_below(target, course, assumed, is_open) and courses.has(@theory, course) {
+      if @fits_below(target, course, assumed, is_open) and branch.has(@theory, course) {
         any fact in candidates { target.has(fact) }
       }
     } by {
       backward.some_link_is_given(
         @theory,
-        courses.may_give,
-        courses.barred,
+        branch.may_give,
+        branch.barred,
         links,
         @evidence.known + target,
         course,
@@ -630,14 +623,14 @@ spec fn Search.is_candidate(self, fact: Fact, assumed: [Fact], is_open: [Bool]) 
 spec fn Search.are_candidates(
   self,
   facts: [Fact],
-  courses: Branch,
+  branch: Branch,
   assumed: [Fact],
   is_open: [Bool],
 ) -> Bool {
   facts.all_distinct(fact => fact)
     and (every fact in facts { @is_candidate(fact, assumed, is_open) })
     and every target: List<Fact>, course: List<Bool> {
-      if @fits_below(target, course, assumed, is_open) and courses.has(@theory, course) {
+      if @fits_below(target, course, assumed, is_open) and branch.has(@theory, course) {
         any fact in facts { target.has(fact) }
       }
     }
