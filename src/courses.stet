@@ -28,7 +28,7 @@ pub spec fn Branch.is_root(self, theory: Theory, evidence: Evidence) -> Bool {
   }
 }
 
-pub fn Branch.root(theory: Theory, evidence: Evidence) -> Branch {
+fn Branch.root(theory: Theory, evidence: Evidence) -> Branch {
   claim result.is_root(theory, evidence)
 
   // An effect that the case rules out by itself is withheld from the start.

@@ -9,14 +9,15 @@
 // split until each part lacks a sign, and any assumption that could help with a part is tried.
 // Before a deep search, a trial set is used to find such a conflict early.
 import ./backward
-import ./courses { Branch, fullest_has_each_course, fullest_has_ordinary_effects }
+import ./courses { Branch, Courses, fullest_has_ordinary_effects }
 import ./evidence {
-  Evidence, allows_part_of_course, harmless_change_fits, same_set_fits, limit_is_below_cause_count,
+  Evidence, allows_part_of_course, harmless_change_fits, limit_is_below_cause_count,
   order_is_ignored, stays_promising,
 }
 import ./logic {
   Fact, Theory, all_hold_in, holds_in, is_subset, is_within, more_follows, obeys, union_of,
 }
+import ./minimal
 
 pub data Findings {
   // Each is a set of assumptions in rising order, and the smallest sets come first.
@@ -45,16 +46,12 @@ pub spec fn size_to_match(found: [List<Fact>], limit: Int) -> Int {
 }
 
 type Search {
-  theory: read Theory,
-  evidence: read Evidence,
+  courses: Courses,
   limit: Size,
-  root: Branch,
-  is_harmless: List<Bool>,
-  is_attainable: List<Bool>,
+  is_attainable: List<Bool>,  // For each fact, whether all the open assumptions together give it.
 }
-  claim @root.is_root(@theory, @evidence) and @evidence.are_harmless(@theory, @is_harmless)
-  claim obeys(@is_attainable, @theory.rules, @root.may_give)
-    and all_hold_in(@is_attainable, @evidence.known)
+  claim obeys(@is_attainable, @courses.theory.rules, @courses.root.may_give)
+    and all_hold_in(@is_attainable, @courses.evidence.known)
 
 pub fn explain(theory: Theory, evidence: Evidence, limit: Size) -> Findings {
   claim every assumed in result.explanations {
@@ -80,16 +77,11 @@ pub fn explain(theory: Theory, evidence: Evidence, limit: Size) -> Findings {
 
   open = evidence.open_assumptions(theory)
   is_open = theory.marks(open)
-  root = Branch.root(theory, evidence)
-  is_harmless = evidence.harmless_facts(theory)
-  is_attainable = evidence.predict(theory, open, root.may_give).holds
+  courses = Courses(theory, evidence)
+  is_attainable = courses.predict(open, courses.root.may_give).holds
 
   var findings = Findings {}
-  Search { theory, evidence, limit, root, is_harmless, is_attainable }.grow(
-    [],
-    is_open,
-    edit findings,
-  )
+  Search { courses, limit, is_attainable }.grow([], is_open, edit findings)
   findings.sort()
   prove every listed in findings.explanations {
     every target: List<Fact> {
@@ -115,7 +107,7 @@ fn Findings.sort(edit self) {
 // Adds the explanations that consist of `assumed` and any facts that are still open.
 fn Search.grow(self, assumed: [Fact], is_open: [Bool], edit findings: Findings) {
   proved require assumed.size <= @limit
-  proved require @evidence.is_promising(@theory, assumed)
+  proved require @courses.evidence.is_promising(@courses.theory, assumed)
   proved require @may_try(assumed, is_open)
   proved require @is_sound(findings)
   proved require assumed.all_distinct(fact => fact)
@@ -132,12 +124,14 @@ fn Search.grow(self, assumed: [Fact], is_open: [Bool], edit findings: Findings) 
     }
   }
 
-  if @can_fit(assumed) {
-    if @needs_each(assumed) {
+  theory = @courses.theory
+  evidence = @courses.evidence
+  if @courses.any_fits(assumed) {
+    if minimal.needs_each(@courses, assumed) {
       sorted = assumed.sorted()
 
       // Without this step, the proof takes a much longer search.
-      proof order_is_ignored(@evidence, @theory, assumed, sorted)
+      proof order_is_ignored(evidence, theory, assumed, sorted)
       findings.explanations.push(sorted)
     }
 
@@ -146,18 +140,18 @@ fn Search.grow(self, assumed: [Fact], is_open: [Bool], edit findings: Findings) 
 
   // More assumptions only predict more, so they can't mend a conflict that every course has.
   prove every target: List<Fact>, course: List<Bool> {
-    if is_subset(assumed, target) and @evidence.fits(@theory, target, course) {
-      @evidence.allows(@theory, assumed)
+    if is_subset(assumed, target) and evidence.fits(theory, target, course) {
+      evidence.allows(theory, assumed)
     }
   } by {
-    allows_part_of_course(@evidence, @theory, target, course, assumed)
+    allows_part_of_course(evidence, theory, target, course, assumed)
   }
 
-  if @evidence.conflict_with(@theory, @predict(assumed)) is not none { return }
+  if evidence.conflict_with(theory, @courses.predict(assumed, []).holds) is not none { return }
 
   if assumed.size >= @limit {
     if not findings.is_cut_short and @candidates(assumed, is_open).first() is some(fact) {
-      prove @evidence.could_help(@theory, assumed, fact)
+      prove evidence.could_help(theory, assumed, fact)
       findings.is_cut_short = true
     }
 
@@ -197,7 +191,7 @@ fn Search.grow(self, assumed: [Fact], is_open: [Bool], edit findings: Findings) 
           and any tried in candidates[..at] { listed.has(tried) })
     }
 
-    proof stays_promising(@evidence, @theory, assumed, fact)
+    proof stays_promising(evidence, theory, assumed, fact)
     is_still_open[fact] = false
     @grow(assumed + [fact], is_still_open, edit findings)
   }
@@ -205,24 +199,25 @@ fn Search.grow(self, assumed: [Fact], is_open: [Bool], edit findings: Findings) 
 
 spec fn Search.is_sound(self, findings: Findings) -> Bool {
   (every assumed in findings.explanations {
-    @evidence.has_explanation(@theory, assumed) and assumed.size <= @limit
+    @courses.evidence.has_explanation(@courses.theory, assumed) and assumed.size <= @limit
   })
     and (not findings.is_cut_short
-      or (@evidence.outgrows(@theory, @limit) and all_hold_in(@is_attainable, @evidence.seen)))
+      or (@courses.evidence.outgrows(@courses.theory, @limit)
+        and all_hold_in(@is_attainable, @courses.evidence.seen)))
 }
 
 // What has been assumed and what's still open are attainable, and nothing open is ruled out.
 spec fn Search.may_try(self, assumed: [Fact], is_open: [Bool]) -> Bool {
   all_hold_in(@is_attainable, assumed) and every fact: Fact {
     if holds_in(is_open, fact) {
-      holds_in(@is_attainable, fact) and @evidence.may_assume(@theory, fact)
+      holds_in(@is_attainable, fact) and @courses.evidence.may_assume(@courses.theory, fact)
     }
   }
 }
 
 // The target is an explanation that this branch of the search is responsible for.
 spec fn Search.is_below(self, target: [Fact], assumed: [Fact], is_open: [Bool]) -> Bool {
-  @evidence.has_explanation(@theory, target)
+  @courses.evidence.has_explanation(@courses.theory, target)
     and is_subset(assumed, target)
     and every fact in target { assumed.has(fact) or holds_in(is_open, fact) }
 }
@@ -239,11 +234,11 @@ spec fn Search.fits_below(
 
   claim if result {
     is_subset(assumed, target)
-      and @evidence.fits(@theory, target, course)
+      and @courses.evidence.fits(@courses.theory, target, course)
       and all_hold_in(course, assumed)
   }
 
-  @is_below(target, assumed, is_open) and @evidence.fits(@theory, target, course)
+  @is_below(target, assumed, is_open) and @courses.evidence.fits(@courses.theory, target, course)
 }
 
 proof fn proper_subset_is_smaller(part: [Fact], whole: [Fact]) {
@@ -253,72 +248,14 @@ proof fn proper_subset_is_smaller(part: [Fact], whole: [Fact]) {
   pigeonhole(part, fact => fact, whole)
 }
 
-fn Search.predict(self, assumed: [Fact], gives: [Bool] = []) -> List<Bool> {
-  @evidence.predict(@theory, assumed, gives).holds
-}
-
-fn Search.can_fit(self, assumed: [Fact]) -> Bool {
-  claim result == @evidence.can_fit(@theory, assumed)
-
-  @root.find(@theory, @evidence, assumed) is not none
-}
-
-fn Search.needs_each(self, assumed: [Fact]) -> Bool {
-  proved require assumed.all_distinct(fact => fact)
-  claim result == @evidence.needs_all_of(@theory, assumed)
-
-  not @can_drop_from(assumed, assumed)
-}
-
-// Says whether a course fits without one or more of the optional assumptions. It isn't enough to
-// drop one at a time, since each of two may conflict with the course that the rest would take.
-fn Search.can_drop_from(self, assumed: [Fact], optional: [Fact]) -> Bool {
-  proved require is_subset(optional, assumed) and optional.all_distinct(fact => fact)
-  claim if result { not @evidence.needs_all_of(@theory, assumed) }
-  claim result or every fewer: List<Fact> {
-    if @is_fitting_part(fewer, assumed, optional) { is_subset(optional, fewer) }
-  }
-
-  for at, fact in optional {
-    invariant every fewer: List<Fact> {
-      if @is_fitting_part(fewer, assumed, optional) { is_subset(optional[..at], fewer) }
-    }
-
-    others = assumed.filter(other => other != fact)
-    prove every fewer: List<Fact> {
-      if @is_fitting_part(fewer, assumed, optional) and not fewer.has(fact) {
-        @is_fitting_part(fewer, others, optional[at + 1..])
-          and @evidence.is_covered_by(@theory, others, @root.may_give)
-          and (@evidence.can_fit(@theory, others) or not is_subset(optional[at + 1..], fewer))
-      }
-    } by {
-      fullest_has_each_course(@root, @theory, @evidence, fewer)
-      prove @evidence.is_covered_by(@theory, fewer, @root.may_give)
-      if is_subset(others, fewer) { same_set_fits(@evidence, @theory, fewer, others) }
-    }
-
-    if not @evidence.is_explained_by(@predict(others, @root.may_give)) { continue }
-    if @can_fit(others) or @can_drop_from(others, optional[at + 1..]) { return true }
-  }
-
-  false
-}
-
-// It fits, and has all that's assumed, apart from some that's optional.
-spec fn Search.is_fitting_part(self, part: [Fact], assumed: [Fact], optional: [Fact]) -> Bool {
-  @evidence.can_fit(@theory, part)
-    and is_subset(part, assumed)
-    and every fact in assumed { part.has(fact) or optional.has(fact) }
-}
-
 // Returns open assumptions of which the branch needs at least one, and as few as it can find.
 fn Search.candidates(self, assumed: [Fact], is_open: [Bool]) -> List<Fact> {
-  proved require @evidence.allows(@theory, assumed) and @may_try(assumed, is_open)
-  claim @are_candidates(result, @root, assumed, is_open)
-  claim result.is_empty() or all_hold_in(@is_attainable, @evidence.seen)
+  proved require @courses.evidence.allows(@courses.theory, assumed) and @may_try(assumed, is_open)
+  claim @are_candidates(result, @courses.root, assumed, is_open)
+  claim result.is_empty() or all_hold_in(@is_attainable, @courses.evidence.seen)
 
-  var fewest = @candidates_for(@root, assumed, is_open)
-  holds = @predict(assumed, @root.may_give)
+  var fewest = @candidates_for(@courses.root, assumed, is_open)
+  holds = @courses.predict(assumed, @courses.root.may_give).holds
   for fact in assumed {
     if @candidates_to_join(fact, assumed, holds, is_open) is some(facts)
         and facts.size <= fewest.size {
@@ -329,7 +266,7 @@ fn Search.candidates(self, assumed: [Fact], is_open: [Bool]) -> List<Fact> {
   if @is_worth_a_trial(assumed, holds) {
     // This is only a shortcut, so it gets about as many steps as the next two levels would take.
     var steps_left: Int = fewest.size * fewest.size
-    facts = @candidates_by_trial(@root, assumed, is_open, edit steps_left)
+    facts = @candidates_by_trial(@courses.root, assumed, is_open, edit steps_left)
     if facts.size < fewest.size { fewest = facts }
   }
 
@@ -339,9 +276,9 @@ fn Search.candidates(self, assumed: [Fact], is_open: [Bool]) -> List<Fact> {
 // A sign is still missing, there's room for a deep search, and sometimes effects might conflict.
 fn Search.is_worth_a_trial(self, assumed: [Fact], holds: [Bool]) -> Bool {
   @limit - assumed.size >= 3
-    and not @evidence.is_explained_by(holds)
-    and @root.may_give.has(true)
-    and @evidence.conflict_with(@theory, @is_attainable) is not none
+    and not @courses.evidence.is_explained_by(holds)
+    and @courses.root.may_give.has(true)
+    and @courses.evidence.conflict_with(@courses.theory, @is_attainable) is not none
 }
 
 // A conflict that only shows once every sign is covered would be met again in each set that covers
@@ -354,22 +291,24 @@ fn Search.candidates_by_trial(
   is_open: [Bool],
   edit steps_left: Int,
 ) -> List<Fact> {
-  proved require @evidence.allows(@theory, assumed) and @may_try(assumed, is_open)
-  proved require is_within(branch.may_give, @root.may_give)
+  proved require @courses.evidence.allows(@courses.theory, assumed) and @may_try(assumed, is_open)
+  proved require is_within(branch.may_give, @courses.root.may_give)
   claim @are_candidates(result, branch, assumed, is_open)
-  claim result.is_empty() or all_hold_in(@is_attainable, @evidence.seen)
+  claim result.is_empty() or all_hold_in(@is_attainable, @courses.evidence.seen)
 
+  theory = @courses.theory
+  evidence = @courses.evidence
   fact = @trial(branch, assumed, is_open, edit steps_left)
     else return @candidates_for_a_sign(branch, assumed, is_open)
 
-  available = assumed + @theory.facts().filter(other => is_open[other])
+  available = assumed + theory.facts().filter(other => is_open[other])
   var found = List<Fact>()
-  parts = branch.parts(@theory, @evidence, assumed, fact)
+  parts = branch.parts(theory, evidence, assumed, fact)
   for at, part in parts {
     invariant @cover(found, parts[..at], assumed, is_open)
 
-    narrowed = part.limited_to(@theory, @evidence, available)
-    if narrowed.settled(@theory, @evidence, assumed) is none { continue }
+    narrowed = part.limited_to(theory, evidence, available)
+    if narrowed.settled(theory, evidence, assumed) is none { continue }
     found.extend(@candidates_by_trial(narrowed, assumed, is_open, edit steps_left))
   }
 
@@ -385,12 +324,12 @@ fn Search.trial(
   is_open: [Bool],
   edit steps_left: Int,
 ) -> Fact? {
-  proved require @may_try(assumed, is_open) and is_within(branch.may_give, @root.may_give)
+  proved require @may_try(assumed, is_open) and is_within(branch.may_give, @courses.root.may_give)
 
   var set = copy assumed
   while steps_left > 0 {
     steps_left -= 1
-    match branch.judge(@theory, @evidence, set) {
+    match branch.judge(@courses.theory, @courses.evidence, set) {
       :fits(_) | :conflicts => break
       :turns_on(fact) => return fact
       :falls_short(holds) => {
@@ -405,28 +344,37 @@ fn Search.trial(
 
 // Returns the missing links of the first sign that doesn't hold.
 fn Search.links_to_a_sign(self, branch: Branch, assumed: [Fact], holds: [Bool]) -> List<Fact> {
-  proved require branch.is_fullest(@theory, @evidence, assumed, holds)
-  proved require all_hold_in(@is_attainable, assumed) and is_within(branch.may_give, @root.may_give)
+  proved require branch.is_fullest(@courses.theory, @courses.evidence, assumed, holds)
+  proved require all_hold_in(@is_attainable, assumed)
+    and is_within(branch.may_give, @courses.root.may_give)
 
-  sign = @evidence.seen.first_where(fact => not holds[fact]) else panic("some sign is unexplained")
-  backward.missing_links(@theory, branch.may_give, holds, @is_attainable, [sign], branch.barred)
+  sign = @courses.evidence.seen.first_where(fact => not holds[fact])
+    else panic("some sign is unexplained")
+  backward.missing_links(
+    @courses.theory,
+    branch.may_give,
+    holds,
+    @is_attainable,
+    [sign],
+    branch.barred,
+  )
 }
 
 // Returns the open assumptions that could make one of these courses fit.
 fn Search.candidates_for(self, branch: Branch, assumed: [Fact], is_open: [Bool]) -> List<Fact> {
-  proved require @evidence.allows(@theory, assumed) and @may_try(assumed, is_open)
-  proved require is_within(branch.may_give, @root.may_give)
+  proved require @courses.evidence.allows(@courses.theory, assumed) and @may_try(assumed, is_open)
+  proved require is_within(branch.may_give, @courses.root.may_give)
   claim @are_candidates(result, branch, assumed, is_open)
-  claim result.is_empty() or all_hold_in(@is_attainable, @evidence.seen)
+  claim result.is_empty() or all_hold_in(@is_attainable, @courses.evidence.seen)
 
-  match branch.judge(@theory, @evidence, assumed) {
+  match branch.judge(@courses.theory, @courses.evidence, assumed) {
     :fits(_) => panic("a set that fits isn't grown")
     :conflicts => []
-    :falls_short(_) if branch == @root => @candidates_for_a_sign(branch, assumed, is_open)
+    :falls_short(_) if branch == @courses.root => @candidates_for_a_sign(branch, assumed, is_open)
     :falls_short(holds) => @candidates_by_effect(branch, assumed, holds, is_open)
     :turns_on(fact) => {
       var found = List<Fact>()
-      parts = branch.parts(@theory, @evidence, assumed, fact)
+      parts = branch.parts(@courses.theory, @courses.evidence, assumed, fact)
       for at, part in parts {
         invariant @cover(found, parts[..at], assumed, is_open)
 
@@ -447,25 +395,25 @@ fn Search.candidates_by_effect(
   holds: [Bool],
   is_open: [Bool],
 ) -> List<Fact> {
-  proved require branch.is_fullest(@theory, @evidence, assumed, holds)
-  proved require @evidence.allows(@theory, assumed) and @may_try(assumed, is_open)
-  proved require is_within(branch.may_give, @root.may_give)
+  proved require branch.is_fullest(@courses.theory, @courses.evidence, assumed, holds)
+  proved require @courses.evidence.allows(@courses.theory, assumed) and @may_try(assumed, is_open)
+  proved require is_within(branch.may_give, @courses.root.may_give)
   claim @are_candidates(result, branch, assumed, is_open)
-  claim result.is_empty() or all_hold_in(@is_attainable, @evidence.seen)
+  claim result.is_empty() or all_hold_in(@is_attainable, @courses.evidence.seen)
 
   var rest = copy branch, found = List<Fact>()
   for link in @links_to_a_sign(branch, assumed, holds) {
     invariant every fact in found { @is_candidate(fact, assumed, is_open) }
-    invariant found.is_empty() or all_hold_in(@is_attainable, @evidence.seen)
+    invariant found.is_empty() or all_hold_in(@is_attainable, @courses.evidence.seen)
     invariant every target: List<Fact>, course: List<Bool> {
-      if @fits_below(target, course, assumed, is_open) and branch.has(@theory, course) {
-        rest.has(@theory, course) or any fact in found { target.has(fact) }
+      if @fits_below(target, course, assumed, is_open) and branch.has(@courses.theory, course) {
+        rest.has(@courses.theory, course) or any fact in found { target.has(fact) }
       }
     }
 
-    if @is_harmless[link] or not rest.may_give[link] { continue }
+    if @courses.is_harmless[link] or not rest.may_give[link] { continue }
     (given, withheld) = rest.split(link)
-    if given.without_rivals(@theory, @evidence, assumed) is some(narrowed) {
+    if given.without_rivals(@courses.theory, @courses.evidence, assumed) is some(narrowed) {
       found.extend(@candidates_for_a_sign(narrowed, assumed, is_open))
     }
 
@@ -489,43 +437,45 @@ fn Search.candidates_for_a_sign(
   assumed: [Fact],
   is_open: [Bool],
 ) -> List<Fact> {
-  proved require @evidence.allows(@theory, assumed) and @may_try(assumed, is_open)
-  proved require is_within(branch.may_give, @root.may_give)
+  proved require @courses.evidence.allows(@courses.theory, assumed) and @may_try(assumed, is_open)
+  proved require is_within(branch.may_give, @courses.root.may_give)
   claim @are_candidates(result, branch, assumed, is_open)
-  claim result.is_empty() or all_hold_in(@is_attainable, @evidence.seen)
+  claim result.is_empty() or all_hold_in(@is_attainable, @courses.evidence.seen)
 
-  fullest = branch.fullest(@theory, @evidence, assumed)
+  theory = @courses.theory
+  evidence = @courses.evidence
+  fullest = branch.fullest(theory, evidence, assumed)
   holds = fullest.holds
   if fullest.blocked is not none {
-    settled = branch.settled(@theory, @evidence, assumed) else return []
-    proof fullest_has_ordinary_effects(branch, @theory, @evidence, assumed, holds, settled)
+    settled = branch.settled(theory, evidence, assumed) else return []
+    proof fullest_has_ordinary_effects(branch, theory, evidence, assumed, holds, settled)
   }
 
   prove every fact: Fact {
-    if @evidence.predicts(@theory, assumed, fact) { holds_in(holds, fact) }
+    if evidence.predicts(theory, assumed, fact) { holds_in(holds, fact) }
   }
 
   var fewest: List<Fact>? = none
-  for at, sign in @evidence.seen {
-    invariant all_hold_in(@is_attainable, @evidence.seen[..at])
+  for at, sign in evidence.seen {
+    invariant all_hold_in(@is_attainable, evidence.seen[..at])
       or (fewest is some(best) and best.is_empty())
     invariant if fewest is some(best) { @are_candidates(best, branch, assumed, is_open) }
 
     if holds[sign] { continue }
     links =
-      backward.missing_links(@theory, branch.may_give, holds, @is_attainable, [sign], branch.barred)
+      backward.missing_links(theory, branch.may_give, holds, @is_attainable, [sign], branch.barred)
     candidates = links.filter(fact => is_open[fact])
     prove every target: List<Fact>, course: List<Bool> {
-      if @fits_below(target, course, assumed, is_open) and branch.has(@theory, course) {
+      if @fits_below(target, course, assumed, is_open) and branch.has(theory, course) {
         any fact in candidates { target.has(fact) }
       }
     } by {
       backward.some_link_is_given(
-        @theory,
+        theory,
         branch.may_give,
         branch.barred,
         links,
-        @evidence.known + target,
+        evidence.known + target,
         course,
         sign,
       )
@@ -547,40 +497,44 @@ fn Search.candidates_to_join(
   holds: [Bool],
   is_open: [Bool],
 ) -> List<Fact>? {
-  proved require @evidence.is_prediction(@theory, assumed, @root.may_give, holds)
-  proved require @evidence.allows(@theory, assumed) and @may_try(assumed, is_open)
+  proved require @courses.evidence.is_prediction(
+    @courses.theory, assumed, @courses.root.may_give, holds,
+  )
+  proved require @courses.evidence.allows(@courses.theory, assumed) and @may_try(assumed, is_open)
   proved require assumed.has(assumption)
-  claim if result is some(facts) { @are_candidates(facts, @root, assumed, is_open) }
+  claim if result is some(facts) { @are_candidates(facts, @courses.root, assumed, is_open) }
 
+  theory = @courses.theory
+  evidence = @courses.evidence
   others = assumed.filter(other => other != assumption)
-  holds_anyway = @predict(others, @is_harmless)
-  if @evidence.seen.any(sign => holds[sign] and not holds_anyway[sign]) { return none }
+  holds_anyway = @courses.predict(others, @courses.is_harmless).holds
+  if evidence.seen.any(sign => holds[sign] and not holds_anyway[sign]) { return none }
 
-  gives = @root.may_give
-  wanted = backward.all_causes(@theory, @evidence.seen.filter(sign => not holds[sign]))
-  partners = backward.missing_partners(@theory, gives, holds, holds_anyway, @is_attainable, wanted)
-  links = backward.missing_links(@theory, gives, holds, @is_attainable, partners)
+  gives = @courses.root.may_give
+  wanted = backward.all_causes(theory, evidence.seen.filter(sign => not holds[sign]))
+  partners = backward.missing_partners(theory, gives, holds, holds_anyway, @is_attainable, wanted)
+  links = backward.missing_links(theory, gives, holds, @is_attainable, partners)
   prove is_subset(links, wanted.keys())
   prove every link in links {
-    any sign in @evidence.seen {
-      not holds_in(holds, sign) and logic.leads_to(@theory.rules, link, sign)
+    any sign in evidence.seen {
+      not holds_in(holds, sign) and logic.leads_to(theory.rules, link, sign)
     }
   }
 
   prove every target: List<Fact>, course: List<Bool> {
     if @fits_below(target, course, assumed, is_open) {
-      any fact in @evidence.known + target { links.has(fact) }
+      any fact in evidence.known + target { links.has(fact) }
     }
   } by {
-    prove @evidence.needs_all_of(@theory, target) and @root.has(@theory, course)
+    prove evidence.needs_all_of(theory, target) and @courses.root.has(theory, course)
     fewer = target.filter(other => other != assumption)
     prove is_subset(others, fewer) and is_subset(fewer, target) and not is_subset(target, fewer)
-    prove not @evidence.can_fit(@theory, fewer)
+    prove not evidence.can_fit(theory, fewer)
     prove holds_in(holds, assumption)
     fits_without_links(
-      @evidence,
-      @theory,
-      @is_harmless,
+      evidence,
+      theory,
+      @courses.is_harmless,
       gives,
       others,
       holds,
@@ -594,12 +548,12 @@ fn Search.candidates_to_join(
   }
 
   prove every fact: Fact {
-    if @evidence.predicts(@theory, assumed, fact) { holds_in(holds, fact) }
+    if evidence.predicts(theory, assumed, fact) { holds_in(holds, fact) }
   } by {
-    more_follows(@theory.rules, @evidence.known + assumed, [], @evidence.known + assumed, gives)
+    more_follows(theory.rules, evidence.known + assumed, [], evidence.known + assumed, gives)
   }
 
-  prove all_hold_in(holds, @evidence.known + assumed)
+  prove all_hold_in(holds, evidence.known + assumed)
   candidates = links.filter(fact => is_open[fact])
   prove every fact in candidates { @is_candidate(fact, assumed, is_open) }
   prove every target: List<Fact>, course: List<Bool> {
@@ -615,7 +569,9 @@ fn Search.candidates_to_join(
 }
 
 spec fn Search.is_candidate(self, fact: Fact, assumed: [Fact], is_open: [Bool]) -> Bool {
-  holds_in(is_open, fact) and not assumed.has(fact) and @evidence.could_help(@theory, assumed, fact)
+  holds_in(is_open, fact)
+    and not assumed.has(fact)
+    and @courses.evidence.could_help(@courses.theory, assumed, fact)
 }
 
 // Each is new and open, and every explanation below this set has one of them, if it fits by one of
@@ -630,7 +586,7 @@ spec fn Search.are_candidates(
   facts.all_distinct(fact => fact)
     and (every fact in facts { @is_candidate(fact, assumed, is_open) })
     and every target: List<Fact>, course: List<Bool> {
-      if @fits_below(target, course, assumed, is_open) and branch.has(@theory, course) {
+      if @fits_below(target, course, assumed, is_open) and branch.has(@courses.theory, course) {
         any fact in facts { target.has(fact) }
       }
     }
@@ -645,10 +601,10 @@ spec fn Search.cover(
   is_open: [Bool],
 ) -> Bool {
   (every fact in facts { @is_candidate(fact, assumed, is_open) })
-    and (facts.is_empty() or all_hold_in(@is_attainable, @evidence.seen))
+    and (facts.is_empty() or all_hold_in(@is_attainable, @courses.evidence.seen))
     and every target: List<Fact>, course: List<Bool> {
       if @fits_below(target, course, assumed, is_open)
-          and (any part in parts { part.has(@theory, course) }) {
+          and (any part in parts { part.has(@courses.theory, course) }) {
         any fact in facts { target.has(fact) }
       }
     }
