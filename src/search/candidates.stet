@@ -41,19 +41,24 @@ fn Search.causes_of_a_fit(self, branch: Branch, assumed: [Fact], is_open: [Bool]
   match branch.judge(@courses.theory, @courses.evidence, assumed) {
     :fits(_) => panic("a set that fits isn't grown")
     :conflicts => []
+    // The shortcut is for a sign that was lost to a conflict. The root hasn't been split on one, so
+    // its sign just lacks a cause. Narrowing here too would change which searches are cut short.
     :falls_short(_) if branch == @courses.root => @causes_of_a_sign(branch, assumed, is_open)
     :falls_short(holds) => @narrow_by_effect(branch, assumed, holds, is_open)
     :turns_on(fact) => {
-      var found = List<Fact>()
       parts = branch.parts(@courses.theory, @courses.evidence, assumed, fact)
-      for at, part in parts {
-        invariant @cover(found, parts[..at], assumed, is_open)
-
-        found.extend(@causes_of_a_fit(part, assumed, is_open))
-      }
-
-      without_repeats(found)
+      across(parts, part => @causes_of_a_fit(part, assumed, is_open))
     }
+  }
+}
+
+// Joins the candidates that are chosen for each part of a branch.
+inline fn across(parts: [Branch], choose: fn(Branch) -> List<Fact>) -> List<Fact> {
+  match parts {
+    [] => []
+    [only] => choose(only)
+    [having, lacking] => without_repeats(choose(having) + choose(lacking))
+    else => panic("a branch is only split in two")
   }
 }
 
@@ -135,24 +140,6 @@ spec fn Search.are_candidates(
     and (every fact in facts { @is_candidate(fact, assumed, is_open) })
     and every target: List<Fact>, course: List<Bool> {
       if @fits_below(target, course, assumed, is_open) and branch.has(@courses.theory, course) {
-        any fact in facts { target.has(fact) }
-      }
-    }
-}
-
-// The same holds for each of these parts, though a candidate may be repeated.
-spec fn Search.cover(
-  self,
-  facts: [Fact],
-  parts: [Branch],
-  assumed: [Fact],
-  is_open: [Bool],
-) -> Bool {
-  (every fact in facts { @is_candidate(fact, assumed, is_open) })
-    and (facts.is_empty() or all_hold_in(@is_attainable, @courses.evidence.seen))
-    and every target: List<Fact>, course: List<Bool> {
-      if @fits_below(target, course, assumed, is_open)
-          and (any part in parts { part.has(@courses.theory, course) }) {
         any fact in facts { target.has(fact) }
       }
     }

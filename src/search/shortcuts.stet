@@ -92,17 +92,11 @@ fn Search.narrow_by_trial(
     else return @causes_of_a_sign(branch, assumed, is_open)
 
   available = assumed + theory.facts().filter(other => is_open[other])
-  var found = List<Fact>()
-  parts = branch.parts(theory, evidence, assumed, fact)
-  for at, part in parts {
-    invariant @cover(found, parts[..at], assumed, is_open)
-
+  across(branch.parts(theory, evidence, assumed, fact), part => {
     narrowed = part.limited_to(theory, evidence, available)
-    if narrowed.settled(theory, evidence, assumed) is none { continue }
-    found.extend(@narrow_by_trial(narrowed, assumed, is_open, edit steps_left))
-  }
-
-  without_repeats(found)
+    if narrowed.settled(theory, evidence, assumed) is none { return List<Fact>() }
+    @narrow_by_trial(narrowed, assumed, is_open, edit steps_left)
+  })
 }
 
 // Adds assumptions until the signs are covered, and returns a fact in the conflict that they meet,
