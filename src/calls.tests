@@ -189,7 +189,7 @@ pub fn Call.expect_report(self, report: Str) {
     heading = "The case contradicts the rules, whatever is assumed: - "
     @expect_reason([], (unread.pop() else "").trim_prefix(heading))
   } else {
-    if not @ruled_out().is_empty() { @expect_ruled_out(unread.pop() else "") }
+    if not @ruled_out_causes().is_empty() { @expect_ruled_out(unread.pop() else "") }
     if @circumstances_paragraph() is some(paragraph) { expect unread.pop() == paragraph }
     if explanations.is_empty() and not is_cut_short { expect unread.pop() == @dead_end_paragraph() }
   }
@@ -266,7 +266,7 @@ fn Call.relevant(self) -> Set<Fact> {
   consequences(backward, @world.evidence.seen)
 }
 
-fn Call.ruled_out(self) -> List<Fact> {
+fn Call.ruled_out_causes(self) -> List<Fact> {
   @world.assumable.filter(fact => {
     @relevant().has(fact)
       and not @world.evidence.absent.has(fact)
@@ -276,8 +276,8 @@ fn Call.ruled_out(self) -> List<Fact> {
 
 fn Call.expect_ruled_out(self, paragraph: Str) {
   items = paragraph.split_text(" - ").list()
-  expect items[0] == "Ruled out:" and items.size == 1 + @ruled_out().size
-  for index, fact in @ruled_out() {
+  expect items[0] == "Ruled out:" and items.size == 1 + @ruled_out_causes().size
+  for index, fact in @ruled_out_causes() {
     (name, reason) = items[index + 1].cut_text(": ")
     expect name == fact_names[fact][..]
     @expect_reason([fact], reason else "")
@@ -338,7 +338,7 @@ fn Call.circumstances_paragraph(self) -> Text? {
   touching = @world.exclusions.filter(exclusion => exclusion.facts.any(fact => relevant.has(fact)))
   missing = @facts.filter(fact => {
     rules_out =
-      not @lost(@explanations(), fact).is_empty() and @world.allows(evidence.seen + [fact])
+      not @refuted(@explanations(), fact).is_empty() and @world.allows(evidence.seen + [fact])
     (relevant.has(fact) or touching.any(exclusion => exclusion.facts.has(fact)) or rules_out)
       and @is_unknown_circumstance(fact)
   })
@@ -393,7 +393,7 @@ fn Call.kept(self, explanations: [List<Fact>], fact: Fact, is_seen: Bool) -> Lis
 }
 
 // Returns the numbers of the explanations that conflict with the fact.
-fn Call.lost(self, explanations: [List<Fact>], fact: Fact) -> List<Int> {
+fn Call.refuted(self, explanations: [List<Fact>], fact: Fact) -> List<Int> {
   List
     .filled_by(explanations.size, index => index + 1)
     .filter(number => not @world.fits(explanations[number - 1] + [fact]))
@@ -402,7 +402,7 @@ fn Call.lost(self, explanations: [List<Fact>], fact: Fact) -> List<Int> {
 // Returns how many explanations a yes leaves, and how many a no does.
 fn Call.counts(self, explanations: [List<Fact>], fact: Fact) -> List<Int> {
   (yes, no) = (@kept(explanations, fact, true).size, @kept(explanations, fact, false).size)
-  [if yes > 0 { yes } else { explanations.size - @lost(explanations, fact).size }, no]
+  [if yes > 0 { yes } else { explanations.size - @refuted(explanations, fact).size }, no]
 }
 
 fn Call.numbered(self, kept: [Int]) -> Text {
@@ -466,8 +466,8 @@ fn Call.question_paragraph(self, explanations: [List<Fact>]) -> Text? {
   }) else return none
 
   (yes, no) = (@kept(explanations, best, true), @kept(explanations, best, false))
-  lost = @lost(explanations, best)
-  caveat = if (no.is_empty() or lost.size == explanations.size) and explanations.size > 1 {
+  refuted = @refuted(explanations, best)
+  caveat = if (no.is_empty() or refuted.size == explanations.size) and explanations.size > 1 {
     "Nothing that's left to ask separates these, but one question tests them all. "
   } else {
     ""
@@ -480,7 +480,12 @@ fn Call.question_paragraph(self, explanations: [List<Fact>]) -> Text? {
     "known"
   }
 
-  after_yes = if yes.is_empty() { "rules out {@numbered(lost)}" } else { "keeps {@numbered(yes)}" }
+  after_yes = if yes.is_empty() {
+    "rules out {@numbered(refuted)}"
+  } else {
+    "keeps {@numbered(yes)}"
+  }
+
   "{caveat}Next question: {@question_about(best)}"
     + " Yes ({heading}: {name}) {after_yes} No (absent: {name}) keeps {@numbered(no)}"
 }

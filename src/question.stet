@@ -86,22 +86,22 @@ pub fn next_question(
 
   // What they can all give conflicts with none of them.
   prove every fact in unasked {
-    if yes[fact] == total { opponents(theory, evidence, explanations, fact) == 0 }
+    if yes[fact] == total { refuted_by_yes(theory, evidence, explanations, fact) == 0 }
   } by {
     prove every assumed in explanations { evidence.can_fit(theory, assumed + [fact]) } by {
       possible_fact_fits(theory, evidence, assumed, fact)
     }
   }
 
-  vetoes = count_conflicts(theory, evidence, explanations, unasked.filter(fact => yes[fact] == 0))
+  refuted = count_refuted(theory, evidence, explanations, unasked.filter(fact => yes[fact] == 0))
   is_foregone = evidence.predict(theory, evidence.seen).holds
   unasked
-    .filter(fact => no[fact] < total or vetoes[fact] > 0)
-    .min_by(fact => (max(vetoes[fact], total - vetoes[fact]), is_foregone[fact], yes[fact] == 0))
+    .filter(fact => no[fact] < total or refuted[fact] > 0)
+    .min_by(fact => (max(refuted[fact], total - refuted[fact]), is_foregone[fact], yes[fact] == 0))
 }
 
-// Returns the numbers of the explanations that can't stand if the fact holds, counting from 1.
-fn ruled_out_by(
+// Returns the numbers of the explanations that a yes refutes, counting from 1.
+fn numbers_refuted(
   theory: Theory,
   evidence: Evidence,
   explanations: [List<Fact>],
@@ -126,13 +126,13 @@ fn ruled_out_by(
 pub data Split {
   if_seen: List<Int> = [],
   if_absent: List<Int> = [],
-  ruled_out: List<Int> = [],  // If none could give the fact, those that conflict with it.
+  refuted: List<Int> = [],  // If none could give the fact, those that a yes refutes.
 }
 
 pub fn split(theory: Theory, evidence: Evidence, explanations: [List<Fact>], fact: Fact) -> Split {
   claim result.sorts(theory, evidence, explanations, fact)
   claim if result.if_seen.is_empty() {
-    result.ruled_out == ruled_out_by(theory, evidence, explanations, fact)
+    result.refuted == numbers_refuted(theory, evidence, explanations, fact)
   }
 
   courses = Courses(theory, evidence)
@@ -143,7 +143,7 @@ pub fn split(theory: Theory, evidence: Evidence, explanations: [List<Fact>], fac
   }
 
   if kept.if_seen.is_empty() {
-    kept.ruled_out = ruled_out_by(theory, evidence, explanations, fact)
+    kept.refuted = numbers_refuted(theory, evidence, explanations, fact)
   }
 
   kept
@@ -203,8 +203,8 @@ fn count_kept(
   (yes, no)
 }
 
-// For each of these facts, returns how many of the explanations it would rule out. The rest get 0.
-pub fn count_conflicts(
+// For each of these facts, returns how many of the explanations a yes refutes. The rest get 0.
+pub fn count_refuted(
   theory: Theory,
   evidence: Evidence,
   explanations: [List<Fact>],
@@ -213,19 +213,23 @@ pub fn count_conflicts(
   proved require evidence.can_fit_each(theory, explanations)
   require every fact in facts { fact < theory.fact_count() }
   claim every fact, count in result {
-    count == if facts.has(fact) { opponents(theory, evidence, explanations, fact) } else { 0 }
+    count == if facts.has(fact) { refuted_by_yes(theory, evidence, explanations, fact) } else { 0 }
   }
 
   courses = Courses(theory, evidence)
-  var vetoes = List.filled(theory.fact_count(), 0)
+  var refuted = List.filled(theory.fact_count(), 0)
   for at, fact in facts {
-    invariant every other, count in vetoes {
+    invariant every other, count in refuted {
       count
-        == if facts[..at].has(other) { opponents(theory, evidence, explanations, other) } else { 0 }
+        == if facts[..at].has(other) {
+          refuted_by_yes(theory, evidence, explanations, other)
+        } else {
+          0
+        }
     }
 
     prove if holds_in(courses.is_harmless, fact) {
-      opponents(theory, evidence, explanations, fact) == 0
+      refuted_by_yes(theory, evidence, explanations, fact) == 0
     } by {
       prove every assumed in explanations { evidence.can_fit(theory, assumed + [fact]) } by {
         harmless_fact_fits(theory, evidence, courses.is_harmless, assumed, fact)
@@ -234,11 +238,11 @@ pub fn count_conflicts(
 
     // Most facts are harmless, and needn't be tried with each explanation.
     if not courses.is_harmless[fact] and evidence.objection_to(theory, [fact]) is none {
-      vetoes[fact] = explanations.count(assumed => not courses.any_fits(assumed + [fact]))
+      refuted[fact] = explanations.count(assumed => not courses.any_fits(assumed + [fact]))
     }
   }
 
-  vetoes
+  refuted
 }
 
 proof fn some_answer_keeps_each(
@@ -358,8 +362,9 @@ spec fn kept_by_no(
   explanations.count(assumed => evidence.can_fit_without(theory, assumed, fact))
 }
 
-// What the case rules out by itself isn't worth asking about, so it has none.
-pub spec fn opponents(
+// A yes refutes an explanation if no course fits once the fact is known. A fact that the case rules
+// out by itself isn't worth asking about, so it counts as refuting none.
+pub spec fn refuted_by_yes(
   theory: Theory,
   evidence: Evidence,
   explanations: [List<Fact>],
@@ -389,7 +394,7 @@ spec fn separates(
 ) -> Bool {
   0 < kept_by_yes(theory, evidence, explanations, fact) < explanations.size
     or 0 < kept_by_no(theory, evidence, explanations, fact) < explanations.size
-    or 0 < opponents(theory, evidence, explanations, fact) < explanations.size
+    or 0 < refuted_by_yes(theory, evidence, explanations, fact) < explanations.size
 }
 
 // An answer would separate the explanations, or else refute them all.
@@ -401,5 +406,5 @@ spec fn is_a_test(
 ) -> Bool {
   separates(theory, evidence, explanations, fact)
     or kept_by_no(theory, evidence, explanations, fact) < explanations.size
-    or opponents(theory, evidence, explanations, fact) > 0
+    or refuted_by_yes(theory, evidence, explanations, fact) > 0
 }

@@ -230,14 +230,15 @@ fn Report.obstacles(self, findings: Findings, opened: [Prospect]) -> Text {
   }
 
   relevant = backward.all_causes(@book.theory, @evidence.seen)
-  var text = @ruled_out(relevant) + @missing_circumstances(relevant, findings.explanations, opened)
+  var text =
+    @ruled_out_causes(relevant) + @missing_circumstances(relevant, findings.explanations, opened)
   if findings == Findings {} { text.add(@dead_end()) }
 
   text
 }
 
 // Lists the possible causes of the signs that no explanation can include.
-fn Report.ruled_out(self, relevant: Set<Fact>) -> Text {
+fn Report.ruled_out_causes(self, relevant: Set<Fact>) -> Text {
   theory = @book.theory
   var reasons = List<Text>()
   for fact in theory.facts() {
@@ -299,7 +300,7 @@ fn Report.circumstances_to_list(
   claim every fact in result { @evidence.is_unknown_circumstance(@book.theory, fact) }
   claim every fact: Fact {
     if @evidence.is_unknown_circumstance(@book.theory, fact)
-        and question.opponents(@book.theory, @evidence, explanations, fact) > 0 {
+        and question.refuted_by_yes(@book.theory, @evidence, explanations, fact) > 0 {
       result.has(fact)
     }
   }
@@ -312,8 +313,8 @@ fn Report.circumstances_to_list(
 
   unknown = @evidence.unknown_circumstances(theory)
   others = unknown.filter(fact => not wanted.has(fact))
-  vetoes = question.count_conflicts(theory, @evidence, explanations, others)
-  unknown.filter(fact => wanted.has(fact) or vetoes[fact] > 0)
+  refuted = question.count_refuted(theory, @evidence, explanations, others)
+  unknown.filter(fact => wanted.has(fact) or refuted[fact] > 0)
 }
 
 fn Report.if_true(self, prospect: Prospect) -> Text {
@@ -412,7 +413,7 @@ fn Report.advice(self, explanations: [List<Fact>], opened: [Prospect], shown: In
   }
 
   kept = question.split(theory, @evidence, explanations, fact)
-  tests_all = kept.if_absent.is_empty() or kept.ruled_out.size == explanations.size
+  tests_all = kept.if_absent.is_empty() or kept.refuted.size == explanations.size
   caveat = if tests_all and explanations.size > 1 {
     line("", "Nothing that's left to ask separates these, but one question tests them all.")
   } else {
@@ -426,7 +427,7 @@ fn Report.ask(self, fact: Fact, kept: question.Split, shown: Int) -> Text {
   name = @book.name(fact)
   yes = if kept.if_seen.is_empty() {
     heading = if @book.theory.role(fact) is :effect { "seen" } else { "known" }
-    "({heading}: {name}) rules out {cite(kept.ruled_out, shown)}"
+    "({heading}: {name}) rules out {cite(kept.refuted, shown)}"
   } else {
     "(seen: {name}) keeps {cite(kept.if_seen, shown)}"
   }
