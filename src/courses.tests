@@ -1,9 +1,5 @@
 import ./logic { Exclusion }
-import ./worlds { SmallFact, SmallRule, World, uncertain_world }
-
-fn sometimes(cause: SmallFact, effect: SmallFact) -> SmallRule {
-  SmallRule { cause, other_cause: none, effect, is_sometimes: true }
-}
+import ./worlds { World, sometimes, uncertain_world }
 
 fn can_fit(world: World, assumed: [Fact]) -> Bool {
   theory = world.theory()

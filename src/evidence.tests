@@ -1,12 +1,9 @@
 import ./logic { Exclusion }
-import ./worlds { SmallRule, theory_of }
+import ./worlds { rule, theory_of }
 
 // 0 causes 1, which causes 2.
 fn chain() -> Theory {
-  var theory = theory_of([
-    SmallRule { cause: 0, other_cause: none, effect: 1 },
-    SmallRule { cause: 1, other_cause: none, effect: 2 },
-  ])
+  var theory = theory_of([rule(0, 1), rule(1, 2)])
   theory.add_exclusion(Exclusion { facts: [2, 3, 4], most: 1, line: 9 })
   theory
 }

@@ -1,8 +1,4 @@
-import ./worlds { SmallFact, SmallRule, consequences, fact_count, theory_of }
-
-fn rule(cause: SmallFact, effect: SmallFact, other_cause: SmallFact? = none) -> SmallRule {
-  SmallRule { cause, other_cause, effect }
-}
+import ./worlds { SmallFact, SmallRule, consequences, fact_count, rule, sometimes, theory_of }
 
 fn predicted(rules: [SmallRule], given: [Fact]) -> List<Fact> {
   predict(theory_of(rules), given).steps.map(step => step.fact)
@@ -32,7 +28,7 @@ test "a cycle can't start itself" {
 }
 
 test "a sometimes rule only gives the effects that it's told to, and they set off other rules" {
-  theory = theory_of([SmallRule { ..rule(0, 1), is_sometimes: true }, rule(1, 2)])
+  theory = theory_of([sometimes(0, 1), rule(1, 2)])
   expect predict(theory, [0]).steps.map(step => step.fact) == [0]
   expect predict(theory, [0], [false, true]).steps.map(step => step.fact) == [0, 1, 2]
   expect predict(theory, [], [false, true]).steps.is_empty()

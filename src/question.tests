@@ -1,8 +1,4 @@
-import ./worlds { SmallFact, SmallRule, World, fact_count, random_world }
-
-fn rule(cause: SmallFact, effect: SmallFact) -> SmallRule {
-  SmallRule { cause, other_cause: none, effect }
-}
+import ./worlds { SmallRule, World, fact_count, random_world, rule, sometimes }
 
 // Four causes of sign 4. One of them predicts 5, two predict 6, and all predict 7.
 fn ask(evidence: Evidence, observable: [Fact]) -> Fact? {
@@ -91,10 +87,6 @@ test "a question separates the explanations if a yes refutes some, and a no refu
   expect_no_question_is_overlooked(
     random_world(each(u64(14738604985835), u64(8421019727186181971)))
   )
-}
-
-fn sometimes(cause: SmallFact, effect: SmallFact) -> SmallRule {
-  SmallRule { ..rule(cause, effect), is_sometimes: true }
 }
 
 // Four causes of sign 4, with some more rules.

@@ -1,12 +1,12 @@
 import random
 import ./logic { Exclusion, Rule }
-import ./worlds { SmallFact, SmallRule, World, random_world, uncertain_world }
-
-fn rule(cause: SmallFact, effect: SmallFact, other_cause: SmallFact? = none) -> SmallRule {
-  SmallRule { cause, other_cause, effect }
-}
+import ./worlds { World, random_world, rule, sometimes, uncertain_world }
 
 fn found(world: World, limit: Size) -> Findings { explain(world.theory(), world.evidence, limit) }
+
+fn apart(fact: Fact, other: Fact) -> Exclusion {
+  Exclusion { facts: [fact, other], most: 1, line: 0 }
+}
 
 // 0 causes both signs, while 1 and 2 cause one each.
 fn one_or_two() -> World {
@@ -74,14 +74,6 @@ test "agrees with the model on a fixed sample, which has worlds of every kind" {
   }
 
   expect none_found >= 50 and several >= 50 and large >= 50
-}
-
-fn sometimes(cause: SmallFact, effect: SmallFact, other_cause: SmallFact? = none) -> SmallRule {
-  SmallRule { cause, other_cause, effect, is_sometimes: true }
-}
-
-fn apart(fact: Fact, other: Fact) -> Exclusion {
-  Exclusion { facts: [fact, other], most: 1, line: 0 }
 }
 
 test "a set that can give each sign, but not both at once, still grows" {

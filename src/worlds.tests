@@ -19,6 +19,14 @@ pub fn SmallRule.causes(self) -> List<Fact> {
   if @other_cause is some(other) { [@cause, other] } else { [@cause] }
 }
 
+pub fn rule(cause: SmallFact, effect: SmallFact, other_cause: SmallFact? = none) -> SmallRule {
+  SmallRule { cause, other_cause, effect }
+}
+
+pub fn sometimes(cause: SmallFact, effect: SmallFact, other_cause: SmallFact? = none) -> SmallRule {
+  SmallRule { cause, other_cause, effect, is_sometimes: true }
+}
+
 pub fn theory_of(rules: [SmallRule]) -> Theory {
   var theory = Theory.new()
   for _ in 0..fact_count { _ = theory.add_fact() }
