@@ -23,18 +23,47 @@ const summer_rules = """
   thirst and hot weather -> blindness
   """
 
-fn with_tool(scene: fn()) {
+fn with_files(files: [(Str, [u8])], scene: fn()) {
+  scenarios.run(main, autostart: false, files: files, scene)
+}
+
+fn with_sample_files(scene: fn()) {
   files: [(Str, [u8])] = [
     ("rules", rules),
     ("case", "seen: blindness\nknown: heat\n"),
     ("typo", "seen: blindness\nabsent: bellow\n"),
     ("binary", [0xff]),
   ]
-  scenarios.run(main, autostart: false, files: files, scene)
+  with_files(files, scene)
+}
+
+// Runs `explain` on a file herd.rules that has these rules. The options may name call.case.
+fn explain(herd: Str, options: Str, case_file: Str = "", input: Str = "") -> CommandResult {
+  var outcome = CommandResult {}
+  with_files([("herd.rules", herd), ("call.case", case_file)], () => {
+    outcome = run_command("explain herd.rules {options}", input)
+  })
+
+  outcome
+}
+
+fn expect_result(herd: Str, options: Str, expected: CommandResult) {
+  expect explain(herd, options) == expected
 }
 
 fn refusal(message: Str) -> CommandResult {
   CommandResult { exit_code: 2, stderr: "herdwhy: {message}\n" }
+}
+
+// Both commands refuse the rules, in one line that begins with `start` and has the advice.
+fn expect_rules_refused(herd: Str, start: Str, advice: Str = "", options: Str = "--seen fits") {
+  with_files([("herd.rules", herd)], () => {
+    for command in ["explain herd.rules {options}", "names herd.rules"] {
+      result = run_command(command)
+      expect result.exit_code == 2 and result.stdout == "" and result.stderr.lines().size == 1
+      expect result.stderr.starts_with("herdwhy: {start}") and result.stderr.contains(advice)
+    }
+  })
 }
 
 test "lists the explanations and the next question" with scenarios {
@@ -59,7 +88,7 @@ test "lists the explanations and the next question" with scenarios {
        No (absent: bellowing) keeps explanation 2
 
     """
-  with_tool(() => {
+  with_sample_files(() => {
     expect run_command("explain rules case") == CommandResult { stdout: expected }
     expect run_command("explain rules --seen Blindness --known heat").stdout == expected
     expect run_command("explain rules - --known heat", input: "seen: blindness").stdout == expected
@@ -80,7 +109,7 @@ test "says when the limit cut the search short, and exits with 1 if nothing was 
     To look for them, use --limit 2.
 
     """
-  with_tool(() => {
+  with_sample_files(() => {
     expect run_command("explain rules --seen blindness,lumps --limit 1")
       == CommandResult { exit_code: 1, stdout: expected }
     larger = run_command("explain rules --seen blindness --seen lumps --limit 2")
@@ -90,60 +119,48 @@ test "says when the limit cut the search short, and exits with 1 if nothing was 
 }
 
 test "says that the search was cut short even when it found several explanations" with scenarios {
-  files: [(Str, [u8])] = [("rules", "may assume: a, b, c, d\na -> s\nb -> s\nc and d -> s")]
-  scenarios.run(main, autostart: false, files: files, () => {
-    expect run_command("explain rules --seen s --limit 1").stdout.contains("""
-      Found 2 explanations within the size limit of 1 assumption.
-      The size limit cut the search short, so larger explanations may exist.
-      """)
-  })
+  herd = "may assume: a, b, c, d\na -> s\nb -> s\nc and d -> s"
+  expect explain(herd, "--seen s --limit 1").stdout.contains("""
+    Found 2 explanations within the size limit of 1 assumption.
+    The size limit cut the search short, so larger explanations may exist.
+    """)
 }
 
 test "prints every explanation, however many there are" with scenarios {
-  with_tool(() => {
-    causes = List.filled_by(120, index => "may assume: c{index + 1}\nc{index + 1} -> s\n")
-    scenarios.write_file("wide", causes.join(""))
-    listed = List.filled_by(120, index => {
-      "\n{index + 1}. Assume c{index + 1}\n   line {2 * index + 2}: c{index + 1} -> s\n"
-    })
-
-    expect run_command("explain wide --seen s").stdout
-      .starts_with("Seen: s\n{listed.join("")}\nFound 120 explanations.")
+  causes = List.filled_by(120, index => "may assume: c{index + 1}\nc{index + 1} -> s\n")
+  listed = List.filled_by(120, index => {
+    "\n{index + 1}. Assume c{index + 1}\n   line {2 * index + 2}: c{index + 1} -> s\n"
   })
+
+  expect explain(causes.join(""), "--seen s").stdout
+    .starts_with("Seen: s\n{listed.join("")}\nFound 120 explanations.")
 }
 
 test "a question names every explanation that each answer keeps" with scenarios {
-  with_tool(() => {
-    causes = List.filled_by(40, index => {
-      "may assume: c{index}\nc{index} -> s, {if index < 20 { "fever" } else { "chills" }}\n"
-    })
-
-    scenarios.write_file("wide", causes.join(""))
-    numbers = List.filled_by(40, index => "{index + 1}")
-    expect run_command("explain wide --seen s").stdout
-      .words()
-      .list()
-      .join(" ")
-      .ends_with(
-        "Yes (seen: fever) keeps explanations {numbers[..20].join(", ")} "
-          + "No (absent: fever) keeps explanations {numbers[20..].join(", ")}"
-      )
+  causes = List.filled_by(40, index => {
+    "may assume: c{index}\nc{index} -> s, {if index < 20 { "fever" } else { "chills" }}\n"
   })
+
+  numbers = List.filled_by(40, index => "{index + 1}")
+  report = explain(causes.join(""), "--seen s").stdout
+  expect report.words()
+    .list()
+    .join(" ")
+    .ends_with(
+      "Yes (seen: fever) keeps explanations {numbers[..20].join(", ")} "
+        + "No (absent: fever) keeps explanations {numbers[20..].join(", ")}"
+    )
 }
 
 test "the limit is 3 unless it's set" with scenarios {
-  files: [(Str, [u8])] = [
-    ("rules", "may assume: a, b, c, d, e\na and b and c -> s\nb and c and d and e -> s"),
-  ]
-  scenarios.run(main, autostart: false, files: files, () => {
-    unset = run_command("explain rules --seen s")
-    expect unset == run_command("explain rules --seen s --limit 3")
-    expect unset.stdout.contains("Found 1 explanation within the size limit of 3 assumptions.")
-  })
+  herd = "may assume: a, b, c, d, e\na and b and c -> s\nb and c and d and e -> s"
+  unset = explain(herd, "--seen s")
+  expect unset == explain(herd, "--seen s --limit 3")
+  expect unset.stdout.contains("Found 1 explanation within the size limit of 3 assumptions.")
 }
 
 test "an unsure sign isn't asked about again, and is still shown as a prediction" with scenarios {
-  with_tool(() => {
+  with_sample_files(() => {
     report = run_command("explain rules case --unsure bellowing").stdout
     expect report.contains("Unsure: bellowing\n")
     expect report.contains("Also predicts, unconfirmed: brain damage, bellowing\n")
@@ -171,14 +188,14 @@ test "lists the names in the rules" with scenarios {
       heat
 
     """
-  with_tool(() => {
+  with_sample_files(() => {
     expect run_command("names rules") == CommandResult { stdout: expected }
     expect run_command("names case").exit_code == 2
   })
 }
 
 test "a mistake is reported with its place" with scenarios {
-  with_tool(() => {
+  with_sample_files(() => {
     expect run_command("explain rules typo") == refusal("typo:2: no rule mentions \"bellow\"")
     expect run_command("explain rules case --absent heat")
       == refusal("--absent: \"heat\" is both known and absent")
@@ -194,23 +211,23 @@ test "a mistake is reported with its place" with scenarios {
 
 test "once circumstances are listed, both commands refuse a misspelled cause or a listed effect"
     with scenarios {
-  misspelled = "circumstances:\nmay assume: lead\nlead -> blindness\nlaed -> bellowing\n"
-  with_tool(() => {
-    command = each("explain herd --seen blindness --absent bellowing", "names herd")
-    scenarios.write_file("herd", misspelled)
-    expect run_command(command) == refusal(
-      "herd:4: \"laed\" isn't listed as a circumstance, but no rule causes it and it can't be assumed"
-    )
-
-    scenarios.write_file("herd", "{summer_rules}\ncircumstances: hot weather, scours\n")
-    expect run_command(command)
-      == refusal("herd:6: \"scours\" isn't a circumstance, since a rule causes it")
-  })
+  options = "--seen blindness --absent bellowing"
+  expect_rules_refused(
+    "circumstances:\nmay assume: lead\nlead -> blindness\nlaed -> bellowing\n",
+    "herd.rules:4: \"laed\" isn't listed as a circumstance, but no rule causes it and it can't be "
+      + "assumed\n",
+    options: options,
+  )
+  expect_rules_refused(
+    "{summer_rules}\ncircumstances: hot weather, scours\n",
+    "herd.rules:6: \"scours\" isn't a circumstance, since a rule causes it\n",
+    options: options,
+  )
 }
 
 test "says what a circumstance would explain, and keeps a question that tests what was found"
     with scenarios {
-  expected = """
+  stdout = """
     Seen: blindness, scours
 
     1. Assume lead and sulfate
@@ -229,15 +246,11 @@ test "says what a circumstance would explain, and keeps a question that tests wh
        No (absent: bellowing) keeps none
 
     """
-  with_tool(() => {
-    scenarios.write_file("herd", summer_rules)
-    expect run_command("explain herd --seen 'blindness, scours'")
-      == CommandResult { stdout: expected }
-  })
+  expect_result(summer_rules, "--seen 'blindness, scours'", CommandResult { stdout })
 }
 
 test "asks about a circumstance when nothing was found, and still exits with 1" with scenarios {
-  expected = """
+  stdout = """
     Seen: blindness
     Confirmed absent: bellowing
 
@@ -258,11 +271,8 @@ test "asks about a circumstance when nothing was found, and still exits with 1" 
        No (absent: hot weather) opens none
 
     """
-  with_tool(() => {
-    scenarios.write_file("herd", "{summer_rules}\ncircumstances: hot weather\n")
-    expect run_command("explain herd --seen blindness --absent bellowing")
-      == CommandResult { exit_code: 1, stdout: expected }
-  })
+  herd = "{summer_rules}\ncircumstances: hot weather\n"
+  expect_result(herd, "--seen blindness --absent bellowing", CommandResult { exit_code: 1, stdout })
 }
 
 // Changes one byte of the rules, or truncates them there.
@@ -278,7 +288,7 @@ test "damaged rules are refused or used, with no panic or hang" (position: u16, 
 }
 
 test "a reader that goes away ends the tool with 141" with scenarios {
-  with_tool(() => {
+  with_sample_files(() => {
     process = start_command("explain rules case")
     process.close_output()
     expect process.wait_for_exit(1m) == 141
@@ -288,9 +298,12 @@ test "a reader that goes away ends the tool with 141" with scenarios {
 const cattle_rules: [u8] = embed "../examples/cattle.rules"
 const lone_pine: [u8] = embed "../examples/lone-pine.case"
 
+fn with_examples(scene: fn()) {
+  with_files([("rules", cattle_rules), ("case", lone_pine)], scene)
+}
+
 test "answering the questions narrows the README's example to one explanation" with scenarios {
-  files = [("rules", cattle_rules), ("case", lone_pine)]
-  scenarios.run(main, autostart: false, files: files, () => {
+  with_examples(() => {
     first = run_command("explain rules case").stdout
     expect first.contains("Found 3 explanations.") and first.contains("(absent: lead in reach)")
     second = run_command("explain rules case --absent 'lead in reach'").stdout
@@ -301,8 +314,7 @@ test "answering the questions narrows the README's example to one explanation" w
 }
 
 test "the README's example of --show leaves out the last explanations" with scenarios {
-  files = [("rules", cattle_rules), ("case", lone_pine)]
-  scenarios.run(main, autostart: false, files: files, () => {
+  with_examples(() => {
     two = run_command("explain rules case --show 2").stdout
     expect two.contains("\n\nNot shown: 1 more. To see them, use --show 3.\n\n")
     expect two.ends_with("(absent: lead in reach) keeps explanation 2 (and 1 not shown)\n")
@@ -312,8 +324,7 @@ test "the README's example of --show leaves out the last explanations" with scen
 }
 
 test "the README's rules don't rule out lead before there are deaths" with scenarios {
-  files = [("rules", cattle_rules), ("case", lone_pine)]
-  scenarios.run(main, autostart: false, files: files, () => {
+  with_examples(() => {
     expect run_command("explain rules case").stdout.contains("   May also give: sudden deaths\n")
     expect run_command("explain rules case --seen bellowing --absent 'sudden deaths'").stdout
       .contains("\n1. Assume lead in reach\n")
@@ -321,7 +332,7 @@ test "the README's rules don't rule out lead before there are deaths" with scena
 }
 
 test "the README's rules show what hot weather would open or rule out" with scenarios {
-  scenarios.run(main, autostart: false, files: [("rules", cattle_rules)], () => {
+  with_examples(() => {
     opens = run_command(
       "explain rules --seen 'blindness, staggering, scours' --absent 'lead in reach, weeping eyes'"
     ).stdout
@@ -352,13 +363,13 @@ fn expect_same_as_model(call: Call) -> Text {
 }
 
 test "the whole report agrees with the model" (seed: u64) with scenarios {
-  scenarios.run(main, autostart: false, () => { _ = expect_same_as_model(random_call(seed)) })
+  with_files([], () => { _ = expect_same_as_model(random_call(seed)) })
 }
 
 test "the report agrees with the model on a fixed sample, which has reports of every kind"
     with scenarios {
   set_time_limit(120s)
-  scenarios.run(main, autostart: false, () => {
+  with_files([], () => {
     reports = List.filled_by(1000, seed => expect_same_as_model(random_call(u64(seed))))
     for kind in [
       "\n5. Assume",
@@ -385,9 +396,7 @@ test "the report agrees with the model on a fixed sample, which has reports of e
 
 test "the report agrees with the model when much depends on circumstances" (seed: u64)
     with scenarios {
-  scenarios.run(main, autostart: false, () => {
-    _ = expect_same_as_model(circumstantial_call(seed))
-  })
+  with_files([], () => { _ = expect_same_as_model(circumstantial_call(seed)) })
 }
 
 // Adds each circumstance that the report says would explain something, and runs the command again.
@@ -405,7 +414,7 @@ fn expect_promises_are_kept(call: Call, report: Str) {
 test "what a circumstance would explain is listed once it's known, in a sample of every kind"
     with scenarios {
   set_time_limit(120s)
-  scenarios.run(main, autostart: false, () => {
+  with_files([], () => {
     reports = List.filled_by(500, seed => {
       call = circumstantial_call(u64(seed))
       report = expect_same_as_model(call)
@@ -425,7 +434,7 @@ test "what a circumstance would explain is listed once it's known, in a sample o
 }
 
 test "the report agrees with the model when rules only sometimes apply" (seed: u64) with scenarios {
-  scenarios.run(main, autostart: false, () => { _ = expect_same_as_model(uncertain_call(seed)) })
+  with_files([], () => { _ = expect_same_as_model(uncertain_call(seed)) })
 }
 
 // Returns what each of the report's explanations assumes.
@@ -453,7 +462,7 @@ fn expect_kept_as_told(call: Call, report: Str) {
 test "what an answer keeps is still listed once it's given, in a sample with sometimes rules"
     with scenarios {
   set_time_limit(120s)
-  scenarios.run(main, autostart: false, () => {
+  with_files([], () => {
     reports = List.filled_by(1000, seed => {
       call = uncertain_call(u64(seed))
       report = expect_same_as_model(call)
@@ -475,13 +484,6 @@ test "what an answer keeps is still listed once it's given, in a sample with som
     ] {
       expect reports.any(report => report.contains(kind))
     }
-  })
-}
-
-fn expect_result(herd: Str, options: Str, expected: CommandResult) {
-  with_tool(() => {
-    scenarios.write_file("herd.rules", herd)
-    expect run_command("explain herd.rules {options}") == expected
   })
 }
 
@@ -687,13 +689,8 @@ test "if every worse answer keeps them all, the other answer keeps nearest to ha
 }
 
 test "a sometimes line with no arrow is refused" with scenarios {
-  with_tool(() => {
-    herd = "may assume: lead\nlead -> blindness, sudden deaths\nsometimes: sudden deaths\n"
-    scenarios.write_file("herd.rules", herd)
-    result = run_command("names herd.rules")
-    expect result.exit_code == 2 and result.stdout == ""
-    expect result.stderr.starts_with("herdwhy: herd.rules:3: expected")
-  })
+  herd = "may assume: lead\nlead -> blindness, sudden deaths\nsometimes: sudden deaths\n"
+  expect_rules_refused(herd, "herd.rules:3: expected")
 }
 
 const staggering_rules = """
@@ -908,23 +905,20 @@ test "--show changes nothing if there's no explanation" with scenarios {
 }
 
 test "--show refuses anything but a whole number from 1 up" with scenarios {
-  with_tool(() => {
-    scenarios.write_file("herd.rules", staggering_rules)
-    count = each("0", "-1", "1.5", "1,000", "all", "''", "")
-    result = run_command("explain herd.rules --seen staggering --show {count}")
-    expect result.exit_code == 2 and result.stdout == "" and result.stderr.contains("--show")
-  })
+  count = each("0", "-1", "1.5", "1,000", "all", "''", "")
+  result = explain(staggering_rules, "--seen staggering --show {count}")
+  expect result.exit_code == 2 and result.stdout == "" and result.stderr.contains("--show")
 }
 
 test "--show may be far more than there are" with scenarios {
-  with_tool(() => {
+  with_sample_files(() => {
     expect run_command("explain rules case --show {Int.max_value()}")
       == run_command("explain rules case")
   })
 }
 
 test "--show is in the help" with scenarios {
-  with_tool(() => {
+  with_sample_files(() => {
     expect run_command("explain --help").stdout.contains("--show N")
   })
 }
@@ -954,7 +948,7 @@ fn expect_first_are_shown(call: Call) -> List<Text> {
 
 test "a shortened report agrees with the model, and begins as the full one does" (seed: u64)
     with scenarios {
-  scenarios.run(main, autostart: false, () => {
+  with_files([], () => {
     for call in [random_call(seed), circumstantial_call(seed), uncertain_call(seed)] {
       _ = expect_first_are_shown(call)
     }
@@ -964,7 +958,7 @@ test "a shortened report agrees with the model, and begins as the full one does"
 test "shortened reports agree with the model on a fixed sample, which has answers of every kind"
     with scenarios {
   set_time_limit(120s)
-  scenarios.run(main, autostart: false, () => {
+  with_files([], () => {
     shortened = List
       .filled_by(1000, seed => u64(seed))
       .flat_map(
@@ -988,18 +982,6 @@ test "shortened reports agree with the model on a fixed sample, which has answer
   })
 }
 
-// Both commands refuse the rules, with a message that begins at the place and has the advice.
-fn expect_rules_refused(herd: Str, place: Str, advice: Str) {
-  with_tool(() => {
-    scenarios.write_file("herd.rules", herd)
-    for command in ["explain herd.rules --seen fits", "names herd.rules"] {
-      result = run_command(command)
-      expect result.exit_code == 2 and result.stdout == ""
-      expect result.stderr.starts_with("herdwhy: {place}: ") and result.stderr.contains(advice)
-    }
-  })
-}
-
 test "a misplaced sometimes is refused, and the message shows where it goes" with scenarios {
   line = each(
     "lead -> fits, sometimes deaths",
@@ -1008,25 +990,21 @@ test "a misplaced sometimes is refused, and the message shows where it goes" wit
   )
 
   herd = "may assume: lead, algae\nalgae -> fits, deaths\n{line}\n"
-  expect_rules_refused(herd, "herd.rules:3", "\"sometimes: CAUSE -> EFFECT\"")
+  expect_rules_refused(herd, "herd.rules:3: ", "\"sometimes: CAUSE -> EFFECT\"")
 }
 
 test "a number after # is refused in the rules, and the message says how to reword it"
     with scenarios {
   line = each("lead -> fits, lame in pen # 3, scours", "ask lead: Is tank # 2 painted?")
   herd = "may assume: lead\n{line}\ncold -> scours\nlead -> fits\n"
-  expect_rules_refused(herd, "herd.rules:2", "Take out the \"#\"")
+  expect_rules_refused(herd, "herd.rules:2: ", "Take out the \"#\"")
 }
 
 test "a number after # is refused in a case" with scenarios {
   herd = "may assume: lead, algae\nlead -> fits, scours\nalgae -> fits\ncold -> coughing\n"
-  with_tool(() => {
-    scenarios.write_file("herd.rules", herd)
-    scenarios.write_file("call.case", "seen: fits\nabsent: coughing # 2 herds checked, scours\n")
-    result = run_command("explain herd.rules call.case")
-    expect result.exit_code == 2 and result.stdout == ""
-    expect result.stderr.starts_with("herdwhy: call.case:2: ")
-  })
+  result = explain(herd, "call.case", "seen: fits\nabsent: coughing # 2 herds checked, scours\n")
+  expect result.exit_code == 2 and result.stdout == ""
+  expect result.stderr.starts_with("herdwhy: call.case:2: ")
 }
 
 test "comments and questions may still have numbers, and the word sometimes" with scenarios {
@@ -1098,11 +1076,7 @@ test "a name is printed with the apostrophe that the rules first give it" with s
        No (absent: can’t stand) keeps explanation 2
 
     """
-  with_tool(() => {
-    scenarios.write_file("herd.rules", herd)
-    scenarios.write_file("call.case", "seen: won‘t eat\n")
-    expect run_command("explain herd.rules call.case") == CommandResult { stdout }
-  })
+  expect explain(herd, "call.case", "seen: won‘t eat\n") == CommandResult { stdout }
 }
 
 // Puts an apostrophe before each "l", which most of a call's names have, and none of its headings.
@@ -1114,7 +1088,7 @@ fn with_apostrophes(text: Str, kinds: [Str], edit rng: random.Rng) -> Text {
 test "which apostrophes are typed changes only how the names are spelled" (seed: u64)
     with scenarios {
   call = uncertain_call(seed)
-  scenarios.run(main, autostart: false, () => {
+  with_files([], () => {
     var rng = random.new(seed), answers = List<Text>()
     for kinds in [["'", "'", "'"], ["'", "’", "‘"]] {
       scenarios.write_file("rules", with_apostrophes(call.rule_file(), kinds, edit rng))
@@ -1150,8 +1124,7 @@ test "names are listed as a rule first spells them, without a final period" with
       well water
 
     """
-  with_tool(() => {
-    scenarios.write_file("herd.rules", herd)
+  with_files([("herd.rules", herd)], () => {
     expect run_command("names herd.rules") == CommandResult { stdout }
   })
 }
@@ -1176,12 +1149,8 @@ test "signs from standard input and from an option are explained together" with 
     No next question: nothing that's left to ask would test what was found.
 
     """
-  with_tool(() => {
-    scenarios.write_file("herd.rules", herd)
-    input = "# By phone\nseen: blindness\nabsent:\n"
-    expect run_command("explain herd.rules - --seen scours --limit 1", input)
-      == CommandResult { stdout }
-  })
+  input = "# By phone\nseen: blindness\nabsent:\n"
+  expect explain(herd, "- --seen scours --limit 1", input: input) == CommandResult { stdout }
 }
 
 test "a case that contradicts the rules has no explanation" with scenarios {
@@ -1301,18 +1270,9 @@ test "an effect that no explanation gives is asked about, if a yes would rule on
 }
 
 test "a case is refused if it misspells a name, or has one under two headings" with scenarios {
-  herd = """
-    may assume: lead
-    lead -> fits, bellowing
-    """
-  with_tool(() => {
-    scenarios.write_file("herd.rules", herd)
-    scenarios.write_file("call.case", "seen: fits\nabsent: belowing\n")
-    expect run_command("explain herd.rules call.case")
-      == refusal("call.case:2: no rule mentions \"belowing\"")
-
-    scenarios.write_file("herd.rules", "may assume: lead\nlead -> fits, scours\n")
-    expect run_command("explain herd.rules --seen 'fits, scours' --absent Scours")
-      == refusal("--absent: \"Scours\" is both seen and absent")
-  })
+  herd = "may assume: lead\nlead -> fits, bellowing\n"
+  expect explain(herd, "call.case", "seen: fits\nabsent: belowing\n")
+    == refusal("call.case:2: no rule mentions \"belowing\"")
+  expect explain("may assume: lead\nlead -> fits, scours", "--seen 'fits, scours' --absent Scours")
+    == refusal("--absent: \"Scours\" is both seen and absent")
 }
