@@ -164,9 +164,16 @@ pub fn Call.explanations(self) -> List<List<Fact>> {
     .sorted_by(set => (set.size, set.map(fact => @facts.find(fact) else panic("it's mentioned"))))
 }
 
+// Puts the text on one line, with one space between its words.
+pub fn unwrapped(text: Str) -> Text { text.words().list().join(" ") }
+
+pub fn paragraphs(report: Str) -> List<Text> {
+  report.split_text("\n\n").map(text => unwrapped(text))
+}
+
 // Checks every paragraph of the report, however its lines are wrapped.
 pub fn Call.expect_report(self, report: Str) {
-  var unread = report.split_text("\n\n").map(text => text.words().list().join(" ")).reversed()
+  var unread = paragraphs(report).reversed()
   expect unread.pop() == @case_paragraph()
 
   explanations = @explanations()

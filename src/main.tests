@@ -2,7 +2,7 @@
 import random
 import tasks
 import server/scenarios { CommandResult, run_command, start_command }
-import ./calls { Call, circumstantial_call, random_call, uncertain_call }
+import ./calls { Call, circumstantial_call, paragraphs, random_call, uncertain_call, unwrapped }
 
 const rules = """
   may assume: lead, sulfate, grubs
@@ -143,13 +143,10 @@ test "a question names every explanation that each answer keeps" with scenarios 
 
   numbers = List.filled_by(40, index => "{index + 1}")
   report = explain(causes.join(""), "--seen s").stdout
-  expect report.words()
-    .list()
-    .join(" ")
-    .ends_with(
-      "Yes (seen: fever) keeps explanations {numbers[..20].join(", ")} "
-        + "No (absent: fever) keeps explanations {numbers[20..].join(", ")}"
-    )
+  expect unwrapped(report).ends_with(
+    "Yes (seen: fever) keeps explanations {numbers[..20].join(", ")} "
+      + "No (absent: fever) keeps explanations {numbers[20..].join(", ")}"
+  )
 }
 
 test "the limit is 3 unless it's set" with scenarios {
@@ -362,6 +359,11 @@ fn expect_same_as_model(call: Call) -> Text {
   result.stdout
 }
 
+// Checks that a sample is varied enough. Each kind is a phrase that some report has to have.
+fn expect_every_kind(reports: [Text], kinds: [Str]) {
+  for kind in kinds { expect reports.any(report => report.contains(kind)) }
+}
+
 test "the whole report agrees with the model" (seed: u64) with scenarios {
   with_files([], () => { _ = expect_same_as_model(random_call(seed)) })
 }
@@ -371,7 +373,7 @@ test "the report agrees with the model on a fixed sample, which has reports of e
   set_time_limit(120s)
   with_files([], () => {
     reports = List.filled_by(1000, seed => expect_same_as_model(random_call(u64(seed))))
-    for kind in [
+    expect_every_kind(reports, [
       "\n5. Assume",
       "Assume nothing",
       "2 explanations within the size limit",
@@ -388,9 +390,7 @@ test "the report agrees with the model on a fixed sample, which has reports of e
       "Next question: Is there",
       "Yes (known: ",
       ") rules out explanation",
-    ] {
-      expect reports.any(report => report.contains(kind))
-    }
+    ])
   })
 }
 
@@ -402,8 +402,7 @@ test "the report agrees with the model when much depends on circumstances" (seed
 // Adds each circumstance that the report says would explain something, and runs the command again.
 fn expect_promises_are_kept(call: Call, report: Str) {
   for item in report.split_text("\n\n").list().flat_map(text => text.split_text("\n - ").list()) {
-    unwrapped = item.words().list().join(" ")
-    (label, some(promise)) = unwrapped.cut_text(" If true, explained by: ") else continue
+    (label, some(promise)) = unwrapped(item).cut_text(" If true, explained by: ") else continue
     assumed = promise.cut_text(" (first of").0.replace("that alone", "nothing beyond what's known")
     options = call.knowing(calls.fact_named(label.cut(':').0)).case_options()
     answer = run_command("explain rules {options} --limit {call.limit}")
@@ -422,14 +421,12 @@ test "what a circumstance would explain is listed once it's known, in a sample o
       report
     })
 
-    for kind in [
+    expect_every_kind(reports, [
       "explained by: that alone",
       "explained by: lead in reach and",
       "(first of 2)",
       "opens none",
-    ] {
-      expect reports.any(report => report.contains(kind))
-    }
+    ])
   })
 }
 
@@ -439,17 +436,15 @@ test "the report agrees with the model when rules only sometimes apply" (seed: u
 
 // Returns what each of the report's explanations assumes.
 fn assumptions_in(report: Str) -> List<Text> {
-  report.split_text("\n\n").filter_map(paragraph => {
-    unwrapped = paragraph.words().list().join(" ")
-    rest = try unwrapped.cut_text(". Assume ").1
+  paragraphs(report).filter_map(paragraph => {
+    rest = try paragraph.cut_text(". Assume ").1
     Text(rest.cut_text(" line ").0.cut_text(" Also ").0.cut_text(" May ").0)
   })
 }
 
 // Gives each answer to the report's question, and runs the command again.
 fn expect_kept_as_told(call: Call, report: Str) {
-  unwrapped = report.words().list().join(" ").replace(" No (", " Yes (")
-  for answer in unwrapped.split_text(" Yes (") {
+  for answer in unwrapped(report).replace(" No (", " Yes (").split_text(" Yes (") {
     (line, some(numbers)) = answer.cut_text(") keeps explanation") else continue
     later = run_command("explain rules - --limit {call.limit}", input: call.case_file() + line)
     for number in numbers.trim_chars(ascii_set("s ")).split_text(", ") {
@@ -471,7 +466,7 @@ test "what an answer keeps is still listed once it's given, in a sample with som
       report
     })
 
-    for kind in [
+    expect_every_kind(reports, [
       "(sometimes)",
       "May also give",
       "Ruled out",
@@ -481,9 +476,7 @@ test "what an answer keeps is still listed once it's given, in a sample with som
       "one question tests them all",
       "opens none",
       "No next question",
-    ] {
-      expect reports.any(report => report.contains(kind))
-    }
+    ])
   })
 }
 
@@ -966,7 +959,7 @@ test "shortened reports agree with the model on a fixed sample, which has answer
           + expect_first_are_shown(uncertain_call(seed))
       )
       .filter(report => report.contains("Not shown: "))
-    for kind in [
+    expect_every_kind(shortened, [
       "Not shown: 3 more",
       "cut the search short",
       "Ruled out",
@@ -976,9 +969,7 @@ test "shortened reports agree with the model on a fixed sample, which has answer
       "keeps none\n",
       ") rules out ",
       "No next question",
-    ] {
-      expect shortened.any(report => report.contains(kind))
-    }
+    ])
   })
 }
 
