@@ -1,9 +1,8 @@
 // These tests run the real main on a simulated machine.
-import tasks
 import server/scenarios { CommandResult, run_command, start_command }
 import ./calls { unwrapped }
 
-const rules = """
+pub const rules = """
   may assume: lead, sulfate, grubs
   lead -> brain damage, bellowing
   sulfate and heat -> brain damage
@@ -14,7 +13,7 @@ const rules = """
   ask bellowing: Are they bawling?
   """
 
-const summer_rules = """
+pub const summer_rules = """
   may assume: lead, sulfate, thirst
   lead -> blindness, bellowing
   sulfate -> scours
@@ -22,11 +21,19 @@ const summer_rules = """
   thirst and hot weather -> blindness
   """
 
+pub const staggering_rules = """
+  may assume: lead, algae, sulfate, nitrate
+  lead -> staggering, scours
+  algae -> staggering
+  sulfate -> staggering, scours
+  nitrate -> staggering
+  """
+
 pub fn with_files(files: [(Str, [u8])], scene: fn()) {
   scenarios.run(main, autostart: false, files: files, scene)
 }
 
-fn with_sample_files(scene: fn()) {
+pub fn with_sample_files(scene: fn()) {
   files: [(Str, [u8])] = [
     ("rules", rules),
     ("case", "seen: blindness\nknown: heat\n"),
@@ -37,7 +44,7 @@ fn with_sample_files(scene: fn()) {
 }
 
 // Runs `explain` on a file herd.rules that has these rules. The options may name call.case.
-fn explain(herd: Str, options: Str, case_file: Str = "", input: Str = "") -> CommandResult {
+pub fn explain(herd: Str, options: Str, case_file: Str = "", input: Str = "") -> CommandResult {
   var outcome = CommandResult {}
   with_files([("herd.rules", herd), ("call.case", case_file)], () => {
     outcome = run_command("explain herd.rules {options}", input)
@@ -52,17 +59,6 @@ fn expect_result(herd: Str, options: Str, expected: CommandResult) {
 
 pub fn refusal(message: Str) -> CommandResult {
   CommandResult { exit_code: 2, stderr: "herdwhy: {message}\n" }
-}
-
-// Both commands refuse the rules, in one line that begins with `start` and has the advice.
-fn expect_rules_refused(herd: Str, start: Str, advice: Str = "", options: Str = "--seen fits") {
-  with_files([("herd.rules", herd)], () => {
-    for command in ["explain herd.rules {options}", "names herd.rules"] {
-      result = run_command(command)
-      expect result.exit_code == 2 and result.stdout == "" and result.stderr.lines().size == 1
-      expect result.stderr.starts_with("herdwhy: {start}") and result.stderr.contains(advice)
-    }
-  })
 }
 
 test "lists the explanations and the next question" with scenarios {
@@ -190,37 +186,6 @@ test "lists the names in the rules" with scenarios {
   })
 }
 
-test "a mistake is reported with its place" with scenarios {
-  with_sample_files(() => {
-    expect run_command("explain rules typo") == refusal("typo:2: no rule mentions \"bellow\"")
-    expect run_command("explain rules case --absent heat")
-      == refusal("--absent: \"heat\" is both known and absent")
-    expect run_command("explain case rules").stderr.starts_with("herdwhy: case:1: expected")
-    expect run_command("explain x case") == refusal("x: no such file or folder")
-    expect run_command("explain binary case") == refusal("binary: save this file as UTF-8 text")
-    expect run_command("explain rules --known heat")
-      == refusal("nothing to explain: give a case file with a \"seen:\" line, or use --seen")
-    expect run_command("explain rules case --limit -1").exit_code == 2
-    expect run_command("--help").stdout.contains("usage")
-  })
-}
-
-test "once circumstances are listed, both commands refuse a misspelled cause or a listed effect"
-    with scenarios {
-  options = "--seen blindness --absent bellowing"
-  expect_rules_refused(
-    "circumstances:\nmay assume: lead\nlead -> blindness\nlaed -> bellowing\n",
-    "herd.rules:4: \"laed\" isn't listed as a circumstance, but no rule causes it and it can't be "
-      + "assumed\n",
-    options: options,
-  )
-  expect_rules_refused(
-    "{summer_rules}\ncircumstances: hot weather, scours\n",
-    "herd.rules:6: \"scours\" isn't a circumstance, since a rule causes it\n",
-    options: options,
-  )
-}
-
 test "says what a circumstance would explain, and keeps a question that tests what was found"
     with scenarios {
   stdout = """
@@ -271,71 +236,11 @@ test "asks about a circumstance when nothing was found, and still exits with 1" 
   expect_result(herd, "--seen blindness --absent bellowing", CommandResult { exit_code: 1, stdout })
 }
 
-// Changes one byte of the rules, or truncates them there.
-test "damaged rules are refused or used, with no panic or hang" (position: u16, new_byte: u8?) {
-  var input = copy rules.bytes
-  index = Int(position) % input.size
-  if new_byte is some(byte) { input[index] = byte } else { input.truncate(index) }
-  _ = tasks.isolated(limits: tasks.Limits { cpu: :total(1s), memory: 1 << 28 }, () => {
-    book = rulebook.parse(input.utf8_lossy()) catch Mistake(_) { return 0 }
-    evidence = Evidence { seen: book.observable() }
-    report.write(book, evidence, search.explain(book.theory, evidence, 2), 2).size
-  })
-}
-
 test "a reader that goes away ends the tool with 141" with scenarios {
   with_sample_files(() => {
     process = start_command("explain rules case")
     process.close_output()
     expect process.wait_for_exit(1m) == 141
-  })
-}
-
-const cattle_rules: [u8] = embed "../examples/cattle.rules"
-const lone_pine: [u8] = embed "../examples/lone-pine.case"
-
-fn with_examples(scene: fn()) {
-  with_files([("rules", cattle_rules), ("case", lone_pine)], scene)
-}
-
-test "answering the questions narrows the README's example to one explanation" with scenarios {
-  with_examples(() => {
-    first = run_command("explain rules case").stdout
-    expect first.contains("Found 3 explanations.") and first.contains("(absent: lead in reach)")
-    second = run_command("explain rules case --absent 'lead in reach'").stdout
-    expect second.contains("Found 2 explanations.") and second.contains("(seen: scours)")
-    third = run_command("explain rules case --absent 'lead in reach' --seen scours").stdout
-    expect third.contains("Found 1 explanation.") and third.contains("Assume high-sulfate water\n")
-  })
-}
-
-test "the README's example of --show leaves out the last explanations" with scenarios {
-  with_examples(() => {
-    two = run_command("explain rules case --show 2").stdout
-    expect two.contains("\n\nNot shown: 1 more. To see them, use --show 3.\n\n")
-    expect two.ends_with("(absent: lead in reach) keeps explanation 2 (and 1 not shown)\n")
-    expect run_command("explain rules case --show 1").stdout
-      .ends_with("(absent: lead in reach) keeps none of those shown (and 2 not shown)\n")
-  })
-}
-
-test "the README's rules don't rule out lead before there are deaths" with scenarios {
-  with_examples(() => {
-    expect run_command("explain rules case").stdout.contains("   May also give: sudden deaths\n")
-    expect run_command("explain rules case --seen bellowing --absent 'sudden deaths'").stdout
-      .contains("\n1. Assume lead in reach\n")
-  })
-}
-
-test "the README's rules show what hot weather would open or rule out" with scenarios {
-  with_examples(() => {
-    opens = run_command(
-      "explain rules --seen 'blindness, staggering, scours' --absent 'lead in reach, weeping eyes'"
-    ).stdout
-    expect opens.contains(" - hot weather\n   If true, explained by: high-sulfate water\n")
-    expect opens.contains("Next question: Is there any sign of hot weather?\n")
-    expect run_command("explain rules --seen scours --absent 'rotten-egg breath'").stdout
-      .contains("as known):\n - hot weather\n\n")
   })
 }
 
@@ -540,19 +445,6 @@ test "if every worse answer keeps them all, the other answer keeps nearest to ha
   expect_result(herd, "--seen scours", CommandResult { stdout })
 }
 
-test "a sometimes line with no arrow is refused" with scenarios {
-  herd = "may assume: lead\nlead -> blindness, sudden deaths\nsometimes: sudden deaths\n"
-  expect_rules_refused(herd, "herd.rules:3: expected")
-}
-
-const staggering_rules = """
-  may assume: lead, algae, sulfate, nitrate
-  lead -> staggering, scours
-  algae -> staggering
-  sulfate -> staggering, scours
-  nitrate -> staggering
-  """
-
 test "--show prints the first explanations, and counts the others" with scenarios {
   stdout = """
     Seen: staggering
@@ -756,12 +648,6 @@ test "--show changes nothing if there's no explanation" with scenarios {
   })
 }
 
-test "--show refuses anything but a whole number from 1 up" with scenarios {
-  count = each("0", "-1", "1.5", "1,000", "all", "''", "")
-  result = explain(staggering_rules, "--seen staggering --show {count}")
-  expect result.exit_code == 2 and result.stdout == "" and result.stderr.contains("--show")
-}
-
 test "--show may be far more than there are" with scenarios {
   with_sample_files(() => {
     expect run_command("explain rules case --show {Int.max_value()}")
@@ -773,31 +659,6 @@ test "--show is in the help" with scenarios {
   with_sample_files(() => {
     expect run_command("explain --help").stdout.contains("--show N")
   })
-}
-
-test "a misplaced sometimes is refused, and the message shows where it goes" with scenarios {
-  line = each(
-    "lead -> fits, sometimes deaths",
-    "Sometimes lead -> fits",
-    "lead -> fits, deaths (sometimes)",
-  )
-
-  herd = "may assume: lead, algae\nalgae -> fits, deaths\n{line}\n"
-  expect_rules_refused(herd, "herd.rules:3: ", "\"sometimes: CAUSE -> EFFECT\"")
-}
-
-test "a number after # is refused in the rules, and the message says how to reword it"
-    with scenarios {
-  line = each("lead -> fits, lame in pen # 3, scours", "ask lead: Is tank # 2 painted?")
-  herd = "may assume: lead\n{line}\ncold -> scours\nlead -> fits\n"
-  expect_rules_refused(herd, "herd.rules:2: ", "Take out the \"#\"")
-}
-
-test "a number after # is refused in a case" with scenarios {
-  herd = "may assume: lead, algae\nlead -> fits, scours\nalgae -> fits\ncold -> coughing\n"
-  result = explain(herd, "call.case", "seen: fits\nabsent: coughing # 2 herds checked, scours\n")
-  expect result.exit_code == 2 and result.stdout == ""
-  expect result.stderr.starts_with("herdwhy: call.case:2: ")
 }
 
 test "comments and questions may still have numbers, and the word sometimes" with scenarios {
@@ -1037,12 +898,4 @@ test "an effect that no explanation gives is asked about, if a yes would rule on
 
     """
   expect_result(herd, "--seen fits", CommandResult { stdout })
-}
-
-test "a case is refused if it misspells a name, or has one under two headings" with scenarios {
-  herd = "may assume: lead\nlead -> fits, bellowing\n"
-  expect explain(herd, "call.case", "seen: fits\nabsent: belowing\n")
-    == refusal("call.case:2: no rule mentions \"belowing\"")
-  expect explain("may assume: lead\nlead -> fits, scours", "--seen 'fits, scours' --absent Scours")
-    == refusal("--absent: \"Scours\" is both seen and absent")
 }
