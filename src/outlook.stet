@@ -1,4 +1,9 @@
 // Sums up the fitting courses of an explanation: what's in all of them, and what's in some.
+//
+// A search for a course with a fact, and another for a course without it, would settle each fact.
+// But the question needs the outlook of every explanation, and there may be tens of thousands. So
+// `certain_facts` and `possible_facts` settle most facts by shortcuts, and only search for the
+// rest.
 import ./backward
 import ./courses { Branch, Courses, fullest_has_each_course, is_fitting }
 import ./forward { Prediction }
@@ -20,6 +25,8 @@ pub fn Outlook.of(courses: Courses, assumed: [Fact]) -> Outlook {
   proof fullest_has_each_course(courses.root, courses.theory, courses.evidence, assumed)
   barest = courses.predict(assumed, [])
   fullest = courses.predict(assumed, courses.root.may_give)
+
+  // If the sometimes rules add nothing, there's only one course, so all that it has is certain.
   if barest.holds == fullest.holds {
     return Outlook { is_certain: barest.holds, is_possible: fullest.holds, course: barest }
   }
@@ -166,6 +173,10 @@ spec fn has_all_possible(courses: Courses, assumed: [Fact], world: [Bool]) -> Bo
   }
 }
 
+// Tries three ways to settle each fact, from the cheapest to the dearest.
+// 1. What the fullest course lacks is impossible. If that course fits, all the rest is possible.
+// 2. `possible_in_batches` guesses at courses that show many facts to be possible at once.
+// 3. `possible_by_search` settles whatever is still undecided.
 fn possible_facts(
   courses: Courses,
   assumed: [Fact],
@@ -179,38 +190,15 @@ fn possible_facts(
   proved require fullest.has_a_step_for_each() and has_only_certain(courses, assumed, is_certain)
   claim are_possible(courses, assumed, result)
 
-  theory = courses.theory
-  evidence = courses.evidence
-  if evidence.accepts(theory, fullest.holds) { return fullest.holds }
+  if courses.evidence.accepts(courses.theory, fullest.holds) { return fullest.holds }
 
+  // No fitting course has a rival of a certain fact, so this branch has them all.
   certain = course.steps.map(step => step.fact).filter(fact => is_certain[fact])
-  var left = courses.root.without_rivals(theory, evidence, certain)
+  branch = courses.root.without_rivals(courses.theory, courses.evidence, certain)
     else panic("an explanation has a fitting course")
-  reached = upper_bound(courses, assumed, left)
-  var is_possible = possible_in_batches(courses, assumed, course, left, reached)
-
-  // Each of the rest takes a search.
-  var may_hold = reached.holds
-  for at, step in fullest.steps {
-    invariant has_all_courses(courses, assumed, left)
-      and has_all_possible(courses, assumed, may_hold)
-    invariant has_only_possible(courses, assumed, is_possible)
-    invariant every done in fullest.steps[..at] {
-      if may_have(courses, assumed, done.fact) { holds_in(is_possible, done.fact) }
-    }
-
-    fact = step.fact
-    if is_possible[fact] or not may_hold[fact] { continue }
-    if left.find(theory, evidence.seeing(fact), assumed) is some(other) {
-      _ = mark_facts(other, edit is_possible)
-    } else {
-      // What only this fact leads to is impossible too.
-      left.bar(fact)
-      may_hold = upper_bound(courses, assumed, left).holds
-    }
-  }
-
-  is_possible
+  bound = upper_bound(courses, assumed, branch)
+  is_possible = possible_in_batches(courses, assumed, course, branch, bound)
+  possible_by_search(courses, assumed, fullest, branch, bound.holds, is_possible)
 }
 
 spec fn has_all_courses(courses: Courses, assumed: [Fact], branch: Branch) -> Bool {
@@ -219,40 +207,47 @@ spec fn has_all_courses(courses: Courses, assumed: [Fact], branch: Branch) -> Bo
   }
 }
 
-fn upper_bound(courses: Courses, assumed: [Fact], left: Branch) -> Prediction {
-  proved require has_all_courses(courses, assumed, left)
+// Returns all that a fitting course could have, and perhaps more.
+fn upper_bound(courses: Courses, assumed: [Fact], branch: Branch) -> Prediction {
+  proved require has_all_courses(courses, assumed, branch)
   claim has_all_possible(courses, assumed, result.holds)
 
-  left.fullest(courses.theory, courses.evidence, assumed)
+  branch.fullest(courses.theory, courses.evidence, assumed)
 }
 
 // Most facts can simply be added to the course in hand, many at a time. Returns those that could.
+//
+// A batch is only a guess, so it needs no proof. Its facts are only marked if its course turns out
+// to fit. This gives up at a batch that doesn't fit or shows nothing new, which only loses time,
+// since a fact that it leaves unmarked still gets a search.
 fn possible_in_batches(
   courses: Courses,
   assumed: [Fact],
   course: Prediction,
-  left: Branch,
-  reached: Prediction,
+  branch: Branch,
+  bound: Prediction,
 ) -> List<Bool> {
   proved require is_fitting(courses.theory, courses.evidence, assumed, course)
   claim has_only_possible(courses, assumed, result)
 
   theory = courses.theory
-  var is_possible = copy course.holds, is_offered = copy reached.holds
-  var untried = reached.steps.map(step => step.fact).filter(fact => not course.holds[fact])
-  barred = if reached.blocked is none {
+  var is_possible = copy course.holds, is_worth_giving = copy bound.holds
+  var undecided = bound.steps.map(step => step.fact).filter(fact => not course.holds[fact])
+
+  // If no rule ran into a barred fact on the way to the bound, none will in a batch.
+  to_keep_out = if bound.blocked is none {
     []
   } else {
-    theory.facts().filter(fact => left.barred[fact])
+    theory.facts().filter(fact => branch.barred[fact])
   }
 
-  while not untried.is_empty() {
+  while not undecided.is_empty() {
     var batch = Batch {
       theory,
       course: course.holds,
       is_possible,
-      gives: is_offered,
-      dropped: barred,
+      gives: is_worth_giving,
+      to_keep_out,
     }
 
     batch.resolve_conflicts()
@@ -260,15 +255,15 @@ fn possible_in_batches(
     if not mark_facts(larger, edit is_possible) { break }
 
     // A fact that's been given needn't be again, unless a rule leads on from it or forces it.
-    for fact in untried {
+    for fact in undecided {
       if is_possible[fact]
           and theory.rules_needing[fact].is_empty()
           and theory.ordinary_rules_causing[fact].is_empty() {
-        is_offered[fact] = false
+        is_worth_giving[fact] = false
       }
     }
 
-    untried.retain(fact => not is_possible[fact])
+    undecided.retain(fact => not is_possible[fact])
   }
 
   is_possible
@@ -277,16 +272,17 @@ fn possible_in_batches(
 // Facts to give along with a fitting course.
 type Batch {
   theory: read Theory,
-  course: [Bool],
-  is_possible: [Bool],
+  course: [Bool],       // None of these is dropped, so the signs stay explained.
+  is_possible: [Bool],  // What has been shown to be possible so far.
   gives: List<Bool>,
-  dropped: List<Fact>,  // An ordinary rule might still bring these back.
+  to_keep_out: List<Fact>,  // These aren't given, but an ordinary rule might still bring them in.
 }
 
+// Drops facts until each exclusion is met, and no ordinary rule would bring a dropped one back.
 fn Batch.resolve_conflicts(edit self) {
   theory = @theory
   for exclusion in theory.exclusions { @make_room(exclusion.facts, exclusion.most) }
-  while @dropped.pop() is some(effect) {
+  while @to_keep_out.pop() is some(effect) {
     for position in theory.ordinary_rules_causing[effect] {
       causes = theory.rules[position].causes
       @make_room(causes, causes.size - 1)
@@ -294,20 +290,60 @@ fn Batch.resolve_conflicts(edit self) {
   }
 }
 
-// Drops facts until no more than `most` of these are left. Those that are known to be possible go
+// Drops facts until no more than `most` of these are left. Those already shown to be possible go
 // first, since there's nothing more to learn about them.
 inline fn Batch.make_room(edit self, facts: [Fact], most: Int) {
   var excess = facts.count(fact => @gives[fact]) - most
-  for is_known in [true, false] {
+  for is_already_shown in [true, false] {
     for fact in facts {
       if excess <= 0 { return }
-      if @gives[fact] & (not @course[fact]) & (@is_possible[fact] == is_known) {
+
+      // This loop is hot where there are many exclusions. `&` takes one branch, and `and` up to
+      // three.
+      if @gives[fact] & (not @course[fact]) & (@is_possible[fact] == is_already_shown) {
         @gives[fact] = false
         excess -= 1
-        if not @theory.ordinary_rules_causing[fact].is_empty() { @dropped.push(fact) }
+        if not @theory.ordinary_rules_causing[fact].is_empty() { @to_keep_out.push(fact) }
       }
     }
   }
+}
+
+// Completes `is_possible`, with a search for each fact that may hold and isn't marked yet.
+fn possible_by_search(
+  courses: Courses,
+  assumed: [Fact],
+  fullest: Prediction,
+  take branch: Branch,
+  take may_hold: List<Bool>,
+  take is_possible: List<Bool>,
+) -> List<Bool> {
+  proved require has_all_possible(courses, assumed, fullest.holds) and fullest.has_a_step_for_each()
+  proved require has_all_courses(courses, assumed, branch)
+  proved require has_all_possible(courses, assumed, may_hold)
+  proved require has_only_possible(courses, assumed, is_possible)
+  claim are_possible(courses, assumed, result)
+
+  for at, step in fullest.steps {
+    invariant has_all_courses(courses, assumed, branch)
+      and has_all_possible(courses, assumed, may_hold)
+    invariant has_only_possible(courses, assumed, is_possible)
+    invariant every done in fullest.steps[..at] {
+      if may_have(courses, assumed, done.fact) { holds_in(is_possible, done.fact) }
+    }
+
+    fact = step.fact
+    if is_possible[fact] or not may_hold[fact] { continue }
+    if branch.find(courses.theory, courses.evidence.seeing(fact), assumed) is some(other) {
+      _ = mark_facts(other, edit is_possible)
+    } else {
+      // What only this fact leads to is impossible too.
+      branch.bar(fact)
+      may_hold = upper_bound(courses, assumed, branch).holds
+    }
+  }
+
+  is_possible
 }
 
 // Marks all that the course has, and says whether any of it is new.
