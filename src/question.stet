@@ -14,64 +14,56 @@ import ./search
 
 // `observable` is in order of preference, which settles a tie. If nothing separates the
 // explanations, this returns a fact that still puts them all to a test.
-pub fn next_question(
-  theory: Theory,
-  evidence: Evidence,
-  explanations: [List<Fact>],
-  observable: [Fact],
-) -> Fact? {
-  proved require evidence.can_fit_each(theory, explanations)
+pub fn next_question(courses: Courses, explanations: [List<Fact>], observable: [Fact]) -> Fact? {
+  proved require courses.evidence.can_fit_each(courses.theory, explanations)
   claim (result is none) == every fact in observable {
-    not is_unasked(evidence, fact) or not is_a_test(theory, evidence, explanations, fact)
+    not is_unasked(courses.evidence, fact) or not is_a_test(courses, explanations, fact)
   }
 
   claim if result is some(chosen) {
     observable.has(chosen)
-      and is_unasked(evidence, chosen)
-      and is_a_test(theory, evidence, explanations, chosen)
+      and is_unasked(courses.evidence, chosen)
+      and is_a_test(courses, explanations, chosen)
       and every other in observable {
-        if is_unasked(evidence, other) {
-          larger_side(theory, evidence, explanations, chosen)
-            <= larger_side(theory, evidence, explanations, other)
+        if is_unasked(courses.evidence, other) {
+          larger_side(courses, explanations, chosen) <= larger_side(courses, explanations, other)
         }
       }
   }
 
   // Its two answers never both keep every explanation.
   claim if result is some(chosen) {
-    kept_by_yes(theory, evidence, explanations, chosen) < explanations.size
-      or kept_by_no(theory, evidence, explanations, chosen) < explanations.size
+    kept_by_yes(courses, explanations, chosen) < explanations.size
+      or kept_by_no(courses, explanations, chosen) < explanations.size
   }
 
   // If any answer could tell the explanations apart, an answer to this question can.
   claim every other in observable {
-    if is_unasked(evidence, other) and separates(theory, evidence, explanations, other) {
-      result is some(chosen) and separates(theory, evidence, explanations, chosen)
+    if is_unasked(courses.evidence, other) and separates(courses, explanations, other) {
+      result is some(chosen) and separates(courses, explanations, chosen)
     }
   }
 
   // What follows from the case by itself tests no assumption, so it's the last resort.
   claim if result is some(chosen)
-      and evidence.predicts(theory, evidence.seen, chosen)
-      and not separates(theory, evidence, explanations, chosen) {
+      and courses.evidence.predicts(courses.theory, courses.evidence.seen, chosen)
+      and not separates(courses, explanations, chosen) {
     every other in observable {
-      if is_unasked(evidence, other) and is_a_test(theory, evidence, explanations, other) {
-        evidence.predicts(theory, evidence.seen, other)
+      if is_unasked(courses.evidence, other) and is_a_test(courses, explanations, other) {
+        courses.evidence.predicts(courses.theory, courses.evidence.seen, other)
       }
     }
   }
 
   total = explanations.size
-  unasked = observable.filter(fact => not evidence.mentions(fact))
-  (yes, no) = count_kept(theory, evidence, explanations)
+  unasked = observable.filter(fact => not courses.evidence.mentions(fact))
+  (yes, no) = count_kept(courses, explanations)
 
   // Each explanation is kept by one answer at least.
   prove every fact in unasked {
-    kept_by_yes(theory, evidence, explanations, fact)
-        + kept_by_no(theory, evidence, explanations, fact)
-      >= total
+    kept_by_yes(courses, explanations, fact) + kept_by_no(courses, explanations, fact) >= total
   } by {
-    some_answer_keeps_each(theory, evidence, explanations, fact)
+    some_answer_keeps_each(courses, explanations, fact)
   }
 
   disputed = unasked.filter(fact => max(yes[fact], no[fact]) < total)
@@ -86,34 +78,31 @@ pub fn next_question(
 
   // What they can all give conflicts with none of them.
   prove every fact in unasked {
-    if yes[fact] == total { refuted_by_yes(theory, evidence, explanations, fact) == 0 }
+    if yes[fact] == total { refuted_by_yes(courses, explanations, fact) == 0 }
   } by {
-    prove every assumed in explanations { evidence.can_fit(theory, assumed + [fact]) } by {
-      possible_fact_fits(theory, evidence, assumed, fact)
+    prove every assumed in explanations {
+      courses.evidence.can_fit(courses.theory, assumed + [fact])
+    } by {
+      possible_fact_fits(courses.theory, courses.evidence, assumed, fact)
     }
   }
 
-  refuted = count_refuted(theory, evidence, explanations, unasked.filter(fact => yes[fact] == 0))
-  is_foregone = evidence.predict(theory, evidence.seen).holds
+  refuted = count_refuted(courses, explanations, unasked.filter(fact => yes[fact] == 0))
+  is_foregone = courses.evidence.predict(courses.theory, courses.evidence.seen).holds
   unasked
     .filter(fact => no[fact] < total or refuted[fact] > 0)
     .min_by(fact => (max(refuted[fact], total - refuted[fact]), is_foregone[fact], yes[fact] == 0))
 }
 
 // Returns the numbers of the explanations that a yes refutes, counting from 1.
-fn numbers_refuted(
-  theory: Theory,
-  evidence: Evidence,
-  explanations: [List<Fact>],
-  fact: Fact,
-) -> List<Int> {
-  claim result.size == explanations.count(assumed => not evidence.can_fit(theory, assumed + [fact]))
+fn numbers_refuted(courses: Courses, explanations: [List<Fact>], fact: Fact) -> List<Int> {
+  claim result.size
+    == explanations.count(assumed => not courses.evidence.can_fit(courses.theory, assumed + [fact]))
   claim every number in result { 1 <= number <= explanations.size }
   claim every index, assumed in explanations {
-    result.has(index + 1) != evidence.can_fit(theory, assumed + [fact])
+    result.has(index + 1) != courses.evidence.can_fit(courses.theory, assumed + [fact])
   }
 
-  courses = Courses(theory, evidence)
   var numbers = List<Int>()
   for index, assumed in explanations {
     if not courses.any_fits(assumed + [fact]) { numbers.push(index + 1) }
@@ -129,61 +118,46 @@ pub data Split {
   refuted: List<Int> = [],  // If none could give the fact, those that a yes refutes.
 }
 
-pub fn split(theory: Theory, evidence: Evidence, explanations: [List<Fact>], fact: Fact) -> Split {
-  claim result.sorts(theory, evidence, explanations, fact)
+pub fn split(courses: Courses, explanations: [List<Fact>], fact: Fact) -> Split {
+  claim result.sorts(courses, explanations, fact)
   claim if result.if_seen.is_empty() {
-    result.refuted == numbers_refuted(theory, evidence, explanations, fact)
+    result.refuted == numbers_refuted(courses, explanations, fact)
   }
 
-  courses = Courses(theory, evidence)
   var kept = Split {}
   for index, assumed in explanations {
     if courses.having(assumed, fact) is not none { kept.if_seen.push(index + 1) }
     if courses.lacking(assumed, fact) is not none { kept.if_absent.push(index + 1) }
   }
 
-  if kept.if_seen.is_empty() {
-    kept.refuted = numbers_refuted(theory, evidence, explanations, fact)
-  }
+  if kept.if_seen.is_empty() { kept.refuted = numbers_refuted(courses, explanations, fact) }
 
   kept
 }
 
 // A yes keeps just those that can fit with the fact, and a no just those that can fit without it.
-spec fn Split.sorts(
-  self,
-  theory: Theory,
-  evidence: Evidence,
-  explanations: [List<Fact>],
-  fact: Fact,
-) -> Bool {
+spec fn Split.sorts(self, courses: Courses, explanations: [List<Fact>], fact: Fact) -> Bool {
   (every number in @if_seen + @if_absent { 1 <= number <= explanations.size })
     and every index, assumed in explanations {
-      @if_seen.has(index + 1) == evidence.can_fit_with(theory, assumed, fact)
-        and @if_absent.has(index + 1) == evidence.can_fit_without(theory, assumed, fact)
+      @if_seen.has(index + 1) == courses.evidence.can_fit_with(courses.theory, assumed, fact)
+        and @if_absent.has(index + 1)
+          == courses.evidence.can_fit_without(courses.theory, assumed, fact)
     }
 }
 
 // For each fact, returns how many of the explanations a yes keeps, and how many a no does.
-fn count_kept(
-  theory: Theory,
-  evidence: Evidence,
-  explanations: [List<Fact>],
-) -> (List<Int>, List<Int>) {
-  proved require evidence.can_fit_each(theory, explanations)
-  claim every fact, count in result.0 { count == kept_by_yes(theory, evidence, explanations, fact) }
-  claim every fact, count in result.1 { count == kept_by_no(theory, evidence, explanations, fact) }
+fn count_kept(courses: Courses, explanations: [List<Fact>]) -> (List<Int>, List<Int>) {
+  proved require courses.evidence.can_fit_each(courses.theory, explanations)
+  claim every fact, count in result.0 { count == kept_by_yes(courses, explanations, fact) }
+  claim every fact, count in result.1 { count == kept_by_no(courses, explanations, fact) }
 
-  courses = Courses(theory, evidence)
-  var yes = List.filled(theory.fact_count(), 0)
-  var no = List.filled(theory.fact_count(), Int(explanations.size))
+  var yes = List.filled(courses.theory.fact_count(), 0)
+  var no = List.filled(courses.theory.fact_count(), Int(explanations.size))
   for done, assumed in explanations {
-    invariant every fact, count in yes {
-      count == kept_by_yes(theory, evidence, explanations[..done], fact)
-    }
+    invariant every fact, count in yes { count == kept_by_yes(courses, explanations[..done], fact) }
 
     invariant every fact, count in no {
-      count == kept_by_no(theory, evidence, explanations[..done], fact) + explanations.size - done
+      count == kept_by_no(courses, explanations[..done], fact) + explanations.size - done
     }
 
     outlook = Outlook.of(courses, assumed)
@@ -204,40 +178,32 @@ fn count_kept(
 }
 
 // For each of these facts, returns how many of the explanations a yes refutes. The rest get 0.
-pub fn count_refuted(
-  theory: Theory,
-  evidence: Evidence,
-  explanations: [List<Fact>],
-  facts: [Fact],
-) -> List<Int> {
-  proved require evidence.can_fit_each(theory, explanations)
-  require every fact in facts { fact < theory.fact_count() }
+pub fn count_refuted(courses: Courses, explanations: [List<Fact>], facts: [Fact]) -> List<Int> {
+  proved require courses.evidence.can_fit_each(courses.theory, explanations)
+  require every fact in facts { fact < courses.theory.fact_count() }
   claim every fact, count in result {
-    count == if facts.has(fact) { refuted_by_yes(theory, evidence, explanations, fact) } else { 0 }
+    count == if facts.has(fact) { refuted_by_yes(courses, explanations, fact) } else { 0 }
   }
 
-  courses = Courses(theory, evidence)
-  var refuted = List.filled(theory.fact_count(), 0)
+  var refuted = List.filled(courses.theory.fact_count(), 0)
   for at, fact in facts {
     invariant every other, count in refuted {
-      count
-        == if facts[..at].has(other) {
-          refuted_by_yes(theory, evidence, explanations, other)
-        } else {
-          0
-        }
+      count == if facts[..at].has(other) { refuted_by_yes(courses, explanations, other) } else { 0 }
     }
 
     prove if holds_in(courses.is_harmless, fact) {
-      refuted_by_yes(theory, evidence, explanations, fact) == 0
+      refuted_by_yes(courses, explanations, fact) == 0
     } by {
-      prove every assumed in explanations { evidence.can_fit(theory, assumed + [fact]) } by {
-        harmless_fact_fits(theory, evidence, courses.is_harmless, assumed, fact)
+      prove every assumed in explanations {
+        courses.evidence.can_fit(courses.theory, assumed + [fact])
+      } by {
+        harmless_fact_fits(courses.theory, courses.evidence, courses.is_harmless, assumed, fact)
       }
     }
 
     // Most facts are harmless, and needn't be tried with each explanation.
-    if not courses.is_harmless[fact] and evidence.objection_to(theory, [fact]) is none {
+    if not courses.is_harmless[fact]
+        and courses.evidence.objection_to(courses.theory, [fact]) is none {
       refuted[fact] = explanations.count(assumed => not courses.any_fits(assumed + [fact]))
     }
   }
@@ -245,15 +211,9 @@ pub fn count_refuted(
   refuted
 }
 
-proof fn some_answer_keeps_each(
-  theory: Theory,
-  evidence: Evidence,
-  explanations: [List<Fact>],
-  fact: Fact,
-) {
-  require evidence.can_fit_each(theory, explanations)
-  claim kept_by_yes(theory, evidence, explanations, fact)
-      + kept_by_no(theory, evidence, explanations, fact)
+proof fn some_answer_keeps_each(courses: Courses, explanations: [List<Fact>], fact: Fact) {
+  require courses.evidence.can_fit_each(courses.theory, explanations)
+  claim kept_by_yes(courses, explanations, fact) + kept_by_no(courses, explanations, fact)
     >= explanations.size
 }
 
@@ -283,17 +243,16 @@ proof fn harmless_fact_fits(
 
 // An explanation that an answer is said to keep is found, at the same limit, once it's given.
 pub proof fn kept_is_found_again(
-  theory: Theory,
-  evidence: Evidence,
+  courses: Courses,
   limit: Size,
   fact: Fact,
   is_yes: Bool,
   answered: Evidence,
 ) {
-  require adds_answer(evidence, fact, is_yes, answered)
-  claim if search.explain(theory, evidence, limit) returns now
-      and split(theory, evidence, now.explanations, fact) returns kept
-      and search.explain(theory, answered, limit) returns later {
+  require adds_answer(courses.evidence, fact, is_yes, answered)
+  claim if search.explain(courses.theory, courses.evidence, limit) returns now
+      and split(courses, now.explanations, fact) returns kept
+      and search.explain(courses.theory, answered, limit) returns later {
     every index, assumed in now.explanations {
       if (if is_yes { kept.if_seen.has(index + 1) } else { kept.if_absent.has(index + 1) }) {
         any listed in later.explanations {
@@ -303,7 +262,7 @@ pub proof fn kept_is_found_again(
     }
   }
 
-  answer_keeps(theory, evidence, fact, is_yes, answered)
+  answer_keeps(courses.theory, courses.evidence, fact, is_yes, answered)
 }
 
 // The later case is the earlier one with this answer, wherever it's put in its list.
@@ -344,67 +303,34 @@ pub spec fn is_unasked(evidence: Evidence, fact: Fact) -> Bool {
   not (evidence.seen + evidence.absent + evidence.known + evidence.unsure).has(fact)
 }
 
-spec fn kept_by_yes(
-  theory: Theory,
-  evidence: Evidence,
-  explanations: [List<Fact>],
-  fact: Int,
-) -> Int {
-  explanations.count(assumed => evidence.can_fit_with(theory, assumed, fact))
+spec fn kept_by_yes(courses: Courses, explanations: [List<Fact>], fact: Int) -> Int {
+  explanations.count(assumed => courses.evidence.can_fit_with(courses.theory, assumed, fact))
 }
 
-spec fn kept_by_no(
-  theory: Theory,
-  evidence: Evidence,
-  explanations: [List<Fact>],
-  fact: Int,
-) -> Int {
-  explanations.count(assumed => evidence.can_fit_without(theory, assumed, fact))
+spec fn kept_by_no(courses: Courses, explanations: [List<Fact>], fact: Int) -> Int {
+  explanations.count(assumed => courses.evidence.can_fit_without(courses.theory, assumed, fact))
 }
 
 // A yes refutes an explanation if no course fits once the fact is known. A fact that the case rules
 // out by itself isn't worth asking about, so it counts as refuting none.
-pub spec fn refuted_by_yes(
-  theory: Theory,
-  evidence: Evidence,
-  explanations: [List<Fact>],
-  fact: Fact,
-) -> Int {
-  if not evidence.allows(theory, evidence.seen + [fact]) { return 0 }
-  explanations.count(assumed => not evidence.can_fit(theory, assumed + [fact]))
+pub spec fn refuted_by_yes(courses: Courses, explanations: [List<Fact>], fact: Fact) -> Int {
+  if not courses.evidence.allows(courses.theory, courses.evidence.seen + [fact]) { return 0 }
+  explanations.count(assumed => not courses.evidence.can_fit(courses.theory, assumed + [fact]))
 }
 
-spec fn larger_side(
-  theory: Theory,
-  evidence: Evidence,
-  explanations: [List<Fact>],
-  fact: Int,
-) -> Int {
-  max(
-    kept_by_yes(theory, evidence, explanations, fact),
-    kept_by_no(theory, evidence, explanations, fact),
-  )
+spec fn larger_side(courses: Courses, explanations: [List<Fact>], fact: Int) -> Int {
+  max(kept_by_yes(courses, explanations, fact), kept_by_no(courses, explanations, fact))
 }
 
-spec fn separates(
-  theory: Theory,
-  evidence: Evidence,
-  explanations: [List<Fact>],
-  fact: Fact,
-) -> Bool {
-  0 < kept_by_yes(theory, evidence, explanations, fact) < explanations.size
-    or 0 < kept_by_no(theory, evidence, explanations, fact) < explanations.size
-    or 0 < refuted_by_yes(theory, evidence, explanations, fact) < explanations.size
+spec fn separates(courses: Courses, explanations: [List<Fact>], fact: Fact) -> Bool {
+  0 < kept_by_yes(courses, explanations, fact) < explanations.size
+    or 0 < kept_by_no(courses, explanations, fact) < explanations.size
+    or 0 < refuted_by_yes(courses, explanations, fact) < explanations.size
 }
 
 // An answer would separate the explanations, or else refute them all.
-spec fn is_a_test(
-  theory: Theory,
-  evidence: Evidence,
-  explanations: [List<Fact>],
-  fact: Fact,
-) -> Bool {
-  separates(theory, evidence, explanations, fact)
-    or kept_by_no(theory, evidence, explanations, fact) < explanations.size
-    or refuted_by_yes(theory, evidence, explanations, fact) > 0
+spec fn is_a_test(courses: Courses, explanations: [List<Fact>], fact: Fact) -> Bool {
+  separates(courses, explanations, fact)
+    or kept_by_no(courses, explanations, fact) < explanations.size
+    or refuted_by_yes(courses, explanations, fact) > 0
 }

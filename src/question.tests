@@ -1,5 +1,10 @@
 import ./worlds { SmallRule, World, fact_count, random_world, rule, sometimes }
 
+fn question_for(world: World, observable: [Fact]) -> Fact? {
+  theory = world.theory()
+  next_question(Courses(theory, world.evidence), world.explanations(), observable)
+}
+
 // Four causes of sign 4. One of them predicts 5, two predict 6, and all predict 7.
 fn ask(evidence: Evidence, observable: [Fact]) -> Fact? {
   world = World {
@@ -9,7 +14,7 @@ fn ask(evidence: Evidence, observable: [Fact]) -> Fact? {
     evidence,
   }
 
-  next_question(world.theory(), evidence, world.explanations(), observable)
+  question_for(world, observable)
 }
 
 expect ask(Evidence { seen: [4] }, [7, 5, 6]) == 6
@@ -41,7 +46,7 @@ test "no other question leaves fewer explanations standing" (seed: u64) {
   answered = evidence.seen + evidence.absent + evidence.known + evidence.unsure
   all_facts = List.filled_by(fact_count, fact => Fact(fact))
   explanations = world.explanations()
-  chosen = next_question(world.theory(), evidence, explanations, all_facts)
+  chosen = question_for(world, all_facts)
   if chosen is some(fact) { expect not answered.has(fact) }
 
   left = if chosen is some(fact) { left_after_worse_answer(world, fact) } else { explanations.size }
@@ -66,7 +71,7 @@ fn expect_no_question_is_overlooked(world: World) {
 
   // Each question is withdrawn in turn, which leaves ever poorer ones.
   var left = List.filled_by(fact_count, fact => Fact(fact)).filter(fact => not answered.has(fact))
-  while next_question(world.theory(), evidence, explanations, left) is some(chosen) {
+  while question_for(world, left) is some(chosen) {
     (by_chosen, by_any) = (refuted(world, chosen), left.flat_map(fact => refuted(world, fact)))
     expect by_chosen.any(count => 0 < count < explanations.size)
       == by_any.any(count => 0 < count < explanations.size)
@@ -97,7 +102,7 @@ fn ask_with(rules: [SmallRule]) -> Fact? {
     evidence: Evidence { seen: [4] },
   }
 
-  next_question(world.theory(), world.evidence, world.explanations(), [5, 6, 7])
+  question_for(world, [5, 6, 7])
 }
 
 test "if the worse answers tie, the better ones decide" {

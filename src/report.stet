@@ -300,7 +300,7 @@ fn Report.circumstances_to_list(
   claim every fact in result { @evidence.is_unknown_circumstance(@book.theory, fact) }
   claim every fact: Fact {
     if @evidence.is_unknown_circumstance(@book.theory, fact)
-        and question.refuted_by_yes(@book.theory, @evidence, explanations, fact) > 0 {
+        and question.refuted_by_yes(@courses, explanations, fact) > 0 {
       result.has(fact)
     }
   }
@@ -313,7 +313,7 @@ fn Report.circumstances_to_list(
 
   unknown = @evidence.unknown_circumstances(theory)
   others = unknown.filter(fact => not wanted.has(fact))
-  refuted = question.count_refuted(theory, @evidence, explanations, others)
+  refuted = question.count_refuted(@courses, explanations, others)
   unknown.filter(fact => wanted.has(fact) or refuted[fact] > 0)
 }
 
@@ -373,21 +373,12 @@ fn found(findings: Findings) -> Text {
 // first `shown` were printed.
 fn Report.advice(self, explanations: [List<Fact>], opened: [Prospect], shown: Int) -> Text {
   proved require @evidence.can_fit_each(@book.theory, explanations)
-  claim if question.next_question(
-    @book.theory,
-    @evidence,
-    explanations,
-    @book.observable(),
-  ) returns some(fact) {
-    result.ends_with(@ask(fact, question.split(@book.theory, @evidence, explanations, fact), shown))
+  claim if question.next_question(@courses, explanations, @book.observable()) returns some(fact) {
+    result.ends_with(@ask(fact, question.split(@courses, explanations, fact), shown))
   }
 
-  claim if question.next_question(
-    @book.theory,
-    @evidence,
-    explanations,
-    @book.observable(),
-  ) returns none and prospects.best_to_ask(@book, @evidence, opened) returns some(circumstance) {
+  claim if question.next_question(@courses, explanations, @book.observable()) returns none
+      and prospects.best_to_ask(@book, @evidence, opened) returns some(circumstance) {
     result.ends_with(@ask_to_open(circumstance))
   }
 
@@ -401,8 +392,7 @@ fn Report.advice(self, explanations: [List<Fact>], opened: [Prospect], shown: In
     every number in numbers { 1 <= number <= shown }
   }
 
-  theory = @book.theory
-  fact = question.next_question(theory, @evidence, explanations, @book.observable()) else {
+  fact = question.next_question(@courses, explanations, @book.observable()) else {
     if prospects.best_to_ask(@book, @evidence, opened) is some(circumstance) {
       return "\n" + @ask_to_open(circumstance)
     }
@@ -412,7 +402,7 @@ fn Report.advice(self, explanations: [List<Fact>], opened: [Prospect], shown: In
       + line("", "No next question: nothing that's left to ask would test what was found.")
   }
 
-  kept = question.split(theory, @evidence, explanations, fact)
+  kept = question.split(@courses, explanations, fact)
   tests_all = kept.if_absent.is_empty() or kept.refuted.size == explanations.size
   caveat = if tests_all and explanations.size > 1 {
     line("", "Nothing that's left to ask separates these, but one question tests them all.")
