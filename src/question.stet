@@ -1,11 +1,12 @@
 // Chooses the observation that best separates the explanations.
 //
-// If a fact is then reported as seen, the explanations that have a fitting course with it still
-// stand. If it's confirmed absent, those that have one without it do. The best question leaves the
-// fewest after its worse answer.
-//
-// A fact that none of them could give can still help, if a yes would rule some out. A no then keeps
-// them all, so it comes after any effect that separates them.
+// A yes keeps the explanations that have a fitting course with the fact, and a no keeps those that
+// have one without it. With sometimes rules, both answers may keep the same explanation. There are
+// three kinds of question, and each is only asked if there's none of the kinds before it.
+// 1. Either answer leaves fewer explanations. The best leaves fewest after its worse answer.
+// 2. Only one answer helps, since the other keeps them all. The best keeps nearest to half.
+// 3. The fact is in none of their courses, or in all of them. It still separates them if a yes
+//    would refute some, and failing that, it tests them all at once.
 import ./courses { Courses }
 import ./evidence { Evidence, fits_within, harmless_change_fits }
 import ./logic { Fact, Theory, all_hold_in, holds_in, is_subset, union_of }
@@ -55,43 +56,75 @@ pub fn next_question(courses: Courses, explanations: [List<Fact>], observable: [
     }
   }
 
-  total = explanations.size
   unasked = observable.filter(fact => not courses.evidence.mentions(fact))
-  (yes, no) = count_kept(courses, explanations)
+  kept = count_kept(courses, explanations)
 
   // Each explanation is kept by one answer at least.
   prove every fact in unasked {
-    kept_by_yes(courses, explanations, fact) + kept_by_no(courses, explanations, fact) >= total
+    kept_by_yes(courses, explanations, fact) + kept_by_no(courses, explanations, fact) >= kept.total
   } by {
     some_answer_keeps_each(courses, explanations, fact)
   }
 
-  disputed = unasked.filter(fact => max(yes[fact], no[fact]) < total)
-  if not disputed.is_empty() {
-    return disputed.min_by(fact => (max(yes[fact], no[fact]), min(yes[fact], no[fact])))
-  }
-
-  one_sided = unasked.filter(fact => 0 < min(yes[fact], no[fact]) < total)
-  if not one_sided.is_empty() {
-    return one_sided.min_by(fact => (total - 2 * min(yes[fact], no[fact])).abs())
-  }
+  if best_if_either_answer_helps(unasked, kept) is some(fact) { return fact }
+  if best_if_one_answer_helps(unasked, kept) is some(fact) { return fact }
 
   // What they can all give conflicts with none of them.
+  theory = courses.theory
+  evidence = courses.evidence
   prove every fact in unasked {
-    if yes[fact] == total { refuted_by_yes(courses, explanations, fact) == 0 }
+    if kept.by_yes[fact] == kept.total { refuted_by_yes(courses, explanations, fact) == 0 }
   } by {
-    prove every assumed in explanations {
-      courses.evidence.can_fit(courses.theory, assumed + [fact])
-    } by {
-      possible_fact_fits(courses.theory, courses.evidence, assumed, fact)
+    prove every assumed in explanations { evidence.can_fit(theory, assumed + [fact]) } by {
+      possible_fact_fits(theory, evidence, assumed, fact)
     }
   }
 
-  refuted = count_refuted(courses, explanations, unasked.filter(fact => yes[fact] == 0))
-  is_foregone = courses.evidence.predict(courses.theory, courses.evidence.seen).holds
-  unasked
-    .filter(fact => no[fact] < total or refuted[fact] > 0)
-    .min_by(fact => (max(refuted[fact], total - refuted[fact]), is_foregone[fact], yes[fact] == 0))
+  refuted = count_refuted(courses, explanations, unasked.filter(fact => kept.by_yes[fact] == 0))
+  is_foregone = evidence.predict(theory, evidence.seen).holds
+  best_remaining_test(unasked, kept, refuted, is_foregone)
+}
+
+// For each fact, how many of the explanations each answer keeps.
+data KeptCounts { total: Size, by_yes: List<Int>, by_no: List<Int> }
+
+fn KeptCounts.by_worse_answer(self, fact: Fact) -> Int { max(@by_yes[fact], @by_no[fact]) }
+
+fn KeptCounts.by_better_answer(self, fact: Fact) -> Int { min(@by_yes[fact], @by_no[fact]) }
+
+fn best_if_either_answer_helps(facts: [Fact], kept: KeptCounts) -> Fact? {
+  facts
+    .filter(fact => kept.by_worse_answer(fact) < kept.total)
+    .min_by(fact => (kept.by_worse_answer(fact), kept.by_better_answer(fact)))
+}
+
+fn best_if_one_answer_helps(facts: [Fact], kept: KeptCounts) -> Fact? {
+  facts
+    .filter(fact => 0 < kept.by_better_answer(fact) < kept.total)
+    .min_by(fact => (kept.total - 2 * kept.by_better_answer(fact)).abs())
+}
+
+// How poor a question of the third kind is. The first field that differs decides, and false wins.
+data Weakness {
+  larger_group: Int,    // Of the explanations that a yes refutes, and those that it doesn't.
+  is_foregone: Bool,    // It follows from the case by itself, so it tests no assumption.
+  is_unexpected: Bool,  // No explanation could give it.
+}
+
+Weakness is Ordered
+
+fn best_remaining_test(
+  facts: [Fact],
+  kept: KeptCounts,
+  refuted: [Int],
+  is_foregone: [Bool],
+) -> Fact? {
+  tests = facts.filter(fact => kept.by_no[fact] < kept.total or refuted[fact] > 0)
+  tests.min_by(fact => Weakness {
+    larger_group: max(refuted[fact], kept.total - refuted[fact]),
+    is_foregone: is_foregone[fact],
+    is_unexpected: kept.by_yes[fact] == 0,
+  })
 }
 
 // Returns the numbers of the explanations that a yes refutes, counting from 1.
@@ -145,11 +178,11 @@ spec fn Split.sorts(self, courses: Courses, explanations: [List<Fact>], fact: Fa
     }
 }
 
-// For each fact, returns how many of the explanations a yes keeps, and how many a no does.
-fn count_kept(courses: Courses, explanations: [List<Fact>]) -> (List<Int>, List<Int>) {
+fn count_kept(courses: Courses, explanations: [List<Fact>]) -> KeptCounts {
   proved require courses.evidence.can_fit_each(courses.theory, explanations)
-  claim every fact, count in result.0 { count == kept_by_yes(courses, explanations, fact) }
-  claim every fact, count in result.1 { count == kept_by_no(courses, explanations, fact) }
+  claim result.total == explanations.size
+  claim every fact, count in result.by_yes { count == kept_by_yes(courses, explanations, fact) }
+  claim every fact, count in result.by_no { count == kept_by_no(courses, explanations, fact) }
 
   var yes = List.filled(courses.theory.fact_count(), 0)
   var no = List.filled(courses.theory.fact_count(), Int(explanations.size))
@@ -174,7 +207,7 @@ fn count_kept(courses: Courses, explanations: [List<Fact>]) -> (List<Int>, List<
     }
   }
 
-  (yes, no)
+  KeptCounts { total: explanations.size, by_yes: yes, by_no: no }
 }
 
 // For each of these facts, returns how many of the explanations a yes refutes. The rest get 0.
