@@ -1,4 +1,5 @@
-// Tries the unknown circumstances one at a time, to see which explanations each would open.
+// Decides what to say about the unknown circumstances: which explanations each would open, which to
+// list, and which to ask about. They're tried one at a time.
 import ./backward
 import ./courses { Courses }
 import ./evidence { Evidence, fits_within, same_set_fits, smallest_fit_explains }
@@ -103,6 +104,38 @@ fn new_explanations(
 
   courses = Courses(theory, before)
   all.filter(assumed => not courses.any_fits(assumed))
+}
+
+// Returns the unknown circumstances that bear on the signs, or would refute an explanation.
+// `relevant` is all that a chain of rules could use on the way to a seen sign.
+pub fn circumstances_to_list(
+  courses: Courses,
+  relevant: Set<Fact>,
+  explanations: [List<Fact>],
+) -> List<Fact> {
+  proved require courses.evidence.can_fit_each(courses.theory, explanations)
+  claim every fact in result {
+    courses.evidence.is_unknown_circumstance(courses.theory, fact)
+  }
+
+  claim every fact: Fact {
+    if courses.evidence.is_unknown_circumstance(courses.theory, fact)
+        and question.refuted_by_yes(courses, explanations, fact) > 0 {
+      result.has(fact)
+    }
+  }
+
+  // One that shares an exclusion with a relevant fact bears on the signs too. It could block a way
+  // to them, even if no explanation that was found takes that way.
+  var wanted = copy relevant
+  for exclusion in courses.theory.exclusions {
+    if exclusion.facts.any(fact => relevant.has(fact)) { wanted.extend(exclusion.facts) }
+  }
+
+  unknown = courses.evidence.unknown_circumstances(courses.theory)
+  others = unknown.filter(fact => not wanted.has(fact))
+  refuted = question.count_refuted(courses, explanations, others)
+  unknown.filter(fact => wanted.has(fact) or refuted[fact] > 0)
 }
 
 // Returns the circumstance that opens the smallest explanation, of those that can be asked about.

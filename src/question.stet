@@ -168,6 +168,11 @@ pub fn split(courses: Courses, explanations: [List<Fact>], fact: Fact) -> Split 
   kept
 }
 
+// Says whether one of the answers would leave none of the explanations standing.
+pub fn Split.tests_all(self, total: Size) -> Bool {
+  @if_absent.is_empty() or @refuted.size == total
+}
+
 // A yes keeps just those that can fit with the fact, and a no just those that can fit without it.
 spec fn Split.sorts(self, courses: Courses, explanations: [List<Fact>], fact: Fact) -> Bool {
   (every number in @if_seen + @if_absent { 1 <= number <= explanations.size })

@@ -9,6 +9,7 @@ import ./courses { Courses }
 import ./evidence { Conflict, Evidence }
 import ./forward { Prediction }
 import ./logic { Fact, holds_in }
+import ./obstacles
 import ./outlook { Outlook }
 import ./prospects { Prospect }
 import ./question
@@ -232,22 +233,14 @@ fn Report.obstacles(self, findings: Findings, opened: [Prospect]) -> Text {
   relevant = backward.all_causes(@book.theory, @evidence.seen)
   var text =
     @ruled_out_causes(relevant) + @missing_circumstances(relevant, findings.explanations, opened)
-  if findings == Findings {} { text.add(@dead_end()) }
+  if findings.is_complete_and_empty() { text.add(@dead_end()) }
 
   text
 }
 
-// Lists the possible causes of the signs that no explanation can include.
 fn Report.ruled_out_causes(self, relevant: Set<Fact>) -> Text {
-  theory = @book.theory
-  var reasons = List<Text>()
-  for fact in theory.facts() {
-    if theory.is_assumable[fact] and relevant.has(fact) and not @evidence.absent.has(fact) {
-      conflict = @evidence.objection_to(theory, [fact]) else continue
-      reasons.push("{@book.name(fact)}: {@describe(conflict, [fact])}")
-    }
-  }
-
+  reasons = obstacles.ruled_out_causes(@book.theory, @evidence, relevant)
+    .map(((cause, conflict)) => "{@book.name(cause)}: {@describe(conflict, [cause])}")
   list("Ruled out:", reasons)
 }
 
@@ -255,8 +248,7 @@ fn Report.describe(self, conflict: Conflict, assumed: [Fact]) -> Text {
   match conflict {
     :together(facts, number) => "{@names(facts, " and ")} can't occur together (line {number})"
     :predicts_absent(sign) => {
-      prediction = @evidence.predict(@book.theory, @evidence.seen + assumed)
-      lines = Set.of(prediction.rules_behind(@book.theory, [sign]).map(rule => rule.line)).keys()
+      lines = obstacles.lines_predicting(@book.theory, @evidence, assumed, sign)
       "predicts {@book.name(sign)}, which is confirmed absent ({numbered("line", lines)})"
     }
   }
@@ -272,7 +264,7 @@ fn Report.missing_circumstances(
 ) -> Text {
   proved require @evidence.can_fit_each(@book.theory, explanations)
 
-  missing = @circumstances_to_list(relevant, explanations)
+  missing = prospects.circumstances_to_list(@courses, relevant, explanations)
   if missing.is_empty() { return "" }
 
   notes = Map.of(opened, prospect => (prospect.circumstance, @if_true(prospect)))
@@ -291,32 +283,6 @@ fn Report.missing_circumstances(
   text
 }
 
-fn Report.circumstances_to_list(
-  self,
-  relevant: Set<Fact>,
-  explanations: [List<Fact>],
-) -> List<Fact> {
-  proved require @evidence.can_fit_each(@book.theory, explanations)
-  claim every fact in result { @evidence.is_unknown_circumstance(@book.theory, fact) }
-  claim every fact: Fact {
-    if @evidence.is_unknown_circumstance(@book.theory, fact)
-        and question.refuted_by_yes(@courses, explanations, fact) > 0 {
-      result.has(fact)
-    }
-  }
-
-  theory = @book.theory
-  var wanted = copy relevant
-  for exclusion in theory.exclusions {
-    if exclusion.facts.any(fact => relevant.has(fact)) { wanted.extend(exclusion.facts) }
-  }
-
-  unknown = @evidence.unknown_circumstances(theory)
-  others = unknown.filter(fact => not wanted.has(fact))
-  refuted = question.count_refuted(@courses, explanations, others)
-  unknown.filter(fact => wanted.has(fact) or refuted[fact] > 0)
-}
-
 fn Report.if_true(self, prospect: Prospect) -> Text {
   what = if prospect.first.is_empty() { "that alone" } else { @names(prospect.first, " and ") }
   others = if prospect.count > 1 { " (first of {prospect.count})" } else { "" }
@@ -325,10 +291,7 @@ fn Report.if_true(self, prospect: Prospect) -> Text {
 
 // Says why a complete search found nothing.
 fn Report.dead_end(self) -> Text {
-  theory = @book.theory
-  gives_all = List.filled(theory.fact_count(), true)
-  is_attainable = @evidence.predict(theory, @evidence.open_assumptions(theory), gives_all).holds
-  stranded = @evidence.seen.filter(sign => not is_attainable[sign])
+  stranded = obstacles.stranded_signs(@book.theory, @evidence)
   if stranded.is_empty() {
     "\n" + line(
       "",
@@ -403,8 +366,7 @@ fn Report.advice(self, explanations: [List<Fact>], opened: [Prospect], shown: In
   }
 
   kept = question.split(@courses, explanations, fact)
-  tests_all = kept.if_absent.is_empty() or kept.refuted.size == explanations.size
-  caveat = if tests_all and explanations.size > 1 {
+  caveat = if kept.tests_all(explanations.size) and explanations.size > 1 {
     line("", "Nothing that's left to ask separates these, but one question tests them all.")
   } else {
     ""

@@ -23,6 +23,11 @@ pub data Findings {
   is_cut_short: Bool = false,
 }
 
+// If so, there's no explanation of any size.
+pub fn Findings.is_complete_and_empty(self) -> Bool {
+  not @is_cut_short and @explanations.is_empty()
+}
+
 // The set is listed, or else it's over the limit and the findings say that they're cut short.
 spec fn Findings.accounts_for(self, target: [Fact], limit: Int) -> Bool {
   (any listed in @explanations { is_subset(listed, target) and is_subset(target, listed) })
