@@ -21,11 +21,13 @@ const page_width = 80
 // The most explanations to print.
 pub type MostShown = Int where it >= 1
 
-type Report { book: read Rulebook, evidence: read Evidence, courses: Courses }
-  claim identical(@courses.theory, @book.theory) and identical(@courses.evidence, @evidence)
+type Report { book: read Rulebook, courses: Courses }
+  claim identical(@courses.theory, @book.theory)
 
 fn Report.new(book: Rulebook, evidence: Evidence) -> Report {
-  Report { book, evidence, courses: Courses(book.theory, evidence) }
+  claim identical(result.book, book) and identical(result.courses.evidence, evidence)
+
+  Report { book, courses: Courses(book.theory, evidence) }
 }
 
 // Prints every explanation, unless `show` is set.
@@ -126,10 +128,10 @@ proof fn listing_grows(report: Report, explanations: [List<Fact>], fewer: Int, m
 }
 
 fn Report.opening(self) -> Text {
-  @fact_line("Seen: ", @evidence.seen)
-    + @fact_line("Confirmed absent: ", @evidence.absent)
-    + @fact_line("Known: ", @evidence.known)
-    + @fact_line("Unsure: ", @evidence.unsure)
+  @fact_line("Seen: ", @courses.evidence.seen)
+    + @fact_line("Confirmed absent: ", @courses.evidence.absent)
+    + @fact_line("Known: ", @courses.evidence.known)
+    + @fact_line("Unsure: ", @courses.evidence.unsure)
 }
 
 fn Report.explanation(self, number: Int, assumed: [Fact]) -> Text {
@@ -138,7 +140,7 @@ fn Report.explanation(self, number: Int, assumed: [Fact]) -> Text {
   }
 
   claim if Outlook.of(@courses, assumed) returns outlook { result.ends_with(@predictions(outlook)) }
-  claim if @evidence.can_fit(@book.theory, assumed)
+  claim if @courses.evidence.can_fit(@book.theory, assumed)
       and Outlook.of(@courses, assumed) returns outlook
       and @unconfirmed(outlook) returns certain
       and outlook.optional_facts() returns optional {
@@ -169,23 +171,23 @@ fn Report.predictions(self, outlook: Outlook) -> Text {
 spec fn Report.are_unconfirmed(self, facts: [Fact], assumed: [Fact]) -> Bool {
   every fact: Fact {
     facts.has(fact)
-      == (not @evidence.can_fit_without(@book.theory, assumed, fact)
-        and not (@evidence.seen + @evidence.known + assumed).has(fact))
+      == (not @courses.evidence.can_fit_without(@book.theory, assumed, fact)
+        and not (@courses.evidence.seen + @courses.evidence.known + assumed).has(fact))
   }
 }
 
 spec fn Report.are_optional(self, facts: [Fact], assumed: [Fact]) -> Bool {
   every fact: Fact {
     facts.has(fact)
-      == (@evidence.can_fit_with(@book.theory, assumed, fact)
-        and @evidence.can_fit_without(@book.theory, assumed, fact))
+      == (@courses.evidence.can_fit_with(@book.theory, assumed, fact)
+        and @courses.evidence.can_fit_without(@book.theory, assumed, fact))
   }
 }
 
 // Shows the rules that lead to the seen signs.
 fn Report.reasoning(self, prediction: Prediction) -> Text {
   var text = ""
-  for rules in prediction.rules_behind(@book.theory, @evidence.seen)
+  for rules in prediction.rules_behind(@book.theory, @courses.evidence.seen)
       .group_by(rule => rule.line)
       .values() {
     effects = @names(rules.map(rule => rule.effect), ", ")
@@ -200,8 +202,8 @@ fn Report.unconfirmed(self, outlook: Outlook) -> List<Fact> {
   claim every fact: Fact {
     result.has(fact)
       == (holds_in(outlook.is_certain, fact)
-        and not @evidence.seen.has(fact)
-        and not @evidence.known.has(fact)
+        and not @courses.evidence.seen.has(fact)
+        and not @courses.evidence.known.has(fact)
         and any step in outlook.course.steps { step.fact == fact and step.rule is not none })
   }
 
@@ -209,7 +211,7 @@ fn Report.unconfirmed(self, outlook: Outlook) -> List<Fact> {
     .filter(
       step => step.rule is not none
         and outlook.is_certain[step.fact]
-        and not @evidence.is_present(step.fact)
+        and not @courses.evidence.is_present(step.fact)
     )
     .map(step => step.fact)
 }
@@ -224,13 +226,13 @@ fn not_shown(total: Int, shown: Int) -> Text {
 
 // Says why there aren't more explanations.
 fn Report.obstacles(self, findings: Findings, opened: [Prospect]) -> Text {
-  proved require @evidence.can_fit_each(@book.theory, findings.explanations)
+  proved require @courses.evidence.can_fit_each(@book.theory, findings.explanations)
 
-  if @evidence.objection_to(@book.theory, []) is some(conflict) {
+  if @courses.evidence.objection_to(@book.theory, []) is some(conflict) {
     return list("The case contradicts the rules, whatever is assumed:", [@describe(conflict, [])])
   }
 
-  relevant = backward.all_causes(@book.theory, @evidence.seen)
+  relevant = backward.all_causes(@book.theory, @courses.evidence.seen)
   var text =
     @ruled_out_causes(relevant) + @missing_circumstances(relevant, findings.explanations, opened)
   if findings.is_complete_and_empty() { text.add(@dead_end()) }
@@ -239,7 +241,7 @@ fn Report.obstacles(self, findings: Findings, opened: [Prospect]) -> Text {
 }
 
 fn Report.ruled_out_causes(self, relevant: Set<Fact>) -> Text {
-  reasons = obstacles.ruled_out_causes(@book.theory, @evidence, relevant)
+  reasons = obstacles.ruled_out_causes(@book.theory, @courses.evidence, relevant)
     .map(((cause, conflict)) => "{@book.name(cause)}: {@describe(conflict, [cause])}")
   list("Ruled out:", reasons)
 }
@@ -248,7 +250,7 @@ fn Report.describe(self, conflict: Conflict, assumed: [Fact]) -> Text {
   match conflict {
     :together(facts, number) => "{@names(facts, " and ")} can't occur together (line {number})"
     :predicts_absent(sign) => {
-      lines = obstacles.lines_predicting(@book.theory, @evidence, assumed, sign)
+      lines = obstacles.lines_predicting(@book.theory, @courses.evidence, assumed, sign)
       "predicts {@book.name(sign)}, which is confirmed absent ({numbered("line", lines)})"
     }
   }
@@ -262,7 +264,7 @@ fn Report.missing_circumstances(
   explanations: [List<Fact>],
   opened: [Prospect],
 ) -> Text {
-  proved require @evidence.can_fit_each(@book.theory, explanations)
+  proved require @courses.evidence.can_fit_each(@book.theory, explanations)
 
   missing = prospects.circumstances_to_list(@courses, relevant, explanations)
   if missing.is_empty() { return "" }
@@ -291,7 +293,7 @@ fn Report.if_true(self, prospect: Prospect) -> Text {
 
 // Says why a complete search found nothing.
 fn Report.dead_end(self) -> Text {
-  stranded = obstacles.stranded_signs(@book.theory, @evidence)
+  stranded = obstacles.stranded_signs(@book.theory, @courses.evidence)
   if stranded.is_empty() {
     "\n" + line(
       "",
@@ -335,18 +337,18 @@ fn found(findings: Findings) -> Text {
 // Gives the next question, if there is one. It's chosen for all the explanations, though only the
 // first `shown` were printed.
 fn Report.advice(self, explanations: [List<Fact>], opened: [Prospect], shown: Int) -> Text {
-  proved require @evidence.can_fit_each(@book.theory, explanations)
+  proved require @courses.evidence.can_fit_each(@book.theory, explanations)
   claim if question.next_question(@courses, explanations, @book.observable()) returns some(fact) {
     result.ends_with(@ask(fact, question.split(@courses, explanations, fact), shown))
   }
 
   claim if question.next_question(@courses, explanations, @book.observable()) returns none
-      and prospects.best_to_ask(@book, @evidence, opened) returns some(circumstance) {
+      and prospects.best_to_ask(@book, @courses.evidence, opened) returns some(circumstance) {
     result.ends_with(@ask_to_open(circumstance))
   }
 
   claim if explanations.is_empty()
-      and prospects.best_to_ask(@book, @evidence, opened) returns none {
+      and prospects.best_to_ask(@book, @courses.evidence, opened) returns none {
     result.is_empty()
   }
 
@@ -356,7 +358,7 @@ fn Report.advice(self, explanations: [List<Fact>], opened: [Prospect], shown: In
   }
 
   fact = question.next_question(@courses, explanations, @book.observable()) else {
-    if prospects.best_to_ask(@book, @evidence, opened) is some(circumstance) {
+    if prospects.best_to_ask(@book, @courses.evidence, opened) is some(circumstance) {
       return "\n" + @ask_to_open(circumstance)
     }
 
