@@ -1,7 +1,7 @@
 // Three ways to offer fewer candidates, and still leave out none that an explanation needs.
 //
-// They save time. Without them the search would find the same explanations, though more sets would
-// reach the size limit, so it would more often say that it was cut short.
+// They save time. Without them the search would find the same explanations, though other sets would
+// reach the size limit, so it might differ on whether it was cut short.
 // - `narrow_by_effect` leaves out causes that would only trade one sign for another.
 // - `narrow_by_trial` finds a conflict early, if many sets would go on to meet it.
 // - `narrow_to_partners` finishes a rule that the set has begun, before it begins another.
@@ -159,6 +159,16 @@ fn Search.narrow_to_partners(
     }
   }
 
+  prove every sign in evidence.seen {
+    if holds_in(holds, sign) { holds_in(holds_anyway, sign) } else { wanted.keys().has(sign) }
+  }
+
+  prove every rule in theory.rules {
+    if wanted.keys().has(rule.effect) and backward.is_begun(rule, holds, holds_anyway) {
+      backward.needs_one_of(rule, gives, links)
+    }
+  }
+
   prove every target: List<Fact>, course: List<Bool> {
     if @fits_below(target, course, assumed, is_open) {
       any fact in evidence.known + target { links.has(fact) }
@@ -169,6 +179,7 @@ fn Search.narrow_to_partners(
     prove is_subset(others, fewer) and is_subset(fewer, target) and not is_subset(target, fewer)
     prove not evidence.can_fit(theory, fewer)
     prove holds_in(holds, assumption)
+    prove every fact in target { fewer.has(fact) or holds_in(holds, fact) }
     fits_without_links(
       evidence,
       theory,
