@@ -406,6 +406,7 @@ pub proof fn fullest_has_each_course(
       }
     }
   } by {
+    // A fitting course only has sometimes effects that the root may give.
     course_follows(theory, evidence.known + assumed, root.may_give, course)
   }
 }
