@@ -1,7 +1,7 @@
 // Runs the rules backward, from a sign to the assumptions that could bring it about.
 import ./logic {
   Fact, Rule, Theory, all_hold_in, are_apart, follows, gives_only, has_its_causes, has_mark,
-  holds_in, is_in_force, is_subset, is_within, leads_to, obeys,
+  holds_in, is_in_force, is_subset, is_within, leads_to, none_hold_in, obeys,
 }
 
 // Returns these signs, and everything that a chain of rules could use on the way to one.
@@ -57,13 +57,13 @@ pub fn missing_links(
   goals: [Fact],
   barred: [Bool] = [],
 ) -> List<Fact> {
-  proved require logic.none_hold_in(holds, goals) and goals.all_distinct(goal => goal)
+  proved require none_hold_in(holds, goals) and goals.all_distinct(goal => goal)
   proved require obeys(is_attainable, theory.rules, gives) and is_within(holds, is_attainable)
-  claim is_subset(goals, result) and logic.none_hold_in(holds, result)
+  claim is_subset(goals, result) and none_hold_in(holds, result)
   claim is_cut_off(theory.rules, gives, barred, result)
   claim result.all_distinct(link => link)
   claim all_lead_to(theory.rules, result, goals)
-  claim if logic.none_hold_in(is_attainable, goals) { logic.none_hold_in(is_attainable, result) }
+  claim if none_hold_in(is_attainable, goals) { none_hold_in(is_attainable, result) }
 
   var links = copy goals, is_link = List.filled(theory.fact_count(), false)
   for goal in goals { is_link[goal] = true }
@@ -124,7 +124,7 @@ pub fn missing_partners(
   wanted: Set<Fact>,
 ) -> List<Fact> {
   proved require has_its_causes(theory.rules, wanted.keys())
-  claim logic.none_hold_in(holds, result) and result.all_distinct(partner => partner)
+  claim none_hold_in(holds, result) and result.all_distinct(partner => partner)
   claim is_subset(result, wanted.keys())
   claim every rule in theory.rules {
     if wanted.has(rule.effect) and is_begun(rule, holds, holds_anyway) {

@@ -2,8 +2,8 @@
 import ./backward
 import ./forward { Prediction, shows_what_is_derived }
 import ./logic {
-  Fact, Theory, all_hold_in, are_apart, follows, holds_in, is_subset, leads_to, obeys, union_of,
-  is_within, has_its_causes, choice_makes_a_course,
+  Fact, Theory, all_hold_in, are_apart, follows, holds_in, is_subset, leads_to, none_hold_in, obeys,
+  union_of, is_within, has_its_causes, choice_makes_a_course,
 }
 
 // A fact that's in none of these lists is unknown.
@@ -270,7 +270,7 @@ spec fn Evidence.are_rivals(
         and are_apart(world, barred)
         and obeys(world, theory.rules, [])
         and @has_no_conflict(theory, world) {
-      logic.none_hold_in(world, facts)
+      none_hold_in(world, facts)
     }
   }
 }
